@@ -1,0 +1,36 @@
+// The stored data. Its methods edit a draft, which the store discards if they fail.
+import server/saved_state
+import server/store
+import ./rejection { Rejection }
+import ./volume { Volume, VolumeId }
+
+const max_volumes_per_owner = 1_000
+
+data VolumeIndexes { owner: store.Index<Text> }
+
+VolumeIndexes is store.Indexes<VolumeId, Volume> {
+  fn add_keys(edit self, id: VolumeId, _volume: Volume) { @owner.add(id.owner) }
+}
+
+pub type State {
+  volumes: store.Table<VolumeId, Volume, store.InMemory, VolumeIndexes> = store.Table(),
+}
+
+pub State is store.Tables
+
+pub const database = saved_state.Database<State>.new()
+
+pub State is saved_state.Stored {
+  fn rules(_before: State, _after: State, edit _tx: saved_state.Tx) {}
+}
+
+pub fn State.volume(self, id: VolumeId) -> Volume { @volumes.get(id) else fail Rejection.no_volume }
+
+pub fn State.create(edit self, id: VolumeId, take volume: Volume) {
+  if @volumes.has(id) { fail Rejection.exists }
+  if @volumes.count_by(it => it.owner, id.owner) >= max_volumes_per_owner {
+    fail Rejection.too_many
+  }
+
+  @volumes.insert(id, volume)
+}
