@@ -1,0 +1,66 @@
+// What one block has held over time. A restore point has no bytes of its own: its disk is whatever
+// each block's history says for that day.
+import time
+import server/store
+
+pub type Day = time.DayNumber
+
+// A block's bytes are stored once under their SHA-256, however many days have them.
+pub type Digest = [u8; 32]
+
+// Emptying a block is recorded like any other change, so it hides the versions before it.
+pub type Content = empty | stored(Digest)
+
+// The block has this content from `day` until its next version.
+pub data Version { day: Day, content: Content }
+
+pub type History { pub readonly versions: List<Version> = [] }
+  claim every i in 1..@versions.size { @versions[i - 1].day < @versions[i].day }
+
+pub History is store.Row, Equal
+
+pub fn History.new() -> History { History {} }
+
+pub fn History.content_on(self, day: Day) -> Content {
+  // A block is empty until its first version, and then has the newest that isn't from a later day.
+  claim if @versions.all(version => version.day > day) { result is :empty }
+  claim every i, version in @versions {
+    if version.day <= day and (i == @versions.size - 1 or @versions[i + 1].day > day) {
+      result == version.content
+    }
+  }
+
+  count = @versions.partition_point(version => version.day <= day)
+  if count == 0 { :empty } else { @versions[count - 1].content }
+}
+
+pub fn History.holds(self, content: Content) -> Bool {
+  @versions.any(version => version.content == content)
+}
+
+// Gives the block this content from `day` on. That takes no version if it hasn't changed.
+pub fn History.record(edit self, day: Day, content: Content) {
+  // **A night changes no earlier point,** and what it wrote or emptied stays that way afterward.
+  claim every other: Day {
+    @content_on(other) == if other < day { (old self).content_on(other) } else { content }
+  }
+
+  @versions.truncate(@versions.partition_point(version => version.day < day))
+  if @content_on(day) != content { @versions.push(Version { day, content }) }
+}
+
+// Returns a history of just these days. A version from another day moves to the next of them,
+// unless a newer one hides it by then. Versions that come after all of them are dropped.
+pub fn History.folded(self, days: [Day]) -> History {
+  require days.is_sorted()
+
+  // **Folding changes no day that's kept.**
+  claim every day in days { result.content_on(day) == @content_on(day) }
+
+  // Nothing is left of the other days.
+  claim every version in result.versions { days.has(version.day) }
+
+  var folded = History()
+  for day in days { folded.record(day, @content_on(day)) }
+  folded
+}
