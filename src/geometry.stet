@@ -1,8 +1,20 @@
 // How a disk's bytes are divided into blocks.
 const max_disk_size = 1 << 50
+const min_block_size = 512
 
 pub type DiskSize = Int where 1 <= it <= max_disk_size
-pub type BlockSize = Int where 512 <= it <= 1 << 20
+pub type BlockSize = Int where min_block_size <= it <= 1 << 20
+
+// A position in bytes, and a position in blocks.
+pub type Offset = Int where 0 <= it <= max_disk_size
+pub type Block = Int where 0 <= it <= max_disk_size / min_block_size
 
 // The last block is short if the disk's size isn't a multiple of the block size.
 pub data Geometry { size: DiskSize, block_size: BlockSize }
+
+pub fn Geometry.block_count(self) -> Block { @size.ceil_div(@block_size) }
+
+// A block ends where the next one starts, so this also takes the block after the last.
+pub fn Geometry.start_of(self, block: Int) -> Offset { min(block * @block_size, @size) }
+
+pub fn Geometry.size_of(self, block: Block) -> Size { @start_of(block + 1) - @start_of(block) }

@@ -1,0 +1,87 @@
+// The blocks of every volume: each one's history, and the bytes that the history refers to. A block
+// that has always been empty takes no space.
+import sha256
+import server/store
+import ./geometry { Block, Geometry }
+import ./history { Content, Day, Digest, History }
+import ./volume { VolumeId }
+
+// A change to one block. A write's `at` counts from the start of the block.
+pub type Edit = write(block: Block, at: Size, bytes: List<u8>) | clear(block: Block)
+
+data BlockBytes { bytes: List<u8> }
+
+pub type Blocks {
+  histories: store.Table<(VolumeId, Block), History, store.OnDisk> = store.Table(),
+  // Blocks don't share rows here, so a block's own history says whether a row is still needed.
+  contents: store.Table<(VolumeId, Block, Digest), BlockBytes, store.OnDisk> = store.Table(),
+}
+
+pub Blocks is store.Tables
+
+pub fn Blocks.new() -> Blocks { Blocks {} }
+
+fn Blocks.history(self, id: VolumeId, block: Block) -> History {
+  @histories.get((id, block)) else History()
+}
+
+pub fn Blocks.bytes(self, id: VolumeId, block: Block, digest: Digest) -> List<u8> {
+  (@contents.get((id, block, digest)) else panic("a history's contents are stored")).bytes
+}
+
+// Returns the first blocks in `first..end` that have ever held anything that's still kept.
+pub fn Blocks.in_use(self, id: VolumeId, first: Block, end: Block, limit: Int) -> List<Block> {
+  @histories.all().from((id, first)).before((id, end)).limit(limit).keys().map(key => key.1)
+}
+
+// Makes the edit on `day`, which has to be the volume's latest.
+pub fn Blocks.apply(edit self, id: VolumeId, geometry: Geometry, day: Day, change: Edit) {
+  match change {
+    :clear(block) => @put(id, block, @history(id, block), day, [])
+    :write(block, at, bytes) => {
+      history = @history(id, block)
+      size = geometry.size_of(block)
+      if at == 0 and bytes.size == size { return @put(id, block, history, day, bytes) }
+
+      current = match history.content_on(day) {
+        :empty => List.filled(size, u8(0))
+        :stored(digest) => @bytes(id, block, digest)
+      }
+
+      @put(id, block, history, day, concat([current[..at], bytes, current[at + bytes.size..]]))
+    }
+  }
+}
+
+// Zeros count as empty, so two blocks have the same content whenever they have the same bytes.
+fn content_of(bytes: [u8]) -> Content {
+  if bytes.all(byte => byte == 0) { :empty } else { :stored(sha256.sha256(bytes)) }
+}
+
+fn Blocks.put(edit self, id: VolumeId, block: Block, history: History, day: Day, bytes: [u8]) {
+  content = content_of(bytes)
+  if content is :stored(digest) and not history.holds(content) {
+    @contents.put((id, block, digest), BlockBytes { bytes })
+  }
+
+  var updated = history
+  updated.record(day, content)
+  @replace_history(id, block, history, updated)
+}
+
+// Saves the new history, and frees the bytes that only the old one needed.
+fn Blocks.replace_history(edit self, id: VolumeId, block: Block, before: History, after: History) {
+  if after == before { return }
+
+  for version in before.versions {
+    if version.content is :stored(digest) and not after.holds(version.content) {
+      @contents.remove((id, block, digest))
+    }
+  }
+
+  if after.versions.is_empty() {
+    @histories.remove((id, block))
+  } else {
+    @histories.put((id, block), after)
+  }
+}

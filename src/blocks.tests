@@ -1,0 +1,56 @@
+// Three whole blocks and a short one.
+const disk = Geometry { size: 1_600, block_size: 512 }
+
+fn vm() -> VolumeId { VolumeId { owner: "ann", name: "vm" } }
+
+fn Blocks.fill(edit self, day: Day, block: Block, byte: u8) {
+  @apply(vm(), disk, day, :write(block, 0, List.filled(disk.size_of(block), byte)))
+}
+
+fn Blocks.bytes_on(self, day: Day, block: Block) -> List<u8>? {
+  :stored(digest) = @history(vm(), block).content_on(day) else return none
+  @bytes(vm(), block, digest)
+}
+
+test "a write to part of a block keeps the rest, and leaves earlier days alone" {
+  var blocks = Blocks()
+  blocks.apply(vm(), disk, 1, :write(3, 2, ['a', 'b']))
+  blocks.apply(vm(), disk, 2, :write(3, 3, ['c', 'd']))
+  expect blocks.bytes_on(1, 3) == [0, 0, 'a', 'b'] + List.filled(60, u8(0))
+  expect blocks.bytes_on(2, 3) == [0, 0, 'a', 'c', 'd'] + List.filled(59, u8(0))
+}
+
+test "a write to an emptied block doesn't bring back what it held" {
+  var blocks = Blocks()
+  blocks.fill(1, 0, 'a')
+  blocks.apply(vm(), disk, 2, :clear(0))
+  blocks.apply(vm(), disk, 3, :write(0, 0, ['b']))
+  expect blocks.bytes_on(2, 0) is none
+  expect blocks.bytes_on(3, 0) == [u8('b')] + List.filled(511, u8(0))
+}
+
+test "zeros take no space" {
+  var blocks = Blocks()
+  blocks.fill(1, 0, 0)
+  blocks.fill(1, 1, 'a')
+  blocks.apply(vm(), disk, 1, :clear(1))
+  expect blocks.histories.size() == 0 and blocks.contents.size() == 0
+}
+
+test "a block's bytes are stored once, and only while some day has them" {
+  var blocks = Blocks()
+  for day, byte in "aba".bytes { blocks.fill(day, 0, byte) }
+  expect blocks.contents.size() == 2
+
+  for byte in "cde".bytes { blocks.fill(2, 0, byte) }
+  expect blocks.contents.size() == 3
+  expect blocks.bytes_on(0, 0) == List.filled(512, u8('a'))
+}
+
+test "the blocks in use are listed in pages, without another volume's" {
+  var blocks = Blocks()
+  for block in [0, 2, 3] { blocks.fill(1, block, 'a') }
+  blocks.apply(VolumeId { owner: "bob", name: "vm" }, disk, 1, :write(1, 0, ['b']))
+  expect blocks.in_use(vm(), 0, 4, 2) == [0, 2]
+  expect blocks.in_use(vm(), 1, 3, 2) == [2]
+}
