@@ -9,6 +9,12 @@ import ./volume { VolumeId }
 // A change to one block. A write's `at` counts from the start of the block.
 pub type Edit = write(block: Block, at: Size, bytes: List<u8>) | clear(block: Block)
 
+pub fn Edit.block(self) -> Block {
+  match self {
+    :write(block, _, _) | :clear(block) => block
+  }
+}
+
 data BlockBytes { bytes: List<u8> }
 
 pub type Blocks {

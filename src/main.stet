@@ -8,6 +8,7 @@ import tasks
 import server/config
 import server/listener
 import server/saved_state
+import server/saved_state_disk
 import ./state { database }
 import ./talk
 
@@ -15,6 +16,10 @@ data Options is cli.Cli {
   listen: net.Address,  // where clients connect
   data: cli.File?,      // the folder that holds the volumes (data by default)
 }
+
+// By default the store rewrites all of its files three times a day, to erase removed rows. That's
+// too much for whole disks, and ordinary merging frees their space anyway.
+const store_options = saved_state.Options { erase_within: forever }
 
 fn run_listener(address: net.Address, tokens: config.Tokens) {
   has_listened = listener.serve(
@@ -35,7 +40,7 @@ fn main() {
   options = cli.read<Options>("restore-points")
   tokens = config.tokens_from_env("TOKENS")
   data: Path = options.data?.path() else "data"
-  with saved_state.Store = database.open_in(data, saved_state.Options {}) {
+  with saved_state.Store = saved_state_disk.open_in(database, data, store_options) {
     database.upkeep().run(() => run_listener(options.listen, tokens))
   }
 }

@@ -1,38 +1,20 @@
 // These tests run the real main on a simulated network, disk and clock.
 import tasks
 import server/scenarios { checkpoint, close, power_loss, send_sigterm, start, write_bytes }
+import ./client { ask, connect, send }
 
 with scenarios
 
-fn with_server(scenario: fn()) {
-  settings = ["--listen", "127.0.0.1:8090", "TOKENS=ann:token-that-ann-has,bob:token-that-bob-has"]
-  scenarios.run(main, settings: settings, scenario)
-}
-
-// Sends bytes on the named connection, which stays open, and returns what arrives.
-fn send(connection: Str, request: [u8]) -> Text {
-  write_bytes(connection, request, 5s).bytes().utf8_lossy()
-}
-
-// Opens a new connection with this name, and signs in.
-fn connect(connection: Str, owner: Str = "ann") {
-  expect send(connection, "AUTH token-that-{owner}-has\n") == "OK\n"
-}
-
-// Sends requests on a new connection of Ann's, and returns their replies.
-fn ask(requests: [u8]) -> Text {
-  connect("ask")
-  replies = send("ask", requests)
-  close("ask")
-  replies
-}
+fn with_server(scenario: fn()) { scenarios.run(main, settings: client.settings, scenario) }
 
 test "a volume is created once, and survives a power failure" {
   with_server(() => {
-    expect ask("LIST vm\nCREATE vm 2000 512 7 4 12\n") == "ERR no_volume\nOK\n"
+    expect ask("LIST vm\n") == "ERR no_volume\n"
+    expect ask("CREATE vm 2000 512 7 4 12\n") == "OK\n"
     power_loss()
     start([])
-    expect ask("CREATE vm 9 512 1 0 0\nLIST vm\n") == "ERR exists\nOK 2000 512\n"
+    expect ask("CREATE vm 9 512 1 0 0\n") == "ERR exists\n"
+    expect ask("LIST vm\n") == "OK 2000 512\n"
   })
 }
 
@@ -49,7 +31,9 @@ test "each owner has volumes of their own" {
   with_server(() => {
     expect ask("CREATE vm 2000 512 7 4 12\n") == "OK\n"
     connect("bob", owner: "bob")
-    expect send("bob", "LIST vm\nCREATE vm 9 512 1 0 0\n") == "ERR no_volume\nOK\n"
+    expect send("bob", "LIST vm\n") == "ERR no_volume\n"
+    connect("bob again", owner: "bob")
+    expect send("bob again", "CREATE vm 9 512 1 0 0\n") == "OK\n"
     expect ask("LIST vm\n") == "OK 2000 512\n"
   })
 }

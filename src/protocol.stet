@@ -1,11 +1,19 @@
 // Parses the lines that a client sends. README.md describes them.
-import ./geometry { BlockSize, DiskSize, Geometry }
+import time
+import ./geometry { BlockSize, DiskSize, Geometry, Offset }
+import ./history { Day }
 import ./retention { Count, Policy }
 import ./volume { Name }
 
 pub const max_line_size = 1_024
 
-pub type Command = create(name: Name, geometry: Geometry, policy: Policy) | list(name: Name)
+pub type Command =
+  | create(name: Name, geometry: Geometry, policy: Policy)
+  | list(name: Name)
+  | begin(name: Name, day: Day, base: Day?)
+
+// A line of an upload. A write is followed by its bytes.
+pub type Record = write(start: Offset, length: Offset) | empty(start: Offset, length: Offset) | seal
 
 pub fn parse_token(line: [u8]) -> Text? {
   ["AUTH", token] = (try line.utf8()).words().list() else return none
@@ -20,9 +28,24 @@ pub fn parse_command(line: [u8]) -> Command? {
       try parse_policy(daily, weekly, monthly),
     )
     ["LIST", name] => :list(try Name.of(name))
+    ["BEGIN", name, day] => :begin(try Name.of(name), try parse_day(day), none)
+    ["BEGIN", name, day, base] => :begin(try Name.of(name), try parse_day(day), try parse_day(base))
     else => none
   }
 }
+
+pub fn parse_record(line: [u8]) -> Record? {
+  match (try line.utf8()).words().list() {
+    ["WRITE", start, length] => :write(try parse_offset(start), try parse_offset(length))
+    ["EMPTY", start, length] => :empty(try parse_offset(start), try parse_offset(length))
+    ["SEAL"] => :seal
+    else => none
+  }
+}
+
+fn parse_offset(word: Str) -> Offset? { Offset.of(try word.parse_digits(10)) }
+
+fn parse_day(word: Str) -> Day? { (try time.Date.parse(word)).day_number() }
 
 fn parse_geometry(size: Str, block_size: Str) -> Geometry? {
   Geometry {

@@ -5,3 +5,8 @@ pub type Rejection =
   | exists     // There's already a volume with that name.
   | too_many   // The owner has as many volumes as are allowed.
   | no_volume  // The owner has no volume with that name.
+  | busy       // Another connection is uploading to this volume.
+  | stale      // The night doesn't build on the volume's newest point.
+  | past       // The night isn't after the newest point.
+  | future     // The night is after tomorrow.
+  | range      // A record goes past the end of the disk.

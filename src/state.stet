@@ -1,6 +1,9 @@
 // The stored data. Its methods edit a draft, which the store discards if they fail.
+import time
 import server/saved_state
 import server/store
+import ./blocks { Blocks, Edit }
+import ./history { Day }
 import ./rejection { Rejection }
 import ./volume { Volume, VolumeId }
 
@@ -14,6 +17,7 @@ VolumeIndexes is store.Indexes<VolumeId, Volume> {
 
 pub type State {
   volumes: store.Table<VolumeId, Volume, store.InMemory, VolumeIndexes> = store.Table(),
+  pub readonly blocks: Blocks = Blocks(),
 }
 
 pub State is store.Tables
@@ -33,4 +37,25 @@ pub fn State.create(edit self, id: VolumeId, take volume: Volume) {
   }
 
   @volumes.insert(id, volume)
+}
+
+// ## Uploads
+
+pub fn State.begin_upload(edit self, id: VolumeId, day: Day, base: Day?, now: Moment) {
+  var volume = @volume(id)
+  volume.begin(day, base, today: time.date(now).day_number())
+  @volumes.put(id, volume)
+}
+
+pub fn State.apply(edit self, id: VolumeId, edits: [Edit]) {
+  volume = @volume(id)
+  for change in edits {
+    @blocks.apply(id, volume.geometry, volume.uploading_day(), change)
+  }
+}
+
+pub fn State.seal(edit self, id: VolumeId) {
+  var volume = @volume(id)
+  volume.seal()
+  @volumes.put(id, volume)
 }

@@ -1,19 +1,22 @@
 // Handles one connection: it signs the client in, and then runs its commands.
 import error
 import net
+import time
 import server/auth_throttle
 import server/config
 import server/listener { Connection }
 import server/rules
-import ./protocol { Command, max_line_size }
+import ./protocol { max_line_size }
 import ./rejection { Rejection }
 import ./state { database }
+import ./upload
 import ./volume { Volume, VolumeId }
 
 pub const options: listener.Options = listener.Options {
   idle_timeout: 10s,  // This is raised once the client has signed in.
   shutdown_timeout: 4s,
   files_per_connection: 0,
+  memory_per_connection: 3 * upload.max_batch_bytes,
 }
 
 const signed_in_idle_timeout = 10m
@@ -25,7 +28,7 @@ pub fn handle_connection(edit connection: Connection, tokens: config.Tokens) {
     connection.send("OK\n")
     loop { serve_command(edit connection, owner) }
   } catch e {
-    // The connection ends here, so that what the client sent next isn't taken for commands.
+    // Every failure ends the connection, so that a disk's bytes are never taken for commands.
     match e {
       Rejection(reason) => connection.send("ERR {reason.name}\n")
       error.Error(failure) => {
@@ -49,24 +52,28 @@ fn sign_in(edit connection: Connection, tokens: config.Tokens) -> Text {
 
 fn serve_command(edit connection: Connection, owner: Str) {
   connection.mark_idle()  // A shutdown doesn't wait for a connection that is between requests.
-  command = protocol.parse_command(connection.read_line(max_line_size)) else fail Rejection.bad
-  run_command(edit connection, owner, command) catch Rejection(reason) {
-    connection.send("ERR {reason.name}\n")
-  }
-}
-
-fn run_command(edit connection: Connection, owner: Str, command: Command) {
-  match command {
+  match (protocol.parse_command(connection.read_line(max_line_size)) else fail Rejection.bad) {
     :create(name, geometry, policy) => {
       id = VolumeId { owner, name }
       database.change(rules.no_caller(), (state, _) => state.create(id, Volume(geometry, policy)))
       connection.send("OK\n")
     }
     :list(name) => connection.send(describe(database.state().volume(VolumeId { owner, name })))
+    :begin(name, day, base) => {
+      var night = upload.begin(VolumeId { owner, name }, day, base)
+      connection.send("OK\n")
+      night.receive(edit connection)
+      connection.send("OK\n")
+    }
   }
+
+  connection.flush()  // The next command may wait for the store before it reads or sends.
 }
 
-fn describe(volume: Volume) -> Text { "OK {volume.geometry.size} {volume.geometry.block_size}\n" }
+fn describe(volume: Volume) -> Text {
+  days = volume.points.map(day => " {time.Date.from_day_number(day)}").join("")
+  "OK {volume.geometry.size} {volume.geometry.block_size}{days}\n"
+}
 
 // The listener calls this whenever a connection ends, unless handle_connection returned normally.
 pub fn send_goodbye(socket: net.Conn, reason: listener.EndReason) {

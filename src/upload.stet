@@ -1,0 +1,101 @@
+// Receives one night. Nothing is acknowledged until the seal, so its edits are saved in batches.
+// Any failure ends the upload, which means that a night with a missing edit can't be sealed.
+import server/listener { Connection }
+import server/rules
+import server/store
+import ./blocks { Edit }
+import ./geometry { Block, Geometry, Offset }
+import ./history { Day }
+import ./protocol { max_line_size }
+import ./rejection { Rejection }
+import ./state { database }
+import ./volume { VolumeId }
+
+// Other clients' changes wait while a batch is applied, and it's held in memory until then.
+pub const max_batch_bytes = 4 << 20
+const max_batch_edits = 512
+
+pub type Upload { id: VolumeId, geometry: Geometry, batch: List<Edit> = [] }
+
+pub fn begin(id: VolumeId, day: Day, base: Day?) -> Upload {
+  database.change(rules.no_caller(), (state, tx) => state.begin_upload(id, day, base, tx.now))
+  Upload { id, geometry: database.state().volume(id).geometry }
+}
+
+// Reads the night's edits, and returns once it's sealed and on disk.
+pub fn Upload.receive(edit self, edit connection: Connection) {
+  loop {
+    connection.mark_idle()
+    match (protocol.parse_record(connection.read_line(max_line_size)) else fail Rejection.bad) {
+      :write(start, length) => @write(start, @end_of(start, length), n => connection.read_exact(n))
+      :empty(start, length) => @empty(start, @end_of(start, length))
+      :seal => break
+    }
+  }
+
+  @save_batch()
+  database.change(rules.no_caller(), (state, _) => state.seal(@id))
+}
+
+fn Upload.end_of(self, start: Offset, length: Offset) -> Offset {
+  if start + length > @geometry.size { fail Rejection.range }
+  start + length
+}
+
+// Overwrites `start..end`, asking `next_bytes` for one block's share at a time.
+fn Upload.write<E>(
+  edit self,
+  start: Offset,
+  end: Offset,
+  next_bytes: fn(Size) -> List<u8> fails E,
+) {
+  var at = start
+  while at < end {
+    block = at / @geometry.block_size
+    part_end = min(@geometry.start_of(block + 1), end)
+    @add(:write(block, at - @geometry.start_of(block), next_bytes(part_end - at)))
+    at = part_end
+  }
+}
+
+fn Upload.empty(edit self, start: Offset, end: Offset) {
+  first_whole = start.ceil_div(@geometry.block_size)
+  end_whole = end / @geometry.block_size
+  if first_whole >= end_whole { return @write(start, end, zeros) }
+
+  @write(start, @geometry.start_of(first_whole), zeros)
+  @clear(first_whole, end_whole)
+  @write(@geometry.start_of(end_whole), end, zeros)
+}
+
+fn zeros(size: Size) -> List<u8> { List.filled(size, u8(0)) }
+
+// Only blocks that hold something are visited, so emptying a huge sparse range is quick.
+fn Upload.clear(edit self, first: Block, end: Block) {
+  // The store doesn't know about these blocks yet, so the loop wouldn't find them.
+  @batch.retain(change => not (first <= change.block() < end))
+
+  var next = first
+  loop {
+    found = store.read_state(
+      database.state(),
+      state => state.blocks.in_use(@id, next, end, max_batch_edits),
+    )
+    for block in found { @add(:clear(block)) }
+
+    if found.size < max_batch_edits { return }
+    next = found[found.size - 1] + 1
+  }
+}
+
+// Each edit counts as a whole block, since that's what is written however little of it changes.
+fn Upload.add(edit self, take change: Edit) {
+  @batch.push(change)
+  if @batch.size >= min(max_batch_edits, max_batch_bytes / @geometry.block_size) { @save_batch() }
+}
+
+fn Upload.save_batch(edit self) {
+  if @batch.is_empty() { return }
+  database.change(rules.no_caller(), (state, _) => state.apply(@id, @batch))
+  @batch.clear()
+}
