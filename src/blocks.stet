@@ -15,10 +15,22 @@ pub fn Edit.block(self) -> Block {
   }
 }
 
+// What a client has to do to one block, to get from the point that it holds to the one it wants.
+pub type Difference = write(block: Block, bytes: List<u8>) | empty(block: Block)
+
 data BlockBytes { bytes: List<u8> }
 
+// Finds the blocks that changed on a day, so that nothing has to visit the whole disk for them.
+data HistoryIndexes { day: store.Index<(VolumeId, Day)> }
+
+HistoryIndexes is store.Indexes<(VolumeId, Block), History> {
+  fn add_keys(edit self, key: (VolumeId, Block), history: History) {
+    for version in history.versions { @day.add((key.0, version.day)) }
+  }
+}
+
 pub type Blocks {
-  histories: store.Table<(VolumeId, Block), History, store.OnDisk> = store.Table(),
+  histories: store.Table<(VolumeId, Block), History, store.OnDisk, HistoryIndexes> = store.Table(),
   // Blocks don't share rows here, so a block's own history says whether a row is still needed.
   contents: store.Table<(VolumeId, Block, Digest), BlockBytes, store.OnDisk> = store.Table(),
 }
@@ -31,13 +43,40 @@ fn Blocks.history(self, id: VolumeId, block: Block) -> History {
   @histories.get((id, block)) else History()
 }
 
-pub fn Blocks.bytes(self, id: VolumeId, block: Block, digest: Digest) -> List<u8> {
+fn Blocks.bytes(self, id: VolumeId, block: Block, digest: Digest) -> List<u8> {
   (@contents.get((id, block, digest)) else panic("a history's contents are stored")).bytes
 }
 
 // Returns the first blocks in `first..end` that have ever held anything that's still kept.
 pub fn Blocks.in_use(self, id: VolumeId, first: Block, end: Block, limit: Int) -> List<Block> {
   @histories.all().from((id, first)).before((id, end)).limit(limit).keys().map(key => key.1)
+}
+
+// Returns the first blocks from `first` on that have a version on any of these days.
+pub fn Blocks.changed_on(
+  self,
+  id: VolumeId,
+  days: [Day],
+  first: Block,
+  limit: Size,
+) -> List<Block> {
+  var found = days.flat_map(day => {
+    walk = @histories.all_with_key(it => it.day, (id, day)).from((id, first)).limit(limit)
+    walk.keys().map(key => key.1)
+  })
+
+  found.sort()
+  found.dedup()
+  found.truncate(limit)
+  found
+}
+
+// Returns none if the block is the same in both points. With no `held` point, it starts out empty.
+pub fn Blocks.difference(self, id: VolumeId, block: Block, wanted: Day, held: Day?) -> Difference? {
+  match try @history(id, block).change_between(held, wanted) {
+    :empty => :empty(block)
+    :stored(digest) => :write(block, @bytes(id, block, digest))
+  }
 }
 
 // Makes the edit on `day`, which has to be the volume's latest.

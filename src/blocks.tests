@@ -54,3 +54,10 @@ test "the blocks in use are listed in pages, without another volume's" {
   expect blocks.in_use(vm(), 0, 4, 2) == [0, 2]
   expect blocks.in_use(vm(), 1, 3, 2) == [2]
 }
+
+test "the blocks that changed on several days are merged into one page" {
+  var blocks = Blocks()
+  for (day, block) in [(1, 0), (2, 3), (2, 2), (3, 1), (3, 2)] { blocks.fill(day, block, u8(day)) }
+  expect blocks.changed_on(vm(), [2, 3], 0, 2) == [1, 2]
+  expect blocks.changed_on(vm(), [2, 3], 2, 9) == [2, 3]
+}

@@ -1,11 +1,22 @@
 // A client for the tests that run the real main, on a simulated network, disk and clock.
+import time
 import server/scenarios { close, write_bytes }
+import ./main
 
 pub const settings: [Str] = [
   "--listen",
   "127.0.0.1:8090",
   "TOKENS=ann:token-that-ann-has,bob:token-that-bob-has",
 ]
+
+// Runs a scenario in which Ann has an empty volume named vm. By default that has three whole blocks
+// and a short one, and keeps seven days.
+pub fn with_volume(layout: Str = "1600 512 7 0 0", scenario: fn()) {
+  scenarios.run(main.main, settings: settings, () => {
+    expect ask("CREATE vm {layout}\n") == "OK\n"
+    scenario()
+  })
+}
 
 // Sends bytes on the named connection, which stays open, and returns what arrives.
 pub fn send(connection: Str, request: [u8]) -> Text {
@@ -27,3 +38,17 @@ pub fn ask(requests: [u8]) -> Text {
 
 // The record that writes this text at `start`.
 pub fn write(start: Int, text: Str) -> Text { "WRITE {start} {text.size}\n{text}" }
+
+// Night 1 is 2020-01-01.
+pub fn date(night: Int) -> time.Date {
+  time.Date { year: 2019, month: 12, day: 31 }.plus_days(night) else panic("no such date")
+}
+
+// The line that begins a night of vm, on top of the night before.
+pub fn begin(night: Int) -> Text {
+  if night == 1 { "BEGIN vm {date(1)}\n" } else { "BEGIN vm {date(night)} {date(night - 1)}\n" }
+}
+
+pub fn upload(night: Int, records: [Text]) {
+  expect ask("{begin(night)}{records.join("")}SEAL\n") == "OK\nOK\n"
+}

@@ -18,3 +18,10 @@ pub fn Geometry.block_count(self) -> Block { @size.ceil_div(@block_size) }
 pub fn Geometry.start_of(self, block: Int) -> Offset { min(block * @block_size, @size) }
 
 pub fn Geometry.size_of(self, block: Block) -> Size { @start_of(block + 1) - @start_of(block) }
+
+// A batch is held in memory, and other clients' changes wait while one is applied.
+pub const max_batch_bytes = 4 << 20
+const max_batch_blocks = 512
+
+// How many blocks to read or write in one go.
+pub fn Geometry.batch_size(self) -> Size { min(max_batch_blocks, max_batch_bytes / @block_size) }

@@ -34,6 +34,19 @@ pub fn History.content_on(self, day: Day) -> Content {
   if count == 0 { :empty } else { @versions[count - 1].content }
 }
 
+// Returns the content to send to a client that wants one day and holds another, or an empty disk.
+pub fn History.change_between(self, held: Day?, wanted: Day) -> Content? {
+  spec had = if held is some(day) { @content_on(day) } else { Content.empty }
+
+  // **The client ends up with the wanted content,** and is sent nothing that it already has.
+  claim (result else had) == @content_on(wanted)
+  claim result != some(had)
+
+  content = @content_on(wanted)
+  is_same = if held is some(day) { @content_on(day) == content } else { content is :empty }
+  if is_same { none } else { content }
+}
+
 pub fn History.holds(self, content: Content) -> Bool {
   @versions.any(version => version.content == content)
 }

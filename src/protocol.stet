@@ -11,6 +11,7 @@ pub type Command =
   | create(name: Name, geometry: Geometry, policy: Policy)
   | list(name: Name)
   | begin(name: Name, day: Day, base: Day?)
+  | restore(name: Name, wanted: Day, held: Day?)
 
 // A line of an upload. A write is followed by its bytes.
 pub type Record = write(start: Offset, length: Offset) | empty(start: Offset, length: Offset) | seal
@@ -30,6 +31,9 @@ pub fn parse_command(line: [u8]) -> Command? {
     ["LIST", name] => :list(try Name.of(name))
     ["BEGIN", name, day] => :begin(try Name.of(name), try parse_day(day), none)
     ["BEGIN", name, day, base] => :begin(try Name.of(name), try parse_day(day), try parse_day(base))
+    ["RESTORE", name, day] => :restore(try Name.of(name), try parse_day(day), none)
+    ["RESTORE", name, day, held] =>
+      :restore(try Name.of(name), try parse_day(day), try parse_day(held))
     else => none
   }
 }

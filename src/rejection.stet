@@ -1,12 +1,14 @@
 // Why a request was rejected. The client gets "ERR" and the case's name.
 pub type Rejection =
-  | bad        // The line isn't a request that's allowed here, or an argument is invalid.
-  | denied     // The token is wrong.
-  | exists     // There's already a volume with that name.
-  | too_many   // The owner has as many volumes as are allowed.
-  | no_volume  // The owner has no volume with that name.
-  | busy       // Another connection is uploading to this volume.
-  | stale      // The night doesn't build on the volume's newest point.
-  | past       // The night isn't after the newest point.
-  | future     // The night is after tomorrow.
-  | range      // A record goes past the end of the disk.
+  | bad            // The line isn't a request that's allowed here, or an argument is invalid.
+  | denied         // The token is wrong.
+  | exists         // There's already a volume with that name.
+  | too_many       // The owner has as many volumes as are allowed.
+  | no_volume      // The owner has no volume with that name.
+  | no_point       // The wanted day isn't a restore point.
+  | no_held_point  // The day that the client holds isn't a restore point, or no longer is.
+  | busy           // Another connection is uploading to this volume.
+  | stale          // The night doesn't build on the volume's newest point.
+  | past           // The night isn't after the newest point.
+  | future         // The night is after tomorrow.
+  | range          // A record goes past the end of the disk.

@@ -2,7 +2,8 @@
 import time
 import server/saved_state
 import server/store
-import ./blocks { Blocks, Edit }
+import ./blocks { Blocks, Difference, Edit }
+import ./geometry { Block }
 import ./history { Day }
 import ./rejection { Rejection }
 import ./volume { Volume, VolumeId }
@@ -58,4 +59,23 @@ pub fn State.seal(edit self, id: VolumeId) {
   var volume = @volume(id)
   volume.seal()
   @volumes.put(id, volume)
+}
+
+// ## Downloads
+
+// `next` is the block that the following page starts from, if there may be more.
+pub data Page { differences: List<Difference>, next: Block? }
+
+pub fn State.differences(self, id: VolumeId, wanted: Day, held: Day?, first: Block) -> Page {
+  volume = @volume(id)
+  limit = volume.geometry.batch_size()
+  candidates = match held {
+    none => @blocks.in_use(id, first, volume.geometry.block_count(), limit)
+    some(day) => @blocks.changed_on(id, volume.days_between(day, wanted), first, limit)
+  }
+
+  Page {
+    differences: candidates.filter_map(block => @blocks.difference(id, block, wanted, held)),
+    next: if candidates.size < limit { none } else { candidates[limit - 1] + 1 },
+  }
 }

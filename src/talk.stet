@@ -6,6 +6,8 @@ import server/auth_throttle
 import server/config
 import server/listener { Connection }
 import server/rules
+import ./download
+import ./geometry { max_batch_bytes }
 import ./protocol { max_line_size }
 import ./rejection { Rejection }
 import ./state { database }
@@ -16,7 +18,7 @@ pub const options: listener.Options = listener.Options {
   idle_timeout: 10s,  // This is raised once the client has signed in.
   shutdown_timeout: 4s,
   files_per_connection: 0,
-  memory_per_connection: 3 * upload.max_batch_bytes,
+  memory_per_connection: 3 * max_batch_bytes,
 }
 
 const signed_in_idle_timeout = 10m
@@ -65,6 +67,8 @@ fn serve_command(edit connection: Connection, owner: Str) {
       night.receive(edit connection)
       connection.send("OK\n")
     }
+    :restore(name, wanted, held) =>
+      download.send(edit connection, VolumeId { owner, name }, wanted, held)
   }
 
   connection.flush()  // The next command may wait for the store before it reads or sends.

@@ -11,10 +11,6 @@ import ./rejection { Rejection }
 import ./state { database }
 import ./volume { VolumeId }
 
-// Other clients' changes wait while a batch is applied, and it's held in memory until then.
-pub const max_batch_bytes = 4 << 20
-const max_batch_edits = 512
-
 pub type Upload { id: VolumeId, geometry: Geometry, batch: List<Edit> = [] }
 
 pub fn begin(id: VolumeId, day: Day, base: Day?) -> Upload {
@@ -79,11 +75,11 @@ fn Upload.clear(edit self, first: Block, end: Block) {
   loop {
     found = store.read_state(
       database.state(),
-      state => state.blocks.in_use(@id, next, end, max_batch_edits),
+      state => state.blocks.in_use(@id, next, end, @geometry.batch_size()),
     )
     for block in found { @add(:clear(block)) }
 
-    if found.size < max_batch_edits { return }
+    if found.size < @geometry.batch_size() { return }
     next = found[found.size - 1] + 1
   }
 }
@@ -91,7 +87,7 @@ fn Upload.clear(edit self, first: Block, end: Block) {
 // Each edit counts as a whole block, since that's what is written however little of it changes.
 fn Upload.add(edit self, take change: Edit) {
   @batch.push(change)
-  if @batch.size >= min(max_batch_edits, max_batch_bytes / @geometry.block_size) { @save_batch() }
+  if @batch.size >= @geometry.batch_size() { @save_batch() }
 }
 
 fn Upload.save_batch(edit self) {

@@ -1,16 +1,7 @@
 import server/scenarios { close, power_loss, start, write_bytes }
-import ./client { ask, connect, send, write }
-import ./main
+import ./client { ask, connect, send, with_volume, write }
 
 with scenarios
-
-// Runs a scenario with an empty volume named vm, of three whole blocks and a short one.
-fn with_volume(scenario: fn()) {
-  scenarios.run(main.main, settings: client.settings, () => {
-    expect ask("CREATE vm 1600 512 7 0 0\n") == "OK\n"
-    scenario()
-  })
-}
 
 test "a night is listed only once it's sealed, and then survives a power failure" {
   with_volume(() => {

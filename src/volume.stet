@@ -53,3 +53,16 @@ pub fn Volume.seal(edit self) {
   @points.push(@uploading_day())
   @upload = none
 }
+
+pub fn Volume.check_point(self, day: Day) {
+  if not @points.has(day) { fail Rejection.no_point }
+}
+
+pub fn Volume.check_held_point(self, day: Day) {
+  if not @points.has(day) { fail Rejection.no_held_point }
+}
+
+// The days on which a block can have changed between two points, which may be in either order.
+pub fn Volume.days_between(self, one: Day, other: Day) -> List<Day> {
+  @points.filter(day => min(one, other) < day <= max(one, other))
+}

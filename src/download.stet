@@ -1,0 +1,59 @@
+// Sends the records that turn the point that a client holds into the one that it wants.
+import server/listener { Connection }
+import server/store
+import ./geometry { Block, Geometry }
+import ./history { Day }
+import ./state { database }
+import ./volume { VolumeId }
+
+// With no `held` point, nothing is assumed about the client's disk.
+pub fn send(edit connection: Connection, id: VolumeId, wanted: Day, held: Day?) {
+  volume = database.state().volume(id)
+  volume.check_point(wanted)
+  if held is some(day) { volume.check_held_point(day) }
+
+  var records = Records { geometry: volume.geometry }
+  connection.send("OK {volume.geometry.size}\n")
+  if held is none { records.add_empty(0, volume.geometry.block_count()) }
+
+  var next: Block? = 0
+  while next is some(first) {
+    page = store.read_state(database.state(), state => state.differences(id, wanted, held, first))
+    for difference in page.differences {
+      match difference {
+        :empty(block) => records.add_empty(block, block + 1)
+        :write(block, bytes) => records.add_write(block, bytes)
+      }
+    }
+
+    connection.send(replace(edit records.output, []))
+    next = page.next
+  }
+
+  records.end_empty_run()
+  connection.send(concat([records.output, "END\n"]))
+}
+
+// Formats records, joining a run of empty blocks into one.
+type Records { geometry: Geometry, output: List<u8> = [], empty_run: (Block, Block)? = none }
+
+fn Records.add_empty(edit self, first: Block, end: Block) {
+  if @empty_run is some((run_first, run_end)) and run_end == first {
+    @empty_run = (run_first, end)
+  } else {
+    @end_empty_run()
+    @empty_run = (first, end)
+  }
+}
+
+fn Records.end_empty_run(edit self) {
+  (first, end) = @empty_run.take() else return
+  start = @geometry.start_of(first)
+  @output.extend("EMPTY {start} {@geometry.start_of(end) - start}\n")
+}
+
+fn Records.add_write(edit self, block: Block, bytes: [u8]) {
+  @end_empty_run()
+  @output.extend("WRITE {@geometry.start_of(block)} {bytes.size}\n")
+  @output.extend(bytes)
+}
