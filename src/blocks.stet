@@ -114,6 +114,12 @@ fn Blocks.put(edit self, id: VolumeId, block: Block, history: History, day: Day,
   @replace_history(id, block, history, updated)
 }
 
+// Drops whatever the block has that none of these days needs.
+pub fn Blocks.fold(edit self, id: VolumeId, block: Block, days: [Day]) {
+  history = @history(id, block)
+  @replace_history(id, block, history, history.folded(days))
+}
+
 // Saves the new history, and frees the bytes that only the old one needed.
 fn Blocks.replace_history(edit self, id: VolumeId, block: Block, before: History, after: History) {
   if after == before { return }

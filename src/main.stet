@@ -9,6 +9,8 @@ import server/config
 import server/listener
 import server/saved_state
 import server/saved_state_disk
+import ./holds { Holds, Register }
+import ./housekeeper
 import ./state { database }
 import ./talk
 
@@ -29,6 +31,7 @@ fn run_listener(address: net.Address, tokens: config.Tokens) {
     port => Console.line("listening on {address.line_with_port(port)}"),
     connection => talk.handle_connection(edit connection, tokens),
     talk.send_goodbye,
+    background: housekeeper.run,
   )
   if not has_listened { tasks.quit(1) }
 }
@@ -40,7 +43,8 @@ fn main() {
   options = cli.read<Options>("restore-points")
   tokens = config.tokens_from_env("TOKENS")
   data: Path = options.data?.path() else "data"
-  with saved_state.Store = saved_state_disk.open_in(database, data, store_options) {
+  with saved_state.Store = saved_state_disk.open_in(database, data, store_options),
+      Holds = Register() {
     database.upkeep().run(() => run_listener(options.listen, tokens))
   }
 }

@@ -5,6 +5,7 @@ import server/store
 import ./blocks { Blocks, Difference, Edit }
 import ./geometry { Block }
 import ./history { Day }
+import ./holds { HoldKey }
 import ./rejection { Rejection }
 import ./volume { Volume, VolumeId }
 
@@ -16,9 +17,13 @@ VolumeIndexes is store.Indexes<VolumeId, Volume> {
   fn add_keys(edit self, id: VolumeId, _volume: Volume) { @owner.add(id.owner) }
 }
 
+// What a connection is using a volume for.
+type Use = upload
+
 pub type State {
   volumes: store.Table<VolumeId, Volume, store.InMemory, VolumeIndexes> = store.Table(),
   pub readonly blocks: Blocks = Blocks(),
+  holds: store.Table<HoldKey, Use, store.Unsaved> = store.Table(),
 }
 
 pub State is store.Tables
@@ -31,6 +36,8 @@ pub State is saved_state.Stored {
 
 pub fn State.volume(self, id: VolumeId) -> Volume { @volumes.get(id) else fail Rejection.no_volume }
 
+pub fn State.volume_ids(self) -> List<VolumeId> { @volumes.all().keys() }
+
 pub fn State.create(edit self, id: VolumeId, take volume: Volume) {
   if @volumes.has(id) { fail Rejection.exists }
   if @volumes.count_by(it => it.owner, id.owner) >= max_volumes_per_owner {
@@ -42,10 +49,17 @@ pub fn State.create(edit self, id: VolumeId, take volume: Volume) {
 
 // ## Uploads
 
-pub fn State.begin_upload(edit self, id: VolumeId, day: Day, base: Day?, now: Moment) {
+// Returns false if an abandoned night is still being swept away. Each call does some of that.
+pub fn State.begin_upload(edit self, hold: HoldKey, day: Day, base: Day?, now: Moment) -> Bool {
+  id = hold.0
+  _ = @tidy(id)
   var volume = @volume(id)
+  if volume.has_abandoned_night() { return false }
+
   volume.begin(day, base, today: time.date(now).day_number())
   @volumes.put(id, volume)
+  @holds.insert(hold, :upload)
+  true
 }
 
 pub fn State.apply(edit self, id: VolumeId, edits: [Edit]) {
@@ -55,7 +69,9 @@ pub fn State.apply(edit self, id: VolumeId, edits: [Edit]) {
   }
 }
 
-pub fn State.seal(edit self, id: VolumeId) {
+pub fn State.seal(edit self, hold: HoldKey) {
+  id = hold.0
+  @holds.remove(hold)
   var volume = @volume(id)
   volume.seal()
   @volumes.put(id, volume)
@@ -76,6 +92,44 @@ pub fn State.differences(self, id: VolumeId, wanted: Day, held: Day?, first: Blo
 
   Page {
     differences: candidates.filter_map(block => @blocks.difference(id, block, wanted, held)),
-    next: if candidates.size < limit { none } else { candidates[limit - 1] + 1 },
+    next: next_page(candidates, limit),
   }
+}
+
+fn next_page(page: [Block], limit: Size) -> Block? {
+  if page.size < limit { none } else { page[limit - 1] + 1 }
+}
+
+// ## Housekeeping
+
+pub fn State.release(edit self, ended: [HoldKey]) {
+  for hold in ended { @holds.remove(hold) }
+}
+
+pub fn State.has_sweeps(self, id: VolumeId) -> Bool {
+  @volumes.get(id) is some(volume) and not volume.sweeps.is_empty()
+}
+
+// Abandons a night that nobody is uploading, and does one batch of sweeping. A request for a volume
+// that doesn't exist leads here too. Returns the day whose sweep this finished, if any.
+pub fn State.tidy(edit self, id: VolumeId) -> Day? {
+  before = try @volumes.get(id)
+  var volume = before
+  if not @holds.all().under(id).values().has(:upload) { volume.abandon() }
+
+  finished = @sweep_batch(id, edit volume)
+  if volume != before { @volumes.put(id, volume) }
+  finished
+}
+
+fn State.sweep_batch(edit self, id: VolumeId, edit volume: Volume) -> Day? {
+  sweep = try volume.sweeps.first()
+  limit = volume.geometry.batch_size()
+  batch = @blocks.changed_on(id, [sweep.day], sweep.next, limit)
+  kept = volume.kept_days()
+  for block in batch { @blocks.fold(id, block, kept) }
+
+  next = next_page(batch, limit)
+  volume.advance_sweep(next)
+  if next is none { sweep.day } else { none }
 }

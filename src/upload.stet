@@ -6,16 +6,29 @@ import server/store
 import ./blocks { Edit }
 import ./geometry { Block, Geometry, Offset }
 import ./history { Day }
+import ./holds { Hold, Holds }
 import ./protocol { max_line_size }
 import ./rejection { Rejection }
 import ./state { database }
 import ./volume { VolumeId }
 
-pub type Upload { id: VolumeId, geometry: Geometry, batch: List<Edit> = [] }
+pub unique type Upload { hold: Hold, geometry: Geometry, batch: List<Edit> = [] }
 
+// The night is abandoned if the Upload is dropped before it's sealed.
 pub fn begin(id: VolumeId, day: Day, base: Day?) -> Upload {
-  database.change(rules.no_caller(), (state, tx) => state.begin_upload(id, day, base, tx.now))
-  Upload { id, geometry: database.state().volume(id).geometry }
+  hold = Hold(id)
+
+  // A client that has just lost its connection shouldn't have to wait for the housekeeper.
+  ended = Holds.ended()
+  var has_begun = false
+  while not has_begun {
+    has_begun = database.change(rules.no_caller(), (state, tx) => {
+      state.release(ended)
+      state.begin_upload(hold.key, day, base, tx.now)
+    })
+  }
+
+  Upload { hold, geometry: database.state().volume(id).geometry }
 }
 
 // Reads the night's edits, and returns once it's sealed and on disk.
@@ -30,7 +43,7 @@ pub fn Upload.receive(edit self, edit connection: Connection) {
   }
 
   @save_batch()
-  database.change(rules.no_caller(), (state, _) => state.seal(@id))
+  database.change(rules.no_caller(), (state, _) => state.seal(@hold.key))
 }
 
 fn Upload.end_of(self, start: Offset, length: Offset) -> Offset {
@@ -75,7 +88,7 @@ fn Upload.clear(edit self, first: Block, end: Block) {
   loop {
     found = store.read_state(
       database.state(),
-      state => state.blocks.in_use(@id, next, end, @geometry.batch_size()),
+      state => state.blocks.in_use(@hold.key.0, next, end, @geometry.batch_size()),
     )
     for block in found { @add(:clear(block)) }
 
@@ -92,6 +105,6 @@ fn Upload.add(edit self, take change: Edit) {
 
 fn Upload.save_batch(edit self) {
   if @batch.is_empty() { return }
-  database.change(rules.no_caller(), (state, _) => state.apply(@id, @batch))
+  database.change(rules.no_caller(), (state, _) => state.apply(@hold.key.0, @batch))
   @batch.clear()
 }

@@ -1,3 +1,4 @@
+import tasks
 import server/scenarios { close, power_loss, start, write_bytes }
 import ./client { ask, connect, send, with_volume, write }
 
@@ -61,5 +62,16 @@ test "a night whose connection is lost partway through a write isn't listed" {
     expect send("a", "BEGIN vm 2020-01-01\nWRITE 0 100\nSEAL\n") == "OK\n"
     close("a")
     expect ask("LIST vm\n") == "OK 1600 512\n"
+  })
+}
+
+test "when two clients begin a night at once, only one gets the volume" {
+  with_volume(() => {
+    for name in ["a", "b"] { connect(name) }
+    replies = simulate(only: [], () => tasks.map(["a", "b"], name => send(name, client.begin(1))))
+    expect replies.sorted() == ["ERR busy\n", "OK\n"]
+
+    // The loser's connection has ended, which mustn't abandon the winner's night.
+    expect send(if replies[0] == "OK\n" { "a" } else { "b" }, "SEAL\n") == "OK\n"
   })
 }

@@ -1,6 +1,6 @@
 // One volume: its restore points, and the night that is being uploaded.
 import server/store
-import ./geometry { Geometry }
+import ./geometry { Block, Geometry }
 import ./history { Day }
 import ./rejection { Rejection }
 import ./retention { Policy }
@@ -13,23 +13,28 @@ pub type Name = Text where 1 <= it.size <= 64 and it.bytes.all(c => name_charact
 // Every stored key begins with this, so one owner's requests can't reach another's rows.
 pub data VolumeId is Ordered { owner: Text, name: Name }
 
+// The job of folding every block that has a version on `day`. Those before `next` are done.
+pub data Sweep { day: Day, next: Block = 0 }
+
 pub type Volume {
   pub readonly geometry: Geometry,
   pub readonly policy: Policy,
-  pub readonly points: List<Day> = [],  // The nights that can be restored, oldest first.
-  pub readonly upload: Day? = none,     // The night that has begun and isn't sealed.
+  pub readonly points: List<Day> = [],    // The nights that can be restored, oldest first.
+  pub readonly upload: Day? = none,       // The night that has begun and isn't sealed.
+  pub readonly sweeps: List<Sweep> = [],  // The unfinished ones, in the order they will run.
 }
   claim every i in 1..@points.size { @points[i - 1] < @points[i] }
 
   // **An unsealed night is later than every point,** so it isn't one and its edits can't reach one.
   claim if @upload is some(day) { @points.all(point => point < day) }
 
-pub Volume is store.Row
+pub Volume is store.Row, Equal
 
 pub fn Volume.new(geometry: Geometry, policy: Policy) -> Volume { Volume { geometry, policy } }
 
 // Starts a night. `base` is the point that the client's changes are relative to.
 pub fn Volume.begin(edit self, day: Day, base: Day?, today: Day) {
+  require not @has_abandoned_night()
   claim @points == old @points
   claim if succeeds {
     old @upload is none and @upload == day and base == @points.last()
@@ -52,6 +57,28 @@ pub fn Volume.seal(edit self) {
 
   @points.push(@uploading_day())
   @upload = none
+}
+
+// Gives up the night that was being uploaded. Its sweep goes first, as the next night waits for it.
+pub fn Volume.abandon(edit self) {
+  claim @points == old @points and @upload is none
+
+  if @upload.take() is some(day) { @sweeps.insert(0, Sweep { day }) }
+}
+
+// While this is true, some blocks have versions that would show through in a later night.
+pub fn Volume.has_abandoned_night(self) -> Bool {
+  @sweeps.any(sweep => @points.all(point => point < sweep.day))
+}
+
+// The days whose contents a sweep has to preserve.
+pub fn Volume.kept_days(self) -> List<Day> {
+  if @upload is some(day) { @points + [day] } else { @points }
+}
+
+// Records how far the first sweep has got. It's finished if there's no next block.
+pub fn Volume.advance_sweep(edit self, next: Block?) {
+  if next is some(block) { @sweeps[0].next = block } else { _ = @sweeps.remove(0) }
 }
 
 pub fn Volume.check_point(self, day: Day) {

@@ -1,0 +1,51 @@
+// Tidies volumes in the background. A volume is looked at when a hold on it ends, and at startup,
+// which ends every hold.
+import tasks
+import time
+import server/rules
+import server/saved_state { Tx }
+import ./volume { VolumeId }
+import ./holds { hold_ended, Holds }
+import ./state { database, State }
+
+const retry_delay = 5s
+
+pub fn run() {
+  var pending = Set.of(database.state().volume_ids())
+  while not tasks.is_canceled() {
+    if pending.is_empty() { _ = hold_ended.wait_until(forever, () => Holds.has_ended()) }
+
+    ended = Holds.ended()
+    if not ended.is_empty() and attempt((state, _) => state.release(ended)) {
+      Holds.forget(ended)
+      for (id, _) in ended { pending.add(id) }
+    }
+
+    // Volumes take turns, so a large one doesn't hold up the rest.
+    for id in pending.keys() {
+      if attempt((state, tx) => tidy(edit state, edit tx, id))
+          and not database.state().has_sweeps(id) {
+        pending.swap_remove(id)
+      }
+    }
+  }
+}
+
+fn tidy(edit state: State, edit tx: Tx, id: VolumeId) {
+  day = state.tidy(id) else return
+  tx.log_after_commit("swept {time.Date.from_day_number(day)} of {id.owner}'s {id.name}")
+}
+
+// Returns whether the change was saved. If it wasn't, this pauses first, since it will be retried.
+fn attempt(step: fn(edit State, edit Tx)) -> Bool {
+  tasks.isolated(() => database.change(rules.no_caller(), (state, tx) => {
+    tx.allow_when_full()  // Tidying is how room is made.
+    step(edit state, edit tx)
+  })) catch e {
+    if not tasks.is_canceled() { Log.line("can't tidy the volumes: {e}") }
+    _ = tasks.sleep(retry_delay)
+    return false
+  }
+
+  true
+}

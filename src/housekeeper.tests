@@ -1,0 +1,57 @@
+import server/scenarios {
+  becomes_true, close, kill, set_disk_fault, start, checkpoint, count_writes_containing, wait,
+}
+import ./client { ask, begin, connect, send, upload, with_volume, write }
+
+with scenarios
+
+// More blocks than fit in a batch, so that part of an unsealed night reaches the store.
+const disk_size = 600 * 512
+const layout = "{disk_size} 512 7 0 0"
+
+// Seals one block, and then leaves the second night unsealed on the connection "a".
+fn half_upload() {
+  upload(1, [write(0, "a".repeat(512))])
+  connect("a")
+  expect send("a", begin(2) + write(0, "x".repeat(disk_size))) == "OK\n"
+  expect becomes_true(5s, () => count_writes_containing("x".repeat(512)) > 0)
+}
+
+test "none of a half-uploaded night shows up in a later one" {
+  with_volume(layout, () => {
+    half_upload()
+    if each(true, false) {
+      close("a")
+    } else {
+      kill()
+      start([])
+    }
+
+    day = client.date(each(2, 3))
+    expect ask("BEGIN vm {day} 2020-01-01\nSEAL\n") == "OK\nOK\n"
+    expect ask("RESTORE vm {day}\n")
+      == "OK {disk_size}\nEMPTY 0 {disk_size}\n{write(0, "a".repeat(512))}END\n"
+  })
+}
+
+test "a half-uploaded night's space is freed, even if the disk was failing when it ended" {
+  with_volume(layout, () => {
+    half_upload()
+    since = checkpoint()
+    set_disk_fault(:full)
+    close("a")
+    wait(20s)
+    set_disk_fault(:ok)
+    expect becomes_true(1m, () => since.was_logged("swept 2020-01-02"))
+  })
+}
+
+test "a night that a crash interrupted is freed at startup" {
+  with_volume(layout, () => {
+    half_upload()
+    kill()
+    since = checkpoint()
+    start([])
+    expect becomes_true(5s, () => since.was_logged("swept 2020-01-02"))
+  })
+}
