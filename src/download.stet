@@ -1,24 +1,32 @@
 // Sends the records that turn the point that a client holds into the one that it wants.
 import server/listener { Connection }
+import server/rules
 import server/store
 import ./geometry { Block, Geometry }
 import ./history { Day }
+import ./holds { Hold }
 import ./state { database }
 import ./volume { VolumeId }
 
 // With no `held` point, nothing is assumed about the client's disk.
 pub fn send(edit connection: Connection, id: VolumeId, wanted: Day, held: Day?) {
-  volume = database.state().volume(id)
-  volume.check_point(wanted)
-  if held is some(day) { volume.check_held_point(day) }
+  hold = Hold(id)
+  database.change(rules.no_caller(), (state, tx) => {
+    tx.allow_when_full()  // A hold isn't saved, and a full disk mustn't stop a restore.
+    state.begin_download(hold.key, wanted, held)
+  })
 
+  volume = database.state().volume(id)
   var records = Records { geometry: volume.geometry }
   connection.send("OK {volume.geometry.size}\n")
   if held is none { records.add_empty(0, volume.geometry.block_count()) }
 
   var next: Block? = 0
   while next is some(first) {
-    page = store.read_state(database.state(), state => state.differences(id, wanted, held, first))
+    page = store.read_state(
+      database.state(),
+      state => state.differences(hold.key.0, wanted, held, first),
+    )
     for difference in page.differences {
       match difference {
         :empty(block) => records.add_empty(block, block + 1)

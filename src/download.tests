@@ -1,4 +1,5 @@
-import server/scenarios
+import net
+import server/scenarios { becomes_true, kill, set_disk_fault, start }
 import ./client { ask, connect, upload, with_volume, write }
 
 with scenarios
@@ -55,5 +56,75 @@ test "only a sealed point of the owner's can be wanted or held" {
 
     connect("bob", owner: "bob")
     expect client.send("bob", "RESTORE vm 2020-01-01\n") == "ERR no_volume\n"
+  })
+}
+
+test "an expired point can't be restored, and its neighbor still has its blocks" {
+  with_volume("1600 512 2 0 0", () => {
+    upload(1, [write(0, "a".repeat(1_536))])
+    upload(2, [write(0, block_of("b")), "EMPTY 512 512\n"])
+    for night in 3..=4 { upload(night, []) }
+
+    expect ask("LIST vm\n") == "OK 1600 512 2020-01-03 2020-01-04\n"
+    expect ask("RESTORE vm 2020-01-02\n") == "ERR no_point\n"
+    expect ask("RESTORE vm 2020-01-04 2020-01-01\n") == "ERR no_held_point\n"
+    expect ask("RESTORE vm 2020-01-03\n")
+      == reply(["EMPTY 0 1600\n", write(0, block_of("b")), write(1_024, block_of("a"))])
+  })
+}
+
+test "a full disk doesn't stop a restore" {
+  with_volume(() => {
+    upload(1, [write(0, block_of("a"))])
+    set_disk_fault(:full)
+    expect ask(client.begin(2)) == "ERR full\n"
+    expect ask("RESTORE vm 2020-01-01\n") == reply(["EMPTY 0 1600\n", write(0, block_of("a"))])
+    set_disk_fault(:ok)
+  })
+}
+
+// This takes two pages, and the first is more than the network will buffer.
+const large_size = 520 * 512
+
+// Starts restoring night 2 from night 1 on a connection that doesn't read. Both expire.
+fn expire_during_download() -> net.Conn {
+  for night in 1..=2 { upload(night, [write(0, "{night}".repeat(large_size))]) }
+  slow = net.connect("127.0.0.1", scenarios.port)
+  slow.add("AUTH token-that-ann-has\nRESTORE vm 2020-01-02 2020-01-01\n".bytes)
+  for night in 3..=5 { upload(night, ["EMPTY 0 {large_size}\n"]) }
+
+  expect ask("LIST vm\n") == "OK {large_size} 512 2020-01-01 2020-01-02 2020-01-04 2020-01-05\n"
+  slow
+}
+
+fn has_only_the_newest_points() -> Bool {
+  ask("LIST vm\n") == "OK {large_size} 512 2020-01-04 2020-01-05\n"
+}
+
+test "a download's points outlive their policy until it's complete" {
+  with_volume("{large_size} 512 2 0 0", () => {
+    slow = expire_during_download()
+    var received = List<u8>()
+    while not received.ends_with("END\n") { received.extend(slow.next() else panic("cut off")) }
+
+    records = List.filled_by(520, block => write(block * 512, block_of("2"))).join("")
+    expect received == "OK\nOK {large_size}\n{records}END\n"
+    expect has_only_the_newest_points()
+  })
+}
+
+test "a download that's cut off doesn't keep its points for ever" {
+  with_volume("{large_size} 512 2 0 0", () => {
+    slow = expire_during_download()
+    match each("disconnect", "stall", "crash") {
+      "disconnect" => _ = take slow
+      "stall" => scenarios.wait(2m)
+      else => {
+        kill()
+        start([])
+      }
+    }
+
+    expect becomes_true(5s, has_only_the_newest_points)
   })
 }

@@ -18,7 +18,7 @@ VolumeIndexes is store.Indexes<VolumeId, Volume> {
 }
 
 // What a connection is using a volume for.
-type Use = upload
+type Use = upload | download(points: List<Day>)
 
 pub type State {
   volumes: store.Table<VolumeId, Volume, store.InMemory, VolumeIndexes> = store.Table(),
@@ -74,10 +74,28 @@ pub fn State.seal(edit self, hold: HoldKey) {
   @holds.remove(hold)
   var volume = @volume(id)
   volume.seal()
+  volume.thin(@downloading(id))
   @volumes.put(id, volume)
 }
 
 // ## Downloads
+
+// Keeps both points until the hold is released, since the differences are worked out a page at a
+// time.
+pub fn State.begin_download(edit self, hold: HoldKey, wanted: Day, held: Day?) {
+  volume = @volume(hold.0)
+  if not volume.points.has(wanted) { fail Rejection.no_point }
+  if held is some(day) and not volume.points.has(day) { fail Rejection.no_held_point }
+  @holds.insert(hold, :download([wanted, held else wanted]))
+}
+
+// The points that downloads are using.
+fn State.downloading(self, id: VolumeId) -> List<Day> {
+  @holds.all().under(id).values().flat_map(use => match use {
+    :upload => List<Day>()
+    :download(points) => points
+  })
+}
 
 // `next` is the block that the following page starts from, if there may be more.
 pub data Page { differences: List<Difference>, next: Block? }
@@ -110,12 +128,14 @@ pub fn State.has_sweeps(self, id: VolumeId) -> Bool {
   @volumes.get(id) is some(volume) and not volume.sweeps.is_empty()
 }
 
-// Abandons a night that nobody is uploading, and does one batch of sweeping. A request for a volume
-// that doesn't exist leads here too. Returns the day whose sweep this finished, if any.
+// Abandons a night that nobody is uploading, thins the points that downloads no longer need, and
+// does one batch of sweeping. Returns the day whose sweep that finished, if any. A request for a
+// volume that doesn't exist leads here too.
 pub fn State.tidy(edit self, id: VolumeId) -> Day? {
   before = try @volumes.get(id)
   var volume = before
   if not @holds.all().under(id).values().has(:upload) { volume.abandon() }
+  volume.thin(@downloading(id))
 
   finished = @sweep_batch(id, edit volume)
   if volume != before { @volumes.put(id, volume) }

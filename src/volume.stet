@@ -66,6 +66,34 @@ pub fn Volume.abandon(edit self) {
   if @upload.take() is some(day) { @sweeps.insert(0, Sweep { day }) }
 }
 
+// Removes the points that neither the policy nor a download needs. That changes no block: their
+// versions show through in the next point until a sweep folds them into it.
+pub fn Volume.thin(edit self, downloading: [Day]) {
+  // **A point that's being downloaded stays,** and so do the newest ones.
+  claim every day in downloading {
+    if (old @points).has(day) { @points.has(day) }
+  }
+
+  claim every i, day in old @points {
+    if i >= old @points.size - @policy.daily { @points.has(day) }
+  }
+
+  // Thinning never makes a point.
+  claim every day in @points { (old @points).has(day) }
+  claim @upload == old @upload
+
+  kept = @policy.kept(@points) + downloading
+  (staying, expired) =
+    (@points.filter(day => kept.has(day)), @points.filter(day => not kept.has(day)))
+  for day in expired {
+    // The oldest point has a version of nearly every block, and most are still needed. The rest
+    // are hidden by later versions, so it's enough to sweep those.
+    @sweeps.push(Sweep { day: if day == @points[0] { staying[0] } else { day } })
+  }
+
+  @points = staying
+}
+
 // While this is true, some blocks have versions that would show through in a later night.
 pub fn Volume.has_abandoned_night(self) -> Bool {
   @sweeps.any(sweep => @points.all(point => point < sweep.day))
@@ -81,15 +109,9 @@ pub fn Volume.advance_sweep(edit self, next: Block?) {
   if next is some(block) { @sweeps[0].next = block } else { _ = @sweeps.remove(0) }
 }
 
-pub fn Volume.check_point(self, day: Day) {
-  if not @points.has(day) { fail Rejection.no_point }
-}
-
-pub fn Volume.check_held_point(self, day: Day) {
-  if not @points.has(day) { fail Rejection.no_held_point }
-}
-
-// The days on which a block can have changed between two points, which may be in either order.
+// The days on which a block can have changed between two points, which may be in either order. An
+// expired day counts until it has been swept.
 pub fn Volume.days_between(self, one: Day, other: Day) -> List<Day> {
-  @points.filter(day => min(one, other) < day <= max(one, other))
+  days = @points + @sweeps.map(sweep => sweep.day)
+  days.filter(day => min(one, other) < day <= max(one, other))
 }

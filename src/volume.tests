@@ -7,3 +7,21 @@ test "a night may be dated tomorrow, for clients east of UTC, but no later" {
   expect volume.begin(12, none, today: 10) fails :future
   volume.begin(11, none, today: 10)
 }
+
+fn volume_with(points: [Day]) -> Volume {
+  var volume = new_volume()
+  for day in points {
+    volume.begin(day, volume.points.last(), today: day)
+    volume.seal()
+  }
+
+  volume
+}
+
+test "an expired day is swept, but the oldest point's blocks aren't all visited" {
+  var volume = volume_with([1, 2, 3, 4, 5, 6])
+  volume.thin(downloading: [2])
+  expect volume.points == [2, 5, 6]
+  expect volume.sweeps.map(sweep => sweep.day) == [2, 3, 4]
+  expect volume.days_between(5, 2).sorted() == [3, 4, 5]
+}
