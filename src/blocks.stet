@@ -136,3 +136,6 @@ fn Blocks.replace_history(edit self, id: VolumeId, block: Block, before: History
     @histories.put((id, block), after)
   }
 }
+
+// How many different contents the blocks of all volumes have.
+pub fn Blocks.stored_count(self) -> Size { @contents.size() }

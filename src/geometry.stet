@@ -21,7 +21,9 @@ pub fn Geometry.size_of(self, block: Block) -> Size { @start_of(block + 1) - @st
 
 // A batch is held in memory, and other clients' changes wait while one is applied.
 pub const max_batch_bytes = 4 << 20
-const max_batch_blocks = 512
+pub const max_batch_blocks = 512
 
-// How many blocks to read or write in one go.
-pub fn Geometry.batch_size(self) -> Size { min(max_batch_blocks, max_batch_bytes / @block_size) }
+// How many blocks to read or write in one go. Tests lower `max_blocks`, to page a small disk.
+pub fn Geometry.batch_size(self, max_blocks: Size = max_batch_blocks) -> Size {
+  min(max_blocks, max_batch_bytes / @block_size)
+}

@@ -3,7 +3,7 @@ import time
 import server/saved_state
 import server/store
 import ./blocks { Blocks, Difference, Edit }
-import ./geometry { Block }
+import ./geometry { Block, max_batch_blocks }
 import ./history { Day }
 import ./holds { HoldKey }
 import ./rejection { Rejection }
@@ -100,9 +100,16 @@ fn State.downloading(self, id: VolumeId) -> List<Day> {
 // `next` is the block that the following page starts from, if there may be more.
 pub data Page { differences: List<Difference>, next: Block? }
 
-pub fn State.differences(self, id: VolumeId, wanted: Day, held: Day?, first: Block) -> Page {
+pub fn State.differences(
+  self,
+  id: VolumeId,
+  wanted: Day,
+  held: Day?,
+  first: Block,
+  max_blocks: Size = max_batch_blocks,
+) -> Page {
   volume = @volume(id)
-  limit = volume.geometry.batch_size()
+  limit = volume.geometry.batch_size(max_blocks)
   candidates = match held {
     none => @blocks.in_use(id, first, volume.geometry.block_count(), limit)
     some(day) => @blocks.changed_on(id, volume.days_between(day, wanted), first, limit)
@@ -131,20 +138,20 @@ pub fn State.has_sweeps(self, id: VolumeId) -> Bool {
 // Abandons a night that nobody is uploading, thins the points that downloads no longer need, and
 // does one batch of sweeping. Returns the day whose sweep that finished, if any. A request for a
 // volume that doesn't exist leads here too.
-pub fn State.tidy(edit self, id: VolumeId) -> Day? {
+pub fn State.tidy(edit self, id: VolumeId, max_blocks: Size = max_batch_blocks) -> Day? {
   before = try @volumes.get(id)
   var volume = before
   if not @holds.all().under(id).values().has(:upload) { volume.abandon() }
   volume.thin(@downloading(id))
 
-  finished = @sweep_batch(id, edit volume)
+  finished = @sweep_batch(id, edit volume, max_blocks)
   if volume != before { @volumes.put(id, volume) }
   finished
 }
 
-fn State.sweep_batch(edit self, id: VolumeId, edit volume: Volume) -> Day? {
+fn State.sweep_batch(edit self, id: VolumeId, edit volume: Volume, max_blocks: Size) -> Day? {
   sweep = try volume.sweeps.first()
-  limit = volume.geometry.batch_size()
+  limit = volume.geometry.batch_size(max_blocks)
   batch = @blocks.changed_on(id, [sweep.day], sweep.next, limit)
   kept = volume.kept_days()
   for block in batch { @blocks.fold(id, block, kept) }

@@ -1,4 +1,5 @@
 // These tests call the State's methods directly, with no store and no server.
+import random
 import ./geometry { Geometry }
 import ./retention { Policy }
 
@@ -14,4 +15,130 @@ test "an owner's quota of volumes doesn't affect other owners" {
 
   expect state.create(VolumeId { owner: "ann", name: "vm" }, small_volume()) fails :too_many
   state.create(VolumeId { owner: "anna", name: "vm" }, small_volume())
+}
+
+// ## A model
+// It keeps a whole disk for each night, with one number for each block. Zero is an empty block.
+
+const block_count = 5
+const page_size = 2  // Downloads and sweeps take several steps, so other steps can come between.
+
+type ModelDisk = [u8; block_count]
+
+data Download { hold: HoldKey, wanted: Day, held: Day?, disk: ModelDisk, next: Block = 0 }
+
+type World {
+  state: State = State {},
+  nights: Map<Day, ModelDisk> = Map(),
+  upload: (HoldKey, Day, ModelDisk)? = none,
+  downloads: List<Download> = [],
+  holds_taken: Int = 0,
+}
+
+fn vm() -> VolumeId { VolumeId { owner: "ann", name: "vm" } }
+
+fn World.points(self) -> List<Day> { @state.volume(vm()).points }
+
+fn World.new_hold(edit self) -> HoldKey {
+  @holds_taken += 1
+  (vm(), @holds_taken)
+}
+
+fn World.begin(edit self, gap: Int) {
+  base = @nights.keys().last()
+  (hold, day) = (@new_hold(), Day((base else 0) + gap))
+  if @state.begin_upload(hold, day, base, now: Moment.from_seconds(day * 86_400)) {
+    @upload = (hold, day, if base is some(newest) { @nights[newest] } else { [0; block_count] })
+  }
+}
+
+fn World.write(edit self, block: Block, byte: u8) {
+  edit night = @upload else return
+  night.2[block] = byte
+  @state.apply(vm(), [if byte == 0 { :clear(block) } else { :write(block, 7, [byte]) }])
+}
+
+fn World.end_upload(edit self, is_sealed: Bool) {
+  (hold, day, disk) = @upload.take() else return
+  if is_sealed {
+    @state.seal(hold)
+    @nights[day] = disk
+  }
+
+  @state.release([hold])
+}
+
+fn World.begin_download(edit self, wanted: Day, held: Day?) {
+  hold = @new_hold()
+  @state.begin_download(hold, wanted, held)
+  disk = if held is some(day) { @nights[day] } else { [0; block_count] }
+  @downloads.push(Download { hold, wanted, held, disk })
+}
+
+fn World.download_page(edit self, index: Size) {
+  var download = @downloads.remove(index)
+  expect @points().has(download.wanted) and @points().has(download.held else download.wanted)
+
+  page = @state.differences(vm(), download.wanted, download.held, download.next, page_size)
+  for difference in page.differences {
+    (block, byte) = match difference {
+      :write(block, bytes) => (block, bytes[7])
+      :empty(block) => (block, u8(0))
+    }
+
+    expect download.disk[block] != byte  // Only a block that differs is sent.
+    download.disk[block] = byte
+  }
+
+  if page.next is some(next) { return @downloads.push(Download { ..download, next }) }
+  expect download.disk == @nights[download.wanted]
+  @state.release([download.hold])
+}
+
+fn World.take_random_step(edit self, edit rng: random.Rng) {
+  points = @points()
+  match rng.below(12) {
+    0..=6 if @upload is none => @begin(gap: 1 + rng.below(6))
+    0..=3 => @write(rng.below(block_count), u8(rng.below(4)))
+    4..=6 => @end_upload(is_sealed: rng.below(4) > 0)
+    7 | 8 => _ = @state.tidy(vm(), page_size)
+    9 => if rng.choice(points) is some(wanted) {
+      @begin_download(wanted, points.get(rng.below(points.size + 1)))
+    }
+    else => if not @downloads.is_empty() { @download_page(rng.below(@downloads.size)) }
+  }
+}
+
+fn World.finish_everything(edit self) {
+  @end_upload(is_sealed: false)
+  while not @downloads.is_empty() { @download_page(0) }
+  _ = @state.tidy(vm(), page_size)
+  while @state.has_sweeps(vm()) { _ = @state.tidy(vm(), page_size) }
+}
+
+test "uploads, downloads and sweeps agree with a model, however they interleave" (seed: u64) {
+  var world = World {}, rng = random.new(seed)
+  policy = Policy { daily: 1 + rng.below(3), weekly: rng.below(3), monthly: rng.below(3) }
+  world.state.create(vm(), Volume(Geometry { size: block_count * 512, block_size: 512 }, policy))
+  for _ in 0..200 { world.take_random_step(edit rng) }
+
+  points = world.points()
+  for wanted in points {
+    world.begin_download(wanted, none)
+    for held in points { world.begin_download(wanted, held) }
+  }
+
+  // Once all is quiet, nothing is stored but what the policy's points need.
+  world.finish_everything()
+  kept = Set.of(policy.kept(world.nights.keys()))
+  expect Set.of(world.points()) == kept
+
+  var needed = Set<(Int, u8)>()
+  for day in kept {
+    for block, byte in world.nights[day] {
+      if byte != 0 { needed.add((block, byte)) }
+    }
+  }
+
+  expect world.state.blocks.stored_count() == needed.size
 }
