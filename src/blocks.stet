@@ -139,3 +139,19 @@ fn Blocks.replace_history(edit self, id: VolumeId, block: Block, before: History
 
 // How many different contents the blocks of all volumes have.
 pub fn Blocks.stored_count(self) -> Size { @contents.size() }
+
+// ## Rules
+// These compare the tables with how they were `before` the current change.
+
+pub fn Blocks.are_unchanged_on(self, before: Blocks, days_of: fn(VolumeId) -> List<Day>) -> Bool {
+  @histories.all_changes(before.histories, (key, old_row, new_row) => {
+    (was, now) = (old_row else History(), new_row else History())
+    days_of(key.0).all(day => now.content_on(day) == was.content_on(day))
+  })
+}
+
+pub fn Blocks.lost_no_bytes(self, before: Blocks) -> Bool {
+  @contents.all_changes(before.contents, (key, _, new_row) => {
+    new_row is not none or not @history(key.0, key.1).holds(:stored(key.2))
+  })
+}

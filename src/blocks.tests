@@ -72,3 +72,12 @@ test "folding frees the bytes that no kept day has" {
   blocks.fold(vm(), 0, [])
   expect blocks.histories.size() == 0 and blocks.contents.size() == 0
 }
+
+test "the rules notice the loss of bytes that a history refers to" {
+  var before = Blocks()
+  before.fill(1, 0, 'a')
+
+  var after = copy before
+  after.contents.remove((vm(), 0, sha256.sha256(List.filled(512, u8('a')))))
+  expect not after.lost_no_bytes(before)
+}

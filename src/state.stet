@@ -31,10 +31,26 @@ pub State is store.Tables
 pub const database = saved_state.Database<State>.new()
 
 pub State is saved_state.Stored {
-  fn rules(_before: State, _after: State, edit _tx: saved_state.Tx) {}
+  // This runs after every change, and nothing is saved if a rule is broken.
+  fn rules(before: State, after: State, edit tx: saved_state.Tx) {
+    points_are_fixed = after.blocks.are_unchanged_on(before.blocks, id => after.points(id))
+    tx.guard_rule("a restore point's blocks never change", points_are_fixed)
+    tx.guard_rule(
+      "bytes that a block needs are never freed",
+      after.blocks.lost_no_bytes(before.blocks),
+    )
+
+    downloads_are_kept = after.volumes.all_changes(before.volumes, (id, _, _) => {
+      after.downloading(id).all(day => after.points(id).has(day))
+    })
+
+    tx.guard_rule("a point that's being downloaded is never removed", downloads_are_kept)
+  }
 }
 
 pub fn State.volume(self, id: VolumeId) -> Volume { @volumes.get(id) else fail Rejection.no_volume }
+
+fn State.points(self, id: VolumeId) -> List<Day> { @volumes.get(id)?.points else [] }
 
 pub fn State.volume_ids(self) -> List<VolumeId> { @volumes.all().keys() }
 

@@ -17,6 +17,38 @@ test "an owner's quota of volumes doesn't affect other owners" {
   state.create(VolumeId { owner: "anna", name: "vm" }, small_volume())
 }
 
+// ## The rules
+// These tests break each rule on purpose, which the requests never do.
+
+// Returns whether the rules allow this edit, when days 1 to 3 are sealed and 1 is being downloaded.
+fn is_allowed(make_edit: fn(edit State) fails Rejection) -> Bool {
+  var world = World {}
+  world.state.create(vm(), small_volume())
+  for byte in [u8(1), 2, 3] {
+    world.begin(gap: 1)
+    world.write(0, byte)
+    world.end_upload(is_sealed: true)
+    if byte == 1 { world.begin_download(1, none) }
+  }
+
+  var after = copy world.state, tx = saved_state.fake_tx("", Moment.epoch())
+  make_edit(edit after)
+  saved_state.run_rules(world.state, after, edit tx)
+  tx.broken_rule is none
+}
+
+test "a sealed point's blocks can't be edited or folded away" {
+  geometry = small_volume().geometry
+  expect is_allowed(state => state.blocks.apply(vm(), geometry, 4, :clear(0)))
+  expect not is_allowed(state => state.blocks.apply(vm(), geometry, 3, :clear(0)))
+  expect not is_allowed(state => state.blocks.fold(vm(), 0, [1, 3]))
+}
+
+test "a point that's being downloaded can't be removed" {
+  expect is_allowed(state => { _ = state.volumes.update(vm(), volume => volume.thin([1])) })
+  expect not is_allowed(state => { _ = state.volumes.update(vm(), volume => volume.thin([])) })
+}
+
 // ## A model
 // It keeps a whole disk for each night, with one number for each block. Zero is an empty block.
 
