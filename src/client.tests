@@ -52,3 +52,24 @@ pub fn begin(night: Int) -> Text {
 pub fn upload(night: Int, records: [Text]) {
   expect ask("{begin(night)}{records.join("")}SEAL\n") == "OK\nOK\n"
 }
+
+// Restores a night of vm onto `disk`, which has the night `held` if that's given.
+pub fn restore(night: Int, held: Int?, take disk: List<u8>) -> List<u8> {
+  held_date = held.map(other => " {date(other)}") else ""
+  reply = ask("RESTORE vm {date(night)}{held_date}\n")
+  var rest = reply.strip_prefix("OK {disk.size}\n") else panic("the reply is {reply}")
+  while rest != "END\n" {
+    (line, after) = rest.cut('\n')
+    rest = after else panic("the reply is cut off")
+    [kind, first, second] = line.words().list() else panic("{line} isn't a record")
+    (start, length) =
+      (first.to_int() else panic("no start"), second.to_int() else panic("no length"))
+    for i in 0..length {
+      disk[start + i] = if kind == "WRITE" { rest[i] } else { 0 }
+    }
+
+    if kind == "WRITE" { rest = rest[length..] }
+  }
+
+  disk
+}

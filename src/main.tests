@@ -1,7 +1,7 @@
 // These tests run the real main on a simulated network, disk and clock.
 import tasks
 import server/scenarios { checkpoint, close, power_loss, send_sigterm, start, write_bytes }
-import ./client { ask, connect, send }
+import ./client { ask, connect, restore, send, upload, with_volume, write }
 
 with scenarios
 
@@ -77,5 +77,57 @@ test "a shutdown doesn't wait for an idle client" {
     send_sigterm()
     expect since.exit_codes() == [0]
     expect checkpoint().at - since.at < 1000
+  })
+}
+
+// A disk whose blocks are filled with these letters, where "0" is an empty block.
+fn disk(letters: Str) -> List<u8> {
+  letters.bytes.flat_map(letter => List.filled(512, if letter == '0' { u8(0) } else { letter }))
+}
+
+// This runs many times, each with a different fault inside `simulate`: a crash, a power loss, a
+// full disk or a failed sync, during the upload, the seal or the folding of night 1.
+test "whatever fails, a night is sealed whole or not at all, and the other points are unchanged" {
+  with_volume("1536 512 2 0 0", () => {
+    upload(1, [write(0, "a".repeat(1_536))])
+    upload(2, ["EMPTY 512 512\n"])
+    connect("a")
+    reply = simulate(() => {
+      replies = send("a", "{client.begin(3)}{write(0, "c".repeat(512))}EMPTY 1024 512\nSEAL\n")
+      scenarios.wait(1s)
+      replies
+    })
+
+    close("a")
+    if ask("LIST vm\n") == "OK 1536 512 2020-01-01 2020-01-02\n" {
+      expect reply != "OK\nOK\n"
+      expect restore(1, none, disk("???")) == disk("aaa")
+      upload(3, [])
+      expect restore(3, none, disk("???")) == disk("a0a")
+    } else {
+      expect restore(3, none, disk("???")) == disk("c00")
+      expect restore(3, 2, disk("a0a")) == disk("c00")
+    }
+
+    power_loss()
+    start([])
+    expect ask("LIST vm\n") == "OK 1536 512 2020-01-02 2020-01-03\n"
+    expect restore(2, none, disk("???")) == disk("a0a")
+  })
+}
+
+test "a restore that races with the seal that expires its point is either whole or refused" {
+  with_volume("1536 512 1 0 0", () => {
+    upload(1, [write(0, "a".repeat(512))])
+    for name in ["reader", "writer"] { connect(name) }
+    expect send("writer", "{client.begin(2)}EMPTY 0 1536\n") == "OK\n"
+    (restored, sealed) = simulate(only: [], () => {
+      tasks.all(() => send("reader", "RESTORE vm 2020-01-01\n"), () => send("writer", "SEAL\n"))
+    })
+
+    expect sealed == "OK\n"
+    expect restored == "ERR no_point\n"
+      or restored == "OK 1536\nEMPTY 0 1536\n{write(0, "a".repeat(512))}END\n"
+    expect ask("LIST vm\n") == "OK 1536 512 2020-01-02\n"
   })
 }

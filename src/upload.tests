@@ -1,3 +1,4 @@
+import random
 import tasks
 import server/scenarios { close, power_loss, start, write_bytes }
 import ./client { ask, connect, send, with_volume, write }
@@ -73,5 +74,46 @@ test "when two clients begin a night at once, only one gets the volume" {
 
     // The loser's connection has ended, which mustn't abandon the winner's night.
     expect send(if replies[0] == "OK\n" { "a" } else { "b" }, "SEAL\n") == "OK\n"
+  })
+}
+
+test "writes and empties of any range of bytes restore as they would on a plain disk" (seed: u64) {
+  with_volume(() => {
+    var rng = random.new(seed), nights: List<List<u8>> = [List.filled(1_600, u8(0))]
+    edges = [0, 1, 300, 511, 512, 513, 1_024, 1_535, 1_536, 1_599, 1_600]
+    for night in 1..=3 {
+      var disk = copy nights[night - 1], records = List<Text>()
+      for _ in 0..4 {
+        (a, b) = (edges[rng.below(edges.size)], edges[rng.below(edges.size)])
+        (from, to, is_write) = (min(a, b), max(a, b), rng.below(3) > 0)
+        for i in from..to {
+          disk[i] = if is_write { u8('a' + rng.below(26)) } else { 0 }
+        }
+
+        records.push(
+          if is_write {
+            write(from, disk[from..to].utf8_lossy())
+          } else {
+            "EMPTY {from} {to - from}\n"
+          }
+        )
+      }
+
+      client.upload(night, records)
+      nights.push(disk)
+    }
+
+    (wanted, held) = (1 + rng.below(3), 1 + rng.below(3))
+    expect client.restore(wanted, held, nights[held]) == nights[wanted]
+    expect client.restore(wanted, none, List.filled(1_600, u8('?'))) == nights[wanted]
+  })
+}
+
+test "a range with more blocks than a batch is emptied to its end" {
+  size = 1_100 * 512
+  with_volume("{size} 512 7 0 0", () => {
+    client.upload(1, [write(0, "a".repeat(size))])
+    client.upload(2, ["EMPTY 0 {size}\n"])
+    expect ask("RESTORE vm 2020-01-02 2020-01-01\n") == "OK {size}\nEMPTY 0 {size}\nEND\n"
   })
 }
