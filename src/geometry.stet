@@ -1,9 +1,10 @@
 // How a disk's bytes are divided into blocks.
 const max_disk_size = 1 << 50
 const min_block_size = 512
+const max_block_size = 512 << 10  // A block is a row, and the store stalls on rows of over 1 MB.
 
 pub type DiskSize = Int where 1 <= it <= max_disk_size
-pub type BlockSize = Int where min_block_size <= it <= 1 << 20
+pub type BlockSize = Int where min_block_size <= it <= max_block_size
 
 // A position in bytes, and a position in blocks.
 pub type Offset = Int where 0 <= it <= max_disk_size

@@ -47,6 +47,7 @@ test "a bad line closes the connection, and the lines after it aren't run" {
       "CREATE vm 0 512 1 0 0",
       "CREATE vm 99999999999999999999 512 1 0 0",
       "CREATE vm 9 511 1 0 0",
+      "CREATE vm 9 524289 1 0 0",
       "CREATE vm 9 512 0 1 1",
       "CREATE vm 9 512 1 367 -1",
     ] {

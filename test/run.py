@@ -1,0 +1,174 @@
+#!/usr/bin/env python3
+"""Runs the built server at real sizes, over real sockets.
+
+PROGRAM is the server and PORT is a free port. The data goes in the current folder. DISK_MIB sets
+the size of the large disk, and BLOCK_SIZE its block size.
+"""
+import datetime
+import os
+import random
+import socket
+import subprocess
+import time
+from concurrent.futures import ThreadPoolExecutor
+
+MIB = 1 << 20
+PORT = int(os.environ["PORT"])
+TOKEN = os.urandom(16).hex()
+NOISE = random.Random(1).randbytes(2 * MIB)
+
+
+def start_server():
+    server = subprocess.Popen(
+        [os.environ["PROGRAM"], "--listen", f"127.0.0.1:{PORT}"],
+        env={**os.environ, "TOKENS": f"ann:{TOKEN}"},
+        stdout=subprocess.PIPE,
+    )
+    assert server.stdout.readline().startswith(b"listening")
+    return server
+
+
+class Client:
+    def __init__(self):
+        self.socket = socket.create_connection(("127.0.0.1", PORT), timeout=300)
+        self.input = self.socket.makefile("rb")
+        self.ask(f"AUTH {TOKEN}")
+
+    def send(self, line, payload=b""):
+        self.socket.sendall(line.encode() + b"\n" + payload)
+
+    def ask(self, line):
+        self.send(line)
+        reply = self.input.readline().decode().split()
+        assert reply[:1] == ["OK"], f"{line} got {reply}"
+        return reply[1:]
+
+    def write(self, start, payload):
+        self.send(f"WRITE {start} {len(payload)}", payload)
+
+    def begin(self, volume, night):
+        self.ask(f"BEGIN {volume} {date(night)} {date(night - 1) if night > 0 else ''}")
+
+    def restore(self, volume, night, held=None):
+        """Yields (start, bytes) for each write, and (start, length) for each empty range."""
+        self.ask(f"RESTORE {volume} {date(night)} {'' if held is None else date(held)}")
+        while (words := self.input.readline().split()) != [b"END"]:
+            start, length = int(words[1]), int(words[2])
+            yield start, self.input.read(length) if words[0] == b"WRITE" else length
+
+
+def date(night):
+    return datetime.date(2020, 1, 1) + datetime.timedelta(night)
+
+
+def noise(night, start, length):
+    """Bytes that differ from one night to the next, and from one place to another."""
+    offset = (night * 7919 + start // 512) % MIB
+    return NOISE[offset : offset + length]
+
+
+def large_disk(restart):
+    """A full upload, a killed one, and nights that change a tenth and fold the oldest."""
+    size = int(os.environ.get("DISK_MIB", 128)) * MIB
+    block = int(os.environ.get("BLOCK_SIZE", 65536))
+    rng = random.Random(2)
+    client = Client()
+    client.ask(f"CREATE large {size} {block} 2 0 0")
+
+    # For each night, the night that last wrote each block, or None if it's empty.
+    nights = [[0] * (size // block)]
+    began = time.monotonic()
+    client.begin("large", 0)
+    client.send(f"WRITE 0 {size}")
+    for start in range(0, size, block):
+        client.socket.sendall(noise(0, start, block))
+    client.ask("SEAL")
+    print(f"full upload: {size / MIB / (time.monotonic() - began):.0f} MiB/s")
+
+    client.begin("large", 1)
+    for start in range(0, size // 4, block):
+        client.write(start, noise(99, start, block))
+    restart()
+
+    client = Client()
+    assert client.ask("LIST large")[2:] == [str(date(0))]
+    for night in range(1, 4):
+        began = time.monotonic()
+        disk = list(nights[-1])
+        client.begin("large", night)
+        for at in rng.sample(range(len(disk)), len(disk) // 10):
+            disk[at] = night if rng.random() < 0.8 else None
+            if disk[at] is None:
+                client.send(f"EMPTY {at * block} {block}")
+            else:
+                client.write(at * block, noise(night, at * block, block))
+        client.ask("SEAL")
+        nights.append(disk)
+        print(f"night {night}: {time.monotonic() - began:.1f} s")
+
+    for wanted, held in [(3, None), (2, None), (3, 2), (2, 3)]:
+        began = time.monotonic()
+        disk = [-1] * len(nights[0]) if held is None else list(nights[held])
+        for start, record in client.restore("large", wanted, held):
+            at = start // block
+            if isinstance(record, int):
+                disk[at : at + record // block] = [None] * (record // block)
+            else:
+                assert disk[at] != nights[wanted][at], "a block that's the same was sent"
+                assert record == noise(nights[wanted][at], start, block)
+                disk[at] = nights[wanted][at]
+        assert disk == nights[wanted]
+        print(f"restore of {wanted} from {held}: {time.monotonic() - began:.1f} s")
+
+
+def largest_disk(block):
+    """The largest size that's allowed, with data only in its last block."""
+    size, name = 1 << 50, f"sparse{block}"
+    client = Client()
+    client.ask(f"CREATE {name} {size} {block} 366 366 366")
+    client.begin(name, 0)
+    client.write(size - 1, b"z")
+    client.ask("SEAL")
+    client.begin(name, 1)
+    client.send(f"EMPTY 0 {size}")
+    client.ask("SEAL")
+    assert list(client.restore(name, 0)) == [(0, size), (size - block, bytes(block - 1) + b"z")]
+    assert list(client.restore(name, 1, 0)) == [(size - block, block)]
+
+
+def busy_client(number):
+    """Uploads and restores its own volume, while the others do the same."""
+    name = f"busy{number}"
+    client = Client()
+    client.ask(f"CREATE {name} {MIB} 4096 2 1 1")
+    for night in range(10):
+        block = noise(night, number * 512, 4096)
+        client.begin(name, night)
+        client.write(0, block)
+        client.ask("SEAL")
+        assert list(client.restore(name, night)) == [(0, MIB), (0, block)]
+
+
+def main():
+    server = start_server()
+
+    def restart():
+        nonlocal server
+        server.kill()
+        server.wait()
+        server = start_server()
+
+    try:
+        large_disk(restart)
+        for block in [512, MIB // 2]:
+            largest_disk(block)
+        with ThreadPoolExecutor(20) as pool:
+            list(pool.map(busy_client, range(20)))
+        server.terminate()
+        assert server.wait(30) == 0
+    finally:
+        server.kill()
+
+
+if __name__ == "__main__":
+    main()
