@@ -114,10 +114,31 @@ fn Blocks.put(edit self, id: VolumeId, block: Block, history: History, day: Day,
   @replace_history(id, block, history, updated)
 }
 
-// Drops whatever the block has that none of these days needs.
-pub fn Blocks.fold(edit self, id: VolumeId, block: Block, days: [Day]) {
-  history = @history(id, block)
-  @replace_history(id, block, history, history.folded(days))
+// Drops whatever these blocks have that none of the days needs.
+pub fn Blocks.fold(edit self, id: VolumeId, batch: [Block], days: [Day]) {
+  claim @agrees_with(old self, id, days)
+
+  for block in batch {
+    invariant @agrees_with(old self, id, days)
+
+    history = @history(id, block)
+    @replace_history(id, block, history, history.folded(days))
+  }
+}
+
+// Whether every block has the same content in both, apart from this volume's on other days.
+pub spec fn Blocks.agrees_with(self, other: Blocks, id: VolumeId, days: [Day]) -> Bool {
+  every key: (VolumeId, Block), day: Day {
+    if key.0 != id or days.has(day) { @content_on(key, day) == other.content_on(key, day) }
+  }
+}
+
+spec fn Blocks.content_on(self, key: (VolumeId, Block), day: Day) -> Content {
+  content_in(@histories.row(key), day)
+}
+
+fn content_in(row: History?, day: Day) -> Content {
+  if row is some(history) { history.content_on(day) } else { :empty }
 }
 
 // Saves the new history, and frees the bytes that only the old one needed.
@@ -145,8 +166,7 @@ pub fn Blocks.stored_count(self) -> Size { @contents.size() }
 
 pub fn Blocks.are_unchanged_on(self, before: Blocks, days_of: fn(VolumeId) -> List<Day>) -> Bool {
   @histories.all_changes(before.histories, (key, old_row, new_row) => {
-    (was, now) = (old_row else History(), new_row else History())
-    days_of(key.0).all(day => now.content_on(day) == was.content_on(day))
+    days_of(key.0).all(day => content_in(new_row, day) == content_in(old_row, day))
   })
 }
 

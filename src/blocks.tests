@@ -65,11 +65,11 @@ test "the blocks that changed on several days are merged into one page" {
 test "folding frees the bytes that no kept day has" {
   var blocks = Blocks()
   for day, byte in "abcb".bytes { blocks.fill(day, 0, byte) }
-  blocks.fold(vm(), 0, [0, 3])
+  blocks.fold(vm(), [0], [0, 3])
   expect blocks.contents.size() == 2
   expect blocks.bytes_on(3, 0) == List.filled(512, u8('b'))
 
-  blocks.fold(vm(), 0, [])
+  blocks.fold(vm(), [0], [])
   expect blocks.histories.size() == 0 and blocks.contents.size() == 0
 }
 

@@ -34,17 +34,21 @@ pub State is saved_state.Stored {
   // This runs after every change, and nothing is saved if a rule is broken.
   fn rules(before: State, after: State, edit tx: saved_state.Tx) {
     points_are_fixed = after.blocks.are_unchanged_on(before.blocks, id => after.points(id))
-    tx.guard_rule("a restore point's blocks never change", points_are_fixed)
+    kept_points_are_fixed = tx.keeps_rule("a restore point's blocks never change", points_are_fixed)
+    proved require kept_points_are_fixed
+
     tx.guard_rule(
       "bytes that a block needs are never freed",
       after.blocks.lost_no_bytes(before.blocks),
     )
 
     downloads_are_kept = after.volumes.all_changes(before.volumes, (id, _, _) => {
-      after.downloading(id).all(day => after.points(id).has(day))
+      after.downloading(id).all(day => after.points(id).has(day) or not before.points(id).has(day))
     })
 
-    tx.guard_rule("a point that's being downloaded is never removed", downloads_are_kept)
+    kept_downloads =
+      tx.keeps_rule("a point that's being downloaded is never removed", downloads_are_kept)
+    proved require kept_downloads
   }
 }
 
@@ -68,7 +72,7 @@ pub fn State.create(edit self, id: VolumeId, take volume: Volume) {
 // Returns false if an abandoned night is still being swept away. Each call does some of that.
 pub fn State.begin_upload(edit self, hold: HoldKey, day: Day, base: Day?, now: Moment) -> Bool {
   id = hold.0
-  _ = @tidy(id)
+  _ = @sweep(id)
   var volume = @volume(id)
   if volume.has_abandoned_night() { return false }
 
@@ -107,6 +111,10 @@ pub fn State.begin_download(edit self, hold: HoldKey, wanted: Day, held: Day?) {
 
 // The points that downloads are using.
 fn State.downloading(self, id: VolumeId) -> List<Day> {
+  claim every number: Int {
+    if @holds.row((id, number)) is some(:download(points)) { points.all(day => result.has(day)) }
+  }
+
   @holds.all().under(id).values().flat_map(use => match use {
     :upload => List<Day>()
     :download(points) => points
@@ -151,28 +159,29 @@ pub fn State.has_sweeps(self, id: VolumeId) -> Bool {
   @volumes.get(id) is some(volume) and not volume.sweeps.is_empty()
 }
 
-// Abandons a night that nobody is uploading, thins the points that downloads no longer need, and
-// does one batch of sweeping. Returns the day whose sweep that finished, if any. A request for a
-// volume that doesn't exist leads here too.
+// Thins the points that downloads no longer need, and then calls `sweep`. A request for a volume
+// that doesn't exist leads here too.
 pub fn State.tidy(edit self, id: VolumeId, max_blocks: Size = max_batch_blocks) -> Day? {
   before = try @volumes.get(id)
   var volume = before
-  if not @holds.all().under(id).values().has(:upload) { volume.abandon() }
   volume.thin(@downloading(id))
-
-  finished = @sweep_batch(id, edit volume, max_blocks)
   if volume != before { @volumes.put(id, volume) }
-  finished
+  @sweep(id, max_blocks)
 }
 
-fn State.sweep_batch(edit self, id: VolumeId, edit volume: Volume, max_blocks: Size) -> Day? {
+// Abandons a night that nobody is uploading, and does one batch of the first sweep. Returns the
+// sweep's day if that finished it.
+fn State.sweep(edit self, id: VolumeId, max_blocks: Size = max_batch_blocks) -> Day? {
+  var volume = try @volumes.get(id)
+  if not @holds.all().under(id).values().has(:upload) { volume.abandon() }
+
   sweep = try volume.sweeps.first()
   limit = volume.geometry.batch_size(max_blocks)
   batch = @blocks.changed_on(id, [sweep.day], sweep.next, limit)
-  kept = volume.kept_days()
-  for block in batch { @blocks.fold(id, block, kept) }
+  @blocks.fold(id, batch, volume.kept_days())
 
   next = next_page(batch, limit)
   volume.advance_sweep(next)
+  @volumes.put(id, volume)
   if next is none { sweep.day } else { none }
 }
