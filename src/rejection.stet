@@ -2,6 +2,7 @@
 pub type Rejection =
   | bad            // The line isn't a request that's allowed here, or an argument is invalid.
   | denied         // The token is wrong.
+  | throttled      // This address has tried too many wrong tokens.
   | exists         // There's already a volume with that name.
   | too_many       // The owner has as many volumes as are allowed.
   | no_volume      // The owner has no volume with that name.

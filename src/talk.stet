@@ -48,7 +48,8 @@ fn sign_in(edit connection: Connection, tokens: config.Tokens) -> Text {
   token = protocol.parse_token(connection.read_line(max_line_size)) else fail Rejection.denied
   match auth_throttle.verify_token_text(connection.socket, token, tokens) {
     :valid(owner) => owner
-    :invalid | :try_later => fail Rejection.denied
+    :invalid => fail Rejection.denied
+    :try_later => fail Rejection.throttled
   }
 }
 
