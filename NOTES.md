@@ -16,3 +16,14 @@ SPEC.md is a brief. It leaves these open, and this is what the server does for n
 5. A block that I emptied never reappears from an older night.
 6. Once I'm told that a night is sealed, only my policy removes it, and never while it's my newest.
 7. Nobody else can read or change my volumes.
+
+## Other rules
+- A night has to be later than the newest point, so there's one point a day at most. It can't be later than tomorrow in UTC.
+- A policy keeps at least one day. Weeks run from Monday to Sunday, and one point can count as daily, weekly and monthly at once.
+- Points are thinned when a night is sealed. One that a download is using goes once that download ends.
+- A download also keeps the point that the client holds. Once that point has been thinned, the client gets `no_held_point` and needs a full restore.
+- A volume takes one upload at a time. Another gets `busy` until the server sees that the first one's connection has ended.
+- `BEGIN` replies only once the volume's abandoned night, if it has one, has been swept away.
+- A block of zeros is the same as an empty one.
+- Restores still work when the server's disk is full.
+- A client is disconnected after 10 seconds of silence before `AUTH`, 10 minutes of silence after it, or a minute of not reading a reply. `EMPTY 0 0` keeps a quiet upload alive.
