@@ -74,6 +74,11 @@ pub fn History.folded(self, days: [Day]) -> History {
   claim every version in result.versions { days.has(version.day) }
 
   var folded = History()
-  for day in days { folded.record(day, @content_on(day)) }
+  for done, day in days {
+    invariant every earlier in days[..done] { folded.content_on(earlier) == @content_on(earlier) }
+
+    folded.record(day, @content_on(day))
+  }
+
   folded
 }
