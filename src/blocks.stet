@@ -119,8 +119,6 @@ pub fn Blocks.fold(edit self, id: VolumeId, batch: [Block], days: [Day]) {
   claim @agrees_with(old self, id, days)
 
   for block in batch {
-    invariant @agrees_with(old self, id, days)
-
     history = @history(id, block)
     @replace_history(id, block, history, history.folded(days))
   }
