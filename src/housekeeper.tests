@@ -1,3 +1,4 @@
+import net
 import server/scenarios {
   becomes_true, close, kill, set_disk_fault, start, checkpoint, count_writes_containing, wait,
 }
@@ -53,5 +54,35 @@ test "a night that a crash interrupted is freed at startup" {
     since = checkpoint()
     start([])
     expect becomes_true(5s, () => since.was_logged("swept 2020-01-02"))
+  })
+}
+
+// Unlike `set_disk_fault(:full)`, this lets the store use the room that it holds in reserve.
+fn fill_disk() { scenarios.main_host().edit_disk(disk => disk.free_bytes = 0) }
+
+test "a full server sweeps away the night that filled it" {
+  with_volume(layout, () => {
+    half_upload()
+    since = checkpoint()
+    fill_disk()
+    expect send("a", write(0, "y".repeat(disk_size))) == "ERR full\n"
+    expect becomes_true(1m, () => since.was_logged("swept 2020-01-02"))
+  })
+}
+
+test "a full server thins a point once its download has ended" {
+  with_volume("{disk_size} 512 1 0 0", () => {
+    upload(1, [write(0, "a".repeat(disk_size))])
+    slow = net.connect("127.0.0.1", scenarios.port)
+    slow.add("AUTH token-that-ann-has\nRESTORE vm 2020-01-01\n".bytes)
+    upload(2, ["EMPTY 0 {disk_size}\n"])
+    fill_disk()
+    expect ask(begin(3) + write(0, "x".repeat(disk_size))) == "OK\nERR full\n"
+    expect ask("LIST vm\n") == "OK {disk_size} 512 2020-01-01 2020-01-02\n"
+
+    since = checkpoint()
+    _ = take slow
+    expect becomes_true(1m, () => since.was_logged("swept 2020-01-02"))
+    expect ask("LIST vm\n") == "OK {disk_size} 512 2020-01-02\n"
   })
 }

@@ -1,4 +1,6 @@
 // These tests run the real main on a simulated network, disk and clock.
+import fake_net
+import net
 import tasks
 import server/scenarios { checkpoint, close, power_loss, send_sigterm, start, write_bytes }
 import ./client { ask, connect, restore, send, upload, with_volume, write }
@@ -24,6 +26,35 @@ test "nothing runs without a valid token" {
     reply = write_bytes("eve", "{greeting}CREATE vm 2000 512 7 4 12\n", 5s)
     expect reply.bytes() == "ERR denied\n"
     expect reply.is_closed()
+  })
+}
+
+// Returns the reply to AUTH, on a new connection from this address.
+fn sign_in_from(address: Str, token: Str) -> Text {
+  fake_net.at(address)
+  socket = net.connect("127.0.0.1", scenarios.port)
+  socket.add("AUTH {token}\n".bytes)
+  (socket.next() else panic("no reply")).utf8_lossy()
+}
+
+test "a public address that keeps guessing is throttled, which locks out nobody's long token" {
+  with_server(() => {
+    (guesser, neighbor) = (fake_net.nth_address(1), fake_net.nth_address(3))
+    for _ in 0..30 { expect sign_in_from(guesser, "guess") == "ERR denied\n" }
+    expect sign_in_from(guesser, "guess") == "ERR throttled\n"
+    expect sign_in_from(guesser, "token-that-ann-has") == "OK\n"
+    expect sign_in_from(neighbor, "guess") == "ERR denied\n"
+
+    scenarios.wait(2s)
+    expect sign_in_from(guesser, "guess") == "ERR denied\n"
+    expect sign_in_from(guesser, "guess") == "ERR throttled\n"
+  })
+}
+
+test "a client that doesn't sign in is disconnected after 10 seconds" {
+  with_server(() => {
+    expect not write_bytes("a", "AU", 9s).is_closed()
+    expect write_bytes("a", "", 2s).is_closed()
   })
 }
 
@@ -68,6 +99,21 @@ test "when two clients create the same volume at once, only one succeeds" {
     replies =
       simulate(only: [], () => tasks.map(["a", "b"], c => send(c, "CREATE vm 9 512 1 0 0\n")))
     expect replies.sorted() == ["ERR exists\n", "OK\n"]
+  })
+}
+
+fn main_then_report_privacy() -> u8 {
+  exit_code = main()
+  Log.line("new files are private: {FileInfo.are_new_files_private()}")
+  exit_code
+}
+
+// The store makes its own files private whatever main does, and test/run.py checks those.
+test "any other file that the server's process might create is private too" {
+  scenarios.run(main_then_report_privacy, settings: client.settings, () => {
+    since = checkpoint()
+    send_sigterm()
+    expect since.was_logged("new files are private: true")
   })
 }
 

@@ -66,6 +66,34 @@ test "a night whose connection is lost partway through a write isn't listed" {
   })
 }
 
+test "an uploader that's silent for 10 minutes loses its night, and frees the volume" {
+  with_volume(() => {
+    connect("dead")
+    last_words = each("", write(0, "a"), "WRITE 0 2\na")
+    expect send("dead", client.begin(1) + last_words) == "OK\n"
+    scenarios.wait(9m + 50s)
+    expect ask(client.begin(1)) == "ERR busy\n"
+
+    scenarios.wait(20s)
+    client.upload(1, [])
+    expect ask("RESTORE vm 2020-01-01\n") == "OK 1600\nEMPTY 0 1600\nEND\n"
+    expect write_bytes("dead", "SEAL\n", 5s).is_closed()
+  })
+}
+
+test "an empty record keeps a quiet upload alive" {
+  with_volume(() => {
+    connect("a")
+    expect send("a", client.begin(1)) == "OK\n"
+    for _ in 0..2 {
+      scenarios.wait(9m)
+      expect send("a", "EMPTY 0 0\n") == ""
+    }
+
+    expect send("a", "SEAL\n") == "OK\n"
+  })
+}
+
 test "when two clients begin a night at once, only one gets the volume" {
   with_volume(() => {
     for name in ["a", "b"] { connect(name) }

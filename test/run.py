@@ -11,6 +11,7 @@ import socket
 import subprocess
 import time
 from concurrent.futures import ThreadPoolExecutor
+from pathlib import Path
 
 MIB = 1 << 20
 PORT = int(os.environ["PORT"])
@@ -23,6 +24,7 @@ def start_server():
         [os.environ["PROGRAM"], "--listen", f"127.0.0.1:{PORT}"],
         env={**os.environ, "TOKENS": f"ann:{TOKEN}"},
         stdout=subprocess.PIPE,
+        umask=0,  # so that only the server's own choice makes its files private
     )
     assert server.stdout.readline().startswith(b"listening")
     return server
@@ -149,6 +151,14 @@ def busy_client(number):
         assert list(client.restore(name, night)) == [(0, MIB), (0, block)]
 
 
+def private_files():
+    """The machine's other users can't open anything that the server has saved."""
+    paths = [Path("data"), *Path("data").rglob("*")]
+    assert any(path.is_file() for path in paths)
+    for path in paths:
+        assert path.stat().st_mode & 0o077 == 0, f"{path} has mode {path.stat().st_mode:o}"
+
+
 def main():
     server = start_server()
 
@@ -166,6 +176,7 @@ def main():
             list(pool.map(busy_client, range(20)))
         server.terminate()
         assert server.wait(30) == 0
+        private_files()
     finally:
         server.kill()
 
