@@ -1,6 +1,6 @@
 // A client for the tests that run the real main, on a simulated network, disk and clock.
 import time
-import server/scenarios { close, write_bytes }
+import server/scenarios { close, write_bytes, write_bytes_until }
 import ./main
 
 pub const settings: [Str] = [
@@ -21,6 +21,11 @@ pub fn with_volume(layout: Str = "1600 512 7 0 0", scenario: fn()) {
 // Sends bytes on the named connection, which stays open, and returns what arrives.
 pub fn send(connection: Str, request: [u8]) -> Text {
   write_bytes(connection, request, 5s).bytes().utf8_lossy()
+}
+
+// Like `send`, for requests that end with a restore. It reads on through the server's pauses.
+pub fn send_until_end(connection: Str, requests: [u8]) -> Text {
+  write_bytes_until(connection, requests, 30s, reply => reply.bytes().ends_with("END\n")).body
 }
 
 // Opens a new connection with this name, and signs in.
@@ -56,7 +61,10 @@ pub fn upload(night: Int, records: [Text]) {
 // Restores a night of vm onto `disk`, which has the night `held` if that's given.
 pub fn restore(night: Int, held: Int?, take disk: List<u8>) -> List<u8> {
   held_date = held.map(other => " {date(other)}") else ""
-  reply = ask("RESTORE vm {date(night)}{held_date}\n")
+  connect("restore")
+  reply = send_until_end("restore", "RESTORE vm {date(night)}{held_date}\n")
+  close("restore")
+
   var rest = reply.strip_prefix("OK {disk.size}\n") else panic("the reply is {reply}")
   while rest != "END\n" {
     (line, after) = rest.cut('\n')

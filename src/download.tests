@@ -113,6 +113,26 @@ test "a download's points outlive their policy until it's complete" {
   })
 }
 
+test "holds outlast the rollback that follows another client's failed sync" {
+  with_volume("{large_size} 512 2 0 0", () => {
+    slow = expire_during_download()
+    connect("uploader")
+    expect client.send("uploader", client.begin(6) + write(0, "6".repeat(large_size))) == "OK\n"
+
+    since = scenarios.checkpoint()
+    set_disk_fault(:error)
+    expect ask("CREATE other 9 512 1 0 0\n") == "ERR down\n"
+    set_disk_fault(:ok)
+    expect becomes_true(1m, () => since.was_logged("rolling back"))
+    expect becomes_true(1m, () => ask(client.begin(6)) == "ERR busy\n")
+
+    expect client.send("uploader", "SEAL\n") == "OK\n"
+    expect ask("LIST vm\n") == "OK {large_size} 512 2020-01-01 2020-01-02 2020-01-05 2020-01-06\n"
+    expect client.restore(6, none, List.filled(large_size, u8(0))) == "6".repeat(large_size)
+    _ = take slow
+  })
+}
+
 test "a download that's cut off doesn't keep its points for ever" {
   with_volume("{large_size} 512 2 0 0", () => {
     slow = expire_during_download()

@@ -1,7 +1,7 @@
 // Two owners have volumes with the same name, days and bytes, which is when a key that left out the
 // owner would do the most harm.
 import tasks
-import server/scenarios { close, write_bytes_until }
+import server/scenarios { close }
 import ./client { ask, begin, connect, send, upload, with_volume, write }
 import ./main
 
@@ -100,8 +100,7 @@ test "two owners can upload and fold volumes of the same name at once" {
     replies = simulate(only: [], () => tasks.map(owners, owner => {
       first = "{begin(1)}{write(0, block_of("z"))}SEAL\n"
       second = "{begin(2)}{write(0, owner)}SEAL\n"
-      requests = "{first}{second}RESTORE vm 2020-01-02\n"
-      write_bytes_until(owner, requests, 5s, reply => reply.bytes().ends_with("END\n")).body
+      client.send_until_end(owner, "{first}{second}RESTORE vm 2020-01-02\n")
     }))
 
     for i, owner in owners {
