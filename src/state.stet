@@ -49,6 +49,22 @@ pub State is saved_state.Stored {
     kept_downloads =
       tx.keeps_rule("a point that's being downloaded is never removed", downloads_are_kept)
     proved require kept_downloads
+
+    policies_are_followed = after.volumes.all_changes(before.volumes, (_, old_row, new_row) => {
+      was = old_row else return true
+      new_row is some(volume) and volume.follows_policy_of(was)
+    })
+
+    kept_policies = tx.keeps_rule("only its policy removes a sealed point", policies_are_followed)
+    proved require kept_policies
+
+    points_were_uploaded = after.volumes.all_changes(before.volumes, (id, old_row, _) => {
+      after.points(id).all(day => before.points(id).has(day) or old_row?.upload == day)
+    })
+
+    kept_uploads =
+      tx.keeps_rule("only a night that's being uploaded becomes a point", points_were_uploaded)
+    proved require kept_uploads
   }
 }
 
@@ -172,6 +188,17 @@ pub fn State.tidy(edit self, id: VolumeId, max_blocks: Size = max_batch_blocks) 
 // Abandons a night that nobody is uploading, and does one batch of the first sweep. Returns the
 // sweep's day if that finished it.
 fn State.sweep(edit self, id: VolumeId, max_blocks: Size = max_batch_blocks) -> Day? {
+  claim @volumes.differs_only_at(old @volumes, id) or identical(@volumes, old @volumes)
+  claim match ((old @volumes).row(id), @volumes.row(id)) {
+    (some(was), some(volume)) => identical(volume.points, was.points)
+      and volume.policy == was.policy
+      and volume.geometry == was.geometry
+    (was, volume) => was is none and volume is none
+  }
+
+  claim @blocks.agrees_with(old @blocks, id, @points(id))
+  claim identical(@holds, old @holds)
+
   var volume = try @volumes.get(id)
   if not @holds.all().under(id).values().has(:upload) { volume.abandon() }
 

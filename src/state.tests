@@ -20,8 +20,8 @@ test "an owner's quota of volumes doesn't affect other owners" {
 // ## The rules
 // These tests break each rule on purpose, which the requests never do.
 
-// Returns whether the rules allow this edit, when days 1 to 3 are sealed and 1 is being downloaded.
-fn is_allowed(make_edit: fn(edit State) fails Rejection) -> Bool {
+// Returns the rule that this edit breaks, when days 1 to 3 are sealed and 1 is being downloaded.
+fn rule_broken_by(make_edit: fn(edit State) fails Rejection) -> Text? {
   var world = World {}
   world.state.create(vm(), small_volume())
   for byte in [u8(1), 2, 3] {
@@ -34,7 +34,11 @@ fn is_allowed(make_edit: fn(edit State) fails Rejection) -> Bool {
   var after = copy world.state, tx = saved_state.fake_tx("", Moment.epoch())
   make_edit(edit after)
   saved_state.run_rules(world.state, after, edit tx)
-  tx.broken_rule is none
+  tx.broken_rule.map(rule => "{rule}")
+}
+
+fn is_allowed(make_edit: fn(edit State) fails Rejection) -> Bool {
+  rule_broken_by(make_edit) is none
 }
 
 test "a sealed point's blocks can't be edited or folded away" {
@@ -47,6 +51,41 @@ test "a sealed point's blocks can't be edited or folded away" {
 test "a point that's being downloaded can't be removed" {
   expect is_allowed(state => { _ = state.volumes.update(vm(), volume => volume.thin([1])) })
   expect not is_allowed(state => { _ = state.volumes.update(vm(), volume => volume.thin([])) })
+}
+
+// Replaces vm's row with one that has these points.
+fn State.forge(edit self, points: [Day], take volume: Volume = small_volume()) {
+  for day in points {
+    volume.begin(day, volume.points.last(), today: day)
+    volume.seal()
+  }
+
+  @volumes.put(vm(), volume)
+}
+
+test "a point that the policy keeps can't be removed, nor can the policy or the geometry change" {
+  rule = "only its policy removes a sealed point"
+  (geometry, policy) = (small_volume().geometry, small_volume().policy)
+  expect is_allowed(state => state.forge([1, 2, 3]))
+  expect rule_broken_by(state => state.forge([1, 3])) == rule
+  expect rule_broken_by(state => state.forge([1, 2])) == rule
+  expect rule_broken_by(state => state.forge([1, 3], Volume(geometry, Policy {
+    ..policy,
+    daily: 1,
+  }))) == rule
+
+  expect rule_broken_by(
+    state => state.forge([1, 2, 3], Volume(Geometry { ..geometry, size: 9 }, policy))
+  ) == rule
+  expect rule_broken_by(state => {
+    state.release(state.holds.all().keys())
+    state.volumes.remove(vm())
+  }) == rule
+}
+
+test "a night that isn't being uploaded can't become a point" {
+  expect rule_broken_by(state => state.forge([1, 2, 3, 4]))
+    == "only a night that's being uploaded becomes a point"
 }
 
 // ## A model

@@ -78,9 +78,14 @@ pub fn Volume.thin(edit self, downloading: [Day]) {
     if i >= old @points.size - @policy.daily { @points.has(day) }
   }
 
+  // **Only the policy removes a point,** and it removes every one that nothing needs.
+  claim every day in old @points {
+    @points.has(day) == (@policy.keeps(old @points, day) or downloading.has(day))
+  }
+
   // Thinning never makes a point.
   claim every day in @points { (old @points).has(day) }
-  claim @upload == old @upload
+  claim @upload == old @upload and @policy == old @policy and @geometry == old @geometry
 
   kept = @policy.kept(@points) + downloading
   (staying, expired) =
@@ -114,4 +119,18 @@ pub fn Volume.advance_sweep(edit self, next: Block?) {
 pub fn Volume.days_between(self, one: Day, other: Day) -> List<Day> {
   days = @points + @sweeps.map(sweep => sweep.day)
   days.filter(day => min(one, other) < day <= max(one, other))
+}
+
+// Whether this has the geometry and policy that it had before a change, and every point which that
+// policy keeps. A night that the change sealed counts toward the policy's sets.
+pub fn Volume.follows_policy_of(self, before: Volume) -> Bool {
+  nights = if before.upload is some(day) and @points.has(day) {
+    before.points + [day]
+  } else {
+    before.points
+  }
+
+  @geometry == before.geometry
+    and @policy == before.policy
+    and @policy.kept(nights).all(day => @points.has(day))
 }
