@@ -81,6 +81,21 @@ pub fn Blocks.difference(self, id: VolumeId, block: Block, wanted: Day, held: Da
 
 // Makes the edit on `day`, which has to be the volume's latest.
 pub fn Blocks.apply(edit self, id: VolumeId, geometry: Geometry, day: Day, change: Edit) {
+  claim if (old self).has_its_bytes() { @has_its_bytes() }
+  claim @differs_only_at(old self, (id, change.block()))
+  claim every earlier: Day {
+    if earlier < day {
+      @content_on((id, change.block()), earlier)
+        == (old self).content_on((id, change.block()), earlier)
+    }
+  }
+
+  // **An emptied block is empty,** whatever it held before.
+  claim if change is :clear(block) { @content_on((id, block), day) is :empty }
+  claim if change is :write(block, 0, bytes) and bytes.size == geometry.size_of(block) {
+    @content_on((id, block), day) == content_of(bytes)
+  }
+
   match change {
     :clear(block) => @put(id, block, @history(id, block), day, [])
     :write(block, at, bytes) => {
@@ -100,10 +115,21 @@ pub fn Blocks.apply(edit self, id: VolumeId, geometry: Geometry, day: Day, chang
 
 // Zeros count as empty, so two blocks have the same content whenever they have the same bytes.
 fn content_of(bytes: [u8]) -> Content {
+  claim (result is :empty) == every byte in bytes { byte == 0 }
+  claim if result is :stored(digest) { digest == sha256.sha256_of(bytes) }
+
   if bytes.all(byte => byte == 0) { :empty } else { :stored(sha256.sha256(bytes)) }
 }
 
 fn Blocks.put(edit self, id: VolumeId, block: Block, history: History, day: Day, bytes: [u8]) {
+  proved require @has_history((id, block), history)
+  claim if (old self).has_its_bytes() { @has_its_bytes() }
+  claim @differs_only_at(old self, (id, block))
+  claim every other: Day {
+    @content_on((id, block), other)
+      == if other < day { history.content_on(other) } else { content_of(bytes) }
+  }
+
   content = content_of(bytes)
   if content is :stored(digest) and not history.holds(content) {
     @contents.put((id, block, digest), BlockBytes { bytes })
@@ -117,8 +143,12 @@ fn Blocks.put(edit self, id: VolumeId, block: Block, history: History, day: Day,
 // Drops whatever these blocks have that none of the days needs.
 pub fn Blocks.fold(edit self, id: VolumeId, batch: [Block], days: [Day]) {
   claim @agrees_with(old self, id, days)
+  claim if (old self).has_its_bytes() { @has_its_bytes() }
 
   for block in batch {
+    invariant @agrees_with(old self, id, days)
+    invariant if (old self).has_its_bytes() { @has_its_bytes() }
+
     history = @history(id, block)
     @replace_history(id, block, history, history.folded(days))
   }
@@ -131,7 +161,7 @@ pub spec fn Blocks.agrees_with(self, other: Blocks, id: VolumeId, days: [Day]) -
   }
 }
 
-spec fn Blocks.content_on(self, key: (VolumeId, Block), day: Day) -> Content {
+pub spec fn Blocks.content_on(self, key: (VolumeId, Block), day: Day) -> Content {
   content_in(@histories.row(key), day)
 }
 
@@ -141,6 +171,15 @@ fn content_in(row: History?, day: Day) -> Content {
 
 // Saves the new history, and frees the bytes that only the old one needed.
 fn Blocks.replace_history(edit self, id: VolumeId, block: Block, before: History, after: History) {
+  proved require @has_history((id, block), before)
+  claim @has_history((id, block), after)
+  claim @differs_only_at(old self, (id, block))
+  claim every digest: Digest {
+    if after.holds(:stored(digest)) {
+      identical(@contents.row((id, block, digest)), (old @contents).row((id, block, digest)))
+    }
+  }
+
   if after == before { return }
 
   for version in before.versions {
@@ -159,6 +198,32 @@ fn Blocks.replace_history(edit self, id: VolumeId, block: Block, before: History
 // How many different contents the blocks of all volumes have.
 pub fn Blocks.stored_count(self) -> Size { @contents.size() }
 
+// ## Terms for claims
+
+// Whether every content that a history names is stored, as bytes that have that SHA-256.
+pub spec fn Blocks.has_its_bytes(self) -> Bool {
+  every key: (VolumeId, Block), digest: Digest {
+    if @histories.row(key) is some(history) and history.holds(:stored(digest)) {
+      @contents.row((key.0, key.1, digest)) is some(row) and digest == sha256.sha256_of(row.bytes)
+    }
+  }
+}
+
+// A history with no versions needs no row.
+spec fn Blocks.has_history(self, key: (VolumeId, Block), history: History) -> Bool {
+  if @histories.row(key) is some(row) { row == history } else { history.versions.is_empty() }
+}
+
+// Whether every other block has the same history and bytes in both.
+pub spec fn Blocks.differs_only_at(self, other: Blocks, changed: (VolumeId, Block)) -> Bool {
+  (every key: (VolumeId, Block) {
+    if key != changed { identical(@histories.row(key), other.histories.row(key)) }
+  })
+    and (every key: (VolumeId, Block, Digest) {
+      if (key.0, key.1) != changed { identical(@contents.row(key), other.contents.row(key)) }
+    })
+}
+
 // ## Rules
 // These compare the tables with how they were `before` the current change.
 
@@ -172,4 +237,21 @@ pub fn Blocks.lost_no_bytes(self, before: Blocks) -> Bool {
   @contents.all_changes(before.contents, (key, _, new_row) => {
     new_row is not none or not @history(key.0, key.1).holds(:stored(key.2))
   })
+}
+
+pub fn Blocks.stored_new_bytes(self, before: Blocks) -> Bool {
+  @histories.all_changes(before.histories, (key, old_row, new_row) => {
+    history = new_row else return true
+    history.versions.all(version => {
+      :stored(digest) = version.content else return true
+      old_row?.holds(version.content) == true or @contents.has((key.0, key.1, digest))
+    })
+  })
+}
+
+pub fn Blocks.replaced_no_bytes(self, before: Blocks) -> Bool {
+  @contents.all_changes(
+    before.contents,
+    (_, old_row, new_row) => old_row is none or new_row is none,
+  )
 }

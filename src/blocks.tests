@@ -81,3 +81,31 @@ test "the rules notice the loss of bytes that a history refers to" {
   after.contents.remove((vm(), 0, sha256.sha256(List.filled(512, u8('a')))))
   expect not after.lost_no_bytes(before)
 }
+
+test "the rules notice a new content whose bytes aren't stored" {
+  var before = Blocks()
+  before.fill(1, 0, 'a')
+
+  // The missing bytes are new, or are those that only another block has.
+  (block, byte) = each((0, u8('b')), (1, u8('a')))
+  var after = copy before, history = before.history(vm(), block)
+  history.record(2, content_of(List.filled(512, byte)))
+  after.histories.put((vm(), block), history)
+  expect not after.stored_new_bytes(before)
+
+  after = copy before
+  after.fill(2, block, byte)
+  expect after.stored_new_bytes(before)
+}
+
+test "the rules notice other bytes under a digest" {
+  var before = Blocks()
+  before.fill(1, 0, 'a')
+
+  var after = copy before
+  after.fill(2, 0, 'b')
+  expect after.replaced_no_bytes(before)
+
+  after.contents.put(before.contents.all().keys()[0], BlockBytes { bytes: ['b'] })
+  expect not after.replaced_no_bytes(before)
+}

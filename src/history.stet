@@ -30,6 +30,8 @@ pub fn History.content_on(self, day: Day) -> Content {
     }
   }
 
+  claim result is :empty or @holds(result)
+
   count = @versions.partition_point(version => version.day <= day)
   if count == 0 { :empty } else { @versions[count - 1].content }
 }
@@ -58,6 +60,10 @@ pub fn History.record(edit self, day: Day, content: Content) {
     @content_on(other) == if other < day { (old self).content_on(other) } else { content }
   }
 
+  claim every version in @versions {
+    version == Version { day, content } or (old @versions).has(version)
+  }
+
   @versions.truncate(@versions.partition_point(version => version.day < day))
   if @content_on(day) != content { @versions.push(Version { day, content }) }
 }
@@ -72,10 +78,15 @@ pub fn History.folded(self, days: [Day]) -> History {
 
   // Nothing is left of the other days.
   claim every version in result.versions { days.has(version.day) }
+  claim every version in result.versions { version.content is :empty or @holds(version.content) }
 
   var folded = History()
   for done, day in days {
     invariant every earlier in days[..done] { folded.content_on(earlier) == @content_on(earlier) }
+    invariant every version in folded.versions { days.has(version.day) }
+    invariant every version in folded.versions {
+      version.content is :empty or @holds(version.content)
+    }
 
     folded.record(day, @content_on(day))
   }

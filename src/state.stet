@@ -41,6 +41,11 @@ pub State is saved_state.Stored {
       "bytes that a block needs are never freed",
       after.blocks.lost_no_bytes(before.blocks),
     )
+    tx.guard_rule(
+      "a block's new content has its bytes stored",
+      after.blocks.stored_new_bytes(before.blocks),
+    )
+    tx.guard_rule("stored bytes are never replaced", after.blocks.replaced_no_bytes(before.blocks))
 
     downloads_are_kept = after.volumes.all_changes(before.volumes, (id, _, _) => {
       after.downloading(id).all(day => after.points(id).has(day) or not before.points(id).has(day))
@@ -65,8 +70,15 @@ pub State is saved_state.Stored {
     kept_uploads =
       tx.keeps_rule("only a night that's being uploaded becomes a point", points_were_uploaded)
     proved require kept_uploads
+
+    // Tests that break a rule on purpose skip this.
+    if not tx.skips_proof {
+      proved require if before.blocks.has_its_bytes() { after.blocks.has_its_bytes() }
+    }
   }
 }
+
+pub proof fn new_state_is_sound() { claim State {}.blocks.has_its_bytes() }
 
 pub fn State.volume(self, id: VolumeId) -> Volume { @volumes.get(id) else fail Rejection.no_volume }
 
@@ -198,6 +210,7 @@ fn State.sweep(edit self, id: VolumeId, max_blocks: Size = max_batch_blocks) -> 
 
   claim @blocks.agrees_with(old @blocks, id, @points(id))
   claim identical(@holds, old @holds)
+  claim if (old @blocks).has_its_bytes() { @blocks.has_its_bytes() }
 
   var volume = try @volumes.get(id)
   if not @holds.all().under(id).values().has(:upload) { volume.abandon() }
