@@ -52,6 +52,39 @@ pub fn Blocks.in_use(self, id: VolumeId, first: Block, end: Block, limit: Int) -
   @histories.all().from((id, first)).before((id, end)).limit(limit).keys().map(key => key.1)
 }
 
+// Returns the first blocks from `first` on that have a version on this day. A proof can't see into
+// a disk table's index, so each claim that needs this to be right has that as its condition.
+pub fn Blocks.look_up(self, id: VolumeId, day: Day, first: Block, limit: Size) -> List<Block> {
+  walk = @histories.all_with_key(it => it.day, (id, day)).from((id, first)).limit(limit)
+  walk.keys().map(key => key.1)
+}
+
+// Whether each call of `look_up` so far has given the right blocks.
+pub spec fn index_was_right() -> Bool {
+  every Blocks.look_up(blocks, id, day, first, limit) returned page {
+    blocks.is_page(page, id, day, first, limit)
+  }
+}
+
+// Whether `page` has every block from `first` on with a version on `day`, up to where it fills up.
+pub spec fn Blocks.is_page(
+  self,
+  page: [Block],
+  id: VolumeId,
+  day: Day,
+  first: Block,
+  limit: Size,
+) -> Bool {
+  page.size <= limit
+    and (every i in 1..page.size { page[i - 1] < page[i] })
+    and (every block in page { block >= first })
+    and (every block: Block {
+      if block >= first and @has_version(id, block, day) {
+        page.has(block) or (page.size == limit and every found in page { found < block })
+      }
+    })
+}
+
 // Returns the first blocks from `first` on that have a version on any of these days.
 pub fn Blocks.changed_on(
   self,
@@ -60,11 +93,7 @@ pub fn Blocks.changed_on(
   first: Block,
   limit: Size,
 ) -> List<Block> {
-  var found = days.flat_map(day => {
-    walk = @histories.all_with_key(it => it.day, (id, day)).from((id, first)).limit(limit)
-    walk.keys().map(key => key.1)
-  })
-
+  var found = days.flat_map(day => @look_up(id, day, first, limit))
   found.sort()
   found.dedup()
   found.truncate(limit)
@@ -83,6 +112,12 @@ pub fn Blocks.difference(self, id: VolumeId, block: Block, wanted: Day, held: Da
 pub fn Blocks.apply(edit self, id: VolumeId, geometry: Geometry, day: Day, change: Edit) {
   claim if (old self).has_its_bytes() { @has_its_bytes() }
   claim @differs_only_at(old self, (id, change.block()))
+  claim every other: Day {
+    if @has_version(id, change.block(), other) {
+      other == day or (old self).has_version(id, change.block(), other)
+    }
+  }
+
   claim every earlier: Day {
     if earlier < day {
       @content_on((id, change.block()), earlier)
@@ -126,6 +161,10 @@ fn Blocks.put(edit self, id: VolumeId, block: Block, history: History, day: Day,
   claim if (old self).has_its_bytes() { @has_its_bytes() }
   claim @differs_only_at(old self, (id, block))
   claim every other: Day {
+    if @has_version(id, block, other) { other == day or history.has_version_on(other) }
+  }
+
+  claim every other: Day {
     @content_on((id, block), other)
       == if other < day { history.content_on(other) } else { content_of(bytes) }
   }
@@ -145,7 +184,28 @@ pub fn Blocks.fold(edit self, id: VolumeId, batch: [Block], days: [Day]) {
   claim @agrees_with(old self, id, days)
   claim if (old self).has_its_bytes() { @has_its_bytes() }
 
-  for block in batch {
+  // The blocks are left with versions on just those days, and no other block is touched.
+  claim every key: (VolumeId, Block), day: Day {
+    if @has_version(key.0, key.1, day) {
+      if key.0 == id and batch.has(key.1) {
+        days.has(day)
+      } else {
+        (old self).has_version(key.0, key.1, day)
+      }
+    }
+  }
+
+  for done, block in batch {
+    invariant every key: (VolumeId, Block), day: Day {
+      if @has_version(key.0, key.1, day) {
+        if key.0 == id and batch[..done].has(key.1) {
+          days.has(day)
+        } else {
+          (old self).has_version(key.0, key.1, day)
+        }
+      }
+    }
+
     invariant @agrees_with(old self, id, days)
     invariant if (old self).has_its_bytes() { @has_its_bytes() }
 
@@ -163,6 +223,37 @@ pub spec fn Blocks.agrees_with(self, other: Blocks, id: VolumeId, days: [Day]) -
 
 pub spec fn Blocks.content_on(self, key: (VolumeId, Block), day: Day) -> Content {
   content_in(@histories.row(key), day)
+}
+
+// What a block has on a disk that holds this point, or that's empty if there is none.
+pub spec fn Blocks.content_held(self, key: (VolumeId, Block), point: Day?) -> Content {
+  if point is some(day) { @content_on(key, day) } else { :empty }
+}
+
+pub proof fn same_without_versions(
+  blocks: Blocks,
+  id: VolumeId,
+  block: Block,
+  earlier: Day?,
+  later: Day,
+) {
+  claim if (earlier else later) <= later
+      and (every day: Day {
+        if blocks.has_version(id, block, day) {
+          day > later or (earlier is some(first) and day <= first)
+        }
+      }) {
+    blocks.content_on((id, block), later) == blocks.content_held((id, block), earlier)
+  }
+
+  if blocks.histories.row((id, block)) is some(row) {
+    prove every version in row.versions { blocks.has_version(id, block, version.day) }
+    if earlier is some(first)
+        and first <= later
+        and row.versions.all(version => version.day <= first or version.day > later) {
+      history.same_without_versions(row, first, later)
+    }
+  }
 }
 
 fn content_in(row: History?, day: Day) -> Content {
@@ -207,6 +298,10 @@ pub spec fn Blocks.has_its_bytes(self) -> Bool {
       @contents.row((key.0, key.1, digest)) is some(row) and digest == sha256.sha256_of(row.bytes)
     }
   }
+}
+
+pub spec fn Blocks.has_version(self, id: VolumeId, block: Block, day: Day) -> Bool {
+  @histories.row((id, block)) is some(history) and history.has_version_on(day)
 }
 
 // A history with no versions needs no row.

@@ -109,3 +109,37 @@ test "the rules notice other bytes under a digest" {
   after.contents.put(before.contents.all().keys()[0], BlockBytes { bytes: ['b'] })
   expect not after.replaced_no_bytes(before)
 }
+
+type Few = Int where 0 <= it <= 3
+
+type Step =
+  | fill(is_bobs: Bool, day: Few, block: Few, byte: Few)
+  | fold(block: Few, is_kept: [Bool; 4])
+
+// The proofs about sweeps and restores take this for granted.
+test "the index finds the blocks that a scan of every history finds" (steps: List<Step>) {
+  days: List<Day> = [0, 1, 2, 3]
+  var blocks = Blocks()
+  for step in steps {
+    match step {
+      :fill(is_bobs, day, block, byte) => {
+        id = VolumeId { owner: if is_bobs { "bob" } else { "ann" }, name: "vm" }
+        blocks.apply(id, disk, day, :write(block, 0, [u8(byte)]))
+      }
+      :fold(block, is_kept) => blocks.fold(vm(), [block], days.filter(day => is_kept[day]))
+    }
+  }
+
+  for day in days {
+    scanned = [0, 1, 2, 3].filter(block => {
+      blocks.history(vm(), block).versions.any(version => version.day == day)
+    })
+
+    for first in 0..=4 {
+      for limit in 1..=4 {
+        expect blocks.look_up(vm(), day, first, limit)
+          == scanned.filter(block => block >= first).first_items(limit)
+      }
+    }
+  }
+}

@@ -1,17 +1,16 @@
 // Sends the records that turn the point that a client holds into the one that it wants.
 import server/listener { Connection }
-import server/rules
 import server/store
 import ./geometry { Block, Geometry }
 import ./history { Day }
 import ./holds { Hold }
-import ./state { database }
+import ./state { commit, database }
 import ./volume { VolumeId }
 
 // With no `held` point, nothing is assumed about the client's disk.
 pub fn send(edit connection: Connection, id: VolumeId, wanted: Day, held: Day?) {
   hold = Hold(id)
-  database.change(rules.no_caller(), (state, tx) => {
+  commit((state, tx) => {
     tx.allow_when_full()  // A hold isn't saved, and a full disk mustn't stop a restore.
     state.begin_download(hold.key, wanted, held)
   })

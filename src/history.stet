@@ -53,6 +53,10 @@ pub fn History.holds(self, content: Content) -> Bool {
   @versions.any(version => version.content == content)
 }
 
+pub spec fn History.has_version_on(self, day: Day) -> Bool {
+  any version in @versions { version.day == day }
+}
+
 // Gives the block this content from `day` on. That takes no version if it hasn't changed.
 pub fn History.record(edit self, day: Day, content: Content) {
   // **A night changes no earlier point,** and what it wrote or emptied stays that way afterward.
@@ -92,4 +96,11 @@ pub fn History.folded(self, days: [Day]) -> History {
   }
 
   folded
+}
+
+// A block can only differ between two days if it has a version after the first, up to the second.
+pub proof fn same_without_versions(history: History, earlier: Day, later: Day) {
+  require earlier <= later
+  require every version in history.versions { version.day <= earlier or version.day > later }
+  claim history.content_on(earlier) == history.content_on(later)
 }

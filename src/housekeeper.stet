@@ -2,11 +2,10 @@
 // which ends every hold.
 import tasks
 import time
-import server/rules
 import server/saved_state { Tx }
 import ./volume { VolumeId }
 import ./holds { hold_ended, Holds }
-import ./state { database, State }
+import ./state { commit, database, State }
 
 const retry_delay = 5s
 
@@ -38,7 +37,7 @@ fn tidy(edit state: State, edit tx: Tx, id: VolumeId) {
 
 // Returns whether the change was saved. If it wasn't, this pauses first, since it will be retried.
 fn attempt(step: fn(edit State, edit Tx)) -> Bool {
-  tasks.isolated(() => database.change(rules.no_caller(), (state, tx) => {
+  tasks.isolated(() => commit((state, tx) => {
     tx.allow_when_full()  // Tidying is how room is made.
     step(edit state, edit tx)
   })) catch e {

@@ -9,10 +9,20 @@ import server/config
 import server/listener
 import server/saved_state
 import server/saved_state_disk
+import ./blocks
 import ./holds { Holds, Register }
 import ./housekeeper
 import ./state { database }
 import ./talk
+
+// **No change leaves a block with a version that its volume has lost track of.** The claims about a
+// new night and about a restore start from that. It can't be one of `State.rules`, as its condition
+// is about the calls that the change has made.
+claim before state.note_change(was_valid, is_valid) inside state.run_step {
+  if blocks.index_was_right() and was_valid { is_valid }
+}
+
+claim never uses saved_state.Database.change except [state.commit]
 
 data Options is cli.Cli {
   listen: net.Address,  // where clients connect

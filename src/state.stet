@@ -1,5 +1,6 @@
 // The stored data. Its methods edit a draft, which the store discards if they fail.
 import time
+import server/rules
 import server/saved_state
 import server/store
 import ./blocks { Blocks, Difference, Edit }
@@ -78,7 +79,40 @@ pub State is saved_state.Stored {
   }
 }
 
-pub proof fn new_state_is_sound() { claim State {}.blocks.has_its_bytes() }
+// Whether each version of each block is one that its volume knows of. Any other could show through
+// in a later night, or be missed by a restore.
+pub spec fn State.accounts_for_versions(self) -> Bool {
+  every id: VolumeId, block: Block, day: Day {
+    if @blocks.has_version(id, block, day) {
+      @volumes.row(id) is some(volume) and volume.accounts_for(day, block)
+    }
+  }
+}
+
+// Runs `step` on a draft of the state, and returns once that's on disk. Every change is made here.
+pub fn commit<T: Copy + Owned, E: Copy>(
+  step: fn(edit State, edit saved_state.Tx) -> T fails E,
+) -> T {
+  database.change(rules.no_caller(), (state, tx) => run_step(edit state, edit tx, step))
+}
+
+fn run_step<T, E>(
+  edit state: State,
+  edit tx: saved_state.Tx,
+  step: fn(edit State, edit saved_state.Tx) -> T fails E,
+) -> T {
+  spec was_valid = state.accounts_for_versions()
+  value = step(edit state, edit tx)
+  note_change(proof_only(was_valid), proof_only(state.accounts_for_versions()))
+  value
+}
+
+// This marks the end of a change, for the claim at the top of main.stet.
+fn note_change(_was_valid: ProofOnly<Bool>, _is_valid: ProofOnly<Bool>) {}
+
+pub proof fn new_state_is_valid() {
+  claim State {}.blocks.has_its_bytes() and State {}.accounts_for_versions()
+}
 
 pub fn State.volume(self, id: VolumeId) -> Volume { @volumes.get(id) else fail Rejection.no_volume }
 
@@ -99,20 +133,64 @@ pub fn State.create(edit self, id: VolumeId, take volume: Volume) {
 
 // Returns false if an abandoned night is still being swept away. Each call does some of that.
 pub fn State.begin_upload(edit self, hold: HoldKey, day: Day, base: Day?, now: Moment) -> Bool {
+  // **A night starts out as the point that it builds on,** or as an empty disk, so nothing of an
+  // abandoned night is in it.
+  claim if succeeds and result and blocks.index_was_right() and (old self).accounts_for_versions() {
+    every block: Block {
+      @blocks.content_on((hold.0, block), day) == (old @blocks).content_held((hold.0, block), base)
+    }
+  }
+
+  claim if succeeds and blocks.index_was_right() and (old self).accounts_for_versions() {
+    @accounts_for_versions()
+  }
+
   id = hold.0
   _ = @sweep(id)
   var volume = @volume(id)
   if volume.has_abandoned_night() { return false }
 
+  spec idle = volume
   volume.begin(day, base, today: time.date(now).day_number())
+  prove every block: Block {
+    if (every other: Day {
+      if @blocks.has_version(id, block, other) { idle.accounts_for(other, block) }
+    }) {
+      @blocks.content_on((id, block), day) == @blocks.content_held((id, block), base)
+    }
+  } by {
+    blocks.same_without_versions(@blocks, id, block, base, day)
+  }
+
   @volumes.put(id, volume)
   @holds.insert(hold, :upload)
   true
 }
 
 pub fn State.apply(edit self, id: VolumeId, edits: [Edit]) {
+  claim if (old self).accounts_for_versions() { @accounts_for_versions() }
+  claim if (old @blocks).has_its_bytes() { @blocks.has_its_bytes() }
+  claim identical(@volumes, old @volumes) and identical(@holds, old @holds)
+  claim @blocks.agrees_with(old @blocks, id, @points(id))
+
+  // **An upload changes only the blocks that it names.**
+  claim every block: Block, day: Day {
+    if edits.all(change => change.block() != block) {
+      @blocks.content_on((id, block), day) == (old @blocks).content_on((id, block), day)
+    }
+  }
+
   volume = @volume(id)
-  for change in edits {
+  for done, change in edits {
+    invariant if (old self).accounts_for_versions() { @accounts_for_versions() }
+    invariant if (old @blocks).has_its_bytes() { @blocks.has_its_bytes() }
+    invariant @blocks.agrees_with(old @blocks, id, @points(id))
+    invariant every block: Block, day: Day {
+      if edits[..done].all(change => change.block() != block) {
+        @blocks.content_on((id, block), day) == (old @blocks).content_on((id, block), day)
+      }
+    }
+
     @blocks.apply(id, volume.geometry, volume.uploading_day(), change)
   }
 }
@@ -208,16 +286,22 @@ fn State.sweep(edit self, id: VolumeId, max_blocks: Size = max_batch_blocks) -> 
     (was, volume) => was is none and volume is none
   }
 
+  // **A sweep changes no point,** nor a night that's still being uploaded.
   claim @blocks.agrees_with(old @blocks, id, @points(id))
+  claim if @volumes.row(id)?.upload is some(day) { @blocks.agrees_with(old @blocks, id, [day]) }
+
   claim identical(@holds, old @holds)
   claim if (old @blocks).has_its_bytes() { @blocks.has_its_bytes() }
+  claim if (old self).accounts_for_versions() and blocks.index_was_right() {
+    @accounts_for_versions()
+  }
 
   var volume = try @volumes.get(id)
   if not @holds.all().under(id).values().has(:upload) { volume.abandon() }
 
   sweep = try volume.sweeps.first()
   limit = volume.geometry.batch_size(max_blocks)
-  batch = @blocks.changed_on(id, [sweep.day], sweep.next, limit)
+  batch = @blocks.look_up(id, sweep.day, sweep.next, limit)
   @blocks.fold(id, batch, volume.kept_days())
 
   next = next_page(batch, limit)

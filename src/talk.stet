@@ -5,12 +5,11 @@ import time
 import server/auth_throttle
 import server/config
 import server/listener { Connection }
-import server/rules
 import ./download
 import ./geometry { max_batch_bytes }
 import ./protocol { max_line_size }
 import ./rejection { Rejection }
-import ./state { database }
+import ./state { commit, database }
 import ./upload
 import ./volume { Volume, VolumeId }
 
@@ -58,7 +57,7 @@ fn serve_command(edit connection: Connection, owner: Str) {
   match (protocol.parse_command(connection.read_line(max_line_size)) else fail Rejection.bad) {
     :create(name, geometry, policy) => {
       id = VolumeId { owner, name }
-      database.change(rules.no_caller(), (state, _) => state.create(id, Volume(geometry, policy)))
+      commit((state, _) => state.create(id, Volume(geometry, policy)))
       connection.send("OK\n")
     }
     :list(name) => connection.send(describe(database.state().volume(VolumeId { owner, name })))

@@ -1,7 +1,6 @@
 // Receives one night. Nothing is acknowledged until the seal, so its edits are saved in batches.
 // Any failure ends the upload, which means that a night with a missing edit can't be sealed.
 import server/listener { Connection }
-import server/rules
 import server/store
 import ./blocks { Edit }
 import ./geometry { Block, Geometry, Offset }
@@ -9,7 +8,7 @@ import ./history { Day }
 import ./holds { Hold, Holds }
 import ./protocol { max_line_size }
 import ./rejection { Rejection }
-import ./state { database }
+import ./state { commit, database }
 import ./volume { VolumeId }
 
 pub unique type Upload { hold: Hold, geometry: Geometry, batch: List<Edit> = [] }
@@ -22,7 +21,7 @@ pub fn begin(id: VolumeId, day: Day, base: Day?) -> Upload {
   ended = Holds.ended()
   var has_begun = false
   while not has_begun {
-    has_begun = database.change(rules.no_caller(), (state, tx) => {
+    has_begun = commit((state, tx) => {
       state.release(ended)
       state.begin_upload(hold.key, day, base, tx.now)
     })
@@ -43,7 +42,7 @@ pub fn Upload.receive(edit self, edit connection: Connection) {
   }
 
   @save_batch()
-  database.change(rules.no_caller(), (state, _) => state.seal(@hold.key))
+  commit((state, _) => state.seal(@hold.key))
 }
 
 fn Upload.end_of(self, start: Offset, length: Offset) -> Offset {
@@ -105,6 +104,6 @@ fn Upload.add(edit self, take change: Edit) {
 
 fn Upload.save_batch(edit self) {
   if @batch.is_empty() { return }
-  database.change(rules.no_caller(), (state, _) => state.apply(@hold.key.0, @batch))
+  commit((state, _) => state.apply(@hold.key.0, @batch))
   @batch.clear()
 }

@@ -3,7 +3,7 @@ import server/store
 import ./geometry { Block, Geometry }
 import ./history { Day }
 import ./rejection { Rejection }
-import ./retention { Policy }
+import ./retention { is_increasing, Policy }
 
 const name_characters =
   ascii_set_where(c => c is 'a'..='z' | 'A'..='Z' | '0'..='9' | '.' | '_' | '-')
@@ -35,7 +35,7 @@ pub fn Volume.new(geometry: Geometry, policy: Policy) -> Volume { Volume { geome
 // Starts a night. `base` is the point that the client's changes are relative to.
 pub fn Volume.begin(edit self, day: Day, base: Day?, today: Day) {
   require not @has_abandoned_night()
-  claim @points == old @points
+  claim @points == old @points and @sweeps == old @sweeps
   claim if succeeds {
     old @upload is none and @upload == day and base == @points.last()
   }
@@ -54,6 +54,7 @@ pub fn Volume.uploading_day(self) -> Day { @upload else panic("an upload has beg
 
 pub fn Volume.seal(edit self) {
   claim old @upload is some(day) and @points == old @points + [day] and @upload is none
+  claim @accounts_for_all_of(old self)
 
   @points.push(@uploading_day())
   @upload = none
@@ -62,6 +63,7 @@ pub fn Volume.seal(edit self) {
 // Gives up the night that was being uploaded. Its sweep goes first, as the next night waits for it.
 pub fn Volume.abandon(edit self) {
   claim @points == old @points and @upload is none
+  claim @accounts_for_all_of(old self)
 
   if @upload.take() is some(day) { @sweeps.insert(0, Sweep { day }) }
 }
@@ -86,21 +88,72 @@ pub fn Volume.thin(edit self, downloading: [Day]) {
   // Thinning never makes a point.
   claim every day in @points { (old @points).has(day) }
   claim @upload == old @upload and @policy == old @policy and @geometry == old @geometry
+  claim @accounts_for_all_of(old self)
 
-  kept = @policy.kept(@points) + downloading
-  (staying, expired) =
-    (@points.filter(day => kept.has(day)), @points.filter(day => not kept.has(day)))
-  for day in expired {
+  @keep_only(@policy.kept(@points) + downloading)
+}
+
+// Removes the other points, and adds their sweeps.
+fn Volume.keep_only(edit self, kept: [Day]) {
+  proved require if @points.last() is some(newest) { kept.has(newest) }
+  claim every day: Day {
+    @points.has(day) == ((old @points).has(day) and kept.has(day))
+  }
+
+  claim @upload == old @upload and @policy == old @policy and @geometry == old @geometry
+  claim @accounts_for_all_of(old self)
+
+  staying = only(@points, kept)
+  for done, day in @points {
+    invariant every sweep in old @sweeps { @sweeps.has(sweep) }
+    invariant every i in 1..done {
+      kept.has(@points[i]) or @sweeps.has(Sweep { day: @points[i] })
+    }
+
+    if kept.has(day) { continue }
+
     // The oldest point has a version of nearly every block, and most are still needed. The rest
     // are hidden by later versions, so it's enough to sweep those.
     @sweeps.push(Sweep { day: if day == @points[0] { staying[0] } else { day } })
   }
 
+  prove @points.size == 0
+    or (staying.size > 0 and @points.has(staying[0]) and @points[0] <= staying[0])
   @points = staying
+}
+
+fn only(days: [Day], kept: [Day]) -> List<Day> {
+  proved require is_increasing(days)
+  claim is_increasing(result)
+  claim every day: Day { result.has(day) == (days.has(day) and kept.has(day)) }
+
+  days.filter(day => kept.has(day))
+}
+
+// Whether a block may have a version on this day: it's a point or the upload, or a sweep is still
+// to reach the block. A version from before the oldest point is part of every point, so it may
+// stay.
+pub spec fn Volume.accounts_for(self, day: Day, block: Block) -> Bool {
+  @points.has(day)
+    or @upload == day
+    or (any sweep in @sweeps { sweep.day == day and sweep.next <= block })
+    or (@points.first() is some(oldest) and day < oldest)
+}
+
+pub spec fn Volume.accounts_for_all_of(self, before: Volume) -> Bool {
+  every day: Day, block: Block {
+    if before.accounts_for(day, block) { @accounts_for(day, block) }
+  }
 }
 
 // While this is true, some blocks have versions that would show through in a later night.
 pub fn Volume.has_abandoned_night(self) -> Bool {
+  claim if not result and @upload is none {
+    every day: Day, block: Block {
+      if @accounts_for(day, block) { @points.last() is some(newest) and day <= newest }
+    }
+  }
+
   @sweeps.any(sweep => @points.all(point => point < sweep.day))
 }
 
@@ -111,12 +164,31 @@ pub fn Volume.kept_days(self) -> List<Day> {
 
 // Records how far the first sweep has got. It's finished if there's no next block.
 pub fn Volume.advance_sweep(edit self, next: Block?) {
+  claim @points == old @points
+    and @upload == old @upload
+    and @policy == old @policy
+    and @geometry == old @geometry
+  claim every day: Day, block: Block {
+    if (old self).accounts_for(day, block) and not @accounts_for(day, block) {
+      (old @sweeps).first() is some(sweep)
+        and day == sweep.day
+        and sweep.next <= block
+        and (next is none or next is some(end) and block < end)
+    }
+  }
+
   if next is some(block) { @sweeps[0].next = block } else { _ = @sweeps.remove(0) }
 }
 
 // The days on which a block can have changed between two points, which may be in either order. An
 // expired day counts until it has been swept.
 pub fn Volume.days_between(self, one: Day, other: Day) -> List<Day> {
+  claim if @points.has(one) and @points.has(other) {
+    every day: Day, block: Block {
+      if @accounts_for(day, block) and min(one, other) < day <= max(one, other) { result.has(day) }
+    }
+  }
+
   days = @points + @sweeps.map(sweep => sweep.day)
   days.filter(day => min(one, other) < day <= max(one, other))
 }
