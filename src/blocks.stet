@@ -4,6 +4,7 @@ import sha256
 import server/store
 import ./geometry { Block, Geometry }
 import ./history { Content, Day, Digest, History }
+import ./paging { is_in_order, reaches }
 import ./volume { VolumeId }
 
 // A change to one block. A write's `at` counts from the start of the block.
@@ -17,6 +18,20 @@ pub fn Edit.block(self) -> Block {
 
 // What a client has to do to one block, to get from the point that it holds to the one it wants.
 pub type Difference = write(block: Block, bytes: List<u8>) | empty(block: Block)
+
+pub spec fn Difference.block(self) -> Block {
+  match self {
+    :write(block, _) | :empty(block) => block
+  }
+}
+
+// Whether the client's block has this content afterward.
+pub spec fn Difference.gives(self, content: Content) -> Bool {
+  match self {
+    :write(_, bytes) => content is :stored(digest) and digest == sha256.sha256_of(bytes)
+    :empty(_) => content is :empty
+  }
+}
 
 data BlockBytes { bytes: List<u8> }
 
@@ -48,41 +63,14 @@ fn Blocks.bytes(self, id: VolumeId, block: Block, digest: Digest) -> List<u8> {
 }
 
 // Returns the first blocks in `first..end` that have ever held anything that's still kept.
-pub fn Blocks.in_use(self, id: VolumeId, first: Block, end: Block, limit: Int) -> List<Block> {
+pub fn Blocks.in_use(self, id: VolumeId, first: Block, end: Block, limit: Size) -> List<Block> {
   @histories.all().from((id, first)).before((id, end)).limit(limit).keys().map(key => key.1)
 }
 
-// Returns the first blocks from `first` on that have a version on this day. A proof can't see into
-// a disk table's index, so each claim that needs this to be right has that as its condition.
+// Returns the first blocks from `first` on that have a version on this day.
 pub fn Blocks.look_up(self, id: VolumeId, day: Day, first: Block, limit: Size) -> List<Block> {
   walk = @histories.all_with_key(it => it.day, (id, day)).from((id, first)).limit(limit)
   walk.keys().map(key => key.1)
-}
-
-// Whether each call of `look_up` so far has given the right blocks.
-pub spec fn index_was_right() -> Bool {
-  every Blocks.look_up(blocks, id, day, first, limit) returned page {
-    blocks.is_page(page, id, day, first, limit)
-  }
-}
-
-// Whether `page` has every block from `first` on with a version on `day`, up to where it fills up.
-pub spec fn Blocks.is_page(
-  self,
-  page: [Block],
-  id: VolumeId,
-  day: Day,
-  first: Block,
-  limit: Size,
-) -> Bool {
-  page.size <= limit
-    and (every i in 1..page.size { page[i - 1] < page[i] })
-    and (every block in page { block >= first })
-    and (every block: Block {
-      if block >= first and @has_version(id, block, day) {
-        page.has(block) or (page.size == limit and every found in page { found < block })
-      }
-    })
 }
 
 // Returns the first blocks from `first` on that have a version on any of these days.
@@ -93,15 +81,56 @@ pub fn Blocks.changed_on(
   first: Block,
   limit: Size,
 ) -> List<Block> {
-  var found = days.flat_map(day => @look_up(id, day, first, limit))
-  found.sort()
-  found.dedup()
-  found.truncate(limit)
-  found
+  claim if walks_were_right() { is_in_order(result, first, limit) }
+  claim if walks_were_right() {
+    every day in days { @is_page(result, id, day, first, limit) }
+  }
+
+  var pages = List<List<Block>>()
+  for done, day in days {
+    invariant pages.size == done
+    invariant if walks_were_right() {
+      every i in 0..done { @is_page(pages[i], id, days[i], first, limit) }
+    }
+
+    pages.push(@look_up(id, day, first, limit))
+  }
+
+  paging.merge(pages, limit)
+}
+
+// Returns a difference for each of these blocks that has one.
+pub fn Blocks.differences(
+  self,
+  id: VolumeId,
+  candidates: [Block],
+  wanted: Day,
+  held: Day?,
+) -> List<Difference> {
+  claim every block in candidates {
+    if @differs(id, block, wanted, held) {
+      any difference in result { difference.block() == block }
+    }
+  }
+
+  claim if @has_its_bytes() {
+    every difference in result {
+      @differs(id, difference.block(), wanted, held)
+        and difference.gives(@content_on((id, difference.block()), wanted))
+    }
+  }
+
+  candidates.filter_map(block => @difference(id, block, wanted, held))
 }
 
 // Returns none if the block is the same in both points. With no `held` point, it starts out empty.
-pub fn Blocks.difference(self, id: VolumeId, block: Block, wanted: Day, held: Day?) -> Difference? {
+fn Blocks.difference(self, id: VolumeId, block: Block, wanted: Day, held: Day?) -> Difference? {
+  claim (result is none) == (@content_on((id, block), wanted) == @content_held((id, block), held))
+  claim if result is some(difference) { difference.block() == block }
+  claim if result is some(difference) and @has_its_bytes() {
+    difference.gives(@content_on((id, block), wanted))
+  }
+
   match try @history(id, block).change_between(held, wanted) {
     :empty => :empty(block)
     :stored(digest) => :write(block, @bytes(id, block, digest))
@@ -214,52 +243,6 @@ pub fn Blocks.fold(edit self, id: VolumeId, batch: [Block], days: [Day]) {
   }
 }
 
-// Whether every block has the same content in both, apart from this volume's on other days.
-pub spec fn Blocks.agrees_with(self, other: Blocks, id: VolumeId, days: [Day]) -> Bool {
-  every key: (VolumeId, Block), day: Day {
-    if key.0 != id or days.has(day) { @content_on(key, day) == other.content_on(key, day) }
-  }
-}
-
-pub spec fn Blocks.content_on(self, key: (VolumeId, Block), day: Day) -> Content {
-  content_in(@histories.row(key), day)
-}
-
-// What a block has on a disk that holds this point, or that's empty if there is none.
-pub spec fn Blocks.content_held(self, key: (VolumeId, Block), point: Day?) -> Content {
-  if point is some(day) { @content_on(key, day) } else { :empty }
-}
-
-pub proof fn same_without_versions(
-  blocks: Blocks,
-  id: VolumeId,
-  block: Block,
-  earlier: Day?,
-  later: Day,
-) {
-  claim if (earlier else later) <= later
-      and (every day: Day {
-        if blocks.has_version(id, block, day) {
-          day > later or (earlier is some(first) and day <= first)
-        }
-      }) {
-    blocks.content_on((id, block), later) == blocks.content_held((id, block), earlier)
-  }
-
-  if blocks.histories.row((id, block)) is some(row) {
-    prove every version in row.versions { blocks.has_version(id, block, version.day) }
-    if earlier is some(first)
-        and first <= later
-        and row.versions.all(version => version.day <= first or version.day > later) {
-      history.same_without_versions(row, first, later)
-    }
-  }
-}
-
-fn content_in(row: History?, day: Day) -> Content {
-  if row is some(history) { history.content_on(day) } else { :empty }
-}
-
 // Saves the new history, and frees the bytes that only the old one needed.
 fn Blocks.replace_history(edit self, id: VolumeId, block: Block, before: History, after: History) {
   proved require @has_history((id, block), before)
@@ -291,6 +274,30 @@ pub fn Blocks.stored_count(self) -> Size { @contents.size() }
 
 // ## Terms for claims
 
+// Whether every block has the same content in both, apart from this volume's on other days.
+pub spec fn Blocks.agrees_with(self, other: Blocks, id: VolumeId, days: [Day]) -> Bool {
+  every key: (VolumeId, Block), day: Day {
+    if key.0 != id or days.has(day) { @content_on(key, day) == other.content_on(key, day) }
+  }
+}
+
+pub spec fn Blocks.content_on(self, key: (VolumeId, Block), day: Day) -> Content {
+  content_in(@histories.row(key), day)
+}
+
+// What a block has on a disk that holds this point, or that's empty if there is none.
+pub spec fn Blocks.content_held(self, key: (VolumeId, Block), point: Day?) -> Content {
+  if point is some(day) { @content_on(key, day) } else { :empty }
+}
+
+pub spec fn Blocks.differs(self, id: VolumeId, block: Block, wanted: Day, held: Day?) -> Bool {
+  @content_on((id, block), wanted) != @content_held((id, block), held)
+}
+
+fn content_in(row: History?, day: Day) -> Content {
+  if row is some(history) { history.content_on(day) } else { :empty }
+}
+
 // Whether every content that a history names is stored, as bytes that have that SHA-256.
 pub spec fn Blocks.has_its_bytes(self) -> Bool {
   every key: (VolumeId, Block), digest: Digest {
@@ -317,6 +324,65 @@ pub spec fn Blocks.differs_only_at(self, other: Blocks, changed: (VolumeId, Bloc
     and (every key: (VolumeId, Block, Digest) {
       if (key.0, key.1) != changed { identical(@contents.row(key), other.contents.row(key)) }
     })
+}
+
+// Whether each walk so far has given the right blocks. The prover can't see into a disk table's
+// index, or follow a range of these keys, so each claim that needs a walk has this as its
+// condition.
+pub spec fn walks_were_right() -> Bool {
+  (every Blocks.look_up(blocks, id, day, first, limit) returned page {
+    blocks.is_page(page, id, day, first, limit)
+  })
+    and (every Blocks.in_use(blocks, id, first, end, limit) returned page {
+      is_in_order(page, first, limit)
+        and (every block: Block {
+          if first <= block < end and blocks.histories.row((id, block)) is not none {
+            reaches(page, limit, block)
+          }
+        })
+    })
+}
+
+// Whether `page` has every block from `first` on with a version on `day`, up to where it fills up.
+pub spec fn Blocks.is_page(
+  self,
+  page: [Block],
+  id: VolumeId,
+  day: Day,
+  first: Block,
+  limit: Size,
+) -> Bool {
+  is_in_order(page, first, limit)
+    and (every block: Block {
+      if block >= first and @has_version(id, block, day) { reaches(page, limit, block) }
+    })
+}
+
+// A block that has no version between two days is the same on both.
+pub proof fn same_without_versions(
+  blocks: Blocks,
+  id: VolumeId,
+  block: Block,
+  earlier: Day?,
+  later: Day,
+) {
+  claim if (earlier else later) <= later
+      and (every day: Day {
+        if blocks.has_version(id, block, day) {
+          day > later or (earlier is some(first) and day <= first)
+        }
+      }) {
+    blocks.content_on((id, block), later) == blocks.content_held((id, block), earlier)
+  }
+
+  if blocks.histories.row((id, block)) is some(row) {
+    prove every version in row.versions { blocks.has_version(id, block, version.day) }
+    if earlier is some(first)
+        and first <= later
+        and row.versions.all(version => version.day <= first or version.day > later) {
+      history.same_without_versions(row, first, later)
+    }
+  }
 }
 
 // ## Rules

@@ -117,7 +117,7 @@ type Step =
   | fold(block: Few, is_kept: [Bool; 4])
 
 // The proofs about sweeps and restores take this for granted.
-test "the index finds the blocks that a scan of every history finds" (steps: List<Step>) {
+test "the walks find the blocks that a scan of every history finds" (steps: List<Step>) {
   days: List<Day> = [0, 1, 2, 3]
   var blocks = Blocks()
   for step in steps {
@@ -127,6 +127,16 @@ test "the index finds the blocks that a scan of every history finds" (steps: Lis
         blocks.apply(id, disk, day, :write(block, 0, [u8(byte)]))
       }
       :fold(block, is_kept) => blocks.fold(vm(), [block], days.filter(day => is_kept[day]))
+    }
+  }
+
+  used = [0, 1, 2, 3].filter(block => not blocks.history(vm(), block).versions.is_empty())
+  for first in 0..=4 {
+    for end in first..=4 {
+      for limit in 1..=4 {
+        expect blocks.in_use(vm(), first, end, limit)
+          == used.filter(block => first <= block < end).first_items(limit)
+      }
     }
   }
 

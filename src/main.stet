@@ -19,7 +19,7 @@ import ./talk
 // new night and about a restore start from that. It can't be one of `State.rules`, as its condition
 // is about the calls that the change has made.
 claim before state.note_change(was_valid, is_valid) inside state.run_step {
-  if blocks.index_was_right() and was_valid { is_valid }
+  if blocks.walks_were_right() and was_valid { is_valid }
 }
 
 claim never uses saved_state.Database.change except [state.commit]

@@ -7,6 +7,7 @@ import ./blocks { Blocks, Difference, Edit }
 import ./geometry { Block, max_batch_blocks }
 import ./history { Day }
 import ./holds { HoldKey }
+import ./paging { next_page }
 import ./rejection { Rejection }
 import ./volume { Volume, VolumeId }
 
@@ -135,13 +136,16 @@ pub fn State.create(edit self, id: VolumeId, take volume: Volume) {
 pub fn State.begin_upload(edit self, hold: HoldKey, day: Day, base: Day?, now: Moment) -> Bool {
   // **A night starts out as the point that it builds on,** or as an empty disk, so nothing of an
   // abandoned night is in it.
-  claim if succeeds and result and blocks.index_was_right() and (old self).accounts_for_versions() {
+  claim if succeeds
+      and result
+      and blocks.walks_were_right()
+      and (old self).accounts_for_versions() {
     every block: Block {
       @blocks.content_on((hold.0, block), day) == (old @blocks).content_held((hold.0, block), base)
     }
   }
 
-  claim if succeeds and blocks.index_was_right() and (old self).accounts_for_versions() {
+  claim if succeeds and blocks.walks_were_right() and (old self).accounts_for_versions() {
     @accounts_for_versions()
   }
 
@@ -238,6 +242,30 @@ pub fn State.differences(
   first: Block,
   max_blocks: Size = max_batch_blocks,
 ) -> Page {
+  spec has_points = @points(id).has(wanted) and @points(id).has(held else wanted)
+
+  // **A restore finds every block that differs,** however far any sweep has got.
+  claim if succeeds and has_points and @accounts_for_versions() and blocks.walks_were_right() {
+    every block: Block {
+      if first <= block < @block_count(id) and @blocks.differs(id, block, wanted, held) {
+        (any difference in result.differences { difference.block() == block })
+          or (result.next is some(next) and next <= block)
+      }
+    }
+  }
+
+  // **It sends the wanted point's bytes,** and no block that the client already has.
+  claim if succeeds and @blocks.has_its_bytes() {
+    every difference in result.differences {
+      @blocks.differs(id, difference.block(), wanted, held)
+        and difference.gives(@blocks.content_on((id, difference.block()), wanted))
+    }
+  }
+
+  // Each page gets further, and only a volume that doesn't exist is refused.
+  claim if succeeds and blocks.walks_were_right() and result.next is some(next) { next > first }
+  claim fails == (@volumes.row(id) is none)
+
   volume = @volume(id)
   limit = volume.geometry.batch_size(max_blocks)
   candidates = match held {
@@ -245,14 +273,45 @@ pub fn State.differences(
     some(day) => @blocks.changed_on(id, volume.days_between(day, wanted), first, limit)
   }
 
+  prove every block: Block {
+    if has_points
+        and @accounts_for_versions()
+        and @blocks.differs(id, block, wanted, held)
+        and held is some(other) {
+      any day in volume.days_between(other, wanted) { @blocks.has_version(id, block, day) }
+    }
+  } by {
+    blocks.same_without_versions(
+      @blocks,
+      id,
+      block,
+      min(wanted, held else wanted),
+      max(wanted, held else wanted),
+    )
+  }
+
+  prove every block: Block {
+    if has_points
+        and @accounts_for_versions()
+        and blocks.walks_were_right()
+        and first <= block < @block_count(id)
+        and @blocks.differs(id, block, wanted, held) {
+      paging.reaches(candidates, limit, block)
+    }
+  }
+
   Page {
-    differences: candidates.filter_map(block => @blocks.difference(id, block, wanted, held)),
+    differences: @blocks.differences(id, candidates, wanted, held),
     next: next_page(candidates, limit),
   }
 }
 
-fn next_page(page: [Block], limit: Size) -> Block? {
-  if page.size < limit { none } else { page[limit - 1] + 1 }
+spec fn State.block_count(self, id: VolumeId) -> Int {
+  if @volumes.row(id) is some(volume) {
+    volume.geometry.size.ceil_div(volume.geometry.block_size)
+  } else {
+    0
+  }
 }
 
 // ## Housekeeping
@@ -292,7 +351,7 @@ fn State.sweep(edit self, id: VolumeId, max_blocks: Size = max_batch_blocks) -> 
 
   claim identical(@holds, old @holds)
   claim if (old @blocks).has_its_bytes() { @blocks.has_its_bytes() }
-  claim if (old self).accounts_for_versions() and blocks.index_was_right() {
+  claim if (old self).accounts_for_versions() and blocks.walks_were_right() {
     @accounts_for_versions()
   }
 
