@@ -210,7 +210,7 @@ fn Blocks.put(edit self, id: VolumeId, block: Block, history: History, day: Day,
 
 // Drops whatever these blocks have that none of the days needs.
 pub fn Blocks.fold(edit self, id: VolumeId, batch: [Block], days: [Day]) {
-  claim @agrees_with(old self, id, days)
+  claim @agrees_with(old self, id, days) and @leaves_others_alone(old self, id)
   claim if (old self).has_its_bytes() { @has_its_bytes() }
 
   // The blocks are left with versions on just those days, and no other block is touched.
@@ -235,7 +235,7 @@ pub fn Blocks.fold(edit self, id: VolumeId, batch: [Block], days: [Day]) {
       }
     }
 
-    invariant @agrees_with(old self, id, days)
+    invariant @agrees_with(old self, id, days) and @leaves_others_alone(old self, id)
     invariant if (old self).has_its_bytes() { @has_its_bytes() }
 
     history = @history(id, block)
@@ -314,6 +314,16 @@ pub spec fn Blocks.has_version(self, id: VolumeId, block: Block, day: Day) -> Bo
 // A history with no versions needs no row.
 spec fn Blocks.has_history(self, key: (VolumeId, Block), history: History) -> Bool {
   if @histories.row(key) is some(row) { row == history } else { history.versions.is_empty() }
+}
+
+// Whether every other volume's blocks have the same histories and bytes as before.
+pub spec fn Blocks.leaves_others_alone(self, before: Blocks, id: VolumeId) -> Bool {
+  (every key: (VolumeId, Block) {
+    if key.0 != id { identical(@histories.row(key), before.histories.row(key)) }
+  })
+    and (every key: (VolumeId, Block, Digest) {
+      if key.0 != id { identical(@contents.row(key), before.contents.row(key)) }
+    })
 }
 
 // Whether every other block has the same history and bytes in both.

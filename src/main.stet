@@ -14,6 +14,7 @@ import ./holds { Holds, Register }
 import ./housekeeper
 import ./state { database }
 import ./talk
+import ./upload
 
 // **No change leaves a block with a version that its volume has lost track of.** The claims about a
 // new night and about a restore start from that. It can't be one of `State.rules`, as its condition
@@ -23,6 +24,9 @@ claim before state.note_change(was_valid, is_valid) inside state.run_step {
 }
 
 claim never uses saved_state.Database.change except [state.commit]
+
+// The claims on `Upload.receive` cover every night that's sealed.
+claim never uses state.State.seal except [upload.Upload.receive]
 
 data Options is cli.Cli {
   listen: net.Address,  // where clients connect

@@ -90,6 +90,17 @@ pub spec fn State.accounts_for_versions(self) -> Bool {
   }
 }
 
+// Whether every volume but this one has the same row, blocks and holds as before.
+spec fn State.leaves_others_alone(self, before: State, id: VolumeId) -> Bool {
+  @blocks.leaves_others_alone(before.blocks, id)
+    and (every other: VolumeId {
+      if other != id { identical(@volumes.row(other), before.volumes.row(other)) }
+    })
+    and (every hold: HoldKey {
+      if hold.0 != id { identical(@holds.row(hold), before.holds.row(hold)) }
+    })
+}
+
 // Runs `step` on a draft of the state, and returns once that's on disk. Every change is made here.
 pub fn commit<T: Copy + Owned, E: Copy>(
   step: fn(edit State, edit saved_state.Tx) -> T fails E,
@@ -115,13 +126,34 @@ pub proof fn new_state_is_valid() {
   claim State {}.blocks.has_its_bytes() and State {}.accounts_for_versions()
 }
 
-pub fn State.volume(self, id: VolumeId) -> Volume { @volumes.get(id) else fail Rejection.no_volume }
+pub fn State.volume(self, id: VolumeId) -> Volume {
+  // The answer depends on no other volume.
+  claim if @volumes.row(id) is some(volume) {
+    succeeds and identical(result, volume)
+  } else {
+    fails Rejection.no_volume
+  }
+
+  @volumes.get(id) else fail Rejection.no_volume
+}
 
 fn State.points(self, id: VolumeId) -> List<Day> { @volumes.get(id)?.points else [] }
 
 pub fn State.volume_ids(self) -> List<VolumeId> { @volumes.all().keys() }
 
 pub fn State.create(edit self, id: VolumeId, take volume: Volume) {
+  claim @leaves_others_alone(old self, id)
+
+  // Only the owner's own volumes can get in the way.
+  spec owned = (old @volumes).rows_with(it => it.owner, id.owner).size()
+  claim if (old @volumes).row(id) is not none {
+    fails Rejection.exists
+  } else if owned >= max_volumes_per_owner {
+    fails Rejection.too_many
+  } else {
+    succeeds and @volumes.row(id) is not none
+  }
+
   if @volumes.has(id) { fail Rejection.exists }
   if @volumes.count_by(it => it.owner, id.owner) >= max_volumes_per_owner {
     fail Rejection.too_many
@@ -149,6 +181,8 @@ pub fn State.begin_upload(edit self, hold: HoldKey, day: Day, base: Day?, now: M
     @accounts_for_versions()
   }
 
+  claim @leaves_others_alone(old self, hold.0)
+
   id = hold.0
   _ = @sweep(id)
   var volume = @volume(id)
@@ -175,6 +209,7 @@ pub fn State.apply(edit self, id: VolumeId, edits: [Edit]) {
   claim if (old self).accounts_for_versions() { @accounts_for_versions() }
   claim if (old @blocks).has_its_bytes() { @blocks.has_its_bytes() }
   claim identical(@volumes, old @volumes) and identical(@holds, old @holds)
+  claim @leaves_others_alone(old self, id)
   claim @blocks.agrees_with(old @blocks, id, @points(id))
 
   // **An upload changes only the blocks that it names.**
@@ -189,6 +224,7 @@ pub fn State.apply(edit self, id: VolumeId, edits: [Edit]) {
     invariant if (old self).accounts_for_versions() { @accounts_for_versions() }
     invariant if (old @blocks).has_its_bytes() { @blocks.has_its_bytes() }
     invariant @blocks.agrees_with(old @blocks, id, @points(id))
+    invariant @blocks.leaves_others_alone(old @blocks, id)
     invariant every block: Block, day: Day {
       if edits[..done].all(change => change.block() != block) {
         @blocks.content_on((id, block), day) == (old @blocks).content_on((id, block), day)
@@ -200,6 +236,14 @@ pub fn State.apply(edit self, id: VolumeId, edits: [Edit]) {
 }
 
 pub fn State.seal(edit self, hold: HoldKey) {
+  claim @leaves_others_alone(old self, hold.0)
+
+  // **The night becomes a point just as it was uploaded.**
+  claim identical(@blocks, old @blocks)
+  claim if succeeds {
+    (old @volumes).row(hold.0)?.upload is some(day) and @points(hold.0).has(day)
+  }
+
   id = hold.0
   @holds.remove(hold)
   var volume = @volume(id)
@@ -213,6 +257,14 @@ pub fn State.seal(edit self, hold: HoldKey) {
 // Keeps both points until the hold is released, since the differences are worked out a page at a
 // time.
 pub fn State.begin_download(edit self, hold: HoldKey, wanted: Day, held: Day?) {
+  claim @leaves_others_alone(old self, hold.0)
+
+  // **Exactly the sealed points are offered,** and the download then has a hold on both.
+  claim succeeds == (@points(hold.0).has(wanted) and @points(hold.0).has(held else wanted))
+  claim if succeeds {
+    @holds.row(hold) is some(:download(days)) and days.has(wanted) and days.has(held else wanted)
+  }
+
   volume = @volume(hold.0)
   if not volume.points.has(wanted) { fail Rejection.no_point }
   if held is some(day) and not volume.points.has(day) { fail Rejection.no_held_point }
@@ -327,6 +379,8 @@ pub fn State.has_sweeps(self, id: VolumeId) -> Bool {
 // Thins the points that downloads no longer need, and then calls `sweep`. A request for a volume
 // that doesn't exist leads here too.
 pub fn State.tidy(edit self, id: VolumeId, max_blocks: Size = max_batch_blocks) -> Day? {
+  claim @leaves_others_alone(old self, id)
+
   before = try @volumes.get(id)
   var volume = before
   volume.thin(@downloading(id))
@@ -349,7 +403,7 @@ fn State.sweep(edit self, id: VolumeId, max_blocks: Size = max_batch_blocks) -> 
   claim @blocks.agrees_with(old @blocks, id, @points(id))
   claim if @volumes.row(id)?.upload is some(day) { @blocks.agrees_with(old @blocks, id, [day]) }
 
-  claim identical(@holds, old @holds)
+  claim identical(@holds, old @holds) and @leaves_others_alone(old self, id)
   claim if (old @blocks).has_its_bytes() { @blocks.has_its_bytes() }
   claim if (old self).accounts_for_versions() and blocks.walks_were_right() {
     @accounts_for_versions()

@@ -5,11 +5,12 @@ import time
 import server/auth_throttle
 import server/config
 import server/listener { Connection }
+import ./blocks
 import ./download
 import ./geometry { max_batch_bytes }
 import ./protocol { max_line_size }
 import ./rejection { Rejection }
-import ./state { commit, database }
+import ./state { commit, database, State }
 import ./upload
 import ./volume { Volume, VolumeId }
 
@@ -53,6 +54,16 @@ fn sign_in(edit connection: Connection, tokens: config.Tokens) -> Text {
 }
 
 fn serve_command(edit connection: Connection, owner: Str) {
+  // **A command only names volumes of the owner who signed in.**
+  claim before State.volume(_, id) { id.owner == owner }
+  claim before State.create(_, id, _) { id.owner == owner }
+  claim before State.begin_upload(_, hold, _, _, _) { hold.0.owner == owner }
+  claim before State.apply(_, id, _) { id.owner == owner }
+  claim before State.seal(_, hold) { hold.0.owner == owner }
+  claim before State.begin_download(_, hold, _, _) { hold.0.owner == owner }
+  claim before State.differences(_, id, _, _, _, _) { id.owner == owner }
+  claim before blocks.Blocks.in_use(_, id, _, _, _) { id.owner == owner }
+
   connection.mark_idle()  // A shutdown doesn't wait for a connection that is between requests.
   match (protocol.parse_command(connection.read_line(max_line_size)) else fail Rejection.bad) {
     :create(name, geometry, policy) => {

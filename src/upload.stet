@@ -8,13 +8,15 @@ import ./history { Day }
 import ./holds { Hold, Holds }
 import ./protocol { max_line_size }
 import ./rejection { Rejection }
-import ./state { commit, database }
+import ./state { commit, database, State }
 import ./volume { VolumeId }
 
 pub unique type Upload { hold: Hold, geometry: Geometry, batch: List<Edit> = [] }
 
 // The night is abandoned if the Upload is dropped before it's sealed.
 pub fn begin(id: VolumeId, day: Day, base: Day?) -> Upload {
+  claim if succeeds { result.hold.key.0 == id }
+
   hold = Hold(id)
 
   // A client that has just lost its connection shouldn't have to wait for the housekeeper.
@@ -32,6 +34,20 @@ pub fn begin(id: VolumeId, day: Day, base: Day?) -> Upload {
 
 // Reads the night's edits, and returns once it's sealed and on disk.
 pub fn Upload.receive(edit self, edit connection: Connection) {
+  // **A night is sealed only at the client's SEAL,** and only if all that came before was saved.
+  claim before Upload.seal(night) {
+    last protocol.parse_record(_) returned some(:seal)
+      and night.batch.is_empty()
+      and Upload.save_batch never failed
+  }
+
+  claim if succeeds { Upload.seal returned _ }
+
+  // It only names its own volume.
+  claim before State.volume(_, id) { id == old @hold.key.0 }
+  claim before State.apply(_, id, _) { id == old @hold.key.0 }
+  claim before State.seal(_, hold) { hold == old @hold.key }
+
   loop {
     connection.mark_idle()
     match (protocol.parse_record(connection.read_line(max_line_size)) else fail Rejection.bad) {
@@ -42,8 +58,10 @@ pub fn Upload.receive(edit self, edit connection: Connection) {
   }
 
   @save_batch()
-  commit((state, _) => state.seal(@hold.key))
+  @seal()
 }
+
+fn Upload.seal(self) { commit((state, _) => state.seal(@hold.key)) }
 
 fn Upload.end_of(self, start: Offset, length: Offset) -> Offset {
   if start + length > @geometry.size { fail Rejection.range }

@@ -40,6 +40,13 @@ pub fn Volume.begin(edit self, day: Day, base: Day?, today: Day) {
     old @upload is none and @upload == day and base == @points.last()
   }
 
+  // No valid night is refused.
+  claim succeeds
+    == (old @upload is none
+      and base == @points.last()
+      and @points.all(point => point < day)
+      and day <= today + 1)
+
   if @upload is not none { fail Rejection.busy }
   if base != @points.last() { fail Rejection.stale }
   if base is some(newest) and day <= newest { fail Rejection.past }
