@@ -380,6 +380,11 @@ pub fn State.has_sweeps(self, id: VolumeId) -> Bool {
 // that doesn't exist leads here too.
 pub fn State.tidy(edit self, id: VolumeId, max_blocks: Size = max_batch_blocks) -> Day? {
   claim @leaves_others_alone(old self, id)
+  claim if (old @volumes).row(id) is some(was) {
+    @volumes.row(id) is some(volume)
+      and volume.has_all_kept(was, was.points)
+      and volume.points.all(day => was.points.has(day))
+  }
 
   before = try @volumes.get(id)
   var volume = before

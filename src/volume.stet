@@ -203,6 +203,13 @@ pub fn Volume.days_between(self, one: Day, other: Day) -> List<Day> {
 // Whether this has the geometry and policy that it had before a change, and every point which that
 // policy keeps. A night that the change sealed counts toward the policy's sets.
 pub fn Volume.follows_policy_of(self, before: Volume) -> Bool {
+  claim result
+    == if before.upload is some(day) and @points.has(day) {
+      @has_all_kept(before, before.points + [day])
+    } else {
+      @has_all_kept(before, before.points)
+    }
+
   nights = if before.upload is some(day) and @points.has(day) {
     before.points + [day]
   } else {
@@ -212,4 +219,12 @@ pub fn Volume.follows_policy_of(self, before: Volume) -> Bool {
   @geometry == before.geometry
     and @policy == before.policy
     and @policy.kept(nights).all(day => @points.has(day))
+}
+
+pub spec fn Volume.has_all_kept(self, before: Volume, nights: [Day]) -> Bool {
+  @geometry == before.geometry
+    and @policy == before.policy
+    and (every day: Day {
+      if before.policy.keeps(nights, day) { @points.has(day) }
+    })
 }
