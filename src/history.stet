@@ -86,11 +86,8 @@ pub fn History.folded(self, days: [Day]) -> History {
 
   var folded = History()
   for done, day in days {
+    // Recording a day leaves the earlier ones as they were.
     invariant every earlier in days[..done] { folded.content_on(earlier) == @content_on(earlier) }
-    invariant every version in folded.versions { days.has(version.day) }
-    invariant every version in folded.versions {
-      version.content is :empty or @holds(version.content)
-    }
 
     folded.record(day, @content_on(day))
   }

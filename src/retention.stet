@@ -62,8 +62,6 @@ fn Period.has_both(self, one: Day, other: Day) -> Bool {
   claim result == (@number(one) == @number(other))
 
   (first, second) = (time.Date.from_day_number(one), time.Date.from_day_number(other))
-  proof time.date_round_trip_from_day(one)
-  proof time.date_round_trip_from_day(other)
   match self {
     :week => first.monday() == second.monday()
     :month => first.with_day(1) == second.with_day(1)
@@ -104,6 +102,8 @@ pub spec fn is_increasing(days: [Day]) -> Bool {
   every i in 1..days.size { days[i - 1] < days[i] }
 }
 
+// ## Lemmas
+
 proof fn number_grows(period: Period, one: Day, other: Day) {
   require one <= other
   claim period.number(one) <= period.number(other)
@@ -118,6 +118,7 @@ proof fn ends_at(period: Period, points: [Day], at: Int) {
   claim period.ends_with(points, points[at])
     == (at == points.size - 1 or period.number(points[at]) != period.number(points[at + 1]))
 
+  // A period's number never falls, so it's enough to look at the next point.
   if at < points.size - 1 {
     number_grows(period, points[at], points[at + 1])
     prove every i in at + 1..points.size {
@@ -145,5 +146,4 @@ proof fn later_days(points: [Day], at: Int) {
   require is_increasing(points), 0 <= at < points.size
   claim points.count(later => later > points[at]) == points.size - 1 - at
   prove points[..at + 1].count(later => later > points[at]) == 0
-  prove points[at + 1..].count(later => later > points[at]) == points.size - 1 - at
 }

@@ -220,16 +220,9 @@ pub fn State.apply(edit self, id: VolumeId, edits: [Edit]) {
   }
 
   volume = @volume(id)
-  for done, change in edits {
-    invariant if (old self).accounts_for_versions() { @accounts_for_versions() }
+  for change in edits {
     invariant if (old @blocks).has_its_bytes() { @blocks.has_its_bytes() }
     invariant @blocks.agrees_with(old @blocks, id, @points(id))
-    invariant @blocks.leaves_others_alone(old @blocks, id)
-    invariant every block: Block, day: Day {
-      if edits[..done].all(change => change.block() != block) {
-        @blocks.content_on((id, block), day) == (old @blocks).content_on((id, block), day)
-      }
-    }
 
     @blocks.apply(id, volume.geometry, volume.uploading_day(), change)
   }

@@ -112,7 +112,6 @@ fn Volume.keep_only(edit self, kept: [Day]) {
 
   staying = only(@points, kept)
   for done, day in @points {
-    invariant every sweep in old @sweeps { @sweeps.has(sweep) }
     invariant every i in 1..done {
       kept.has(@points[i]) or @sweeps.has(Sweep { day: @points[i] })
     }
