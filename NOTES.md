@@ -25,5 +25,7 @@ SPEC.md is a brief. It leaves these open, and this is what the server does for n
 - A volume takes one upload at a time. Another gets `busy` until the server sees that the first one's connection has ended.
 - `BEGIN` replies only once the volume's abandoned night, if it has one, has been swept away.
 - A block of zeros is the same as an empty one.
-- Restores still work when the server's disk is full.
+- Restores, thinning and sweeps still work when the server's disk is full.
+- After 30 wrong tokens, a public address gets one more try every 2 seconds, and otherwise `throttled`. A token of 16 bytes or more is never throttled.
+- Only the server's own user can read its files.
 - A client is disconnected after 10 seconds of silence before `AUTH`, 10 minutes of silence after it, or a minute of not reading a reply. `EMPTY 0 0` keeps a quiet upload alive.

@@ -56,12 +56,43 @@ Each block has a history of the days on which it changed (src/history.stet), and
 With a 4 GiB disk and 64 KiB blocks, a full upload ran at about 120 MiB/s and a full restore at 800 MiB/s, in 150 MB of memory. Nothing larger has been tried, except for sparse disks. Leave room for three times the data that the points hold, since the store frees space in the background.
 
 ## What's proved
-These take the store library at its word.
-- No upload, thinning or folding changes which content a block has in any remaining point, whether that's bytes or emptiness. Content is named by its SHA-256. That the bytes behind that name aren't freed is checked on every change, and not proved.
-- A point isn't removed while a download has a hold on it. That a download takes its hold and keeps it to the end is only tested.
-- Thinning keeps the newest points, as many as the policy has days. The weekly and monthly sets are only tested.
-- The night that's being uploaded is never one of the points.
-- In a block's history, what a night wrote or emptied stays that way on later days, until it's written again.
-- For any block, the content that's chosen for a restore is the wanted point's, and it's left out exactly when the held point has the same. Finding the blocks to compare is only tested.
+These take the store library at its word. A block's *content* is either emptiness or the SHA-256 of its bytes, so they also suppose that no two blocks have the same hash.
 
-The rest is only tested, against plain models, with simulated crashes and disk faults, and by test/run.py on the built server. That includes the protocol, writes to part of a block, that an abandoned night never shows up in a later one, that a sealed night survives a power failure, and that owners can't reach each other's volumes.
+**For every change to the stored data,** including any that's added later:
+- No change alters which content a block has in any remaining point.
+- Only a volume's policy removes a sealed point, and it never removes the newest. A volume is never removed, and its size, block size and policy never change.
+- A point isn't removed while a download has a hold on it.
+- Only the night that's being uploaded can become a point, and it isn't one until it's sealed.
+- Every content that a block has on any day is stored, as bytes that have that SHA-256.
+
+**About retention and uploads:**
+- Thinning keeps exactly the policy's newest points, the newest point of each of its weeks and months, and the points that it's told downloads are using.
+- A night is sealed only when the client's last line parsed as `SEAL`, with no edit waiting to be saved and no save that failed. Sealing changes no block.
+- Saving a night's edits changes only the blocks that they name. A block that's emptied is then empty, and one that's written whole has the new content. Folding changes nothing in a night that's still being uploaded.
+- In a block's history, what a night wrote or emptied stays that way on later days, until it's written again.
+
+**About restores:**
+- A restore can begin exactly when the wanted day and any held day are points, and it then has a hold on both.
+- Each block that's chosen for a restore has the wanted point's content, and differs from what the client holds.
+
+**About owners:**
+- Each of today's commands only passes the signed-in owner's volumes to the stored state. Creating, uploading to, sealing, restoring or tidying a volume leaves every other volume's points, blocks and holds alone.
+- Whether a volume is found, can be created or can be restored depends only on its owner's volumes.
+
+**On one condition,** which is that the store's two walks over a volume's blocks (`Blocks.look_up` and `Blocks.in_use`) return the right ones. The prover can't follow those, so they're only tested, against a scan and through the real server.
+- A night begins as an exact copy of the point that it builds on, or as an empty disk. So nothing that an abandoned night stored is in it.
+- Each page of a restore has every block that differs, up to where the next page starts, however far the folding of expired days has got.
+
+Those two, and what's said above about stored bytes, rest on facts that are proved of a new store and proved to survive every change. Data that an earlier build saved isn't rechecked against them.
+
+## What's checked as it runs
+The server refuses a change that would free bytes which a block needs, give a block a content whose bytes aren't stored, or replace stored bytes with others. It checks the first four rules about every change too.
+
+## What's only tested
+The tests use plain models, simulated crashes and disk faults, and test/run.py on the built server.
+- Parsing requests, turning a night's records into edits, writes to part of a block, and that a connection's edits stop once its night is abandoned.
+- That a download asks for every page, formats its records, and keeps its hold to the end.
+- That thinning night after night keeps the same points as thinning once would, and that sweeps finish and free their space, even on a full disk.
+- That a sealed night survives a power failure.
+- Signing in, throttling, the timeouts, and that the data's files are private.
+- That a second owner's replies, taken together, are the same whether or not I have a volume. That leaves out timing and `full`, since owners share the server's disk.
