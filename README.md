@@ -68,7 +68,7 @@ These take the store library at its word. A block's *content* is either emptines
 **About retention and uploads:**
 - Thinning keeps exactly the policy's newest points, the newest point of each of its weeks and months, and the points that it's told downloads are using.
 - A night is sealed only when the client's last line parsed as `SEAL`, with no edit waiting to be saved and no save that failed. Sealing changes no block.
-- Saving a night's edits changes only the blocks that they name. A block that's emptied is then empty, and one that's written whole has the new content. Folding changes nothing in a night that's still being uploaded.
+- Saving a night's edits changes only the blocks that they name. A block whose last edit empties it is then empty, and one whose last edit writes all of it has the new content. Folding changes nothing in a night that's still being uploaded.
 - In a block's history, what a night wrote or emptied stays that way on later days, until it's written again.
 
 **About restores:**
@@ -76,7 +76,7 @@ These take the store library at its word. A block's *content* is either emptines
 - Each block that's chosen for a restore has the wanted point's content, and differs from what the client holds.
 
 **About owners:**
-- Each of today's commands only passes the signed-in owner's volumes to the stored state. Creating, uploading to, sealing, restoring or tidying a volume leaves every other volume's points, blocks and holds alone.
+- Each of today's commands only passes its connection's owner's volumes to the stored state. That signing in finds the right owner is only tested. Creating, uploading to, sealing, restoring or tidying a volume leaves every other volume's points, blocks and holds alone, though `BEGIN` first clears any holds that have ended.
 - Whether a volume is found, can be created or can be restored depends only on its owner's volumes.
 
 **On one condition,** which is that the store's two walks over a volume's blocks (`Blocks.look_up` and `Blocks.in_use`) return the right ones. The prover can't follow those, so they're only tested, against a scan and through the real server.

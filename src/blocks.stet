@@ -16,6 +16,22 @@ pub fn Edit.block(self) -> Block {
   }
 }
 
+// Whether a block with this content shows the edit. It says nothing of a write to part of a block.
+pub spec fn Edit.has_left(self, content: Content, geometry: Geometry) -> Bool {
+  match self {
+    :clear(_) => content is :empty
+    :write(block, at, bytes) =>
+      at != 0 or bytes.size != geometry.size_of(block) or is_content_of(content, bytes)
+  }
+}
+
+spec fn is_content_of(content: Content, bytes: [u8]) -> Bool {
+  match content {
+    :empty => bytes.all(byte => byte == 0)
+    :stored(digest) => digest == sha256.sha256_of(bytes)
+  }
+}
+
 // What a client has to do to one block, to get from the point that it holds to the one it wants.
 pub type Difference = write(block: Block, bytes: List<u8>) | empty(block: Block)
 
@@ -154,11 +170,8 @@ pub fn Blocks.apply(edit self, id: VolumeId, geometry: Geometry, day: Day, chang
     }
   }
 
-  // **An emptied block is empty,** whatever it held before.
-  claim if change is :clear(block) { @content_on((id, block), day) is :empty }
-  claim if change is :write(block, 0, bytes) and bytes.size == geometry.size_of(block) {
-    @content_on((id, block), day) == content_of(bytes)
-  }
+  // **An emptied block is empty,** whatever it held before, and a written one has the new bytes.
+  claim change.has_left(@content_on((id, change.block()), day), geometry)
 
   match change {
     :clear(block) => @put(id, block, @history(id, block), day, [])

@@ -219,6 +219,15 @@ pub fn State.apply(edit self, id: VolumeId, edits: [Edit]) {
     }
   }
 
+  // **The last edit of each block shows in the night.**
+  claim if succeeds and @volumes.row(id) is some(row) and row.upload is some(day) {
+    every i, change in edits {
+      if edits[i + 1..].all(later => later.block() != change.block()) {
+        change.has_left(@blocks.content_on((id, change.block()), day), row.geometry)
+      }
+    }
+  }
+
   volume = @volume(id)
   for change in edits {
     invariant if (old @blocks).has_its_bytes() { @blocks.has_its_bytes() }
