@@ -29,6 +29,17 @@ test "nothing runs without a valid token" {
   })
 }
 
+// Runs a server on which Ann has this token.
+fn with_anns_token(token: Str, scenario: fn()) {
+  tokens = "TOKENS=ann:{token},bob:token-that-bob-has"
+  scenarios.run(main, settings: ["--listen", "127.0.0.1:8090", tokens], scenario)
+}
+
+test "a passphrase can sign in, and so can the longest token that TOKENS takes" {
+  token: Text = each("correct horse battery staple", "x".repeat(16_384))
+  with_anns_token(token, () => { expect send("ann", "AUTH {token}\n") == "OK\n" })
+}
+
 // Returns the reply to AUTH, on a new connection from this address.
 fn sign_in_from(address: Str, token: Str) -> Text {
   fake_net.at(address)
