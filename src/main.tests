@@ -1,6 +1,7 @@
 // These tests run the real main on a simulated network, disk and clock.
 import fake_net
 import net
+import random
 import tasks
 import server/scenarios { checkpoint, close, power_loss, send_sigterm, start, write_bytes }
 import ./client { ask, connect, restore, send, upload, with_volume, write }
@@ -38,6 +39,23 @@ fn with_anns_token(token: Str, scenario: fn()) {
 test "a passphrase can sign in, and so can the longest token that TOKENS takes" {
   token: Text = each("correct horse battery staple", "x".repeat(16_384))
   with_anns_token(token, () => { expect send("ann", "AUTH {token}\n") == "OK\n" })
+}
+
+test "any token that the server starts with signs in its owner, and only if it's exact" (
+  seed: u64,
+) {
+  var rng = random.new(seed)
+  pieces = ["a", "Z", "7", " ", "  ", ":", "/", "+", "=", "é", "AUTH "]
+  middle = List.filled_by(rng.below(1 << rng.below(12)), _ => pieces[rng.below(pieces.size)])
+  token = "<{middle.join("")}>"
+  with_anns_token(token, () => {
+    expect send("ann", "AUTH {token}\nCREATE vm 9 512 1 0 0\n") == "OK\nOK\n"
+    expect send("padded", " AUTH\t {token} \r\nLIST vm\n") == "OK\nOK 9 512\n"
+    expect send("bob", "AUTH token-that-bob-has\nLIST vm\n") == "OK\nERR no_volume\n"
+    for i, line in ["AUTH{token}", "AUTH {token} x", "AUTH {token[1..]}", "AUTH < {token[1..]}"] {
+      expect send("eve {i}", "{line}\n") == "ERR denied\n"
+    }
+  })
 }
 
 // Returns the reply to AUTH, on a new connection from this address.
