@@ -30,7 +30,7 @@ A request is a line of words. Numbers are decimal, sizes and offsets are in byte
 
 | Request | Reply | |
 |-|-|-|
-| `AUTH token` | `OK` | This has to come first. |
+| `AUTH token` | `OK` | This has to come first. The token is the rest of the line. |
 | `CREATE volume size block_size daily weekly monthly` | `OK` | Makes a volume of zeros. The last three say how many days, weeks and months keep their newest point. |
 | `LIST volume` | `OK size block_size day…` | Lists the points, oldest first. |
 | `BEGIN volume day [base]` | `OK` | Starts a night. `base` is the newest point, and is left out only if there is none. Records follow, and then `SEAL`. |

@@ -7,6 +7,9 @@ import ./volume { Name }
 
 pub const max_line_size = 1_024
 
+// TOKENS allows a token of up to 16,384 bytes.
+pub const max_auth_line_size = max_line_size + 16_384
+
 pub type Command =
   | create(name: Name, geometry: Geometry, policy: Policy)
   | list(name: Name)
@@ -16,9 +19,11 @@ pub type Command =
 // A line of an upload. A write is followed by its bytes.
 pub type Record = write(start: Offset, length: Offset) | empty(start: Offset, length: Offset) | seal
 
+// The token is the rest of the line, since it may have spaces inside it.
 pub fn parse_token(line: [u8]) -> Text? {
-  ["AUTH", token] = (try line.utf8()).words().list() else return none
-  token
+  text = try line.utf8()
+  ["AUTH", _, ..] = text.words().list() else return none
+  text.trim_start().trim_prefix("AUTH").trim()
 }
 
 pub fn parse_command(line: [u8]) -> Command? {

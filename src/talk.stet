@@ -8,7 +8,7 @@ import server/listener { Connection }
 import ./blocks
 import ./download
 import ./geometry { max_batch_bytes }
-import ./protocol { max_line_size }
+import ./protocol { max_auth_line_size, max_line_size }
 import ./rejection { Rejection }
 import ./state { commit, database, State }
 import ./upload
@@ -45,7 +45,8 @@ pub fn handle_connection(edit connection: Connection, tokens: config.Tokens) {
 // Returns the name of the token's owner.
 fn sign_in(edit connection: Connection, tokens: config.Tokens) -> Text {
   connection.mark_idle()
-  token = protocol.parse_token(connection.read_line(max_line_size)) else fail Rejection.denied
+  line = connection.read_line(max_auth_line_size)
+  token = protocol.parse_token(line) else fail Rejection.denied
   match auth_throttle.verify_token_text(connection.socket, token, tokens) {
     :valid(owner) => owner
     :invalid => fail Rejection.denied
