@@ -46,7 +46,7 @@ Records are the same in both directions. They apply in order, and get no reply.
 
 An upload's ranges can have any size and alignment, but the server stores and restores whole blocks. So choose a block size that matches your change tracking, such as 65536. If you lose track of the changes, send `EMPTY` for the whole disk and then all of its data. Blocks that turn out to be the same take no more space.
 
-Any failure is a line `ERR word`, after which the server closes the connection. src/rejection.stet explains each word, apart from `full` (no disk or memory to spare) and `down` (the store failed). A night whose connection ends before `SEAL` is discarded. If `SEAL` gets `ERR down` or no reply, `LIST` says whether it was sealed. A restore is complete only at `END`. One that was cut off leaves a disk that is neither point, so repeat the same request, or restore in full.
+Any failure is a line `ERR word`, after which the server closes the connection. src/rejection.stet explains each word, apart from `full` (no disk or memory to spare) and `down` (the store failed). A night whose connection ends before `SEAL` is discarded. If `SEAL` gets `ERR down` or no reply, the server may still be working on the night, so a `LIST` without it settles nothing. Repeat the same `BEGIN` until it isn't `busy`: `OK` means that the night has to be sent again, and after `stale`, `LIST` shows what was sealed. A restore is complete only at `END`. One that was cut off leaves a disk that is neither point, so repeat the same request, or restore in full. Its points are no longer held by then, so one that expired meanwhile is gone.
 
 A volume's name has up to 64 letters, digits, dots, dashes and underscores. A disk can be up to 1 PiB, a block is 512 bytes to 512 KiB, each count of a policy is at most 366, and an owner can have 1,000 volumes.
 

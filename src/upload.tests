@@ -66,6 +66,24 @@ test "a night whose connection is lost partway through a write isn't listed" {
   })
 }
 
+test "repeating BEGIN tells a client that lost its connection whether the night was sealed" {
+  with_volume(() => {
+    (last_line, answer) = each(("SEAL\n", "ERR stale\n"), ("SEA", "OK\n"))
+    connect("a")
+    expect send("a", client.begin(1)) == "OK\n"
+    scenarios.set_disk_fault(:slow(2s))
+    expect write_bytes("a", write(0, "a") + last_line, 100ms).bytes() == ""
+    close("a")
+
+    // LIST can't tell, since a seal may still be on its way to the disk.
+    expect ask("LIST vm\n") == "OK 1600 512\n"
+    scenarios.set_disk_fault(:ok)
+    var reply = ask(client.begin(1))
+    while reply == "ERR busy\n" { reply = ask(client.begin(1)) }
+    expect reply == answer
+  })
+}
+
 test "an uploader that's silent for 10 minutes loses its night, and frees the volume" {
   with_volume(() => {
     connect("dead")
