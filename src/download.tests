@@ -83,6 +83,18 @@ test "a full disk doesn't stop a restore" {
   })
 }
 
+test "a crash on a full disk doesn't stop a restore" {
+  with_volume(() => {
+    upload(1, [write(0, block_of("a"))])
+    set_disk_fault(:full)
+    expect ask(client.begin(2)) == "ERR full\n"
+    kill()
+    start([])
+    expect ask("RESTORE vm 2020-01-01\n") == reply(["EMPTY 0 1600\n", write(0, block_of("a"))])
+    set_disk_fault(:ok)
+  })
+}
+
 // This takes two pages, and the first is more than the network will buffer.
 const large_size = 520 * 512
 
