@@ -1,4 +1,5 @@
 import net
+import random
 import server/scenarios { becomes_true, kill, set_disk_fault, start }
 import ./client { ask, connect, upload, with_volume, write }
 
@@ -95,6 +96,36 @@ test "a crash on a full disk doesn't stop a restore" {
   })
 }
 
+test "restores get the same replies through any run of full disks and restarts" (seed: u64) {
+  with_volume(() => {
+    upload(1, [write(0, block_of("a"))])
+    upload(2, ["EMPTY 0 512\n"])
+    var rng = random.new(seed)
+    for _ in 0..4 {
+      set_disk_fault(if rng.below(4) == 0 { :ok } else { :full })
+      match rng.below(4) {
+        0 => _ = ask(client.begin(3) + write(0, "x"))
+        stop => {
+          match stop {
+            1 => kill()
+            2 => scenarios.power_loss()
+            else => scenarios.send_sigterm()
+          }
+
+          start([])
+        }
+      }
+
+      expect ask("RESTORE vm 2020-01-02\n") == reply(["EMPTY 0 1600\n"])
+      expect ask("RESTORE vm 2020-01-01 2020-01-02\n") == reply([write(0, block_of("a"))])
+      expect ask("RESTORE vm 2020-01-03\n") == "ERR no_point\n"
+      expect ask("RESTORE vm 2020-01-01 2020-01-03\n") == "ERR no_held_point\n"
+    }
+
+    set_disk_fault(:ok)
+  })
+}
+
 // This takes two pages, and the first is more than the network will buffer.
 const large_size = 520 * 512
 
@@ -122,6 +153,32 @@ test "a download's points outlive their policy until it's complete" {
     records = List.filled_by(520, block => write(block * 512, block_of("2"))).join("")
     expect received == "OK\nOK {large_size}\n{records}END\n"
     expect has_only_the_newest_points()
+  })
+}
+
+test "a download that began on a full disk keeps its point once uploads resume" {
+  with_volume("{large_size} 512 1 0 0", () => {
+    upload(1, [write(0, "1".repeat(large_size))])
+    set_disk_fault(:full)
+    expect ask(client.begin(2)) == "ERR full\n"
+    kill()
+    start([])
+    slow = net.connect("127.0.0.1", scenarios.port)
+    slow.add("AUTH token-that-ann-has\nRESTORE vm 2020-01-01\n".bytes)
+    scenarios.wait(1s)
+
+    set_disk_fault(:ok)
+    night = "{client.begin(2)}EMPTY 0 {large_size}\nSEAL\n"
+    expect becomes_true(30s, () => ask(night) == "OK\nOK\n")
+    scenarios.wait(10s)  // The housekeeper is retrying, and gets its turn to thin.
+    expect ask("LIST vm\n") == "OK {large_size} 512 2020-01-01 2020-01-02\n"
+
+    var received = List<u8>()
+    while not received.ends_with("END\n") { received.extend(slow.next() else panic("cut off")) }
+
+    records = List.filled_by(520, block => write(block * 512, block_of("1"))).join("")
+    expect received == "OK\nOK {large_size}\nEMPTY 0 {large_size}\n{records}END\n"
+    expect ask("LIST vm\n") == "OK {large_size} 512 2020-01-02\n"
   })
 }
 
