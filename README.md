@@ -86,12 +86,13 @@ These take the store library at its word. A block's *content* is either emptines
 Those two, and what's said above about stored bytes, rest on facts that are proved of a new store and proved to survive every change. Data that an earlier build saved isn't rechecked against them.
 
 ## What's checked as it runs
-The server refuses a change that would free bytes which a block needs, give a block a content whose bytes aren't stored, or replace stored bytes with others. It checks the first four rules about every change too.
+The server refuses a change that would free bytes which a block needs, give a block a content whose bytes aren't stored, or replace stored bytes with others. It checks the first four rules about every change too, and before each page of a restore, that its points are still there.
 
 ## What's only tested
 The tests use plain models, simulated crashes and disk faults, and test/run.py on the built server.
 - Parsing requests, turning a night's records into edits, writes to part of a block, and that a connection's edits stop once its night is abandoned.
 - That a download asks for every page, formats its records, and keeps its hold to the end.
+- That a restore works, and keeps its points, when the disk is too full for the store to take its hold.
 - That thinning night after night keeps the same points as thinning once would, and that sweeps finish and free their space, even on a full disk.
 - That a sealed night survives a power failure.
 - Signing in, throttling, the timeouts, and that the data's files are private.

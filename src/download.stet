@@ -1,19 +1,24 @@
 // Sends the records that turn the point that a client holds into the one that it wants.
+import error
 import server/listener { Connection }
 import server/store
 import ./geometry { Block, Geometry }
 import ./history { Day }
-import ./holds { Hold }
+import ./holds { Hold, Holds }
 import ./state { commit, database }
 import ./volume { VolumeId }
 
 // With no `held` point, nothing is assumed about the client's disk.
 pub fn send(edit connection: Connection, id: VolumeId, wanted: Day, held: Day?) {
   hold = Hold(id)
+  Holds.note_download(hold.key, [wanted, held else wanted])
   commit((state, tx) => {
     tx.allow_when_full()  // A hold isn't saved, and a full disk mustn't stop a restore.
     state.begin_download(hold.key, wanted, held)
-  })
+  }) catch error.Error { status: 507, .. } {
+    // The store is too full for any change at all. The next one that it takes will add this hold.
+    database.state().check_points(id, wanted, held)
+  }
 
   volume = database.state().volume(id)
   var records = Records { geometry: volume.geometry }
@@ -22,10 +27,12 @@ pub fn send(edit connection: Connection, id: VolumeId, wanted: Day, held: Day?) 
 
   var next: Block? = 0
   while next is some(first) {
-    page = store.read_state(
-      database.state(),
-      state => state.differences(hold.key.0, wanted, held, first),
-    )
+    page = store.read_state(database.state(), state => {
+      // If a hold ever came too late, its day would read as some other night's bytes.
+      state.check_points(hold.key.0, wanted, held)
+      state.differences(hold.key.0, wanted, held, first)
+    })
+
     for difference in page.differences {
       match difference {
         :empty(block) => records.add_empty(block, block + 1)

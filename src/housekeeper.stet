@@ -4,6 +4,7 @@ import tasks
 import time
 import server/saved_state { Tx }
 import ./volume { VolumeId }
+import ./history { Day }
 import ./holds { hold_ended, Holds }
 import ./state { commit, database, State }
 
@@ -22,7 +23,8 @@ pub fn run() {
 
     // Volumes take turns, so a large one doesn't hold up the rest.
     for id in pending.keys() {
-      if attempt((state, tx) => tidy(edit state, edit tx, id))
+      noted = Holds.noted_points(id)
+      if attempt((state, tx) => tidy(edit state, edit tx, id, noted))
           and not database.state().has_sweeps(id) {
         pending.swap_remove(id)
       }
@@ -30,8 +32,8 @@ pub fn run() {
   }
 }
 
-fn tidy(edit state: State, edit tx: Tx, id: VolumeId) {
-  day = state.tidy(id) else return
+fn tidy(edit state: State, edit tx: Tx, id: VolumeId, noted: [Day]) {
+  day = state.tidy(id, noted) else return
   tx.log_after_commit("swept {time.Date.from_day_number(day)} of {id.owner}'s {id.name}")
 }
 

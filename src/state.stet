@@ -237,7 +237,8 @@ pub fn State.apply(edit self, id: VolumeId, edits: [Edit]) {
   }
 }
 
-pub fn State.seal(edit self, hold: HoldKey) {
+// Here and in `tidy`, `noted` is the volume's `Holds.noted_points`.
+pub fn State.seal(edit self, hold: HoldKey, noted: [Day]) {
   claim @leaves_others_alone(old self, hold.0)
 
   // **The night becomes a point just as it was uploaded.**
@@ -250,7 +251,7 @@ pub fn State.seal(edit self, hold: HoldKey) {
   @holds.remove(hold)
   var volume = @volume(id)
   volume.seal()
-  volume.thin(@downloading(id))
+  volume.thin(@downloading(id) + noted)
   @volumes.put(id, volume)
 }
 
@@ -267,10 +268,16 @@ pub fn State.begin_download(edit self, hold: HoldKey, wanted: Day, held: Day?) {
     @holds.row(hold) is some(:download(days)) and days.has(wanted) and days.has(held else wanted)
   }
 
-  volume = @volume(hold.0)
+  @check_points(hold.0, wanted, held)
+  @holds.insert(hold, :download([wanted, held else wanted]))
+}
+
+pub fn State.check_points(self, id: VolumeId, wanted: Day, held: Day?) {
+  claim succeeds == (@points(id).has(wanted) and @points(id).has(held else wanted))
+
+  volume = @volume(id)
   if not volume.points.has(wanted) { fail Rejection.no_point }
   if held is some(day) and not volume.points.has(day) { fail Rejection.no_held_point }
-  @holds.insert(hold, :download([wanted, held else wanted]))
 }
 
 // The points that downloads are using.
@@ -380,7 +387,12 @@ pub fn State.has_sweeps(self, id: VolumeId) -> Bool {
 
 // Thins the points that downloads no longer need, and then calls `sweep`. A request for a volume
 // that doesn't exist leads here too.
-pub fn State.tidy(edit self, id: VolumeId, max_blocks: Size = max_batch_blocks) -> Day? {
+pub fn State.tidy(
+  edit self,
+  id: VolumeId,
+  noted: [Day],
+  max_blocks: Size = max_batch_blocks,
+) -> Day? {
   claim @leaves_others_alone(old self, id)
   claim if (old @volumes).row(id) is some(was) {
     @volumes.row(id) is some(volume)
@@ -390,7 +402,7 @@ pub fn State.tidy(edit self, id: VolumeId, max_blocks: Size = max_batch_blocks) 
 
   before = try @volumes.get(id)
   var volume = before
-  volume.thin(@downloading(id))
+  volume.thin(@downloading(id) + noted)
   if volume != before { @volumes.put(id, volume) }
   @sweep(id, max_blocks)
 }

@@ -132,7 +132,7 @@ fn World.write(edit self, block: Block, byte: u8) {
 fn World.end_upload(edit self, is_sealed: Bool) {
   (hold, day, disk) = @upload.take() else return
   if is_sealed {
-    @state.seal(hold)
+    @state.seal(hold, [])
     @nights[day] = disk
   }
 
@@ -172,7 +172,7 @@ fn World.take_random_step(edit self, edit rng: random.Rng) {
     0..=6 if @upload is none => @begin(gap: 1 + rng.below(6))
     0..=3 => @write(rng.below(block_count), u8(rng.below(4)))
     4..=6 => @end_upload(is_sealed: rng.below(4) > 0)
-    7 | 8 => _ = @state.tidy(vm(), page_size)
+    7 | 8 => _ = @state.tidy(vm(), [], page_size)
     9 => if rng.choice(points) is some(wanted) {
       @begin_download(wanted, points.get(rng.below(points.size + 1)))
     }
@@ -183,8 +183,8 @@ fn World.take_random_step(edit self, edit rng: random.Rng) {
 fn World.finish_everything(edit self) {
   @end_upload(is_sealed: false)
   while not @downloads.is_empty() { @download_page(0) }
-  _ = @state.tidy(vm(), page_size)
-  while @state.has_sweeps(vm()) { _ = @state.tidy(vm(), page_size) }
+  _ = @state.tidy(vm(), [], page_size)
+  while @state.has_sweeps(vm()) { _ = @state.tidy(vm(), [], page_size) }
 }
 
 test "uploads, downloads and sweeps agree with a model, however they interleave" (seed: u64) {

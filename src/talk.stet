@@ -60,8 +60,9 @@ fn serve_command(edit connection: Connection, owner: Str) {
   claim before State.create(_, id, _) { id.owner == owner }
   claim before State.begin_upload(_, hold, _, _, _) { hold.0.owner == owner }
   claim before State.apply(_, id, _) { id.owner == owner }
-  claim before State.seal(_, hold) { hold.0.owner == owner }
+  claim before State.seal(_, hold, _) { hold.0.owner == owner }
   claim before State.begin_download(_, hold, _, _) { hold.0.owner == owner }
+  claim before State.check_points(_, id, _, _) { id.owner == owner }
   claim before State.differences(_, id, _, _, _, _) { id.owner == owner }
   claim before blocks.Blocks.in_use(_, id, _, _, _) { id.owner == owner }
 

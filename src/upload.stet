@@ -46,7 +46,7 @@ pub fn Upload.receive(edit self, edit connection: Connection) {
   // It only names its own volume.
   claim before State.volume(_, id) { id == old @hold.key.0 }
   claim before State.apply(_, id, _) { id == old @hold.key.0 }
-  claim before State.seal(_, hold) { hold == old @hold.key }
+  claim before State.seal(_, hold, _) { hold == old @hold.key }
 
   loop {
     connection.mark_idle()
@@ -61,7 +61,10 @@ pub fn Upload.receive(edit self, edit connection: Connection) {
   @seal()
 }
 
-fn Upload.seal(self) { commit((state, _) => state.seal(@hold.key)) }
+fn Upload.seal(self) {
+  noted = Holds.noted_points(@hold.key.0)
+  commit((state, _) => state.seal(@hold.key, noted))
+}
 
 fn Upload.end_of(self, start: Offset, length: Offset) -> Offset {
   if start + length > @geometry.size { fail Rejection.range }
