@@ -7,6 +7,9 @@ SPEC.md is a brief. It leaves these open, and this is what the server does for n
 - **Who may connect?** Anyone with a token. Each token's owner has volumes of their own, which nobody else can see. Nothing limits how much of the server's disk one owner fills.
 - **Can a volume be resized, deleted or given another policy?** No. A disk that has grown needs a new volume.
 - **Can a broken upload be resumed?** No. It's discarded, and the night is sent again.
+- **How does a full server get room back?** Someone has to add disk. Points expire only when a night is sealed, and a full server takes no night. So one owner can stop everyone's uploads.
+- **Should restores work while the disk's syncs fail?** They get `down`. The store can't then say whether a seal was saved, so it couldn't promise to keep the point.
+- **Should a cut-off restore keep its points for a while?** It doesn't. If the wanted point expired during the download, the client is left with a half-restored disk, and has to restore another point in full.
 
 ## Rules that must always hold
 1. A point restores exactly the bytes that my disk had that night, whichever point I hold.
@@ -25,7 +28,7 @@ SPEC.md is a brief. It leaves these open, and this is what the server does for n
 - A volume takes one upload at a time. Another gets `busy` until the server sees that the first one's connection has ended.
 - `BEGIN` replies only once the volume's abandoned night, if it has one, has been swept away.
 - A block of zeros is the same as an empty one.
-- Restores, thinning and sweeps still work when the server's disk is full.
+- Restores still work when the server's disk is full, even after a crash. So do sweeps, and the thinning that follows a download, while the store has room in reserve.
 - After 30 wrong tokens, a public address gets one more try every 2 seconds, and otherwise `throttled`. A token of 16 bytes or more is never throttled.
 - Only the server's own user can read its files.
 - A client is disconnected after 10 seconds of silence before `AUTH`, 10 minutes of silence after it, or a minute of not reading a reply. `EMPTY 0 0` keeps a quiet upload alive.

@@ -55,6 +55,11 @@ Each block has a history of the days on which it changed (src/history.stet), and
 
 With a 4 GiB disk and 64 KiB blocks, a full upload ran at about 120 MiB/s and a full restore at 800 MiB/s, in 150 MB of memory. Nothing larger has been tried, except for sparse disks. Leave room for three times the data that the points hold, since the store frees space in the background.
 
+Three kinds of use are much slower:
+- Records far smaller than a block. With 512 KiB blocks, records of 4 KiB upload at 2.5 MiB/s.
+- Restoring across hundreds of points. With 512-byte blocks, going across 365 took 39 s, where a full restore took 4 s.
+- Blocks that change in each of hundreds of points. With 962 points, 512 such blocks take 2 s to upload, and other clients' changes wait meanwhile. That worked in 256 MB of memory, but not in 128 MB.
+
 ## What's proved
 These take the store library at its word. A block's *content* is either emptiness or the SHA-256 of its bytes, so they also suppose that no two blocks have the same hash.
 
@@ -90,7 +95,8 @@ The server refuses a change that would free bytes which a block needs, give a bl
 
 ## What's only tested
 The tests use plain models, simulated crashes and disk faults, and test/run.py on the built server.
-- Parsing requests, turning a night's records into edits, writes to part of a block, and that a connection's edits stop once its night is abandoned.
+- That `BEGIN` gets past an abandoned night, and starts the new one.
+- Parsing requests, turning a night's records into edits, handing each batch of them to the store, writes to part of a block, and that a connection's edits stop once its night is abandoned.
 - That a download asks for every page, formats its records, and keeps its hold to the end.
 - That a restore works, and keeps its points, when the disk is too full for the store to take its hold.
 - That thinning night after night keeps the same points as thinning once would, and that sweeps finish and free their space, even on a full disk.
