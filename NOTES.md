@@ -3,13 +3,9 @@
 ## Open questions
 SPEC.md is a brief. It leaves these open, and this is what the server does for now.
 
-- **What do "daily, weekly and monthly" count?** They count the days, weeks and months that have a point, and not the calendar. So a volume whose uploads stop keeps what it has, for ever.
-- **Who may connect?** Anyone with a token. Each token's owner has volumes of their own, which nobody else can see. Nothing limits how much of the server's disk one owner fills.
 - **Can a volume be resized, deleted or given another policy?** No. A disk that has grown needs a new volume.
 - **Can a broken upload be resumed?** No. It's discarded, and the night is sent again.
 - **How does a full server get room back?** Someone has to add disk. Points expire only when a night is sealed, and a full server takes no night. So one owner can stop everyone's uploads.
-- **Should restores work while the disk's syncs fail?** They get `down`. The store can't then say whether a seal was saved, so it couldn't promise to keep the point.
-- **Should a cut-off restore keep its points for a while?** It doesn't. If the wanted point expired during the download, the client is left with a half-restored disk, and has to restore another point in full.
 
 ## Rules that must always hold
 1. A point restores exactly the bytes that my disk had that night, whichever point I hold.
@@ -18,17 +14,29 @@ SPEC.md is a brief. It leaves these open, and this is what the server does for n
 4. A point that I'm downloading is never thinned away.
 5. A block that I emptied never reappears from an older night.
 6. Once I'm told that a night is sealed, only my policy removes it, and never while it's my newest.
-7. Nobody else can read or change my volumes.
+7. Nobody else can read or change my volumes, and that includes which points they keep.
+8. If my restore is cut off and I repeat it within the grace period, I get that same point, byte for byte, however many nights were sealed meanwhile.
+9. Keeping a point longer never changes the bytes of any point, and never costs me one that my policy keeps.
+10. An expired point that I've stopped restoring doesn't stay for ever.
+11. A restore whose point has gone never sends another night's bytes and `END`.
 
 ## Other rules
+- Anyone with a token may connect. Each token's owner has their own volumes, with no quota on bytes.
 - A night has to be later than the newest point, so there's one point a day at most. It can't be later than tomorrow in UTC.
 - A policy keeps at least one day. Weeks run from Monday to Sunday, and one point can count as daily, weekly and monthly at once.
-- Points are thinned when a night is sealed. One that a download is using goes once that download ends.
-- A download also keeps the point that the client holds. Once that point has been thinned, the client gets `no_held_point` and needs a full restore.
+- A policy counts the days, weeks and months that have a point, and not the calendar. So a volume whose uploads stop keeps what its policy has, for ever.
+- Points are thinned when a night is sealed. An expired one that a download or a grace period keeps goes within a minute of when nothing does.
+- Every restore that's answered `OK` keeps its wanted point and any held point for a grace period after it ends, however it ends. A refused restore keeps nothing.
+- A point in its grace period is listed, and can be wanted or held. Each new restore gives it a new period.
+- `--restore-grace SECONDS` sets the period, from 0 to 604800, and is 3600 if left out. It's elapsed time, so setting the server's clock doesn't affect it.
+- After a stop or a crash, each point that a download or a grace period was keeping gets a whole period from startup, of the length that's set then. So does one whose period had ended without the server being able to save that.
+- A restore that the disk was too full to record may lose its grace in a restart.
+- A download keeps the point that the client holds, even if it began on a full disk. Once that point has been thinned, the client gets `no_held_point` and needs a full restore.
 - A volume takes one upload at a time. Another gets `busy` until the server sees that the first one's connection has ended.
 - `BEGIN` replies only once the volume's abandoned night, if it has one, has been swept away.
 - A block of zeros is the same as an empty one.
-- Restores still work when the server's disk is full, even after a crash. So do sweeps, and the thinning that follows a download, while the store has room in reserve.
+- Restores still work when the server's disk is full, even after a crash. So do sweeps, and the thinning that follows a grace period, while the store has room in reserve.
+- Restores get `down` while the disk's syncs fail.
 - After 30 wrong tokens, a public address gets one more try every 2 seconds, and otherwise `throttled`. A token of 16 bytes or more is never throttled.
 - Only the server's own user can read its files.
 - A client is disconnected after 10 seconds of silence before `AUTH`, 10 minutes of silence after it, or a minute of not reading a reply. `EMPTY 0 0` keeps a quiet upload alive.
