@@ -1,4 +1,5 @@
 // A client for the tests that run the real main, on a simulated network, disk and clock.
+import net
 import time
 import server/scenarios { close, write_bytes, write_bytes_until }
 import ./main
@@ -13,6 +14,14 @@ pub const settings: [Str] = [
 // and a short one, and keeps seven days.
 pub fn with_volume(layout: Str = "1600 512 7 0 0", scenario: fn()) {
   scenarios.run(main.main, settings: settings, () => {
+    expect ask("CREATE vm {layout}\n") == "OK\n"
+    scenario()
+  })
+}
+
+// Like `with_volume`, on a server whose restores have no grace period.
+pub fn without_grace(layout: Str, scenario: fn()) {
+  scenarios.run(main.main, settings: settings + ["--restore-grace", "0"], () => {
     expect ask("CREATE vm {layout}\n") == "OK\n"
     scenario()
   })
@@ -33,12 +42,19 @@ pub fn connect(connection: Str, owner: Str = "ann") {
   expect send(connection, "AUTH token-that-{owner}-has\n") == "OK\n"
 }
 
-// Sends requests on a new connection of Ann's, and returns their replies.
-pub fn ask(requests: [u8]) -> Text {
-  connect("ask")
+// Sends requests on a new connection of the owner's, and returns their replies.
+pub fn ask(requests: [u8], owner: Str = "ann") -> Text {
+  connect("ask", owner)
   replies = send("ask", requests)
   close("ask")
   replies
+}
+
+// Sends a request on a new connection, and reads nothing, so a large reply stalls.
+pub fn stall(request: Str, owner: Str = "ann") -> net.Conn {
+  slow = net.connect("127.0.0.1", scenarios.port)
+  slow.add("AUTH token-that-{owner}-has\n{request}".bytes)
+  slow
 }
 
 // The record that writes this text at `start`.

@@ -22,6 +22,7 @@ pub fn send(edit connection: Connection, id: VolumeId, wanted: Day, held: Day?) 
 
   volume = database.state().volume(id)
   var records = Records { geometry: volume.geometry }
+  Holds.accept_download(hold.key)
   connection.send("OK {volume.geometry.size}\n")
   if held is none { records.add_empty(0, volume.geometry.block_count()) }
 
@@ -46,6 +47,7 @@ pub fn send(edit connection: Connection, id: VolumeId, wanted: Day, held: Day?) 
 
   records.end_empty_run()
   connection.send(concat([records.output, "END\n"]))
+  connection.flush()  // The grace period mustn't start while part of the reply is held back.
 }
 
 // Formats records, joining a run of empty blocks into one.

@@ -1,7 +1,7 @@
 import net
 import random
 import server/scenarios { becomes_true, kill, set_disk_fault, start }
-import ./client { ask, connect, upload, with_volume, write }
+import ./client { ask, connect, upload, with_volume, without_grace, write }
 
 with scenarios
 
@@ -145,7 +145,7 @@ fn has_only_the_newest_points() -> Bool {
 }
 
 test "a download's points outlive their policy until it's complete" {
-  with_volume("{large_size} 512 2 0 0", () => {
+  without_grace("{large_size} 512 2 0 0", () => {
     slow = expire_during_download()
     var received = List<u8>()
     while not received.ends_with("END\n") { received.extend(slow.next() else panic("cut off")) }
@@ -157,7 +157,7 @@ test "a download's points outlive their policy until it's complete" {
 }
 
 test "a download that began on a full disk keeps its point once uploads resume" {
-  with_volume("{large_size} 512 1 0 0", () => {
+  without_grace("{large_size} 512 1 0 0", () => {
     upload(1, [write(0, "1".repeat(large_size))])
     set_disk_fault(:full)
     expect ask(client.begin(2)) == "ERR full\n"
@@ -203,7 +203,7 @@ test "holds outlast the rollback that follows another client's failed sync" {
 }
 
 test "a download that's cut off doesn't keep its points for ever" {
-  with_volume("{large_size} 512 2 0 0", () => {
+  without_grace("{large_size} 512 2 0 0", () => {
     slow = expire_during_download()
     match each("disconnect", "stall", "crash") {
       "disconnect" => _ = take slow

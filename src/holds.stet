@@ -3,8 +3,9 @@
 // here that its hold has ended, and the housekeeper keeps trying until the row is gone.
 //
 // Adding the row can fail too, on a full disk. So a download's points are also noted here, and
-// whatever thins a volume is told of them.
+// whatever thins a volume is told of them. They stay noted for a grace period after it ends.
 import tasks
+import ./grace { Graces }
 import ./history { Day }
 import ./volume { VolumeId }
 
@@ -18,20 +19,27 @@ pub const hold_ended = tasks.Notify.new()
 pub shared port Holds = Register {
   next_number,
   note_download,
+  accept_download,
   noted_points,
   end,
   ended,
   has_ended,
   forget,
+  next_lapse,
+  lapse_graces,
 }
+
+data Download { points: List<Day>, is_accepted: Bool = false }
 
 pub type Register {
+  grace_period: Duration,
   last_number: Int = 0,
-  download_points: Map<HoldKey, List<Day>> = Map(),
+  downloads: Map<HoldKey, Download> = Map(),
   ended_keys: Set<HoldKey> = Set(),
+  graces: Graces = Graces(),
 }
 
-pub fn Register.new() -> Register { Register {} }
+pub fn Register.new(grace_period: Duration) -> Register { Register { grace_period } }
 
 pub fn Hold.new(id: VolumeId) -> Hold { Hold { key: (id, Holds.next_number()) } }
 
@@ -40,20 +48,30 @@ fn Register.next_number(edit self) -> Int {
   @last_number
 }
 
-fn Register.note_download(edit self, key: HoldKey, points: [Day]) { @download_points[key] = points }
+fn Register.note_download(edit self, key: HoldKey, points: [Day]) {
+  @downloads[key] = Download { points }
+}
 
-// The points that this volume's downloads are using, whether or not their holds have rows.
+// Only a download that gets this far has a grace period.
+fn Register.accept_download(edit self, key: HoldKey) {
+  if edit @downloads.get(key) is some(download) { download.is_accepted = true }
+}
+
+// The points that this volume's downloads and grace periods keep, whether or not they have rows.
 fn Register.noted_points(self, id: VolumeId) -> List<Day> {
-  var noted = List<Day>()
-  for key, points in @download_points {
-    if key.0 == id { noted.extend(points) }
+  var noted = @graces.points(id)
+  for key, download in @downloads {
+    if key.0 == id { noted.extend(download.points) }
   }
 
   noted
 }
 
 fn Register.end(edit self, key: HoldKey) {
-  _ = @download_points.swap_remove(key)
+  if @downloads.swap_remove(key) is some(download) and download.is_accepted {
+    @begin_grace(key.0, download.points)
+  }
+
   @ended_keys.add(key)
   hold_ended.wake_all()
 }
@@ -66,3 +84,15 @@ fn Register.has_ended(self) -> Bool { not @ended_keys.is_empty() }
 fn Register.forget(edit self, keys: [HoldKey]) {
   for key in keys { @ended_keys.swap_remove(key) }
 }
+
+// Gives these points a whole period from now.
+fn Register.begin_grace(edit self, id: VolumeId, points: [Day]) {
+  if @grace_period > 0s {
+    @graces.keep(id, points, until: Clock.monotonic() + @grace_period)
+  }
+}
+
+fn Register.next_lapse(self) -> MonotonicTime { @graces.next_lapse }
+
+// Returns the volumes that have a point whose grace period has just ended.
+fn Register.lapse_graces(edit self) -> List<VolumeId> { @graces.lapse(Clock.monotonic()) }

@@ -1,5 +1,5 @@
-// Tidies volumes in the background. A volume is looked at when a hold on it ends, and at startup,
-// which ends every hold.
+// Tidies volumes in the background. A volume is looked at when a hold or a grace period on it ends,
+// and at startup, which ends every hold.
 import tasks
 import time
 import server/saved_state { Tx }
@@ -13,8 +13,11 @@ const retry_delay = 5s
 pub fn run() {
   var pending = Set.of(database.state().volume_ids())
   while not tasks.is_canceled() {
-    if pending.is_empty() { _ = hold_ended.wait_until(forever, () => Holds.has_ended()) }
+    if pending.is_empty() {
+      _ = hold_ended.wait_until(Holds.next_lapse() - Clock.monotonic(), () => Holds.has_ended())
+    }
 
+    pending.extend(Holds.lapse_graces())
     ended = Holds.ended()
     if not ended.is_empty() and attempt((state, _) => state.release(ended)) {
       Holds.forget(ended)

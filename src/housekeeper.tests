@@ -71,7 +71,7 @@ test "a full server sweeps away the night that filled it" {
 }
 
 test "a full server thins a point once its download has ended" {
-  with_volume("{disk_size} 512 1 0 0", () => {
+  client.without_grace("{disk_size} 512 1 0 0", () => {
     upload(1, [write(0, "a".repeat(disk_size))])
     slow = net.connect("127.0.0.1", scenarios.port)
     slow.add("AUTH token-that-ann-has\nRESTORE vm 2020-01-01\n".bytes)

@@ -1,4 +1,4 @@
-// restore-points --listen HOST:PORT [--data DIR]
+// restore-points --listen HOST:PORT [--data DIR] [--restore-grace SECONDS]
 //
 // Keeps nightly restore points of virtual disks. README.md describes the protocol.
 import cli
@@ -28,9 +28,12 @@ claim never uses saved_state.Database.change except [state.commit]
 // The claims on `Upload.receive` cover every night that's sealed.
 claim never uses state.State.seal except [upload.Upload.receive]
 
+type GraceSeconds = Int where 0 <= it <= 604_800
+
 data Options is cli.Cli {
-  listen: net.Address,  // where clients connect
-  data: cli.File?,      // the folder that holds the volumes (data by default)
+  listen: net.Address,                  // where clients connect
+  data: cli.File?,                      // the folder that holds the volumes (data by default)
+  restore_grace: GraceSeconds = 3_600,  // the seconds that a restore's points outlast it
 }
 
 // By default the store rewrites all of its files three times a day, to erase removed rows. That's
@@ -58,7 +61,7 @@ fn main() {
   tokens = config.tokens_from_env("TOKENS")
   data: Path = options.data?.path() else "data"
   with saved_state.Store = saved_state_disk.open_in(database, data, store_options),
-      Holds = Register() {
+      Holds = Register(Duration.from_seconds(options.restore_grace)) {
     database.upkeep().run(() => run_listener(options.listen, tokens))
   }
 }

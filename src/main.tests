@@ -193,7 +193,7 @@ test "whatever fails, a night is sealed whole or not at all, and the other point
 }
 
 test "a restore that races with the seal that expires its point is either whole or refused" {
-  with_volume("1536 512 1 0 0", () => {
+  client.without_grace("1536 512 1 0 0", () => {
     upload(1, [write(0, "a".repeat(512))])
     for name in ["reader", "writer"] { connect(name) }
     expect send("writer", "{client.begin(2)}EMPTY 0 1536\n") == "OK\n"

@@ -48,7 +48,7 @@ fn upload_anns_nights() {
 fn restored(records: [Text]) -> Text { "OK {disk_size}\n{records.join("")}END\n" }
 
 test "another owner's uploads, empties and folds leave my volume of the same name alone" {
-  with_volume(layout, () => {
+  client.without_grace(layout, () => {
     upload_anns_nights()
     since = scenarios.checkpoint()
     _ = bobs_replies()
@@ -79,7 +79,7 @@ test "another owner's replies are the same whether or not I have a volume" {
     "ERR no_held_point\n",
     "OK\n",
     "OK\nOK\n",
-    "OK\nOK\nOK {disk_size} 512 2020-01-03\n{restored([empty_disk])}",
+    "OK\nOK\nOK {disk_size} 512 2020-01-01 2020-01-03\n{restored([empty_disk])}",
   ]
 
   scenarios.run(main.main, settings: client.settings, () => {

@@ -1,0 +1,33 @@
+// When each point's grace period ends. A point has one entry, however often it's restored.
+import ./history { Day }
+import ./volume { VolumeId }
+
+pub type Graces {
+  ends: Map<VolumeId, Map<Day, MonotonicTime>> = Map(),
+  pub readonly next_lapse: MonotonicTime = MonotonicTime.distant_future(),  // None ends sooner.
+}
+
+pub fn Graces.new() -> Graces { Graces {} }
+
+pub fn Graces.points(self, id: VolumeId) -> List<Day> { @ends.get(id)?.keys() else [] }
+
+pub fn Graces.keep(edit self, id: VolumeId, points: [Day], until: MonotonicTime) {
+  @next_lapse = min(@next_lapse, until)
+  edit ends = @ends.get_or_insert(id, Map())
+  for day in points { ends[day] = until }
+}
+
+// Forgets the periods that have ended, and returns their volumes.
+pub fn Graces.lapse(edit self, now: MonotonicTime) -> List<VolumeId> {
+  if now < @next_lapse { return [] }
+
+  var lapsed = List<VolumeId>(), staying = Graces()
+  for id, ends in @ends {
+    for day, end in ends {
+      if end > now { staying.keep(id, [day], until: end) } else { lapsed.push(id) }
+    }
+  }
+
+  self = staying
+  lapsed
+}
