@@ -13,10 +13,10 @@ pub fn send(edit connection: Connection, id: VolumeId, wanted: Day, held: Day?) 
   hold = Hold(id)
   Holds.note_download(hold.key, [wanted, held else wanted])
   commit((state, tx) => {
-    tx.allow_when_full()  // A hold isn't saved, and a full disk mustn't stop a restore.
+    tx.allow_when_full()  // A full disk mustn't stop a restore.
     state.begin_download(hold.key, wanted, held)
   }) catch error.Error { status: 507, .. } {
-    // The store is too full for any change at all. The next one that it takes will add this hold.
+    // The store is too full to take the hold, so only the note keeps these points.
     database.state().check_points(id, wanted, held)
   }
 

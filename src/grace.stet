@@ -11,10 +11,9 @@ pub fn Graces.new() -> Graces { Graces {} }
 
 pub fn Graces.points(self, id: VolumeId) -> List<Day> { @ends.get(id)?.keys() else [] }
 
-pub fn Graces.keep(edit self, id: VolumeId, points: [Day], until: MonotonicTime) {
+pub fn Graces.keep(edit self, id: VolumeId, day: Day, until: MonotonicTime) {
   @next_lapse = min(@next_lapse, until)
-  edit ends = @ends.get_or_insert(id, Map())
-  for day in points { ends[day] = until }
+  @ends.get_or_insert(id, Map()).put(day, until)
 }
 
 // Forgets the periods that have ended, and returns their volumes.
@@ -24,7 +23,7 @@ pub fn Graces.lapse(edit self, now: MonotonicTime) -> List<VolumeId> {
   var lapsed = List<VolumeId>(), staying = Graces()
   for id, ends in @ends {
     for day, end in ends {
-      if end > now { staying.keep(id, [day], until: end) } else { lapsed.push(id) }
+      if end > now { staying.keep(id, day, until: end) } else { lapsed.push(id) }
     }
   }
 

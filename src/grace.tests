@@ -1,6 +1,7 @@
 // These tests run the real main, with the default period of an hour unless they say otherwise.
 import net
-import server/scenarios { checkpoint, start, wait }
+import tasks
+import server/scenarios { becomes_true, checkpoint, kill, set_disk_fault, start, wait }
 import ./client { ask, stall, upload, with_volume, without_grace, write }
 import ./main
 
@@ -113,6 +114,107 @@ test "setting the server's clock doesn't shorten or lengthen the hour" {
   })
 }
 
+// ## Restarts
+
+test "a download that a crash cut off gets a whole hour from startup" {
+  with_volume(large_layout, () => {
+    slow = expire_during_download()
+    if each(true, false) { kill() } else { scenarios.power_loss() }
+    wait(3h, jumps: 1)
+    start([])
+    expect_night_1_to_last_an_hour()
+    _ = take slow
+  })
+}
+
+test "an hour that a stop interrupted starts again, each time" {
+  with_volume(large_layout, () => {
+    _ = expire_during_download()
+    for _ in 0..each(1, 2) {
+      wait(30m, jumps: 10)
+      scenarios.send_sigterm()
+      wait(3h, jumps: 1)
+      start([])
+    }
+
+    expect_night_1_to_last_an_hour()
+  })
+}
+
+test "a restart renews both points of a restore before they expire, unless their hour was over" {
+  with_volume("1024 512 2 0 0", () => {
+    for night in 1..=2 { upload(night, []) }
+    expect ask(go_back) == "OK 1024\nEND\n"
+    is_over = each(false, true)
+    wait(if is_over { 1h + 1s } else { 59m }, jumps: 10)
+    wait(1s)
+    kill()
+    start([])
+    for night in 3..=5 { upload(night, []) }
+
+    expected: List<Int> = if is_over { [4, 5] } else { [1, 2, 4, 5] }
+    expect listed() == expected
+  })
+}
+
+// This runs many times, each with a different fault inside `simulate`.
+test "whatever fails, a restore that got OK can be repeated after its point has expired" {
+  with_volume("512 512 1 0 0", () => {
+    upload(1, [write(0, "a".repeat(512))])
+    client.connect("a")
+    since = checkpoint()
+    reply = simulate(() => client.send("a", "RESTORE vm 2020-01-01\n"))
+
+    // A restore that the disk was too full to record may lose its grace in a restart.
+    may_be_lost = since.was_logged("the disk is full") and since.output().contains("listening")
+    expect becomes_true(1m, () => ask("{client.begin(2)}EMPTY 0 512\nSEAL\n") == "OK\nOK\n")
+    if reply.starts_with("OK") and not may_be_lost {
+      expect client.restore(1, none, List.filled(512, u8(0))) == "a".repeat(512)
+    }
+
+    wait(61m, jumps: 4)
+    expect listed() == [2]
+  })
+}
+
+// ## A full disk
+
+test "restores on a full disk get their hour, even those that are the first to find it full" {
+  with_volume("1024 512 2 0 0", () => {
+    for night in 1..=2 { upload(night, []) }
+    set_disk_fault(:full)
+    if each(false, true) {
+      expect ask(client.begin(3)) == "ERR full\n"
+      kill()
+      start([])
+    }
+
+    names = ["a", "b", "c"]
+    for name in names { client.connect(name) }
+    for _ in 0..3 {
+      replies = tasks.map(names, name => client.send(name, go_back))
+      expect replies.all(reply => reply == "OK 1024\nEND\n")
+    }
+
+    set_disk_fault(:ok)
+    expect becomes_true(30s, () => ask("{client.begin(3)}SEAL\n") == "OK\nOK\n")
+    upload(4, [])
+    wait(59m, jumps: 10)
+    expect listed() == [1, 2, 3, 4]
+    wait(2m)
+    expect listed() == [3, 4]
+  })
+}
+
+test "a full server thins a point once its hour has ended" {
+  with_volume(large_layout, () => {
+    _ = expire_during_download()
+    scenarios.main_host().edit_disk(disk => disk.free_bytes = 0)
+    expect ask(client.begin(3)) == "ERR full\n"
+    expect_night_1_to_last_an_hour()
+  })
+}
+
 // ## The setting
 
 fn start_with_period(seconds: Str) {
@@ -141,6 +243,19 @@ test "a period doesn't start while the end of a reply is waiting to be sent" {
     wait(40s)
     expect listed() == [1, 2]
     _ = take slow
+  })
+}
+
+test "a restart with a period of 0 ends the hours that were running, for good" {
+  with_volume("1024 512 2 0 0", () => {
+    expire_after_restore()
+    expect ask("RESTORE vm 2020-01-04 2020-01-05\n") == "OK 1024\nEND\n"
+    start_with_period("0")
+    expect listed() == [4, 5]
+
+    start_with_period("3600")
+    upload(6, [])
+    expect listed() == [5, 6]
   })
 }
 

@@ -25,6 +25,7 @@ pub shared port Holds = Register {
   ended,
   has_ended,
   forget,
+  begin_grace,
   next_lapse,
   lapse_graces,
 }
@@ -87,9 +88,9 @@ fn Register.forget(edit self, keys: [HoldKey]) {
 
 // Gives these points a whole period from now.
 fn Register.begin_grace(edit self, id: VolumeId, points: [Day]) {
-  if @grace_period > 0s {
-    @graces.keep(id, points, until: Clock.monotonic() + @grace_period)
-  }
+  if @grace_period <= 0s { return }
+  until = Clock.monotonic() + @grace_period
+  for day in points { @graces.keep(id, day, until) }
 }
 
 fn Register.next_lapse(self) -> MonotonicTime { @graces.next_lapse }

@@ -10,6 +10,12 @@ import ./state { commit, database, State }
 
 const retry_delay = 5s
 
+// This has to run at startup, before anything can thin a volume.
+pub fn renew_graces() {
+  saved = database.state()
+  for id in saved.volume_ids() { Holds.begin_grace(id, saved.restored_points(id)) }
+}
+
 pub fn run() {
   var pending = Set.of(database.state().volume_ids())
   while not tasks.is_canceled() {

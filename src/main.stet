@@ -62,6 +62,7 @@ fn main() {
   data: Path = options.data?.path() else "data"
   with saved_state.Store = saved_state_disk.open_in(database, data, store_options),
       Holds = Register(Duration.from_seconds(options.restore_grace)) {
+    housekeeper.renew_graces()
     database.upkeep().run(() => run_listener(options.listen, tokens))
   }
 }

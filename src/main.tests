@@ -175,7 +175,8 @@ test "whatever fails, a night is sealed whole or not at all, and the other point
     })
 
     close("a")
-    if ask("LIST vm\n") == "OK 1536 512 2020-01-01 2020-01-02\n" {
+    was_lost = ask("LIST vm\n") == "OK 1536 512 2020-01-01 2020-01-02\n"
+    if was_lost {
       expect reply != "OK\nOK\n"
       expect restore(1, none, disk("???")) == disk("aaa")
       upload(3, [])
@@ -187,7 +188,8 @@ test "whatever fails, a night is sealed whole or not at all, and the other point
 
     power_loss()
     start([])
-    expect ask("LIST vm\n") == "OK 1536 512 2020-01-02 2020-01-03\n"
+    in_grace = if was_lost { " 2020-01-01" } else { "" }
+    expect ask("LIST vm\n") == "OK 1536 512{in_grace} 2020-01-02 2020-01-03\n"
     expect restore(2, none, disk("???")) == disk("a0a")
   })
 }

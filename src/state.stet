@@ -22,10 +22,15 @@ VolumeIndexes is store.Indexes<VolumeId, Volume> {
 // What a connection is using a volume for.
 type Use = upload | download(points: List<Day>)
 
+// A volume's points that a download or a grace period is keeping. No time is saved, since each gets
+// a whole period at startup.
+data Restored { points: List<Day> }
+
 pub type State {
   volumes: store.Table<VolumeId, Volume, store.InMemory, VolumeIndexes> = store.Table(),
   pub readonly blocks: Blocks = Blocks(),
   holds: store.Table<HoldKey, Use, store.Unsaved> = store.Table(),
+  restored: store.Table<VolumeId, Restored> = store.Table(),
 }
 
 pub State is store.Tables
@@ -90,11 +95,14 @@ pub spec fn State.accounts_for_versions(self) -> Bool {
   }
 }
 
-// Whether every volume but this one has the same row, blocks and holds as before.
+// Whether every volume but this one has the same rows, blocks and holds as before.
 spec fn State.leaves_others_alone(self, before: State, id: VolumeId) -> Bool {
   @blocks.leaves_others_alone(before.blocks, id)
     and (every other: VolumeId {
       if other != id { identical(@volumes.row(other), before.volumes.row(other)) }
+    })
+    and (every other: VolumeId {
+      if other != id { identical(@restored.row(other), before.restored.row(other)) }
     })
     and (every hold: HoldKey {
       if hold.0 != id { identical(@holds.row(hold), before.holds.row(hold)) }
@@ -251,8 +259,10 @@ pub fn State.seal(edit self, hold: HoldKey, noted: [Day]) {
   @holds.remove(hold)
   var volume = @volume(id)
   volume.seal()
-  volume.thin(@downloading(id) + noted)
+  in_use = @downloading(id) + noted
+  volume.thin(in_use)
   @volumes.put(id, volume)
+  @retain_restored(id, in_use)
 }
 
 // ## Downloads
@@ -270,6 +280,23 @@ pub fn State.begin_download(edit self, hold: HoldKey, wanted: Day, held: Day?) {
 
   @check_points(hold.0, wanted, held)
   @holds.insert(hold, :download([wanted, held else wanted]))
+  @add_restored(hold.0, wanted)
+  @add_restored(hold.0, held else wanted)
+}
+
+pub fn State.restored_points(self, id: VolumeId) -> List<Day> { @restored.get(id)?.points else [] }
+
+// A repeated restore writes nothing.
+fn State.add_restored(edit self, id: VolumeId, day: Day) {
+  points = @restored_points(id)
+  if not points.has(day) { @restored.put(id, Restored { points: points + [day] }) }
+}
+
+fn State.retain_restored(edit self, id: VolumeId, in_use: [Day]) {
+  before = @restored_points(id)
+  points = before.filter(day => in_use.has(day))
+  if points == before { return }
+  if points.is_empty() { @restored.remove(id) } else { @restored.put(id, Restored { points }) }
 }
 
 pub fn State.check_points(self, id: VolumeId, wanted: Day, held: Day?) {
@@ -385,7 +412,7 @@ pub fn State.has_sweeps(self, id: VolumeId) -> Bool {
   @volumes.get(id) is some(volume) and not volume.sweeps.is_empty()
 }
 
-// Thins the points that downloads no longer need, and then calls `sweep`. A request for a volume
+// Thins the points that restores no longer need, and then calls `sweep`. A request for a volume
 // that doesn't exist leads here too.
 pub fn State.tidy(
   edit self,
@@ -402,8 +429,10 @@ pub fn State.tidy(
 
   before = try @volumes.get(id)
   var volume = before
-  volume.thin(@downloading(id) + noted)
+  in_use = @downloading(id) + noted
+  volume.thin(in_use)
   if volume != before { @volumes.put(id, volume) }
+  @retain_restored(id, in_use)
   @sweep(id, max_blocks)
 }
 
