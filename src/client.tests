@@ -57,6 +57,13 @@ pub fn stall(request: Str, owner: Str = "ann") -> net.Conn {
   slow
 }
 
+// Reads what a stalled connection is sent, until a restore's END or until it's closed.
+pub fn read_rest(slow: net.Conn) -> Text {
+  var received = List<u8>()
+  while not received.ends_with("END\n") and slow.next() is some(more) { received.extend(more) }
+  received.utf8_lossy()
+}
+
 // The record that writes this text at `start`.
 pub fn write(start: Int, text: Str) -> Text { "WRITE {start} {text.size}\n{text}" }
 

@@ -10,6 +10,16 @@ import ./volume { VolumeId }
 
 // With no `held` point, nothing is assumed about the client's disk.
 pub fn send(edit connection: Connection, id: VolumeId, wanted: Day, held: Day?) {
+  // **Both points are noted before anything is sent,** whether or not the store takes the hold, and
+  // they're owed a grace period by then.
+  claim before Connection.send(_, _) { Holds.accept_download called }
+  claim before Holds.accept_download(key) {
+    key.0 == id
+      and last Holds.note_download(key, points) returned _
+      and points.has(wanted)
+      and points.has(held else wanted)
+  }
+
   hold = Hold(id)
   Holds.note_download(hold.key, [wanted, held else wanted])
   commit((state, tx) => {

@@ -1,7 +1,7 @@
 import net
 import random
 import server/scenarios { becomes_true, kill, set_disk_fault, start }
-import ./client { ask, connect, upload, with_volume, without_grace, write }
+import ./client { ask, connect, read_rest, stall, upload, with_volume, without_grace, write }
 
 with scenarios
 
@@ -179,6 +179,53 @@ test "a download that began on a full disk keeps its point once uploads resume" 
     records = List.filled_by(520, block => write(block * 512, block_of("1"))).join("")
     expect received == "OK\nOK {large_size}\nEMPTY 0 {large_size}\n{records}END\n"
     expect ask("LIST vm\n") == "OK {large_size} 512 2020-01-02\n"
+  })
+}
+
+// The store then takes no change at all, so it can't take a hold.
+fn crash_on_full_disk(next_night: Int) {
+  set_disk_fault(:full)
+  expect ask(client.begin(next_night)) == "ERR full\n"
+  kill()
+  start([])
+}
+
+fn every_block(letter: Str) -> Text {
+  List.filled_by(520, block => write(block * 512, block_of(letter))).join("")
+}
+
+test "a download that began on a full disk keeps the point that the client holds" {
+  with_volume("{large_size} 512 2 0 0", () => {
+    for night in 1..=2 { upload(night, [write(0, "{night}".repeat(large_size))]) }
+    crash_on_full_disk(next_night: 3)
+    slow = stall("RESTORE vm 2020-01-02 2020-01-01\n")
+    scenarios.wait(1s)
+
+    set_disk_fault(:ok)
+    expect becomes_true(30s, () => ask("{client.begin(3)}SEAL\n") == "OK\nOK\n")
+    upload(4, [])
+    expect ask("LIST vm\n") == "OK {large_size} 512 2020-01-01 2020-01-02 2020-01-03 2020-01-04\n"
+    expect read_rest(slow) == "OK\nOK {large_size}\n{every_block("2")}END\n"
+  })
+}
+
+test "a restore with no hold, which begins as its point's last download ends, is whole or refused" {
+  without_grace("{large_size} 512 1 0 0", () => {
+    upload(1, [write(0, "1".repeat(large_size))])
+    before_crash = stall("RESTORE vm 2020-01-01\n")
+    upload(2, ["EMPTY 0 {large_size}\n"])
+    crash_on_full_disk(next_night: 3)
+    _ = take before_crash
+    first = stall("RESTORE vm 2020-01-01\n")
+    scenarios.wait(1s)
+
+    // Room is made, which the store takes a while to notice. The housekeeper retries every 5 s.
+    set_disk_fault(:ok)
+    _ = take first
+    scenarios.wait(each(0s, 1s, 4s, 5s, 10s))
+    received = read_rest(stall("RESTORE vm 2020-01-01\n"))
+    expect received == "OK\nERR no_point\n"
+      or received == "OK\nOK {large_size}\nEMPTY 0 {large_size}\n{every_block("1")}END\n"
   })
 }
 

@@ -9,7 +9,15 @@ pub type Graces {
 
 pub fn Graces.new() -> Graces { Graces {} }
 
-pub fn Graces.points(self, id: VolumeId) -> List<Day> { @ends.get(id)?.keys() else [] }
+pub spec fn Graces.end_of(self, id: VolumeId, day: Day) -> MonotonicTime? {
+  if @ends.get(id) is some(ends) and ends.has(day) { ends[day] } else { none }
+}
+
+pub fn Graces.points(self, id: VolumeId) -> List<Day> {
+  claim every day: Day { result.has(day) == (@end_of(id, day) is not none) }
+
+  @ends.get(id)?.keys() else []
+}
 
 pub fn Graces.keep(edit self, id: VolumeId, day: Day, until: MonotonicTime) {
   @next_lapse = min(@next_lapse, until)

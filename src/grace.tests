@@ -105,6 +105,25 @@ test "a refused restore keeps nothing" {
   })
 }
 
+test "another owner's restore keeps no point of my volume of the same name" {
+  with_volume(large_layout, () => {
+    first_night = "{client.begin(1)}{write(0, "1".repeat(large_size))}SEAL\n"
+    expect ask("CREATE vm {large_layout}\n", "bob") == "OK\n"
+    for owner in ["ann", "bob"] { expect ask(first_night, owner) == "OK\nOK\n" }
+
+    bobs = stall("RESTORE vm 2020-01-01\n", "bob")
+    if each(false, true) {
+      expect client.read_rest(bobs).ends_with("END\n")
+      wait(1m)
+    }
+
+    for owner in ["ann", "bob"] { expect ask("{client.begin(2)}SEAL\n", owner) == "OK\nOK\n" }
+    expect listed("ann") == [2]
+    expect listed("bob") == [1, 2]
+    _ = take bobs
+  })
+}
+
 test "setting the server's clock doesn't shorten or lengthen the hour" {
   with_volume(large_layout, () => {
     _ = expire_during_download()

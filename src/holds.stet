@@ -60,6 +60,13 @@ fn Register.accept_download(edit self, key: HoldKey) {
 
 // The points that this volume's downloads and grace periods keep, whether or not they have rows.
 fn Register.noted_points(self, id: VolumeId) -> List<Day> {
+  // **No other volume's restore counts,** so nor does another owner's.
+  claim every day: Day {
+    result.has(day)
+      == (@graces.end_of(id, day) is not none
+        or (any key, download in @downloads { key.0 == id and download.points.has(day) }))
+  }
+
   var noted = @graces.points(id)
   for key, download in @downloads {
     if key.0 == id { noted.extend(download.points) }

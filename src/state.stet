@@ -330,10 +330,11 @@ pub fn State.differences(
   first: Block,
   max_blocks: Size = max_batch_blocks,
 ) -> Page {
-  spec has_points = @points(id).has(wanted) and @points(id).has(held else wanted)
+  // **No page is read of a point that has gone,** since it would have another night's bytes.
+  proved require @points(id).has(wanted) and @points(id).has(held else wanted)
 
   // **A restore finds every block that differs,** however far any sweep has got.
-  claim if succeeds and has_points and @accounts_for_versions() and blocks.walks_were_right() {
+  claim if succeeds and @accounts_for_versions() and blocks.walks_were_right() {
     every block: Block {
       if first <= block < @block_count(id) and @blocks.differs(id, block, wanted, held) {
         (any difference in result.differences { difference.block() == block })
@@ -362,8 +363,7 @@ pub fn State.differences(
   }
 
   prove every block: Block {
-    if has_points
-        and @accounts_for_versions()
+    if @accounts_for_versions()
         and @blocks.differs(id, block, wanted, held)
         and held is some(other) {
       any day in volume.days_between(other, wanted) { @blocks.has_version(id, block, day) }
@@ -379,8 +379,7 @@ pub fn State.differences(
   }
 
   prove every block: Block {
-    if has_points
-        and @accounts_for_versions()
+    if @accounts_for_versions()
         and blocks.walks_were_right()
         and first <= block < @block_count(id)
         and @blocks.differs(id, block, wanted, held) {
