@@ -1,7 +1,7 @@
 // A client for the tests that run the real main, on a simulated network, disk and clock.
 import net
 import time
-import server/scenarios { close, write_bytes, write_bytes_until }
+import server/scenarios { close, kill, set_disk_fault, start, write_bytes, write_bytes_until }
 import ./main
 
 pub const settings: [Str] = [
@@ -79,6 +79,14 @@ pub fn begin(night: Int) -> Text {
 
 pub fn upload(night: Int, records: [Text]) {
   expect ask("{begin(night)}{records.join("")}SEAL\n") == "OK\nOK\n"
+}
+
+// The store then takes no change at all, so it can't take a hold.
+pub fn crash_on_full_disk(next_night: Int) {
+  set_disk_fault(:full)
+  expect ask(begin(next_night)) == "ERR full\n"
+  kill()
+  start([])
 }
 
 // Restores a night of vm onto `disk`, which has the night `held` if that's given.

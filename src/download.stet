@@ -27,8 +27,11 @@ pub fn send(edit connection: Connection, id: VolumeId, wanted: Day, held: Day?) 
     state.begin_download(hold.key, wanted, held)
   }) catch error.Error { status: 507, .. } {
     // The store is too full to take the hold, so only the note keeps these points.
-    database.state().check_points(id, wanted, held)
   }
+
+  // Changes that overlap may be saved in either order. From here on, they all know of the note.
+  if not hold.wait_for_earlier_thinnings() { fail listener.EndReason.aborted }
+  database.state().check_points(id, wanted, held)
 
   volume = database.state().volume(id)
   var records = Records { geometry: volume.geometry }

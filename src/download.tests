@@ -182,14 +182,6 @@ test "a download that began on a full disk keeps its point once uploads resume" 
   })
 }
 
-// The store then takes no change at all, so it can't take a hold.
-fn crash_on_full_disk(next_night: Int) {
-  set_disk_fault(:full)
-  expect ask(client.begin(next_night)) == "ERR full\n"
-  kill()
-  start([])
-}
-
 fn every_block(letter: Str) -> Text {
   List.filled_by(520, block => write(block * 512, block_of(letter))).join("")
 }
@@ -197,7 +189,7 @@ fn every_block(letter: Str) -> Text {
 test "a download that began on a full disk keeps the point that the client holds" {
   with_volume("{large_size} 512 2 0 0", () => {
     for night in 1..=2 { upload(night, [write(0, "{night}".repeat(large_size))]) }
-    crash_on_full_disk(next_night: 3)
+    client.crash_on_full_disk(next_night: 3)
     slow = stall("RESTORE vm 2020-01-02 2020-01-01\n")
     scenarios.wait(1s)
 
@@ -214,7 +206,7 @@ test "a restore with no hold, which begins as its point's last download ends, is
     upload(1, [write(0, "1".repeat(large_size))])
     before_crash = stall("RESTORE vm 2020-01-01\n")
     upload(2, ["EMPTY 0 {large_size}\n"])
-    crash_on_full_disk(next_night: 3)
+    client.crash_on_full_disk(next_night: 3)
     _ = take before_crash
     first = stall("RESTORE vm 2020-01-01\n")
     scenarios.wait(1s)

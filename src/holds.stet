@@ -14,7 +14,13 @@ pub type HoldKey = (VolumeId, Int)
 // This ends when it's dropped, however its connection ends.
 pub unique type Hold { pub readonly key: HoldKey } cleanup Holds.end(key)
 
+// A change that may thin a volume, with the points that were noted when it set out. Keep this until
+// the change is over, so that a download which it doesn't know of can wait for it.
+pub unique type Thinning { key: HoldKey, pub readonly noted: List<Day> }
+  cleanup Holds.end_thinning(key)
+
 pub const hold_ended = tasks.Notify.new()
+const thinning_ended = tasks.Notify.new()
 
 pub shared port Holds = Register {
   next_number,
@@ -28,6 +34,9 @@ pub shared port Holds = Register {
   begin_grace,
   next_lapse,
   lapse_graces,
+  begin_thinning,
+  end_thinning,
+  has_earlier_thinning,
 }
 
 data Download { points: List<Day>, is_accepted: Bool = false }
@@ -38,11 +47,22 @@ pub type Register {
   downloads: Map<HoldKey, Download> = Map(),
   ended_keys: Set<HoldKey> = Set(),
   graces: Graces = Graces(),
+  thinnings: Set<HoldKey> = Set(),
 }
 
 pub fn Register.new(grace_period: Duration) -> Register { Register { grace_period } }
 
 pub fn Hold.new(id: VolumeId) -> Hold { Hold { key: (id, Holds.next_number()) } }
+
+pub fn Thinning.new(id: VolumeId) -> Thinning {
+  noted = Holds.noted_points(id)
+  Thinning { key: Holds.begin_thinning(id), noted }
+}
+
+// Returns false if the task was canceled first.
+pub fn Hold.wait_for_earlier_thinnings(self) -> Bool {
+  thinning_ended.wait_until(forever, () => not Holds.has_earlier_thinning(@key))
+}
 
 fn Register.next_number(edit self) -> Int {
   @last_number += 1
@@ -104,3 +124,18 @@ fn Register.next_lapse(self) -> MonotonicTime { @graces.next_lapse }
 
 // Returns the volumes that have a point whose grace period has just ended.
 fn Register.lapse_graces(edit self) -> List<VolumeId> { @graces.lapse(Clock.monotonic()) }
+
+fn Register.begin_thinning(edit self, id: VolumeId) -> HoldKey {
+  key = (id, @next_number())
+  @thinnings.add(key)
+  key
+}
+
+fn Register.end_thinning(edit self, key: HoldKey) {
+  @thinnings.swap_remove(key)
+  thinning_ended.wake_all()
+}
+
+fn Register.has_earlier_thinning(self, hold: HoldKey) -> Bool {
+  @thinnings.any(key => key.0 == hold.0 and key.1 < hold.1)
+}

@@ -1,11 +1,11 @@
 // Tidies volumes in the background. A volume is looked at when a hold or a grace period on it ends,
 // and at startup, which ends every hold.
+import error
 import tasks
 import time
 import server/saved_state { Tx }
 import ./volume { VolumeId }
-import ./history { Day }
-import ./holds { hold_ended, Holds }
+import ./holds { hold_ended, Holds, Thinning }
 import ./state { commit, database, State }
 
 const retry_delay = 5s
@@ -25,33 +25,36 @@ pub fn run() {
 
     pending.extend(Holds.lapse_graces())
     ended = Holds.ended()
-    if not ended.is_empty() and attempt((state, _) => state.release(ended)) {
+    if not ended.is_empty() and attempt(() => commit_chore((state, _) => state.release(ended))) {
       Holds.forget(ended)
       for (id, _) in ended { pending.add(id) }
     }
 
     // Volumes take turns, so a large one doesn't hold up the rest.
     for id in pending.keys() {
-      noted = Holds.noted_points(id)
-      if attempt((state, tx) => tidy(edit state, edit tx, id, noted))
-          and not database.state().has_sweeps(id) {
-        pending.swap_remove(id)
-      }
+      if attempt(() => tidy(id)) and not database.state().has_sweeps(id) { pending.swap_remove(id) }
     }
   }
 }
 
-fn tidy(edit state: State, edit tx: Tx, id: VolumeId, noted: [Day]) {
-  day = state.tidy(id, noted) else return
-  tx.log_after_commit("swept {time.Date.from_day_number(day)} of {id.owner}'s {id.name}")
+fn tidy(id: VolumeId) {
+  thinning = Thinning(id)
+  commit_chore((state, tx) => {
+    day = state.tidy(id, thinning.noted) else return
+    tx.log_after_commit("swept {time.Date.from_day_number(day)} of {id.owner}'s {id.name}")
+  })
+}
+
+fn commit_chore(step: fn(edit State, edit Tx)) {
+  commit((state, tx) => {
+    tx.allow_when_full()  // Tidying is how room is made.
+    step(edit state, edit tx)
+  })
 }
 
 // Returns whether the change was saved. If it wasn't, this pauses first, since it will be retried.
-fn attempt(step: fn(edit State, edit Tx)) -> Bool {
-  tasks.isolated(() => commit((state, tx) => {
-    tx.allow_when_full()  // Tidying is how room is made.
-    step(edit state, edit tx)
-  })) catch e {
+fn attempt(change: fn() fails error.Error) -> Bool {
+  tasks.isolated(change) catch e {
     if not tasks.is_canceled() { Log.line("can't tidy the volumes: {e}") }
     _ = tasks.sleep(retry_delay)
     return false

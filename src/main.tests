@@ -5,6 +5,7 @@ import random
 import tasks
 import server/scenarios { checkpoint, close, power_loss, send_sigterm, start, write_bytes }
 import ./client { ask, connect, restore, send, upload, with_volume, write }
+import ./volume
 
 with scenarios
 
@@ -207,5 +208,81 @@ test "a restore that races with the seal that expires its point is either whole 
     expect restored == "ERR no_point\n"
       or restored == "OK 1536\nEMPTY 0 1536\n{write(0, "a".repeat(512))}END\n"
     expect ask("LIST vm\n") == "OK 1536 512 2020-01-02\n"
+  })
+}
+
+// ## A change that's saved late
+// The store may save overlapping changes in either order, but the simulated one doesn't. So these
+// tests run the server beside a task that thins Ann's vm late, once she creates the volume "cue".
+
+fn anns(name: volume.Name) -> volume.VolumeId { volume.VolumeId { owner: "ann", name } }
+
+fn has_cue() -> Bool { database.state().volume_ids().has(anns("cue")) }
+
+fn main_with_late_thinning(is_declared: Bool) -> u8 {
+  (options, tokens) = (cli.read<Options>("restore-points"), config.tokens_from_env("TOKENS"))
+  with saved_state.Store = saved_state_disk.open_in(database, "data", store_options),
+      Holds = Register(Duration.from_seconds(options.restore_grace)) {
+    housekeeper.renew_graces()
+    database.upkeep().run(() => {
+      tasks.cancel_when(
+        () => run_listener(options.listen, tokens),
+        () => {
+          thin_late(is_declared)
+          _ = tasks.sleep(forever)
+        },
+      )
+    })
+  }
+
+  0
+}
+
+// The change knows of no download. Unless it's declared, no download knows of it either.
+fn thin_late(is_declared: Bool) {
+  if has_cue() { return }  // This is a restart.
+  while not has_cue() {
+    if tasks.sleep(100ms) is not :woke { return }
+  }
+
+  thinning: holds.Thinning? = if is_declared { holds.Thinning(anns("vm")) } else { none }
+  if tasks.sleep(3s) is :woke { _ = state.commit((draft, _) => draft.tidy(anns("vm"), [])) }
+  _ = take thinning
+}
+
+test "a restore's grace isn't lost to a change that set out before it and is saved after it" {
+  scenarios.run(() => main_with_late_thinning(is_declared: true), settings: client.settings, () => {
+    expect ask("CREATE vm 512 512 1 0 0\n") == "OK\n"
+    upload(1, [write(0, "a".repeat(512))])
+    expect ask("CREATE cue 512 512 1 0 0\n") == "OK\n"
+    scenarios.wait(1s)
+    expect restore(1, none, disk("?")) == disk("a")
+
+    scenarios.wait(5s)
+    power_loss()
+    start([])
+    upload(2, ["EMPTY 0 512\n"])
+    expect restore(1, none, disk("?")) == disk("a")
+  })
+}
+
+test "a restore whose point has gone stops, and sends no other night's bytes and no END" {
+  settings = client.settings + ["--restore-grace", "0"]
+  scenarios.run(() => main_with_late_thinning(is_declared: false), settings: settings, () => {
+    size = 520 * 512  // The first page has 512 blocks.
+    expect ask("CREATE vm {size} 512 1 0 0\n") == "OK\n"
+    upload(1, [write(0, "1".repeat(size))])
+    client.crash_on_full_disk(next_night: 2)
+    slow = client.stall("RESTORE vm 2020-01-01\n")
+    scenarios.wait(1s)
+
+    scenarios.set_disk_fault(:ok)
+    night = "{client.begin(2)}{write(0, "2".repeat(size))}SEAL\n"
+    expect scenarios.becomes_true(30s, () => ask(night) == "OK\nOK\n")
+    expect ask("CREATE cue 512 512 1 0 0\n") == "OK\n"
+    scenarios.wait(5s)
+
+    page = List.filled_by(512, block => write(block * 512, "1".repeat(512))).join("")
+    expect client.read_rest(slow) == "OK\nOK {size}\nEMPTY 0 {size}\n{page}ERR no_point\n"
   })
 }

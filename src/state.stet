@@ -245,7 +245,7 @@ pub fn State.apply(edit self, id: VolumeId, edits: [Edit]) {
   }
 }
 
-// Here and in `tidy`, `noted` is the volume's `Holds.noted_points`.
+// Here and in `tidy`, `noted` comes from a `Thinning` of the volume.
 pub fn State.seal(edit self, hold: HoldKey, noted: [Day]) {
   claim @leaves_others_alone(old self, hold.0)
 

@@ -5,7 +5,7 @@ import server/store
 import ./blocks { Edit }
 import ./geometry { Block, Geometry, Offset }
 import ./history { Day }
-import ./holds { Hold, Holds }
+import ./holds { Hold, Holds, Thinning }
 import ./protocol { max_line_size }
 import ./rejection { Rejection }
 import ./state { commit, database, State }
@@ -62,8 +62,8 @@ pub fn Upload.receive(edit self, edit connection: Connection) {
 }
 
 fn Upload.seal(self) {
-  noted = Holds.noted_points(@hold.key.0)
-  commit((state, _) => state.seal(@hold.key, noted))
+  thinning = Thinning(@hold.key.0)
+  commit((state, _) => state.seal(@hold.key, thinning.noted))
 }
 
 fn Upload.end_of(self, start: Offset, length: Offset) -> Offset {
