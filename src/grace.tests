@@ -1,9 +1,11 @@
 // These tests run the real main, with the default period of an hour unless they say otherwise.
 import net
+import random
 import tasks
 import server/scenarios { becomes_true, checkpoint, kill, set_disk_fault, start, wait }
 import ./client { ask, stall, upload, with_volume, without_grace, write }
 import ./main
+import ./retention
 
 with scenarios
 
@@ -295,6 +297,52 @@ test "any other period is a bad setting" {
       result = scenarios.run_command("--listen 127.0.0.1:8090 --restore-grace {seconds}")
       expect result.exit_code == 2
       expect result.stderr.contains("--restore-grace")
+    }
+  })
+}
+
+// ## A model
+// It has every night's disk, and the minute at which each restored night's period ends. The
+// period is 3 minutes and time passes 2 at a time, so no step comes within a minute of an end.
+
+test "restores, seals, waits and restarts agree with a model" (seed: u64) {
+  var rng = random.new(seed)
+  policy = retention.Policy { daily: 1 + rng.below(2), weekly: rng.below(3), monthly: 0 }
+  with_volume("512 512 {policy.daily} {policy.weekly} 0", () => {
+    start_with_period("180")
+    var disks = List<Text>(), ends = Map<Int, Int>(), now = 0, points = List<Int>()
+    for _ in 0..16 {
+      match rng.below(9) {
+        0..=3 => {
+          disks.push(["a", "b", "\u{0}"][rng.below(3)].repeat(512))
+          upload(disks.size, [write(0, disks[disks.size - 1])])
+        }
+        4..=5 => {
+          (wanted, held) = (1 + rng.below(disks.size + 1), rng.choice(points))
+          if points.has(wanted) and held is some(other) {
+            expect client.restore(wanted, other, copy disks[other - 1].bytes) == disks[wanted - 1]
+            for night in [wanted, other] { ends[night] = now + 3 }
+          } else {
+            expect ask("RESTORE vm {client.date(wanted)}\n") == "ERR no_point\n"
+          }
+        }
+        6..=7 => {
+          wait(2m)
+          now += 2
+          ends.retain((_, end) => end > now)
+        }
+        else => {
+          scenarios.power_loss()
+          start([])
+          for night in ends.keys() { ends[night] = now + 3 }
+        }
+      }
+
+      // The policy is asked about every night that was ever sealed.
+      nights = List.filled_by(disks.size, i => i + 1)
+      kept = policy.kept(nights.map(night => client.date(night).day_number()))
+      points = nights.filter(night => ends.has(night) or kept.has(client.date(night).day_number()))
+      expect listed() == points
     }
   })
 }

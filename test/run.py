@@ -2,7 +2,8 @@
 """Runs the built server at real sizes, over real sockets.
 
 PROGRAM is the server and PORT is a free port. The data goes in the current folder. DISK_MIB sets
-the size of the large disk, and BLOCK_SIZE its block size.
+the size of the large disk, and BLOCK_SIZE its block size. NIGHTS sets how many points are in a
+grace period at once.
 """
 import datetime
 import os
@@ -19,9 +20,9 @@ TOKEN = os.urandom(16).hex()
 NOISE = random.Random(1).randbytes(2 * MIB)
 
 
-def start_server():
+def start_server(*flags):
     server = subprocess.Popen(
-        [os.environ["PROGRAM"], "--listen", f"127.0.0.1:{PORT}"],
+        [os.environ["PROGRAM"], "--listen", f"127.0.0.1:{PORT}", *flags],
         env={**os.environ, "TOKENS": f"ann:{TOKEN}"},
         stdout=subprocess.PIPE,
         umask=0,  # so that only the server's own choice makes its files private
@@ -151,6 +152,32 @@ def busy_client(number):
         assert list(client.restore(name, night)) == [(0, MIB), (0, block)]
 
 
+def grace_periods(restart):
+    """Every night is restored and expires. They all outlast a crash, and then go by themselves."""
+    nights = int(os.environ.get("NIGHTS", 200))
+    client = Client()
+    client.ask("CREATE graced 512 512 1 0 0")
+    for night in range(nights):
+        began = time.monotonic()
+        client.begin("graced", night)
+        client.write(0, noise(night, 0, 512))
+        client.ask("SEAL")
+        assert list(client.restore("graced", night)) == [(0, 512), (0, noise(night, 0, 512))]
+    print(f"a night and its restore, with {nights} points kept: {time.monotonic() - began:.2f} s")
+
+    restart("--restore-grace", "604800")
+    client = Client()
+    assert client.ask("LIST graced")[2:] == [str(date(night)) for night in range(nights)]
+    assert list(client.restore("graced", 0, nights - 1)) == [(0, noise(0, 0, 512))]
+
+    restart("--restore-grace", "1")
+    client, deadline = Client(), time.monotonic() + 61
+    while client.ask("LIST graced")[2:] != [str(date(nights - 1))]:
+        assert time.monotonic() < deadline, "the expired points stayed"
+        time.sleep(0.1)
+    assert list(client.restore("graced", nights - 1)) == [(0, 512), (0, noise(nights - 1, 0, 512))]
+
+
 def private_files():
     """The machine's other users can't open anything that the server has saved."""
     paths = [Path("data"), *Path("data").rglob("*")]
@@ -162,11 +189,11 @@ def private_files():
 def main():
     server = start_server()
 
-    def restart():
+    def restart(*flags):
         nonlocal server
         server.kill()
         server.wait()
-        server = start_server()
+        server = start_server(*flags)
 
     try:
         large_disk(restart)
@@ -174,6 +201,7 @@ def main():
             largest_disk(block)
         with ThreadPoolExecutor(20) as pool:
             list(pool.map(busy_client, range(20)))
+        grace_periods(restart)
         server.terminate()
         assert server.wait(30) == 0
         private_files()
