@@ -9,6 +9,8 @@ A TCP server that keeps nightly restore points of virtual disks. After one full 
 
 `TOKENS` lists `owner:token` pairs, separated by commas. Use random tokens. Nothing is encrypted, so put a tunnel in front of the server if the network isn't trusted.
 
+`--restore-grace SECONDS` sets how long a restore keeps its points after it ends, from 0 to 604800. It's 3600 if left out, and with 0 an expired point goes as soon as its last download ends. Any other value makes the server exit with code 2.
+
 This uploads two nights from bash, and then restores the second onto the first:
 
     exec 3<>/dev/tcp/127.0.0.1/9000
@@ -46,12 +48,16 @@ Records are the same in both directions. They apply in order, and get no reply.
 
 An upload's ranges can have any size and alignment, but the server stores and restores whole blocks. So choose a block size that matches your change tracking, such as 65536. If you lose track of the changes, send `EMPTY` for the whole disk and then all of its data. Blocks that turn out to be the same take no more space.
 
-Any failure is a line `ERR word`, after which the server closes the connection. src/rejection.stet explains each word, apart from `full` (no disk or memory to spare) and `down` (the store failed). A night whose connection ends before `SEAL` is discarded. If `SEAL` gets `ERR down` or no reply, the server may still be working on the night, so a `LIST` without it settles nothing. Repeat the same `BEGIN` until it isn't `busy`: `OK` means that the night has to be sent again, and after `stale`, `LIST` shows what was sealed. A restore is complete only at `END`. One that was cut off leaves a disk that is neither point, so repeat the same request, or restore in full. Its points are no longer held by then, so one that expired meanwhile is gone.
+Any failure is a line `ERR word`, after which the server closes the connection. src/rejection.stet explains each word, apart from `full` (no disk or memory to spare) and `down` (the store failed). A night whose connection ends before `SEAL` is discarded. If `SEAL` gets `ERR down` or no reply, the server may still be working on the night, so a `LIST` without it settles nothing. Repeat the same `BEGIN` until it isn't `busy`: `OK` means that the night has to be sent again, and after `stale`, `LIST` shows what was sealed. A restore is complete only at `END`. One that was cut off leaves a disk that is neither point, so repeat the same request, or restore in full.
+
+Every restore that gets `OK` keeps its wanted point and any held point for the grace period after it ends, even if it ends at `END`. They're listed and can be wanted or held like any other, and each new restore gives them a new period. Once nothing keeps an expired point, it goes within a minute. If the server stops or crashes, the points that were being kept get a whole new period from startup. **A restore that the disk was too full to record may lose its grace in a restart.** It still works, and keeps its points while the server stays up.
 
 A volume's name has up to 64 letters, digits, dots, dashes and underscores. A disk can be up to 1 PiB, a block is 512 bytes to 512 KiB, each count of a policy is at most 366, and an owner can have 1,000 volumes.
 
 ## How it works
 Each block has a history of the days on which it changed (src/history.stet), and a point is just a day to read those histories at. Thinning removes the day from the volume's list (src/volume.stet). The housekeeper then folds that day's versions into the next point, a batch at a time, and frees the bytes that no point needs. It removes an unsealed night in the same way.
+
+Grace periods are timed in memory (src/grace.stet), and the store saves only which points are being kept. Data from a build without grace periods opens as it is, but that build may refuse the data once a restore has been recorded.
 
 With a 4 GiB disk and 64 KiB blocks, a full upload ran at about 120 MiB/s and a full restore at 800 MiB/s, in 150 MB of memory. Nothing larger has been tried, except for sparse disks. Leave room for three times the data that the points hold, since the store frees space in the background.
 
@@ -71,17 +77,20 @@ These take the store library at its word. A block's *content* is either emptines
 - Every content that a block has on any day is stored, as bytes that have that SHA-256.
 
 **About retention and uploads:**
-- Thinning keeps exactly the policy's newest points, the newest point of each of its weeks and months, and the points that it's told downloads are using.
+- Thinning keeps exactly the policy's newest points, the newest point of each of its weeks and months, and the points that it's told downloads and grace periods are keeping. Sealing and tidying keep those too, and the saved record of them.
 - A night is sealed only when the client's last line parsed as `SEAL`, with no edit waiting to be saved and no save that failed. Sealing changes no block.
 - Saving a night's edits changes only the blocks that they name. A block whose last edit empties it is then empty, and one whose last edit writes all of it has the new content. Folding changes nothing in a night that's still being uploaded.
 - In a block's history, what a night wrote or emptied stays that way on later days, until it's written again.
 
 **About restores:**
-- A restore can begin exactly when the wanted day and any held day are points, and it then has a hold on both.
+- A restore can begin exactly when the wanted day and any held day are points, and it then has a hold on both, and both are recorded for a restart.
+- Before a restore sends anything, both its points are noted in memory and marked for a grace period, whether or not the store took its hold.
+- No page of a restore is read unless both its points are still there.
 - Each block that's chosen for a restore has the wanted point's content, and differs from what the client holds.
 
 **About owners:**
-- Each of today's commands only passes its connection's owner's volumes to the stored state. That signing in finds the right owner is only tested. Creating, uploading to, sealing, restoring or tidying a volume leaves every other volume's points, blocks and holds alone, though `BEGIN` first clears any holds that have ended.
+- Each of today's commands only passes its connection's owner's volumes to the stored state. That signing in finds the right owner is only tested. Creating, uploading to, sealing, restoring or tidying a volume leaves every other volume's points, blocks, holds and record of restores alone, though `BEGIN` first clears any holds that have ended.
+- The points that are noted for a volume are exactly those of its own downloads and grace periods, and never another owner's.
 - Whether a volume is found, can be created or can be restored depends only on its owner's volumes.
 
 **On one condition,** which is that the store's two walks over a volume's blocks (`Blocks.look_up` and `Blocks.in_use`) return the right ones. The prover can't follow those, so they're only tested, against a scan and through the real server.
@@ -98,6 +107,9 @@ The tests use plain models, simulated crashes and disk faults, and test/run.py o
 - That `BEGIN` gets past an abandoned night, and starts the new one.
 - Parsing requests, turning a night's records into edits, handing each batch of them to the store, writes to part of a block, and that a connection's edits stop once its night is abandoned.
 - That a download asks for every page, formats its records, and keeps its hold to the end.
+- When a grace period starts and ends, that a restart renews it, and that a refused restore gets none.
+- That each seal and tidy is told of the noted points, even one that overlaps the start of a restore. So it's only tested that a cut-off restore can be repeated.
+- That a point in its grace period doesn't change which others the policy keeps.
 - That a restore works, and keeps its points, when the disk is too full for the store to take its hold.
 - That thinning night after night keeps the same points as thinning once would, and that sweeps finish and free their space, even on a full disk.
 - That a sealed night survives a power failure.

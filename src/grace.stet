@@ -20,6 +20,13 @@ pub fn Graces.points(self, id: VolumeId) -> List<Day> {
 }
 
 pub fn Graces.keep(edit self, id: VolumeId, day: Day, until: MonotonicTime) {
+  claim @end_of(id, day) == until
+  claim every other_id: VolumeId, other_day: Day {
+    if other_id != id or other_day != day {
+      @end_of(other_id, other_day) == (old self).end_of(other_id, other_day)
+    }
+  }
+
   @next_lapse = min(@next_lapse, until)
   @ends.get_or_insert(id, Map()).put(day, until)
 }

@@ -109,6 +109,14 @@ spec fn State.leaves_others_alone(self, before: State, id: VolumeId) -> Bool {
     })
 }
 
+// Whether each of these days is still a point if it was one, and still saved as restored if it was.
+spec fn State.keeps_all(self, before: State, id: VolumeId, days: [Day]) -> Bool {
+  every day in days {
+    (@points(id).has(day) or not before.points(id).has(day))
+      and (@restored_points(id).has(day) or not before.restored_points(id).has(day))
+  }
+}
+
 // Runs `step` on a draft of the state, and returns once that's on disk. Every change is made here.
 pub fn commit<T: Copy + Owned, E: Copy>(
   step: fn(edit State, edit saved_state.Tx) -> T fails E,
@@ -248,6 +256,7 @@ pub fn State.apply(edit self, id: VolumeId, edits: [Edit]) {
 // Here and in `tidy`, `noted` comes from a `Thinning` of the volume.
 pub fn State.seal(edit self, hold: HoldKey, noted: [Day]) {
   claim @leaves_others_alone(old self, hold.0)
+  claim if succeeds { @keeps_all(old self, hold.0, noted) }
 
   // **The night becomes a point just as it was uploaded.**
   claim identical(@blocks, old @blocks)
@@ -276,6 +285,10 @@ pub fn State.begin_download(edit self, hold: HoldKey, wanted: Day, held: Day?) {
   claim succeeds == (@points(hold.0).has(wanted) and @points(hold.0).has(held else wanted))
   claim if succeeds {
     @holds.row(hold) is some(:download(days)) and days.has(wanted) and days.has(held else wanted)
+  }
+
+  claim if succeeds {
+    @restored_points(hold.0).has(wanted) and @restored_points(hold.0).has(held else wanted)
   }
 
   @check_points(hold.0, wanted, held)
@@ -420,6 +433,7 @@ pub fn State.tidy(
   max_blocks: Size = max_batch_blocks,
 ) -> Day? {
   claim @leaves_others_alone(old self, id)
+  claim @keeps_all(old self, id, noted)
   claim if (old @volumes).row(id) is some(was) {
     @volumes.row(id) is some(volume)
       and volume.has_all_kept(was, was.points)
