@@ -57,7 +57,7 @@ A volume's name has up to 64 letters, digits, dots, dashes and underscores. A di
 ## How it works
 Each block has a history of the days on which it changed (src/history.stet), and a point is just a day to read those histories at. Thinning removes the day from the volume's list (src/volume.stet). The housekeeper then folds that day's versions into the next point, a batch at a time, and frees the bytes that no point needs. It removes an unsealed night in the same way.
 
-Grace periods are timed in memory (src/grace.stet), and the store saves only which points are being kept. Data from a build without grace periods opens as it is, but that build may refuse the data once a restore has been recorded.
+Grace periods are timed in memory (src/grace.stet), and the store saves only which points are being kept. So a restore waits for a sync, unless its points are being kept already. Data from a build without grace periods opens as it is, but that build may refuse the data once a restore has been recorded.
 
 With a 4 GiB disk and 64 KiB blocks, a full upload ran at about 120 MiB/s and a full restore at 800 MiB/s, in 150 MB of memory. Nothing larger has been tried, except for sparse disks. Leave room for three times the data that the points hold, since the store frees space in the background.
 
@@ -84,7 +84,7 @@ These take the store library at its word. A block's *content* is either emptines
 
 **About restores:**
 - A restore can begin exactly when the wanted day and any held day are points, and it then has a hold on both, and both are recorded for a restart.
-- Before a restore sends anything, both its points are noted in memory and marked for a grace period, whether or not the store took its hold.
+- Before a restore is answered `OK`, both its points are noted in memory and marked for a grace period, whether or not the store took its hold.
 - No page of a restore is read unless both its points are still there.
 - Each block that's chosen for a restore has the wanted point's content, and differs from what the client holds.
 
