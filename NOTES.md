@@ -4,13 +4,12 @@
 SPEC.md is a brief. It leaves these open, and this is what the server does for now.
 
 - **Can a volume be resized, deleted or given another policy?** No. A disk that has grown needs a new volume.
-- **Can a broken upload be resumed?** No. It's discarded, and the night is sent again.
-- **How does a full server get room back?** Someone has to add disk. Points expire only when a night is sealed, and a full server takes no night. So one owner can stop everyone's uploads.
+- **How does a full server get room back?** Someone has to add disk, unless an owner has a paused night to `DISCARD`. Points expire only when a night is sealed, and a full server takes no night. So one owner can stop everyone's uploads.
 
 ## Rules that must always hold
 1. A point restores exactly the bytes that my disk had that night, whichever point I hold.
 2. Removing one restore point never changes the bytes of another.
-3. A half-uploaded night is never offered for restoring, and none of it shows up in a later night.
+3. A half-uploaded night is never offered for restoring, and none of it shows up in a later night. That includes a paused one.
 4. A point that I'm downloading is never thinned away.
 5. A block that I emptied never reappears from an older night.
 6. Once I'm told that a night is sealed, only my policy removes it, and never while it's my newest.
@@ -19,6 +18,9 @@ SPEC.md is a brief. It leaves these open, and this is what the server does for n
 9. Keeping a point longer never changes the bytes of any point, and never costs me one that my policy keeps.
 10. An expired point that I've stopped restoring doesn't stay for ever.
 11. A restore whose point has gone never sends another night's bytes and `END`.
+12. A resumed night has everything that I sent before the mark that `RESUME` named, and nothing that any earlier connection sent after it.
+13. Once a mark is answered `OK`, only my own `BEGIN` or `DISCARD` loses the work before it.
+14. A restore that I carry on leaves exactly the bytes that an unbroken one would.
 
 ## Other rules
 - Anyone with a token may connect. Each token's owner has their own volumes, with no quota on bytes.
@@ -32,11 +34,17 @@ SPEC.md is a brief. It leaves these open, and this is what the server does for n
 - After a stop or a crash, each point that a download or a grace period was keeping gets a whole period from startup, of the length that's set then. So does one whose period had ended without the server being able to save that.
 - A restore that the disk was too full to record may lose its grace in a restart.
 - A download keeps the point that the client holds, even if it began on a full disk. Once that point has been thinned, the client gets `no_held_point` and needs a full restore.
-- A volume takes one upload at a time. Another gets `busy` until the server sees that the first one's connection has ended.
-- `BEGIN` replies only once the volume's abandoned night, if it has one, has been swept away.
+- A volume takes one upload at a time. Another `BEGIN`, or a `DISCARD`, gets `busy` until the server sees that the first one's connection has ended.
+- `MARK` is answered once its label and all earlier records would survive a power failure. A night with a mark is paused, with no time limit, however its connection ends before it's sealed.
+- `RESUME` names the last saved mark, which may be later than the last one that was answered, and undoes whatever came after it. It takes over from a connection that's still uploading, which gets `replaced` at its next `MARK` or `SEAL` at the latest.
+- A `BEGIN` that's answered `OK` discards the paused night, and so does `DISCARD`. A refused `BEGIN`, `RESUME` or `DISCARD` leaves a marked night as it was. One that gets `down` or no reply may have taken effect.
+- `BEGIN` replies only once the volume's abandoned or paused night, if it has one, has been swept away. If the store fails after a paused night was discarded, the reply is `OK` and then the `ERR`.
+- The space of whatever is undone or discarded is freed. What came after a paused night's mark is undone without waiting for a `RESUME`.
+- A restore `FROM` an offset changes nothing before it, and keeps its points like any other. An offset past the disk's size gets `range`, however large it is. Any other that isn't that size or a multiple of the block size gets `bad`. A missing volume or point is reported first, unless the offset isn't a number.
+- Carrying on an upload or a restore doesn't go through the part that's already done.
 - A block of zeros is the same as an empty one.
-- Restores still work when the server's disk is full, even after a crash. So do sweeps, and the thinning that follows a grace period, while the store has room in reserve.
+- Restores still work when the server's disk is full, even after a crash. So do `DISCARD`, sweeps, and the thinning that follows a grace period, while the store has room in reserve.
 - Restores get `down` while the disk's syncs fail.
 - After 30 wrong tokens, a public address gets one more try every 2 seconds, and otherwise `throttled`. A token of 16 bytes or more is never throttled.
 - Only the server's own user can read its files.
-- A client is disconnected after 10 seconds of silence before `AUTH`, 10 minutes of silence after it, or a minute of not reading a reply. `EMPTY 0 0` keeps a quiet upload alive.
+- A client is disconnected after 10 seconds of silence before `AUTH`, 10 minutes of silence after it, or a minute of not reading a reply, so it has to read its marks' replies now and then. `EMPTY 0 0` keeps a quiet upload alive.
