@@ -92,23 +92,42 @@ pub fn crash_on_full_disk(next_night: Int) {
 // Restores a night of vm onto `disk`, which has the night `held` if that's given.
 pub fn restore(night: Int, held: Int?, take disk: List<u8>) -> List<u8> {
   held_date = held.map(other => " {date(other)}") else ""
-  connect("restore")
-  reply = send_until_end("restore", "RESTORE vm {date(night)}{held_date}\n")
-  close("restore")
+  reply = ask_until_end("RESTORE vm {date(night)}{held_date}\n")
+  expect apply_reply(edit disk, reply) is :complete
+  disk
+}
 
+// Like `ask`, for requests that end with a restore.
+pub fn ask_until_end(requests: Str) -> Text {
+  connect("restore")
+  reply = send_until_end("restore", requests)
+  close("restore")
+  reply
+}
+
+// `last_write` is where the last WRITE that was applied in full ends.
+pub type Restored = complete | cut_off(last_write: Int?)
+
+// Applies as much of a restore's reply as there is, even part of a WRITE.
+pub fn apply_reply(edit disk: List<u8>, reply: Str) -> Restored {
   var rest = reply.strip_prefix("OK {disk.size}\n") else panic("the reply is {reply}")
+  var last_write: Int? = none
   while rest != "END\n" {
     (line, after) = rest.cut('\n')
-    rest = after else panic("the reply is cut off")
+    rest = after else return :cut_off(last_write)
     [kind, first, second] = line.words().list() else panic("{line} isn't a record")
     (start, length) =
       (first.to_int() else panic("no start"), second.to_int() else panic("no length"))
     for i in 0..length {
+      if kind == "WRITE" and i == rest.size { return :cut_off(last_write) }
       disk[start + i] = if kind == "WRITE" { rest[i] } else { 0 }
     }
 
-    if kind == "WRITE" { rest = rest[length..] }
+    if kind == "WRITE" {
+      rest = rest[length..]
+      last_write = start + length
+    }
   }
 
-  disk
+  :complete
 }

@@ -8,8 +8,9 @@ import ./holds { Hold, Holds }
 import ./state { commit, database }
 import ./volume { VolumeId }
 
-// With no `held` point, nothing is assumed about the client's disk.
-pub fn send(edit connection: Connection, id: VolumeId, wanted: Day, held: Day?) {
+// With no `held` point, nothing is assumed about the client's disk. Nothing before `offset` is
+// read or sent.
+pub fn send(edit connection: Connection, id: VolumeId, wanted: Day, held: Day?, offset: Size) {
   // **Both points are noted before anything is sent,** whether or not the store takes the hold, and
   // they're owed a grace period by then.
   claim before Connection.send(_, _) { Holds.accept_download called }
@@ -25,6 +26,7 @@ pub fn send(edit connection: Connection, id: VolumeId, wanted: Day, held: Day?) 
   commit((state, tx) => {
     tx.allow_when_full()  // A full disk mustn't stop a restore.
     state.begin_download(hold.key, wanted, held)
+    _ = state.volume(id).geometry.block_starting_at(offset)  // A refused restore saves nothing.
   }) catch error.Error { status: 507, .. } {
     // The store is too full to take the hold, so only the note keeps these points.
   }
@@ -33,13 +35,14 @@ pub fn send(edit connection: Connection, id: VolumeId, wanted: Day, held: Day?) 
   if not hold.wait_for_earlier_thinnings() { fail listener.EndReason.aborted }
   database.state().check_points(id, wanted, held)
 
-  volume = database.state().volume(id)
-  var records = Records { geometry: volume.geometry }
+  geometry = database.state().volume(id).geometry
+  (start, end) = (geometry.block_starting_at(offset), geometry.block_count())
+  var records = Records { geometry }
   Holds.accept_download(hold.key)
-  connection.send("OK {volume.geometry.size}\n")
-  if held is none { records.add_empty(0, volume.geometry.block_count()) }
+  connection.send("OK {geometry.size}\n")
+  if held is none and start < end { records.add_empty(start, end) }
 
-  var next: Block? = 0
+  var next: Block? = start
   while next is some(first) {
     page = store.read_state(database.state(), state => {
       // If a hold ever came too late, its day would read as some other night's bytes.

@@ -256,3 +256,91 @@ test "a download that's cut off doesn't keep its points for ever" {
     expect becomes_true(5s, has_only_the_newest_points)
   })
 }
+
+// ## Carrying on
+
+// Night 1 is abc0 and night 2 is a00d, on a disk of 2,000 bytes.
+fn with_two_nights(scenario: fn()) {
+  with_volume("2000 512 7 0 0", () => {
+    upload(1, [write(0, block_of("a") + block_of("b") + block_of("c"))])
+    upload(2, ["EMPTY 512 1024\n", write(1_536, "d".repeat(464))])
+    scenario()
+  })
+}
+
+test "a restore from an offset changes nothing before it" {
+  with_two_nights(() => {
+    d = write(1_536, "d".repeat(464))
+    expect ask("RESTORE vm 2020-01-02 FROM 512\n") == "OK 2000\nEMPTY 512 1488\n{d}END\n"
+    expect ask("RESTORE vm 2020-01-02 2020-01-01 FROM 1024\n")
+      == "OK 2000\nEMPTY 1024 512\n{d}END\n"
+    expect ask("RESTORE vm 2020-01-01 2020-01-02 FROM 1536\n") == "OK 2000\nEMPTY 1536 464\nEND\n"
+
+    for days in ["2020-01-02", "2020-01-02 2020-01-01", "2020-01-01 2020-01-02"] {
+      expect ask("RESTORE vm {days} FROM 0\n") == ask("RESTORE vm {days}\n")
+      expect ask("RESTORE vm {days} FROM 2000\n") == "OK 2000\nEND\n"
+    }
+  })
+}
+
+test "an offset has to be where a block starts or the disk ends, and is checked last" {
+  with_two_nights(() => {
+    for (request, reason) in [
+      ("vm 2020-01-02 FROM 100", "bad"),
+      ("vm 2020-01-02 FROM 2001", "range"),
+      ("vm 2020-01-02 FROM 2048", "range"),
+      ("vm 2020-01-02 2020-01-01 FROM {"9".repeat(30)}", "range"),
+      ("vm 2020-01-05 FROM 100", "no_point"),
+      ("vm 2020-01-02 2020-01-05 FROM 2048", "no_held_point"),
+      ("other 2020-01-02 FROM {"9".repeat(30)}", "no_volume"),
+      ("vm 2020-01-02 FROM -512", "bad"),
+      ("vm 2020-01-02 FROM", "bad"),
+      ("vm 2020-01-02 FROM 0 2020-01-01", "bad"),
+    ] {
+      expect ask("RESTORE {request}\n") == "ERR {reason}\n"
+    }
+  })
+}
+
+test "a restore that's refused for its offset keeps nothing, even after a restart" {
+  with_volume("1024 512 1 0 0", () => {
+    upload(1, [])
+    (offset, reason) = each((100, "bad"), (1_536, "range"))
+    connect("a")
+    is_full = each(false, true)
+    if is_full { set_disk_fault(:full) }
+    expect client.send("a", "RESTORE vm 2020-01-01 FROM {offset}\n") == "ERR {reason}\n"
+    if is_full { expect ask(client.begin(2)) == "ERR full\n" }
+    set_disk_fault(:ok)
+    if each(false, true) {
+      kill()
+      start([])
+    }
+
+    expect becomes_true(30s, () => ask("{client.begin(2)}SEAL\n") == "OK\nOK\n")
+    expect ask("LIST vm\n") == "OK 1024 512 2020-01-02\n"
+  })
+}
+
+test "a restore that's cut off anywhere and carried on leaves the wanted bytes" (seed: u64) {
+  with_volume(() => {
+    var rng = random.new(seed), nights = List<Text>()
+    for night in 1..=3 {
+      blocks = List.filled_by(4, _ => block_of(["a", "b", "\u{0}"][rng.below(3)]))
+      nights.push(blocks.join("")[..1_600])
+      upload(night, [write(0, nights[night - 1])])
+    }
+
+    (wanted, held) = (rng.below(3), rng.below(4))
+    held_date = if held < 3 { "{client.date(held + 1)}" } else { "" }
+    var disk = copy (nights.get(held) else "?".repeat(1_600)).bytes, offset = 0
+    loop {
+      whole = ask("RESTORE vm {client.date(wanted + 1)} {held_date} FROM {offset}\n")
+      arrived = whole.first_bytes("OK 1600\n".size + rng.below(1_000))
+      :cut_off(last_write) = client.apply_reply(edit disk, arrived) else break
+      offset = last_write else offset
+    }
+
+    expect disk == nights[wanted]
+  })
+}

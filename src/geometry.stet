@@ -1,4 +1,6 @@
 // How a disk's bytes are divided into blocks.
+import ./rejection { Rejection }
+
 const max_disk_size = 1 << 50
 const min_block_size = 512
 const max_block_size = 512 << 10  // A block is a row, and the store stalls on rows of over 1 MB.
@@ -19,6 +21,22 @@ pub fn Geometry.block_count(self) -> Block { @size.ceil_div(@block_size) }
 pub fn Geometry.start_of(self, block: Int) -> Offset { min(block * @block_size, @size) }
 
 pub fn Geometry.size_of(self, block: Block) -> Size { @start_of(block + 1) - @start_of(block) }
+
+// Returns the block that a restore from this offset begins with, or the one after the last.
+pub fn Geometry.block_starting_at(self, offset: Size) -> Block {
+  claim if offset > @size {
+    fails Rejection.range
+  } else if offset == @size or offset % @block_size == 0 {
+    succeeds and @start_of(result) == offset
+  } else {
+    fails Rejection.bad
+  }
+
+  if offset > @size { fail Rejection.range }
+  block = offset.ceil_div(@block_size)
+  if @start_of(block) != offset { fail Rejection.bad }
+  block
+}
 
 // A batch is held in memory, and other clients' changes wait while one is applied.
 pub const max_batch_bytes = 4 << 20

@@ -14,7 +14,7 @@ pub type Command =
   | create(name: Name, geometry: Geometry, policy: Policy)
   | list(name: Name)
   | begin(name: Name, day: Day, base: Day?)
-  | restore(name: Name, wanted: Day, held: Day?)
+  | restore(name: Name, wanted: Day, held: Day?, offset: Size)
 
 // A line of an upload. A write is followed by its bytes.
 pub type Record = write(start: Offset, length: Offset) | empty(start: Offset, length: Offset) | seal
@@ -36,11 +36,18 @@ pub fn parse_command(line: [u8]) -> Command? {
     ["LIST", name] => :list(try Name.of(name))
     ["BEGIN", name, day] => :begin(try Name.of(name), try parse_day(day), none)
     ["BEGIN", name, day, base] => :begin(try Name.of(name), try parse_day(day), try parse_day(base))
-    ["RESTORE", name, day] => :restore(try Name.of(name), try parse_day(day), none)
-    ["RESTORE", name, day, held] =>
-      :restore(try Name.of(name), try parse_day(day), try parse_day(held))
+    ["RESTORE", name, day] => parse_restore(name, day, none, "0")
+    ["RESTORE", name, day, held] => parse_restore(name, day, try parse_day(held), "0")
+    ["RESTORE", name, day, "FROM", offset] => parse_restore(name, day, none, offset)
+    ["RESTORE", name, day, held, "FROM", offset] =>
+      parse_restore(name, day, try parse_day(held), offset)
     else => none
   }
+}
+
+// An offset that's too large for a number is still one that's past the disk's end.
+fn parse_restore(name: Str, day: Str, held: Day?, offset: Str) -> Command? {
+  :restore(try Name.of(name), try parse_day(day), held, try offset.bytes.parse_size_clamped())
 }
 
 pub fn parse_record(line: [u8]) -> Record? {

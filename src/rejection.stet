@@ -12,4 +12,4 @@ pub type Rejection =
   | stale          // The night doesn't build on the volume's newest point.
   | past           // The night isn't after the newest point.
   | future         // The night is after tomorrow.
-  | range          // A record goes past the end of the disk.
+  | range          // A record, or a restore's offset, goes past the end of the disk.

@@ -80,8 +80,8 @@ fn serve_command(edit connection: Connection, owner: Str) {
       night.receive(edit connection)
       connection.send("OK\n")
     }
-    :restore(name, wanted, held) =>
-      download.send(edit connection, VolumeId { owner, name }, wanted, held)
+    :restore(name, wanted, held, offset) =>
+      download.send(edit connection, VolumeId { owner, name }, wanted, held, offset)
   }
 
   connection.flush()  // The next command may wait for the store before it reads or sends.
