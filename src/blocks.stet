@@ -153,20 +153,28 @@ fn Blocks.difference(self, id: VolumeId, block: Block, wanted: Day, held: Day?) 
   }
 }
 
-// Makes the edit on `day`, which has to be the volume's latest.
-pub fn Blocks.apply(edit self, id: VolumeId, geometry: Geometry, day: Day, change: Edit) {
+// Makes the edit on `day`, which has to be the volume's latest. The block stays as it was on
+// `undo_day`, which is later still.
+pub fn Blocks.apply(
+  edit self,
+  id: VolumeId,
+  geometry: Geometry,
+  day: Day,
+  change: Edit,
+  undo_day: Day? = none,
+) {
+  require if undo_day is some(later) { day < later }
   claim if (old self).has_its_bytes() { @has_its_bytes() }
   claim @differs_only_at(old self, (id, change.block()))
   claim every other: Day {
     if @has_version(id, change.block(), other) {
-      other == day or (old self).has_version(id, change.block(), other)
+      other == day or other == undo_day or (old self).has_version(id, change.block(), other)
     }
   }
 
-  claim every earlier: Day {
-    if earlier < day {
-      @content_on((id, change.block()), earlier)
-        == (old self).content_on((id, change.block()), earlier)
+  claim every other: Day {
+    if other < day or other == undo_day {
+      @content_on((id, change.block()), other) == (old self).content_on((id, change.block()), other)
     }
   }
 
@@ -174,18 +182,19 @@ pub fn Blocks.apply(edit self, id: VolumeId, geometry: Geometry, day: Day, chang
   claim change.has_left(@content_on((id, change.block()), day), geometry)
 
   match change {
-    :clear(block) => @put(id, block, @history(id, block), day, [])
+    :clear(block) => @put(id, block, @history(id, block), day, [], undo_day)
     :write(block, at, bytes) => {
       history = @history(id, block)
       size = geometry.size_of(block)
-      if at == 0 and bytes.size == size { return @put(id, block, history, day, bytes) }
+      if at == 0 and bytes.size == size { return @put(id, block, history, day, bytes, undo_day) }
 
       current = match history.content_on(day) {
         :empty => List.filled(size, u8(0))
         :stored(digest) => @bytes(id, block, digest)
       }
 
-      @put(id, block, history, day, concat([current[..at], bytes, current[at + bytes.size..]]))
+      whole = concat([current[..at], bytes, current[at + bytes.size..]])
+      @put(id, block, history, day, whole, undo_day)
     }
   }
 }
@@ -198,17 +207,34 @@ fn content_of(bytes: [u8]) -> Content {
   if bytes.all(byte => byte == 0) { :empty } else { :stored(sha256.sha256(bytes)) }
 }
 
-fn Blocks.put(edit self, id: VolumeId, block: Block, history: History, day: Day, bytes: [u8]) {
+fn Blocks.put(
+  edit self,
+  id: VolumeId,
+  block: Block,
+  history: History,
+  day: Day,
+  bytes: [u8],
+  undo_day: Day?,
+) {
+  proved require if undo_day is some(later) { day < later }
   proved require @has_history((id, block), history)
   claim if (old self).has_its_bytes() { @has_its_bytes() }
   claim @differs_only_at(old self, (id, block))
   claim every other: Day {
-    if @has_version(id, block, other) { other == day or history.has_version_on(other) }
+    if @has_version(id, block, other) {
+      other == day or other == undo_day or history.has_version_on(other)
+    }
   }
 
   claim every other: Day {
     @content_on((id, block), other)
-      == if other < day { history.content_on(other) } else { content_of(bytes) }
+      == if other < day {
+        history.content_on(other)
+      } else if undo_day is some(later) and other >= later {
+        history.content_on(later)
+      } else {
+        content_of(bytes)
+      }
   }
 
   content = content_of(bytes)
@@ -218,7 +244,20 @@ fn Blocks.put(edit self, id: VolumeId, block: Block, history: History, day: Day,
 
   var updated = history
   updated.record(day, content)
+  if undo_day is some(later) { updated.record(later, history.content_on(later)) }
   @replace_history(id, block, history, updated)
+}
+
+// From `day` on, gives each of these blocks just the content that it has on `kept_day`.
+pub fn Blocks.settle(edit self, id: VolumeId, batch: [Block], day: Day, kept_day: Day) {
+  require day <= kept_day
+
+  for block in batch {
+    history = @history(id, block)
+    var settled = copy history
+    settled.record(day, history.content_on(kept_day))
+    @replace_history(id, block, history, settled)
+  }
 }
 
 // Drops whatever these blocks have that none of the days needs.

@@ -73,6 +73,25 @@ test "folding frees the bytes that no kept day has" {
   expect blocks.histories.size() == 0 and blocks.contents.size() == 0
 }
 
+test "edits with an undo day can be undone or kept, and either frees the other bytes" {
+  var blocks = Blocks()
+  for block in [0, 1] { blocks.fill(1, block, 'a') }
+  blocks.fill(2, 0, 'b')
+  for change in [Edit.write(0, 0, ['x']), :write(0, 1, ['y']), :clear(1), :write(2, 0, ['z'])] {
+    blocks.apply(vm(), disk, 2, change, undo_day: 3)
+  }
+
+  changed = blocks.look_up(vm(), 3, 0, 9)
+  expect changed == [0, 1, 2]
+
+  is_undone = each(true, false)
+  blocks.settle(vm(), changed, 2, kept_day: if is_undone { 3 } else { 2 })
+  expect blocks.look_up(vm(), 3, 0, 9) == []
+  expect [0, 1, 2].map(block => blocks.bytes_on(2, block)?.first_items(3).utf8_lossy() else "")
+    == if is_undone { ["bbb", "aaa", ""] } else { ["xyb", "", "z\u{0}\u{0}"] }
+  expect blocks.contents.size() == if is_undone { 3 } else { 4 }
+}
+
 test "the rules notice the loss of bytes that a history refers to" {
   var before = Blocks()
   before.fill(1, 0, 'a')
