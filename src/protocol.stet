@@ -14,10 +14,15 @@ pub type Command =
   | create(name: Name, geometry: Geometry, policy: Policy)
   | list(name: Name)
   | begin(name: Name, day: Day, base: Day?)
+  | resume(name: Name, day: Day)
   | restore(name: Name, wanted: Day, held: Day?, offset: Size)
 
 // A line of an upload. A write is followed by its bytes.
-pub type Record = write(start: Offset, length: Offset) | empty(start: Offset, length: Offset) | seal
+pub type Record =
+  | write(start: Offset, length: Offset)
+  | empty(start: Offset, length: Offset)
+  | mark(label: Name)
+  | seal
 
 // The token is the rest of the line, since it may have spaces inside it.
 pub fn parse_token(line: [u8]) -> Text? {
@@ -36,6 +41,7 @@ pub fn parse_command(line: [u8]) -> Command? {
     ["LIST", name] => :list(try Name.of(name))
     ["BEGIN", name, day] => :begin(try Name.of(name), try parse_day(day), none)
     ["BEGIN", name, day, base] => :begin(try Name.of(name), try parse_day(day), try parse_day(base))
+    ["RESUME", name, day] => :resume(try Name.of(name), try parse_day(day))
     ["RESTORE", name, day] => parse_restore(name, day, none, "0")
     ["RESTORE", name, day, held] => parse_restore(name, day, try parse_day(held), "0")
     ["RESTORE", name, day, "FROM", offset] => parse_restore(name, day, none, offset)
@@ -54,6 +60,7 @@ pub fn parse_record(line: [u8]) -> Record? {
   match (try line.utf8()).words().list() {
     ["WRITE", start, length] => :write(try parse_offset(start), try parse_offset(length))
     ["EMPTY", start, length] => :empty(try parse_offset(start), try parse_offset(length))
+    ["MARK", label] => :mark(try Name.of(label))
     ["SEAL"] => :seal
     else => none
   }

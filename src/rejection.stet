@@ -9,6 +9,8 @@ pub type Rejection =
   | no_point       // The wanted day isn't a restore point.
   | no_held_point  // The day that the client holds isn't a restore point, or no longer is.
   | busy           // Another connection is uploading to this volume.
+  | no_mark        // The volume has no unsealed night with a mark, or none of that day.
+  | replaced       // Another connection has resumed this night.
   | stale          // The night doesn't build on the volume's newest point.
   | past           // The night isn't after the newest point.
   | future         // The night is after tomorrow.

@@ -9,7 +9,7 @@ import ./history { Day }
 import ./holds { HoldKey }
 import ./paging { next_page }
 import ./rejection { Rejection }
-import ./volume { Volume, VolumeId }
+import ./volume { Name, Volume, VolumeId }
 
 const max_volumes_per_owner = 1_000
 
@@ -221,10 +221,40 @@ pub fn State.begin_upload(edit self, hold: HoldKey, day: Day, base: Day?, now: M
   true
 }
 
-pub fn State.apply(edit self, id: VolumeId, edits: [Edit]) {
+// Gives the marked night to this hold, and returns its mark. The night has to settle before it's
+// edited.
+pub fn State.resume(edit self, hold: HoldKey, day: Day) -> Name {
+  claim @leaves_others_alone(old self, hold.0)
+
+  id = hold.0
+  var volume = @volume(id)
+  label = volume.mark else fail Rejection.no_mark
+  if volume.upload != day { fail Rejection.no_mark }
+
+  @release(@uploaders(id))
+  @holds.insert(hold, :upload)
+  volume.interrupt()
+  @volumes.put(id, volume)
+  label
+}
+
+fn State.uploaders(self, id: VolumeId) -> List<HoldKey> {
+  @holds.all().under(id).keys().filter(hold => @is_uploading(hold))
+}
+
+fn State.is_uploading(self, hold: HoldKey) -> Bool { @holds.get(hold) is some(:upload) }
+
+// Each change that a connection makes to its night starts here, as it may have lost its hold.
+fn State.volume_of_uploader(self, hold: HoldKey) -> Volume {
+  if not @is_uploading(hold) { fail Rejection.replaced }
+  @volume(hold.0)
+}
+
+pub fn State.apply(edit self, hold: HoldKey, edits: [Edit]) {
+  spec id = hold.0
   claim if (old self).accounts_for_versions() { @accounts_for_versions() }
   claim if (old @blocks).has_its_bytes() { @blocks.has_its_bytes() }
-  claim identical(@volumes, old @volumes) and identical(@holds, old @holds)
+  claim identical(@holds, old @holds)
   claim @leaves_others_alone(old self, id)
   claim @blocks.agrees_with(old @blocks, id, @points(id))
 
@@ -244,13 +274,42 @@ pub fn State.apply(edit self, id: VolumeId, edits: [Edit]) {
     }
   }
 
-  volume = @volume(id)
+  var volume = @volume_of_uploader(hold)
+  volume.prepare_undo(edits.map(change => change.block()).min() else return)
+  if volume.mark is not none { @volumes.put(hold.0, volume) }
+
   for change in edits {
     invariant if (old @blocks).has_its_bytes() { @blocks.has_its_bytes() }
     invariant @blocks.agrees_with(old @blocks, id, @points(id))
 
-    @blocks.apply(id, volume.geometry, volume.uploading_day(), change)
+    @blocks.apply(hold.0, volume.geometry, volume.uploading_day(), change, volume.undo?.day)
   }
+}
+
+// The night has to settle before it's edited again.
+pub fn State.mark(edit self, hold: HoldKey, label: Name) {
+  claim @leaves_others_alone(old self, hold.0)
+
+  var volume = @volume_of_uploader(hold)
+  volume.set_mark(label)
+  @volumes.put(hold.0, volume)
+}
+
+// Undoes or keeps one batch of the edits that followed a mark. Returns whether any are left.
+pub fn State.settle(edit self, id: VolumeId, max_blocks: Size = max_batch_blocks) -> Bool {
+  claim @leaves_others_alone(old self, id)
+
+  var volume = @volumes.get(id) else return false
+  undo = volume.undo else return false
+  if undo.fate is :open { return false }
+
+  limit = volume.geometry.batch_size(max_blocks)
+  batch = @blocks.look_up(id, undo.day, undo.first, limit)
+  @blocks.settle(id, batch, volume.uploading_day(), volume.marked_day())
+
+  volume.advance_settling(next_page(batch, limit))
+  @volumes.put(id, volume)
+  volume.is_settling()
 }
 
 // Here and in `tidy`, `noted` comes from a `Thinning` of the volume.
@@ -265,8 +324,8 @@ pub fn State.seal(edit self, hold: HoldKey, noted: [Day]) {
   }
 
   id = hold.0
+  var volume = @volume_of_uploader(hold)
   @holds.remove(hold)
-  var volume = @volume(id)
   volume.seal()
   in_use = @downloading(id) + noted
   volume.thin(in_use)
@@ -421,7 +480,7 @@ pub fn State.release(edit self, ended: [HoldKey]) {
 }
 
 pub fn State.has_sweeps(self, id: VolumeId) -> Bool {
-  @volumes.get(id) is some(volume) and not volume.sweeps.is_empty()
+  @volumes.get(id) is some(volume) and (volume.is_settling() or not volume.sweeps.is_empty())
 }
 
 // Thins the points that restores no longer need, and then calls `sweep`. A request for a volume
@@ -449,8 +508,8 @@ pub fn State.tidy(
   @sweep(id, max_blocks)
 }
 
-// Abandons a night that nobody is uploading, and does one batch of the first sweep. Returns the
-// sweep's day if that finished it.
+// Interrupts a night that nobody is uploading, and does one batch of its settling, or else of the
+// first sweep. Returns the sweep's day if that finished it.
 fn State.sweep(edit self, id: VolumeId, max_blocks: Size = max_batch_blocks) -> Day? {
   claim @volumes.differs_only_at(old @volumes, id) or identical(@volumes, old @volumes)
   claim match ((old @volumes).row(id), @volumes.row(id)) {
@@ -471,7 +530,12 @@ fn State.sweep(edit self, id: VolumeId, max_blocks: Size = max_batch_blocks) -> 
   }
 
   var volume = try @volumes.get(id)
-  if not @holds.all().under(id).values().has(:upload) { volume.abandon() }
+  if @uploaders(id).is_empty() { volume.interrupt() }
+  if volume.is_settling() {
+    @volumes.put(id, volume)
+    _ = @settle(id, max_blocks)
+    return none
+  }
 
   sweep = try volume.sweeps.first()
   limit = volume.geometry.batch_size(max_blocks)

@@ -126,7 +126,7 @@ fn World.begin(edit self, gap: Int) {
 fn World.write(edit self, block: Block, byte: u8) {
   edit night = @upload else return
   night.2[block] = byte
-  @state.apply(vm(), [if byte == 0 { :clear(block) } else { :write(block, 7, [byte]) }])
+  @state.apply(night.0, [if byte == 0 { :clear(block) } else { :write(block, 7, [byte]) }])
 }
 
 fn World.end_upload(edit self, is_sealed: Bool) {

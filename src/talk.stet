@@ -59,7 +59,10 @@ fn serve_command(edit connection: Connection, owner: Str) {
   claim before State.volume(_, id) { id.owner == owner }
   claim before State.create(_, id, _) { id.owner == owner }
   claim before State.begin_upload(_, hold, _, _, _) { hold.0.owner == owner }
-  claim before State.apply(_, id, _) { id.owner == owner }
+  claim before State.resume(_, hold, _) { hold.0.owner == owner }
+  claim before State.apply(_, hold, _) { hold.0.owner == owner }
+  claim before State.mark(_, hold, _) { hold.0.owner == owner }
+  claim before State.settle(_, id, _) { id.owner == owner }
   claim before State.seal(_, hold, _) { hold.0.owner == owner }
   claim before State.begin_download(_, hold, _, _) { hold.0.owner == owner }
   claim before State.check_points(_, id, _, _) { id.owner == owner }
@@ -77,6 +80,11 @@ fn serve_command(edit connection: Connection, owner: Str) {
     :begin(name, day, base) => {
       var night = upload.begin(VolumeId { owner, name }, day, base)
       connection.send("OK\n")
+      night.receive(edit connection)
+      connection.send("OK\n")
+    }
+    :resume(name, day) => {
+      var night = upload.resume(edit connection, VolumeId { owner, name }, day)
       night.receive(edit connection)
       connection.send("OK\n")
     }

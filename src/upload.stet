@@ -1,5 +1,6 @@
-// Receives one night. Nothing is acknowledged until the seal, so its edits are saved in batches.
-// Any failure ends the upload, which means that a night with a missing edit can't be sealed.
+// Receives one night. Only marks and the seal are acknowledged, so its edits are saved in batches.
+// Any failure ends the upload, which means that a night with a missing edit can't be marked or
+// sealed.
 import server/listener { Connection }
 import server/store
 import ./blocks { Edit }
@@ -9,11 +10,11 @@ import ./holds { Hold, Holds, Thinning }
 import ./protocol { max_line_size }
 import ./rejection { Rejection }
 import ./state { commit, database, State }
-import ./volume { VolumeId }
+import ./volume { Name, VolumeId }
 
 pub unique type Upload { hold: Hold, geometry: Geometry, batch: List<Edit> = [] }
 
-// The night is abandoned if the Upload is dropped before it's sealed.
+// The night is paused or abandoned if the Upload is dropped before it's sealed.
 pub fn begin(id: VolumeId, day: Day, base: Day?) -> Upload {
   claim if succeeds { result.hold.key.0 == id }
 
@@ -32,6 +33,29 @@ pub fn begin(id: VolumeId, day: Day, base: Day?) -> Upload {
   Upload { hold, geometry: database.state().volume(id).geometry }
 }
 
+// Replies as soon as the night is this connection's, and returns once it's back at its mark.
+pub fn resume(edit connection: Connection, id: VolumeId, day: Day) -> Upload {
+  claim if succeeds { result.hold.key.0 == id }
+
+  hold = Hold(id)
+  label = commit((state, _) => state.resume(hold.key, day))
+  connection.send("OK {label}\n")
+  connection.flush()
+
+  settle(id)
+  Upload { hold, geometry: database.state().volume(id).geometry }
+}
+
+fn settle(id: VolumeId) {
+  var has_more = true
+  while has_more {
+    has_more = commit((state, tx) => {
+      tx.allow_when_full()  // This only frees space.
+      state.settle(id)
+    })
+  }
+}
+
 // Reads the night's edits, and returns once it's sealed and on disk.
 pub fn Upload.receive(edit self, edit connection: Connection) {
   // **A night is sealed only at the client's SEAL,** and only if all that came before was saved.
@@ -45,7 +69,9 @@ pub fn Upload.receive(edit self, edit connection: Connection) {
 
   // It only names its own volume.
   claim before State.volume(_, id) { id == old @hold.key.0 }
-  claim before State.apply(_, id, _) { id == old @hold.key.0 }
+  claim before State.apply(_, hold, _) { hold == old @hold.key }
+  claim before State.mark(_, hold, _) { hold == old @hold.key }
+  claim before State.settle(_, id, _) { id == old @hold.key.0 }
   claim before State.seal(_, hold, _) { hold == old @hold.key }
 
   loop {
@@ -53,12 +79,24 @@ pub fn Upload.receive(edit self, edit connection: Connection) {
     match (protocol.parse_record(connection.read_line(max_line_size)) else fail Rejection.bad) {
       :write(start, length) => @write(start, @end_of(start, length), n => connection.read_exact(n))
       :empty(start, length) => @empty(start, @end_of(start, length))
+      :mark(label) => {
+        @save_batch()
+        @mark(label)
+        connection.send("OK\n")
+        connection.flush()  // A client that keeps sending mustn't hold the reply back.
+      }
       :seal => break
     }
   }
 
   @save_batch()
   @seal()
+}
+
+// This settles before the reply, so a RESUME from an answered mark never visits what came before.
+fn Upload.mark(self, label: Name) {
+  commit((state, _) => state.mark(@hold.key, label))
+  settle(@hold.key.0)
 }
 
 fn Upload.seal(self) {
@@ -125,6 +163,6 @@ fn Upload.add(edit self, take change: Edit) {
 
 fn Upload.save_batch(edit self) {
   if @batch.is_empty() { return }
-  commit((state, _) => state.apply(@hold.key.0, @batch))
+  commit((state, _) => state.apply(@hold.key, @batch))
   @batch.clear()
 }

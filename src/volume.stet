@@ -16,17 +16,31 @@ pub data VolumeId is Ordered { owner: Text, name: Name }
 // The job of folding every block that has a version on `day`. Those before `next` are done.
 pub data Sweep { day: Day, next: Block = 0 }
 
+// A block that's edited after a mark keeps its content at the mark on `day`, which is the one after
+// the night's. No block before `first` has a version on that day.
+pub data Undo { day: Day, first: Block, fate: Fate = :open }
+
+// Whether those edits are still arriving, are being undone, or are being kept by a newer mark. The
+// last two are called settling, and take a batch of blocks at a time.
+pub type Fate = open | undone | kept
+
 pub type Volume {
   pub readonly geometry: Geometry,
   pub readonly policy: Policy,
   pub readonly points: List<Day> = [],    // The nights that can be restored, oldest first.
   pub readonly upload: Day? = none,       // The night that has begun and isn't sealed.
   pub readonly sweeps: List<Sweep> = [],  // The unfinished ones, in the order they will run.
+  pub readonly mark: Name? = none,        // The label of the night's last mark.
+  pub readonly undo: Undo? = none,
 }
   claim every i in 1..@points.size { @points[i - 1] < @points[i] }
 
   // **An unsealed night is later than every point,** so it isn't one and its edits can't reach one.
   claim if @upload is some(day) { @points.all(point => point < day) }
+  claim if @mark is not none { @upload is not none }
+  claim if @undo is some(undo) {
+    @mark is not none and @upload is some(day) and undo.day == day + 1
+  }
 
 pub Volume is store.Row, Equal
 
@@ -63,6 +77,7 @@ pub fn Volume.seal(edit self) {
   claim old @upload is some(day) and @points == old @points + [day] and @upload is none
   claim @accounts_for_all_of(old self)
 
+  @forget_mark()
   @points.push(@uploading_day())
   @upload = none
 }
@@ -72,7 +87,52 @@ pub fn Volume.abandon(edit self) {
   claim @points == old @points and @upload is none
   claim @accounts_for_all_of(old self)
 
+  @forget_mark()
   if @upload.take() is some(day) { @sweeps.insert(0, Sweep { day }) }
+}
+
+// The next night waits for this sweep too.
+fn Volume.forget_mark(edit self) {
+  if @undo.take() is some(undo) { @sweeps.insert(0, Sweep { day: undo.day, next: undo.first }) }
+  @mark = none
+}
+
+// Goes back to the night's last mark, or gives the night up if it has none.
+pub fn Volume.interrupt(edit self) {
+  if @mark is none { return @abandon() }
+  if edit @undo is some(undo) and undo.fate is :open { undo.fate = :undone }
+}
+
+pub fn Volume.set_mark(edit self, label: Name) {
+  require @upload is not none and not @is_settling()
+
+  @mark = label
+  if edit @undo is some(undo) { undo.fate = :kept }
+}
+
+// Call this before the night's blocks are edited, with the first of them.
+pub fn Volume.prepare_undo(edit self, first: Block) {
+  require not @is_settling()
+
+  if @mark is none { return }
+  @undo = Undo { day: @uploading_day() + 1, first: min(first, @undo?.first else first) }
+}
+
+pub fn Volume.is_settling(self) -> Bool { @undo is some(undo) and undo.fate is not :open }
+
+// The day on which the blocks are as they were at the night's last mark.
+pub fn Volume.marked_day(self) -> Day {
+  if @undo is some(undo) and undo.fate is not :kept { undo.day } else { @uploading_day() }
+}
+
+// Records how far settling has got. It's finished if there's no next block.
+pub fn Volume.advance_settling(edit self, next: Block?) {
+  first = next else {
+    @undo = none
+    return
+  }
+
+  if edit @undo is some(undo) { undo.first = first }
 }
 
 // Removes the points that neither the policy nor a download needs. That changes no block: their
@@ -136,12 +196,13 @@ fn only(days: [Day], kept: [Day]) -> List<Day> {
   days.filter(day => kept.has(day))
 }
 
-// Whether a block may have a version on this day: it's a point or the upload, or a sweep is still
-// to reach the block. A version from before the oldest point is part of every point, so it may
-// stay.
+// Whether a block may have a version on this day: it's a point, the upload or its undo day, or a
+// sweep is still to reach the block. A version from before the oldest point is part of every point,
+// so it may stay.
 pub spec fn Volume.accounts_for(self, day: Day, block: Block) -> Bool {
   @points.has(day)
     or @upload == day
+    or (@undo is some(undo) and undo.day == day and undo.first <= block)
     or (any sweep in @sweeps { sweep.day == day and sweep.next <= block })
     or (@points.first() is some(oldest) and day < oldest)
 }
@@ -165,7 +226,8 @@ pub fn Volume.has_abandoned_night(self) -> Bool {
 
 // The days whose contents a sweep has to preserve.
 pub fn Volume.kept_days(self) -> List<Day> {
-  if @upload is some(day) { @points + [day] } else { @points }
+  day = @upload else return @points
+  if @undo is some(undo) { @points + [day, undo.day] } else { @points + [day] }
 }
 
 // Records how far the first sweep has got. It's finished if there's no next block.
