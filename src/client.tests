@@ -81,6 +81,9 @@ pub fn upload(night: Int, records: [Text]) {
   expect ask("{begin(night)}{records.join("")}SEAL\n") == "OK\nOK\n"
 }
 
+// Unlike `set_disk_fault(:full)`, this lets the store use the room that it holds in reserve.
+pub fn fill_disk() { scenarios.main_host().edit_disk(disk => disk.free_bytes = 0) }
+
 // The store then takes no change at all, so it can't take a hold.
 pub fn crash_on_full_disk(next_night: Int) {
   set_disk_fault(:full)

@@ -2,7 +2,7 @@ import net
 import server/scenarios {
   becomes_true, close, kill, set_disk_fault, start, checkpoint, count_writes_containing, wait,
 }
-import ./client { ask, begin, connect, send, upload, with_volume, write }
+import ./client { ask, begin, connect, fill_disk, send, upload, with_volume, write }
 
 with scenarios
 
@@ -56,9 +56,6 @@ test "a night that a crash interrupted is freed at startup" {
     expect becomes_true(5s, () => since.was_logged("swept 2020-01-02"))
   })
 }
-
-// Unlike `set_disk_fault(:full)`, this lets the store use the room that it holds in reserve.
-fn fill_disk() { scenarios.main_host().edit_disk(disk => disk.free_bytes = 0) }
 
 test "a full server sweeps away the night that filled it" {
   with_volume(layout, () => {

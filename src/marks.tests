@@ -1,6 +1,6 @@
 // These tests run the real main. A disk is shown as a letter for each block, and "0" is an empty
 // one.
-import server/scenarios { close, power_loss, start }
+import server/scenarios { becomes_true, checkpoint, close, power_loss, set_disk_fault, start }
 import ./client { ask, begin, connect, send, upload, with_volume, write }
 
 with scenarios
@@ -109,5 +109,90 @@ test "a paused night keeps its bytes while the point that also had them is thinn
     expect ask("{resume(3)}SEAL\n") == "OK m\nOK\n"
     expect ask("LIST vm\n") == "OK 2048 512 2020-01-03\n"
     expect point(3) == "a000"
+  })
+}
+
+// ## Discarding
+
+// Seals night 1 as ab00, and leaves night 2 marked on the connection "a", with x in this block.
+fn mark_second_night(block: Int = 2) {
+  upload(1, [put(0, "a"), put(1, "b")])
+  connect("a")
+  expect send("a", "{begin(2)}{put(block, "x")}MARK m\n") == "OK\nOK\n"
+}
+
+test "a paused night outlasts refused requests and a month, but not a BEGIN that's accepted" {
+  with_volume(four_blocks, () => {
+    mark_second_night()
+    close("a")
+    expect ask("BEGIN vm 2020-01-03\n") == "ERR stale\n"
+    expect ask("BEGIN vm 2020-01-01 2020-01-01\n") == "ERR past\n"
+    expect ask("BEGIN vm 9999-12-31 2020-01-01\n") == "ERR future\n"
+    expect ask(resume(3)) == "ERR no_mark\n"
+    expect ask("RESTORE vm 2020-01-01 2020-01-02\n") == "ERR no_held_point\n"
+
+    for request in [resume(2), "DISCARD vm\n"] { expect ask(request, "bob") == "ERR no_volume\n" }
+    expect ask("CREATE vm {four_blocks}\n", "bob") == "OK\n"
+    for request in [resume(2), "DISCARD vm\n"] { expect ask(request, "bob") == "ERR no_mark\n" }
+    expect ask("BEGIN vm 2020-01-02\n{put(2, "z")}MARK bobs\n", "bob") == "OK\nOK\n"
+    expect ask(resume(2), "bob") == "OK bobs\n"
+    expect ask("DISCARD vm\n", "bob") == "OK\n"
+
+    scenarios.wait(scenarios.day * 30, jumps: 4)
+    expect ask(resume(2)) == "OK m\n"
+    if each(false, true) {
+      expect ask("{resume(2)}SEAL\n") == "OK m\nOK\n"
+      expect point(2) == "abx0"
+    } else {
+      expect ask(begin(2)) == "OK\n"
+      expect ask(resume(2)) == "ERR no_mark\n"
+      expect ask("BEGIN vm 2020-01-03 2020-01-01\nSEAL\n") == "OK\nOK\n"
+      expect point(3) == "ab00"
+    }
+  })
+}
+
+test "DISCARD is refused while a night is being uploaded, or if none is paused" {
+  with_volume(four_blocks, () => {
+    expect ask("DISCARD vm\n") == "ERR no_mark\n"
+    connect("a")
+    expect send("a", begin(1)) == "OK\n"
+    expect ask("DISCARD vm\n") == "ERR busy\n"
+    close("a")
+    expect ask("DISCARD vm\n") == "ERR no_mark\n"
+
+    expect ask("{begin(1)}{put(0, "x")}MARK m\n") == "OK\nOK\n"
+    expect ask("DISCARD vm\nLIST vm\n") == "OK\nOK 2048 512\n"
+    power_loss()
+    start([])
+    expect ask(resume(1)) == "ERR no_mark\n"
+    upload(1, [])
+    expect point(1) == "0000"
+  })
+}
+
+test "a night that finds the disk full can be resumed once there's room" {
+  with_volume(four_blocks, () => {
+    mark_second_night(block: 0)
+    set_disk_fault(:full)
+    expect send("a", "{put(1, "y")}MARK n\n") == "ERR full\n"
+    expect ask(begin(2)) == "ERR full\n"
+
+    set_disk_fault(:ok)
+    expect becomes_true(30s, () => ask("{resume(2)}SEAL\n") == "OK m\nOK\n")
+    expect point(2) == "xb00"
+  })
+}
+
+test "a paused night can be discarded on a full disk, which frees its space" {
+  with_volume(four_blocks, () => {
+    mark_second_night(block: 0)
+    client.fill_disk()
+    expect send("a", "{put(1, "y")}MARK n\n") == "ERR full\n"
+
+    since = checkpoint()
+    expect ask("DISCARD vm\n") == "OK\n"
+    expect ask("DISCARD vm\n") == "ERR no_mark\n"
+    expect becomes_true(1m, () => since.was_logged("swept 2020-01-02"))
   })
 }

@@ -15,6 +15,7 @@ pub type Command =
   | list(name: Name)
   | begin(name: Name, day: Day, base: Day?)
   | resume(name: Name, day: Day)
+  | discard(name: Name)
   | restore(name: Name, wanted: Day, held: Day?, offset: Size)
 
 // A line of an upload. A write is followed by its bytes.
@@ -42,6 +43,7 @@ pub fn parse_command(line: [u8]) -> Command? {
     ["BEGIN", name, day] => :begin(try Name.of(name), try parse_day(day), none)
     ["BEGIN", name, day, base] => :begin(try Name.of(name), try parse_day(day), try parse_day(base))
     ["RESUME", name, day] => :resume(try Name.of(name), try parse_day(day))
+    ["DISCARD", name] => :discard(try Name.of(name))
     ["RESTORE", name, day] => parse_restore(name, day, none, "0")
     ["RESTORE", name, day, held] => parse_restore(name, day, try parse_day(held), "0")
     ["RESTORE", name, day, "FROM", offset] => parse_restore(name, day, none, offset)

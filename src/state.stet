@@ -180,7 +180,9 @@ pub fn State.create(edit self, id: VolumeId, take volume: Volume) {
 
 // ## Uploads
 
-// Returns false if an abandoned night is still being swept away. Each call does some of that.
+// Returns false if an abandoned night is still being swept away. Each call does some of that. A
+// paused night is abandoned by the first call, which then takes the hold at once, so that no other
+// upload can get this one refused.
 pub fn State.begin_upload(edit self, hold: HoldKey, day: Day, base: Day?, now: Moment) -> Bool {
   // **A night starts out as the point that it builds on,** or as an empty disk, so nothing of an
   // abandoned night is in it.
@@ -199,13 +201,20 @@ pub fn State.begin_upload(edit self, hold: HoldKey, day: Day, base: Day?, now: M
 
   claim @leaves_others_alone(old self, hold.0)
 
-  id = hold.0
+  (id, today) = (hold.0, time.date(now).day_number())
+  if @uploaders(id).any(other => other != hold) { fail Rejection.busy }
+  if @volume(id).mark is not none {
+    @volume(id).check_night(day, base, today)
+    @discard(id)
+    @holds.insert(hold, :upload)
+  }
+
   _ = @sweep(id)
   var volume = @volume(id)
   if volume.has_abandoned_night() { return false }
 
   spec idle = volume
-  volume.begin(day, base, today: time.date(now).day_number())
+  volume.begin(day, base, today)
   prove every block: Block {
     if (every other: Day {
       if @blocks.has_version(id, block, other) { idle.accounts_for(other, block) }
@@ -217,8 +226,18 @@ pub fn State.begin_upload(edit self, hold: HoldKey, day: Day, base: Day?, now: M
   }
 
   @volumes.put(id, volume)
-  @holds.insert(hold, :upload)
+  @holds.put(hold, :upload)
   true
+}
+
+pub fn State.discard(edit self, id: VolumeId) {
+  claim @leaves_others_alone(old self, id)
+
+  var volume = @volume(id)
+  if not @uploaders(id).is_empty() { fail Rejection.busy }
+  if volume.mark is none { fail Rejection.no_mark }
+  volume.abandon()
+  @volumes.put(id, volume)
 }
 
 // Gives the marked night to this hold, and returns its mark. The night has to settle before it's
@@ -242,7 +261,7 @@ fn State.uploaders(self, id: VolumeId) -> List<HoldKey> {
   @holds.all().under(id).keys().filter(hold => @is_uploading(hold))
 }
 
-fn State.is_uploading(self, hold: HoldKey) -> Bool { @holds.get(hold) is some(:upload) }
+pub fn State.is_uploading(self, hold: HoldKey) -> Bool { @holds.get(hold) is some(:upload) }
 
 // Each change that a connection makes to its night starts here, as it may have lost its hold.
 fn State.volume_of_uploader(self, hold: HoldKey) -> Volume {

@@ -59,6 +59,8 @@ fn serve_command(edit connection: Connection, owner: Str) {
   claim before State.volume(_, id) { id.owner == owner }
   claim before State.create(_, id, _) { id.owner == owner }
   claim before State.begin_upload(_, hold, _, _, _) { hold.0.owner == owner }
+  claim before State.discard(_, id) { id.owner == owner }
+  claim before State.is_uploading(_, hold) { hold.0.owner == owner }
   claim before State.resume(_, hold, _) { hold.0.owner == owner }
   claim before State.apply(_, hold, _) { hold.0.owner == owner }
   claim before State.mark(_, hold, _) { hold.0.owner == owner }
@@ -78,14 +80,17 @@ fn serve_command(edit connection: Connection, owner: Str) {
     }
     :list(name) => connection.send(describe(database.state().volume(VolumeId { owner, name })))
     :begin(name, day, base) => {
-      var night = upload.begin(VolumeId { owner, name }, day, base)
-      connection.send("OK\n")
+      var night = upload.begin(edit connection, VolumeId { owner, name }, day, base)
       night.receive(edit connection)
       connection.send("OK\n")
     }
     :resume(name, day) => {
       var night = upload.resume(edit connection, VolumeId { owner, name }, day)
       night.receive(edit connection)
+      connection.send("OK\n")
+    }
+    :discard(name) => {
+      upload.discard(VolumeId { owner, name })
       connection.send("OK\n")
     }
     :restore(name, wanted, held, offset) =>

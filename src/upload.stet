@@ -14,8 +14,9 @@ import ./volume { Name, VolumeId }
 
 pub unique type Upload { hold: Hold, geometry: Geometry, batch: List<Edit> = [] }
 
-// The night is paused or abandoned if the Upload is dropped before it's sealed.
-pub fn begin(id: VolumeId, day: Day, base: Day?) -> Upload {
+// Replies once the night has begun. It's paused or abandoned if the Upload is dropped before it's
+// sealed.
+pub fn begin(edit connection: Connection, id: VolumeId, day: Day, base: Day?) -> Upload {
   claim if succeeds { result.hold.key.0 == id }
 
   hold = Hold(id)
@@ -27,9 +28,15 @@ pub fn begin(id: VolumeId, day: Day, base: Day?) -> Upload {
     has_begun = commit((state, tx) => {
       state.release(ended)
       state.begin_upload(hold.key, day, base, tx.now)
-    })
+    }) catch e {
+      // A request that has discarded a paused night wasn't refused, so it's the new night that
+      // fails.
+      if database.state().is_uploading(hold.key) { connection.send("OK\n") }
+      fail e
+    }
   }
 
+  connection.send("OK\n")
   Upload { hold, geometry: database.state().volume(id).geometry }
 }
 
@@ -44,6 +51,16 @@ pub fn resume(edit connection: Connection, id: VolumeId, day: Day) -> Upload {
 
   settle(id)
   Upload { hold, geometry: database.state().volume(id).geometry }
+}
+
+pub fn discard(id: VolumeId) {
+  hold = Hold(id)  // When this ends, the housekeeper frees the night's space.
+  ended = Holds.ended()
+  commit((state, tx) => {
+    tx.allow_when_full()  // This is how a client makes room.
+    state.release(ended)
+    state.discard(hold.key.0)
+  })
 }
 
 fn settle(id: VolumeId) {

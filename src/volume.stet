@@ -62,13 +62,17 @@ pub fn Volume.begin(edit self, day: Day, base: Day?, today: Day) {
       and day <= today + 1)
 
   if @upload is not none { fail Rejection.busy }
+  @check_night(day, base, today)
+  @upload = day
+}
+
+pub fn Volume.check_night(self, day: Day, base: Day?, today: Day) {
   if base != @points.last() { fail Rejection.stale }
   if base is some(newest) and day <= newest { fail Rejection.past }
 
   // One night from a wrong clock would make every later one `past`. It's already tomorrow in some
   // time zones, though.
   if day > today + 1 { fail Rejection.future }
-  @upload = day
 }
 
 pub fn Volume.uploading_day(self) -> Day { @upload else panic("an upload has begun") }
