@@ -1,5 +1,6 @@
 // These tests run the real main. A disk is shown as a letter for each block, and "0" is an empty
 // one.
+import tasks
 import server/scenarios { becomes_true, checkpoint, close, power_loss, set_disk_fault, start }
 import ./client { ask, begin, connect, send, upload, with_volume, write }
 
@@ -194,5 +195,224 @@ test "a paused night can be discarded on a full disk, which frees its space" {
     expect ask("DISCARD vm\n") == "OK\n"
     expect ask("DISCARD vm\n") == "ERR no_mark\n"
     expect becomes_true(1m, () => since.was_logged("swept 2020-01-02"))
+  })
+}
+
+// ## Several connections
+
+test "RESUME takes a marked night over, and nothing more of the old connection's gets into it" {
+  with_volume(four_blocks, () => {
+    for name in ["old", "new"] { connect(name) }
+    expect send("old", begin(1) + put(0, "a")) == "OK\n"
+    expect ask(resume(1)) == "ERR no_mark\n"
+    expect send("old", "MARK m\n" + put(1, "x").repeat(each(1, 512))) == "OK\n"
+    for request in [begin(1), "DISCARD vm\n"] { expect ask(request) == "ERR busy\n" }
+
+    expect send("new", resume(1)) == "OK m\n"
+    if each("SEAL\n", "MARK n\n", put(2, "y").repeat(511), none) is some(last_words) {
+      expect send("old", put(2, "y") + last_words) == "ERR replaced\n"
+    }
+
+    close("old")
+    expect ask(begin(1)) == "ERR busy\n"
+    expect send("new", "{put(3, "d")}SEAL\n") == "OK\n"
+    expect point(1) == "a00d"
+  })
+}
+
+test "a replaced connection can't touch the night once it's paused, nor a later one" {
+  with_volume(four_blocks, () => {
+    mark_second_night()
+    expect ask(resume(2)) == "OK m\n"
+    is_later = each(false, true)
+    connect("b")
+    if is_later {
+      expect send("b", "{begin(2)}{put(2, "x")}MARK m\n") == "OK\nOK\n"
+    }
+
+    expect send("a", put(3, "y") + each("SEAL\n", "MARK n\n")) == "ERR replaced\n"
+    expect ask("{resume(2)}SEAL\n") == "OK m\nOK\n"
+    expect point(2) == "abx0"
+  })
+}
+
+test "a refused request leaves the uploading connection its night, and what followed its mark" {
+  with_volume(four_blocks, () => {
+    mark_second_night()
+    expect send("a", put(3, "d").repeat(512)) == ""
+    expect ask(resume(3)) == "ERR no_mark\n"
+    for request in [begin(2), "DISCARD vm\n"] { expect ask(request) == "ERR busy\n" }
+    set_disk_fault(:full)
+    expect ask(resume(2)) == "ERR full\n"
+
+    set_disk_fault(:ok)
+    expect becomes_true(30s, () => ask("CREATE other 9 512 1 0 0\n") == "OK\n")
+    expect send("a", "SEAL\n") == "OK\n"
+    expect point(2) == "abxd"
+  })
+}
+
+// Sends one request on the connection "a" and the other on "b", in every order.
+fn race(first: Str, second: Str) -> (Text, Text) {
+  connect("b")
+  simulate(only: [], () => tasks.all(() => send("a", first), () => send("b", second)))
+}
+
+test "when a SEAL races a RESUME, only one gets OK" {
+  with_volume(four_blocks, () => {
+    mark_second_night()
+    expect send("a", put(3, "d").repeat(each(1, 512))) == ""
+    replies = race("SEAL\n", resume(2))
+    if replies == ("OK\n", "ERR no_mark\n") {
+      expect point(2) == "abxd"
+    } else {
+      expect replies == ("ERR replaced\n", "OK m\n")
+      expect send("b", "SEAL\n") == "OK\n"
+      expect point(2) == "abx0"
+    }
+  })
+}
+
+test "when a MARK races a RESUME, the night is as it was at the mark that RESUME names" {
+  with_volume(four_blocks, () => {
+    mark_second_night()
+    replies = race("{put(3, "d")}MARK n\n", resume(2))
+    expect replies == ("OK\n", "OK n\n") or replies == ("ERR replaced\n", "OK m\n")
+    expect send("b", "SEAL\n") == "OK\n"
+    expect point(2) == if replies.1 == "OK n\n" { "abxd" } else { "abx0" }
+  })
+}
+
+test "when a RESUME races a request that would discard the night, only one gets OK" {
+  with_volume(four_blocks, () => {
+    mark_second_night()
+    close("a")
+    connect("a")
+    replies = race(each(begin(2), "DISCARD vm\n"), resume(2))
+    if replies != ("OK\n", "ERR no_mark\n") {
+      expect replies == ("ERR busy\n", "OK m\n")
+      expect send("b", "SEAL\n") == "OK\n"
+      expect point(2) == "abx0"
+    }
+  })
+}
+
+test "of two BEGINs over a large paused night, one gets the volume and none of that night" {
+  size = 1_100 * 512
+  with_volume("{size} 512 7 0 0", () => {
+    expect ask("{begin(1)}{write(0, "x".repeat(size))}MARK m\n") == "OK\nOK\n"
+    for name in ["a", "b"] { connect(name) }
+    replies = tasks.map(["a", "b"], name => send(name, begin(1)))
+    expect replies.sorted() == ["ERR busy\n", "OK\n"]
+    expect send(if replies[0] == "OK\n" { "a" } else { "b" }, "SEAL\n") == "OK\n"
+    expect ask("RESTORE vm 2020-01-01\n") == "OK {size}\nEMPTY 0 {size}\nEND\n"
+  })
+}
+
+// ## Failures
+
+test "RESUME tells a client whose SEAL got no reply whether the night was sealed" {
+  with_volume(four_blocks, () => {
+    mark_second_night()
+    (last_line, answer, newest) =
+      each(("SEAL\n", "ERR no_mark\n", "2020-01-02\n"), ("SEA", "OK m\n", "2020-01-01\n"))
+    set_disk_fault(:slow(2s))
+    expect scenarios.write_bytes("a", last_line, 100ms).bytes() == ""
+    close("a")
+
+    // A seal is still on its way to the disk, and RESUME waits for it.
+    expect ask("LIST vm\n") == "OK 2048 512 2020-01-01\n"
+    expect ask(resume(2)) == answer
+    expect ask("LIST vm\n").ends_with(newest)
+  })
+}
+
+test "a BEGIN that has discarded the paused night gets OK, even if the disk then fails" {
+  size = 1_100 * 512
+  with_volume("{size} 512 7 0 0", () => {
+    expect ask("{begin(1)}{write(0, "x".repeat(size))}MARK m\n") == "OK\nOK\n"
+    connect("a")
+    set_disk_fault(:slow(1s))
+    expect scenarios.write_bytes("a", begin(1), 1_500ms).bytes() == ""
+    set_disk_fault(:error)
+    expect send("a", "") == "OK\nERR down\n"
+
+    set_disk_fault(:ok)
+    expect becomes_true(1m, () => ask(resume(1)) == "ERR no_mark\n")
+  })
+}
+
+// Resumes night 2 once the server has recovered, seals it at once, and returns its mark.
+fn seal_at_mark() -> Text? {
+  var reply = ""
+  expect becomes_true(1m, () => {
+    reply = ask("{resume(2)}SEAL\n")
+    reply != "ERR down\n" and reply != "ERR full\n"
+  })
+
+  if reply == "ERR no_mark\n" { return none }
+  ["OK", label, "OK"] = reply.words().list() else panic("the reply is {reply}")
+  label
+}
+
+// This and the next two run many times, each with a different fault inside `simulate`.
+test "whatever fails, a night is as it was at its last answered mark, or at a later one" {
+  with_volume(four_blocks, () => {
+    mark_second_night()
+    records =
+      "{put(2, "c")}EMPTY 0 512\nMARK n\n{put(2, "y")}{put(3, "d")}MARK o\nEMPTY 0 2048\nSEAL\n"
+    answered = simulate(() => send("a", records)).count("OK\n")
+    close("a")
+
+    label = seal_at_mark() else "sealed"
+    (reached, disk) = match label {
+      "m" => (0, "abx0")
+      "n" => (1, "0bc0")
+      "o" => (2, "0byd")
+      else => (3, "0000")
+    }
+
+    expect reached >= answered
+    expect point(2) == disk
+    expect point(1) == "ab00"
+  })
+}
+
+test "whatever fails in a takeover, the old connection seals all of its night or none" {
+  with_volume(four_blocks, () => {
+    mark_second_night()
+    expect send("a", "EMPTY 0 512\n" + put(2, "y").repeat(511)) == ""
+    connect("b")
+    resumed = simulate(() => send("b", resume(2)))
+    close("b")
+    scenarios.wait(30s)
+
+    if send("a", "SEAL\n") == "OK\n" {
+      expect not resumed.starts_with("OK")
+      expect point(2) == "0by0"
+    } else {
+      expect seal_at_mark() == "m"
+      expect point(2) == "abx0"
+    }
+  })
+}
+
+test "whatever fails, a paused night is whole or gone, and is whole if its discarding was refused" {
+  with_volume(four_blocks, () => {
+    mark_second_night()
+    close("a")
+    connect("a")
+    request = each(begin(2), "DISCARD vm\n")
+    reply = simulate(() => send("a", request))
+    close("a")
+
+    if seal_at_mark() is none {
+      expect reply != "ERR full\n"
+      upload(2, [])
+      expect point(2) == "ab00"
+    } else {
+      expect not reply.starts_with("OK")
+      expect point(2) == "abx0"
+    }
   })
 }
