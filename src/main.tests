@@ -4,6 +4,7 @@ import net
 import random
 import tasks
 import server/scenarios { checkpoint, close, power_loss, send_sigterm, start, write_bytes }
+import server/store
 import ./client { ask, connect, restore, send, upload, with_volume, write }
 import ./volume
 
@@ -208,6 +209,49 @@ test "a restore that races with the seal that expires its point is either whole 
     expect restored == "ERR no_point\n"
       or restored == "OK 1536\nEMPTY 0 1536\n{write(0, "a".repeat(512))}END\n"
     expect ask("LIST vm\n") == "OK 1536 512 2020-01-02\n"
+  })
+}
+
+// ## Freeing space
+
+fn print_stored_count(_program: Str) -> u8 {
+  {
+    with saved_state.Store = saved_state_disk.open_in(database, "data", store_options) {
+      Console.print("{store.read_state(database.state(), state => state.blocks.stored_count())}")
+    }
+  } catch _ {
+    return 1
+  }
+
+  0
+}
+
+// Stops the server, and counts the blocks whose bytes are in its data.
+fn expect_stored_count(count: Int) {
+  scenarios.wait(10s)
+  send_sigterm()
+  expect scenarios.run_command("", program: "count").stdout == "{count}\n"
+}
+
+test "no bytes stay stored that were undone, overwritten after a mark or discarded" {
+  scenarios.run(main, settings: client.settings, other_programs: print_stored_count, () => {
+    size = 1_100 * 512
+    expect ask("CREATE vm {size} 512 7 0 0\n") == "OK\n"
+    marked = "{client.begin(1)}{write(0, "a".repeat(size))}MARK m\n"
+    expect ask(marked + write(0, "x".repeat(size))) == "OK\nOK\n"
+
+    again = "RESUME vm 2020-01-01\n{write(0, "y".repeat(size))}"
+    (requests, replies, count) = each(
+      ("", "", 1_100),
+      ("{again}EMPTY 0 512\nMARK n\n", "OK m\nOK\n", 1_099),
+      ("{again}EMPTY 0 1024\nSEAL\n", "OK m\nOK\n", 1_098),
+      ("{client.begin(1)}{write(0, "b")}SEAL\n", "OK\nOK\n", 1),
+      ("DISCARD vm\n", "OK\n", 0),
+    )
+    connect("a")
+    reply = scenarios.write_bytes_until("a", requests, 5s, it => it.bytes().size >= replies.size)
+    expect reply.bytes() == replies
+    expect_stored_count(count)
   })
 }
 

@@ -102,6 +102,8 @@ type World {
   state: State = State {},
   nights: Map<Day, ModelDisk> = Map(),
   upload: (HoldKey, Day, ModelDisk)? = none,
+  marked: (Name, Day, ModelDisk)? = none,
+  replaced: HoldKey? = none,
   downloads: List<Download> = [],
   holds_taken: Int = 0,
 }
@@ -120,7 +122,11 @@ fn World.begin(edit self, gap: Int) {
   (hold, day) = (@new_hold(), Day((base else 0) + gap))
   if @state.begin_upload(hold, day, base, now: Moment.from_seconds(day * 86_400)) {
     @upload = (hold, day, if base is some(newest) { @nights[newest] } else { [0; block_count] })
+  } else {
+    @state.release([hold])
   }
+
+  @marked = none
 }
 
 fn World.write(edit self, block: Block, byte: u8) {
@@ -134,6 +140,7 @@ fn World.end_upload(edit self, is_sealed: Bool) {
   if is_sealed {
     @state.seal(hold, [])
     @nights[day] = disk
+    @marked = none
   }
 
   @state.release([hold])
@@ -187,11 +194,69 @@ fn World.finish_everything(edit self) {
   while @state.has_sweeps(vm()) { _ = @state.tidy(vm(), [], page_size) }
 }
 
+fn World.resume(edit self, day: Day) {
+  hold = @new_hold()
+  if @marked is some((label, marked_day, disk)) and day == marked_day {
+    expect @state.resume(hold, day) == label
+    @replaced = @upload?.0 else @replaced
+    @upload = (hold, day, disk)
+  } else {
+    expect @state.resume(hold, day) fails :no_mark
+  }
+}
+
+fn World.discard(edit self) {
+  if @upload is not none {
+    expect @state.discard(vm()) fails :busy
+  } else if @marked.take() is none {
+    expect @state.discard(vm()) fails :no_mark
+  } else {
+    @state.discard(vm())
+  }
+}
+
+// Nights last longer here than in `take_random_step`, and BEGIN seldom discards one.
+fn World.take_step_with_marks(edit self, edit rng: random.Rng) {
+  match rng.below(24) {
+    0..=2 => @resume((@marked?.1 else 1) + if rng.below(8) == 0 { 1 } else { 0 })
+    3 => if rng.below(3) == 0 { @discard() } else { @end_upload(is_sealed: false) }
+    4 => if @replaced is some(hold) {
+      expect @state.apply(hold, [:write(0, 7, [9])]) fails :replaced
+      expect @state.mark(hold, "stale") fails :replaced
+      expect @state.seal(hold, []) fails :replaced
+    }
+    5..=8 => _ = @state.tidy(vm(), [], page_size)
+
+    // A connection lets its night settle before it does anything else.
+    _ if @upload is not none and @state.volume(vm()).is_settling() =>
+      _ = @state.settle(vm(), page_size)
+    9..=11 => if @upload is some((hold, day, disk)) {
+      label: Name = "{rng.below(3)}"
+      @state.mark(hold, label)
+      @marked = (label, day, disk)
+    }
+    12..=19 => @write(rng.below(block_count), u8(rng.below(4)))
+    else => @take_random_step(edit rng)
+  }
+}
+
 test "uploads, downloads and sweeps agree with a model, however they interleave" (seed: u64) {
+  check_against_model(seed, 200, (world, rng) => world.take_random_step(edit rng))
+}
+
+test "marks, takeovers and discards agree with the model too" (seed: u64) {
+  check_against_model(seed, 600, (world, rng) => world.take_step_with_marks(edit rng))
+}
+
+fn check_against_model(
+  seed: u64,
+  steps: Size,
+  take_step: fn(edit World, edit random.Rng) fails Rejection,
+) {
   var world = World {}, rng = random.new(seed)
   policy = Policy { daily: 1 + rng.below(3), weekly: rng.below(3), monthly: rng.below(3) }
   world.state.create(vm(), Volume(Geometry { size: block_count * 512, block_size: 512 }, policy))
-  for _ in 0..200 { world.take_random_step(edit rng) }
+  for _ in 0..steps { take_step(edit world, edit rng) }
 
   points = world.points()
   for wanted in points {
@@ -199,14 +264,16 @@ test "uploads, downloads and sweeps agree with a model, however they interleave"
     for held in points { world.begin_download(wanted, held) }
   }
 
-  // Once all is quiet, nothing is stored but what the policy's points need.
+  // Once all is quiet, nothing is stored but what the policy's points and a paused night need.
   world.finish_everything()
   kept = Set.of(policy.kept(world.nights.keys()))
   expect Set.of(world.points()) == kept
 
   var needed = Set<(Int, u8)>()
-  for day in kept {
-    for block, byte in world.nights[day] {
+  var disks = kept.map(day => world.nights[day])
+  if world.marked is some((_, _, disk)) { disks.push(disk) }
+  for disk in disks {
+    for block, byte in disk {
       if byte != 0 { needed.add((block, byte)) }
     }
   }

@@ -52,9 +52,14 @@ class Client:
     def begin(self, volume, night):
         self.ask(f"BEGIN {volume} {date(night)} {date(night - 1) if night > 0 else ''}")
 
-    def restore(self, volume, night, held=None):
+    def close(self):
+        self.input.close()
+        self.socket.close()
+
+    def restore(self, volume, night, held=None, offset=None):
         """Yields (start, bytes) for each write, and (start, length) for each empty range."""
-        self.ask(f"RESTORE {volume} {date(night)} {'' if held is None else date(held)}")
+        days = f"{date(night)} {'' if held is None else date(held)}"
+        self.ask(f"RESTORE {volume} {days} {'' if offset is None else f'FROM {offset}'}")
         while (words := self.input.readline().split()) != [b"END"]:
             start, length = int(words[1]), int(words[2])
             yield start, self.input.read(length) if words[0] == b"WRITE" else length
@@ -124,6 +129,90 @@ def large_disk(restart):
         print(f"restore of {wanted} from {held}: {time.monotonic() - began:.1f} s")
 
 
+def carrying_on(restart):
+    """A full upload that's killed and then taken over, and a restore that's cut off."""
+    size = int(os.environ.get("DISK_MIB", 128)) * MIB
+    block = int(os.environ.get("BLOCK_SIZE", 65536))
+    step, last = size // 16, size - block
+    client = Client()
+    client.ask(f"CREATE carried {size} {block} 1 0 0")
+
+    # The marks' replies are read afterward.
+    began = time.monotonic()
+    client.begin("carried", 0)
+    for start in range(0, last, block):
+        if start % step == 0:
+            client.send(f"MARK {start}")
+        client.write(start, noise(0, start, block))
+    client.send(f"MARK {last}")
+    assert client.input.read(17 * 3) == b"OK\n" * 17
+    print(f"marked upload: {size / MIB / (time.monotonic() - began):.0f} MiB/s")
+    restart()
+
+    began = time.monotonic()
+    old = Client()
+    assert old.ask(f"RESUME carried {date(0)}") == [str(last)]
+    old.ask("MARK again")
+    print(f"resuming near the end: {time.monotonic() - began:.3f} s")
+    for start in range(0, size // 4, block):
+        old.write(start, noise(99, start, block))
+
+    client = Client()
+    assert client.ask(f"RESUME carried {date(0)}") == ["again"]
+    client.write(last, noise(0, last, block))
+    client.ask("SEAL")
+    old.send("SEAL")
+    assert old.input.readline() == b"ERR replaced\n"
+
+    records = client.restore("carried", 0)
+    assert next(records) == (0, size)
+    for start in range(0, 10 * block, block):
+        assert next(records) == (start, noise(0, start, block))
+    client.close()
+
+    client = Client()
+    client.begin("carried", 1)
+    client.send(f"EMPTY 0 {size}")
+    client.ask("SEAL")
+    for offset in [10 * block, last]:
+        began = time.monotonic()
+        records = client.restore("carried", 0, offset=offset)
+        assert next(records) == (offset, size - offset)
+        for start in range(offset, size, block):
+            assert next(records) == (start, noise(0, start, block))
+        assert list(records) == []
+        print(f"restore from offset {offset}: {time.monotonic() - began:.3f} s")
+
+
+def undoing_whole_disks():
+    """All of a 64 MiB disk is overwritten after a mark, twice."""
+    size, block = 64 * MIB, 65536
+    client = Client()
+    client.ask(f"CREATE undone {size} {block} 7 0 0")
+    client.begin("undone", 0)
+    client.write(0, b"a" * size)
+    client.ask("SEAL")
+    client.begin("undone", 1)
+    client.send(f"EMPTY 0 {block}")
+    client.write(block, b"b" * 100)
+    client.ask("MARK m")
+    client.write(0, b"x" * size)
+    client.send(f"EMPTY {size // 2} {size // 2}\nEMPTY {size} 1")
+    assert client.input.readline() == b"ERR range\n"
+
+    client = Client()
+    assert client.ask(f"RESUME undone {date(1)}") == ["m"]
+    client.write(0, b"y" * size)
+    client.close()
+
+    client = Client()
+    assert client.ask(f"RESUME undone {date(1)}") == ["m"]
+    client.write(block + 100, b"c" * 100)
+    client.ask("SEAL")
+    changed = b"b" * 100 + b"c" * 100 + b"a" * (block - 200)
+    assert list(client.restore("undone", 1, 0)) == [(0, block), (block, changed)]
+
+
 def largest_disk(block):
     """The largest size that's allowed, with data only in its last block."""
     size, name = 1 << 50, f"sparse{block}"
@@ -137,6 +226,18 @@ def largest_disk(block):
     client.ask("SEAL")
     assert list(client.restore(name, 0)) == [(0, size), (size - block, bytes(block - 1) + b"z")]
     assert list(client.restore(name, 1, 0)) == [(size - block, block)]
+    assert list(client.restore(name, 1, 0, offset=size - block)) == [(size - block, block)]
+    assert list(client.restore(name, 0, offset=size)) == []
+
+    client.begin(name, 2)
+    client.write(size - 1, b"y")
+    client.ask("MARK m")
+    client.send(f"EMPTY 0 {size}")
+    client.ask("MARK n")
+    client = Client()
+    assert client.ask(f"RESUME {name} {date(2)}") == ["n"]
+    client.ask("SEAL")
+    assert list(client.restore(name, 2, 1)) == []
 
 
 def busy_client(number):
@@ -197,6 +298,8 @@ def main():
 
     try:
         large_disk(restart)
+        carrying_on(restart)
+        undoing_whole_disks()
         for block in [512, MIB // 2]:
             largest_disk(block)
         with ThreadPoolExecutor(20) as pool:
