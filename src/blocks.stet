@@ -251,8 +251,15 @@ fn Blocks.put(
 // From `day` on, gives each of these blocks just the content that it has on `kept_day`.
 pub fn Blocks.settle(edit self, id: VolumeId, batch: [Block], day: Day, kept_day: Day) {
   require day <= kept_day
+  claim @leaves_others_alone(old self, id)
+  claim if (old self).has_its_bytes() { @has_its_bytes() }
+  claim @has_settled(old self, id, batch, day, kept_day)
 
-  for block in batch {
+  for done, block in batch {
+    invariant @leaves_others_alone(old self, id)
+    invariant if (old self).has_its_bytes() { @has_its_bytes() }
+    invariant @has_settled(old self, id, batch[..done], day, kept_day)
+
     history = @history(id, block)
     var settled = copy history
     settled.record(day, history.content_on(kept_day))
@@ -269,7 +276,7 @@ pub fn Blocks.fold(edit self, id: VolumeId, batch: [Block], days: [Day]) {
   claim every key: (VolumeId, Block), day: Day {
     if @has_version(key.0, key.1, day) {
       if key.0 == id and batch.has(key.1) {
-        days.has(day)
+        days.has(day) and (old self).may_fold_into(key, day, days)
       } else {
         (old self).has_version(key.0, key.1, day)
       }
@@ -280,7 +287,7 @@ pub fn Blocks.fold(edit self, id: VolumeId, batch: [Block], days: [Day]) {
     invariant every key: (VolumeId, Block), day: Day {
       if @has_version(key.0, key.1, day) {
         if key.0 == id and batch[..done].has(key.1) {
-          days.has(day)
+          days.has(day) and (old self).may_fold_into(key, day, days)
         } else {
           (old self).has_version(key.0, key.1, day)
         }
@@ -361,6 +368,40 @@ pub spec fn Blocks.has_its_bytes(self) -> Bool {
 
 pub spec fn Blocks.has_version(self, id: VolumeId, block: Block, day: Day) -> Bool {
   @histories.row((id, block)) is some(history) and history.has_version_on(day)
+}
+
+// Whether these blocks have what they had on `kept_day` from `day` on, with no later version, and
+// nothing else has changed.
+pub spec fn Blocks.has_settled(
+  self,
+  before: Blocks,
+  id: VolumeId,
+  batch: [Block],
+  day: Day,
+  kept_day: Day,
+) -> Bool {
+  (every key: (VolumeId, Block), other: Day {
+    @content_on(key, other)
+      == if key.0 == id and batch.has(key.1) and other >= day {
+        before.content_on(key, kept_day)
+      } else {
+        before.content_on(key, other)
+      }
+  })
+    and (every key: (VolumeId, Block), other: Day {
+      if @has_version(key.0, key.1, other) {
+        if key.0 == id and batch.has(key.1) and other >= day {
+          other == day
+        } else {
+          before.has_version(key.0, key.1, other)
+        }
+      }
+    })
+}
+
+// A block gains no version on a day if the one before is kept too.
+pub spec fn Blocks.may_fold_into(self, key: (VolumeId, Block), day: Day, days: [Day]) -> Bool {
+  @has_version(key.0, key.1, day) or not (any other in days { other + 1 == day })
 }
 
 // A history with no versions needs no row.

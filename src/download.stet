@@ -5,7 +5,7 @@ import server/store
 import ./geometry { Block, Geometry }
 import ./history { Day }
 import ./holds { Hold, Holds }
-import ./state { commit, database }
+import ./state { commit, database, State }
 import ./volume { VolumeId }
 
 // With no `held` point, nothing is assumed about the client's disk. Nothing before `offset` is
@@ -20,6 +20,8 @@ pub fn send(edit connection: Connection, id: VolumeId, wanted: Day, held: Day?, 
       and points.has(wanted)
       and points.has(held else wanted)
   }
+
+  claim before State.volume(_, named) { named == id }
 
   hold = Hold(id)
   Holds.note_download(hold.key, [wanted, held else wanted])

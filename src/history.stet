@@ -65,7 +65,7 @@ pub fn History.record(edit self, day: Day, content: Content) {
   }
 
   claim every version in @versions {
-    version == Version { day, content } or (old @versions).has(version)
+    version == Version { day, content } or (version.day < day and (old @versions).has(version))
   }
 
   @versions.truncate(@versions.partition_point(version => version.day < day))
@@ -83,6 +83,11 @@ pub fn History.folded(self, days: [Day]) -> History {
   // Nothing is left of the other days.
   claim every version in result.versions { days.has(version.day) }
   claim every version in result.versions { version.content is :empty or @holds(version.content) }
+
+  // If the day before is kept too, no version can have moved here.
+  claim every version in result.versions {
+    @has_version_on(version.day) or not (any day in days { day + 1 == version.day })
+  }
 
   var folded = History()
   for done, day in days {

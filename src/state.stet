@@ -117,6 +117,50 @@ spec fn State.keeps_all(self, before: State, id: VolumeId, days: [Day]) -> Bool 
   }
 }
 
+// Whether a night that had a mark still has that one, with each block as it stood at the mark.
+spec fn State.keeps_mark(self, before: State, id: VolumeId) -> Bool {
+  was = before.volumes.row(id) else return true
+  was.mark is none
+    or (@volumes.row(id) is some(volume)
+      and volume.mark == was.mark
+      and volume.upload == was.upload
+      and (every block: Block {
+        @blocks.content_held((id, block), volume.marked_day())
+          == before.blocks.content_held((id, block), was.marked_day())
+      }))
+}
+
+// Whether no volume has come or gone, and this one has the same points, policy and geometry.
+spec fn State.has_same_points(self, before: State, id: VolumeId) -> Bool {
+  (@volumes.differs_only_at(before.volumes, id) or identical(@volumes, before.volumes))
+    and match (before.volumes.row(id), @volumes.row(id)) {
+      (some(was), some(volume)) => identical(volume.points, was.points)
+        and volume.policy == was.policy
+        and volume.geometry == was.geometry
+      (was, volume) => was is none and volume is none
+    }
+}
+
+// A night with nothing to undo shows through unchanged on the day after it.
+proof fn same_without_undo(state: State, id: VolumeId, day: Day, undo_day: Day) {
+  claim if state.accounts_for_versions()
+      and state.volumes.row(id) is some(volume)
+      and volume.upload == day
+      and volume.mark is not none
+      and volume.undo is none
+      and day < undo_day {
+    every block: Block {
+      state.blocks.content_on((id, block), undo_day) == state.blocks.content_on((id, block), day)
+    }
+  } by {
+    prove every block: Block {
+      state.blocks.content_on((id, block), undo_day) == state.blocks.content_on((id, block), day)
+    } by {
+      blocks.same_without_versions(state.blocks, id, block, day, undo_day)
+    }
+  }
+}
+
 // Runs `step` on a draft of the state, and returns once that's on disk. Every change is made here.
 pub fn commit<T: Copy + Owned, E: Copy>(
   step: fn(edit State, edit saved_state.Tx) -> T fails E,
@@ -244,6 +288,20 @@ pub fn State.discard(edit self, id: VolumeId) {
 // edited.
 pub fn State.resume(edit self, hold: HoldKey, day: Day) -> Name {
   claim @leaves_others_alone(old self, hold.0)
+  claim if (old self).accounts_for_versions() { @accounts_for_versions() }
+
+  // **Exactly a marked night of that day is resumed,** from its mark, and by this hold alone.
+  claim succeeds
+    == ((old @volumes).row(hold.0) is some(was) and was.mark is not none and was.upload == day)
+  claim @keeps_mark(old self, hold.0)
+  claim if succeeds {
+    @volumes.row(hold.0) is some(volume)
+      and volume.mark == result
+      and (volume.undo is none or volume.is_settling())
+      and (every number: Int {
+        (@holds.row((hold.0, number)) is some(:upload)) == (number == hold.1)
+      })
+  }
 
   id = hold.0
   var volume = @volume(id)
@@ -258,7 +316,11 @@ pub fn State.resume(edit self, hold: HoldKey, day: Day) -> Name {
 }
 
 fn State.uploaders(self, id: VolumeId) -> List<HoldKey> {
-  @holds.all().under(id).keys().filter(hold => @is_uploading(hold))
+  claim every hold: HoldKey {
+    result.has(hold) == (hold.0 == id and @holds.row(hold) is some(:upload))
+  }
+
+  @holds.all().under(id).keys().filter(hold => @holds.get(hold) is some(:upload))
 }
 
 pub fn State.is_uploading(self, hold: HoldKey) -> Bool { @holds.get(hold) is some(:upload) }
@@ -276,6 +338,11 @@ pub fn State.apply(edit self, hold: HoldKey, edits: [Edit]) {
   claim identical(@holds, old @holds)
   claim @leaves_others_alone(old self, id)
   claim @blocks.agrees_with(old @blocks, id, @points(id))
+  claim @has_same_points(old self, id)
+
+  // **Nothing that follows a mark changes what the mark saved,** and a replaced hold saves nothing.
+  claim if (old self).accounts_for_versions() { @keeps_mark(old self, id) }
+  claim succeeds == (@holds.row(hold) is some(:upload) and @volumes.row(id) is not none)
 
   // **An upload changes only the blocks that it names.**
   claim every block: Block, day: Day {
@@ -295,11 +362,13 @@ pub fn State.apply(edit self, hold: HoldKey, edits: [Edit]) {
 
   var volume = @volume_of_uploader(hold)
   volume.prepare_undo(edits.map(change => change.block()).min() else return)
+  proof same_without_undo(self, id, volume.uploading_day(), volume.marked_day() else 0)
   if volume.mark is not none { @volumes.put(hold.0, volume) }
 
   for change in edits {
     invariant if (old @blocks).has_its_bytes() { @blocks.has_its_bytes() }
     invariant @blocks.agrees_with(old @blocks, id, @points(id))
+    invariant if volume.undo is some(undo) { @blocks.agrees_with(old @blocks, id, [undo.day]) }
 
     @blocks.apply(hold.0, volume.geometry, volume.uploading_day(), change, volume.undo?.day)
   }
@@ -308,6 +377,16 @@ pub fn State.apply(edit self, hold: HoldKey, edits: [Edit]) {
 // The night has to settle before it's edited again.
 pub fn State.mark(edit self, hold: HoldKey, label: Name) {
   claim @leaves_others_alone(old self, hold.0)
+  claim if (old self).accounts_for_versions() { @accounts_for_versions() }
+
+  // **A mark saves the night as it stands,** unless the hold has been replaced.
+  claim identical(@blocks, old @blocks)
+  claim if succeeds {
+    @holds.row(hold) is some(:upload)
+      and @volumes.row(hold.0) is some(volume)
+      and volume.mark == label
+      and volume.marked_day() == (old @volumes).row(hold.0)?.upload
+  }
 
   var volume = @volume_of_uploader(hold)
   volume.set_mark(label)
@@ -316,7 +395,22 @@ pub fn State.mark(edit self, hold: HoldKey, label: Name) {
 
 // Undoes or keeps one batch of the edits that followed a mark. Returns whether any are left.
 pub fn State.settle(edit self, id: VolumeId, max_blocks: Size = max_batch_blocks) -> Bool {
-  claim @leaves_others_alone(old self, id)
+  claim @leaves_others_alone(old self, id) and identical(@holds, old @holds)
+  claim @has_same_points(old self, id)
+  claim if (old @blocks).has_its_bytes() { @blocks.has_its_bytes() }
+  claim @blocks.agrees_with(old @blocks, id, @points(id))
+  claim if (old self).accounts_for_versions() and blocks.walks_were_right() {
+    @accounts_for_versions()
+  }
+
+  // **Once it has settled, the night is exactly as it stood at its mark.**
+  claim if (old self).accounts_for_versions() and blocks.walks_were_right() {
+    @keeps_mark(old self, id)
+  }
+
+  claim if not result and (old @volumes).row(id) is some(was) and was.is_settling() {
+    @volumes.row(id) is some(volume) and volume.marked_day() == volume.upload
+  }
 
   var volume = @volumes.get(id) else return false
   undo = volume.undo else return false
@@ -324,10 +418,12 @@ pub fn State.settle(edit self, id: VolumeId, max_blocks: Size = max_batch_blocks
 
   limit = volume.geometry.batch_size(max_blocks)
   batch = @blocks.look_up(id, undo.day, undo.first, limit)
-  @blocks.settle(id, batch, volume.uploading_day(), volume.marked_day())
+  day = volume.uploading_day()
+  @blocks.settle(id, batch, day, kept_day: if undo.fate is :undone { undo.day } else { day })
 
   volume.advance_settling(next_page(batch, limit))
   @volumes.put(id, volume)
+  proof same_without_undo(self, id, day, undo.day)
   volume.is_settling()
 }
 
@@ -338,6 +434,7 @@ pub fn State.seal(edit self, hold: HoldKey, noted: [Day]) {
 
   // **The night becomes a point just as it was uploaded.**
   claim identical(@blocks, old @blocks)
+  claim if succeeds { (old @holds).row(hold) is some(:upload) }
   claim if succeeds {
     (old @volumes).row(hold.0)?.upload is some(day) and @points(hold.0).has(day)
   }
@@ -512,6 +609,10 @@ pub fn State.tidy(
 ) -> Day? {
   claim @leaves_others_alone(old self, id)
   claim @keeps_all(old self, id, noted)
+  claim if (old self).accounts_for_versions() and blocks.walks_were_right() {
+    @accounts_for_versions() and @keeps_mark(old self, id)
+  }
+
   claim if (old @volumes).row(id) is some(was) {
     @volumes.row(id) is some(volume)
       and volume.has_all_kept(was, was.points)
@@ -530,17 +631,20 @@ pub fn State.tidy(
 // Interrupts a night that nobody is uploading, and does one batch of its settling, or else of the
 // first sweep. Returns the sweep's day if that finished it.
 fn State.sweep(edit self, id: VolumeId, max_blocks: Size = max_batch_blocks) -> Day? {
-  claim @volumes.differs_only_at(old @volumes, id) or identical(@volumes, old @volumes)
-  claim match ((old @volumes).row(id), @volumes.row(id)) {
-    (some(was), some(volume)) => identical(volume.points, was.points)
-      and volume.policy == was.policy
-      and volume.geometry == was.geometry
-    (was, volume) => was is none and volume is none
+  claim @has_same_points(old self, id)
+
+  // **A sweep changes no point,** nor what a mark saved, nor a night that's still being uploaded,
+  // unless that's on its way back to its mark.
+  claim @blocks.agrees_with(old @blocks, id, @points(id))
+  claim if (old self).accounts_for_versions() and blocks.walks_were_right() {
+    @keeps_mark(old self, id)
   }
 
-  // **A sweep changes no point,** nor a night that's still being uploaded.
-  claim @blocks.agrees_with(old @blocks, id, @points(id))
-  claim if @volumes.row(id)?.upload is some(day) { @blocks.agrees_with(old @blocks, id, [day]) }
+  claim if @volumes.row(id)?.upload is some(day)
+      and (any number: Int { @holds.row((id, number)) is some(:upload) })
+      and not ((old @volumes).row(id)?.undo is some(undo) and undo.fate is :undone) {
+    @blocks.agrees_with(old @blocks, id, [day])
+  }
 
   claim identical(@holds, old @holds) and @leaves_others_alone(old self, id)
   claim if (old @blocks).has_its_bytes() { @blocks.has_its_bytes() }
@@ -552,6 +656,8 @@ fn State.sweep(edit self, id: VolumeId, max_blocks: Size = max_batch_blocks) -> 
   if @uploaders(id).is_empty() { volume.interrupt() }
   if volume.is_settling() {
     @volumes.put(id, volume)
+    prove if (old self).accounts_for_versions() { @accounts_for_versions() }
+    prove @keeps_mark(old self, id)
     _ = @settle(id, max_blocks)
     return none
   }

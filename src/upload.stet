@@ -84,8 +84,18 @@ pub fn Upload.receive(edit self, edit connection: Connection) {
 
   claim if succeeds { Upload.seal returned _ }
 
+  // **So is a mark,** and its reply comes only once it's saved too.
+  claim before Upload.mark(night, label) {
+    last protocol.parse_record(_) returned some(:mark(label))
+      and night.batch.is_empty()
+      and Upload.save_batch never failed
+  }
+
+  claim before Connection.send(_, _) { last Upload.mark returned _ }
+
   // It only names its own volume.
   claim before State.volume(_, id) { id == old @hold.key.0 }
+  claim before State.is_uploading(_, hold) { hold == old @hold.key }
   claim before State.apply(_, hold, _) { hold == old @hold.key }
   claim before State.mark(_, hold, _) { hold == old @hold.key }
   claim before State.settle(_, id, _) { id == old @hold.key.0 }
@@ -179,6 +189,8 @@ fn Upload.add(edit self, take change: Edit) {
 }
 
 fn Upload.save_batch(edit self) {
+  claim if succeeds { @batch.is_empty() }
+
   if @batch.is_empty() { return }
   commit((state, _) => state.apply(@hold.key, @batch))
   @batch.clear()

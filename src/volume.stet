@@ -37,7 +37,9 @@ pub type Volume {
 
   // **An unsealed night is later than every point,** so it isn't one and its edits can't reach one.
   claim if @upload is some(day) { @points.all(point => point < day) }
-  claim if @mark is not none { @upload is not none }
+  claim if @mark is not none {
+    @upload is some(day) and @sweeps.all(sweep => sweep.day < day)
+  }
   claim if @undo is some(undo) {
     @mark is not none and @upload is some(day) and undo.day == day + 1
   }
@@ -81,9 +83,9 @@ pub fn Volume.seal(edit self) {
   claim old @upload is some(day) and @points == old @points + [day] and @upload is none
   claim @accounts_for_all_of(old self)
 
-  @forget_mark()
-  @points.push(@uploading_day())
-  @upload = none
+  day = @uploading_day()
+  @end_night()
+  @points.push(day)
 }
 
 // Gives up the night that was being uploaded. Its sweep goes first, as the next night waits for it.
@@ -91,24 +93,28 @@ pub fn Volume.abandon(edit self) {
   claim @points == old @points and @upload is none
   claim @accounts_for_all_of(old self)
 
-  @forget_mark()
-  if @upload.take() is some(day) { @sweeps.insert(0, Sweep { day }) }
+  day = @upload else return
+  @end_night()
+  @sweeps.insert(0, Sweep { day })
 }
 
-// The next night waits for this sweep too.
-fn Volume.forget_mark(edit self) {
+// The next night waits for the undo day's sweep too.
+fn Volume.end_night(edit self) {
   if @undo.take() is some(undo) { @sweeps.insert(0, Sweep { day: undo.day, next: undo.first }) }
   @mark = none
+  @upload = none
 }
 
 // Goes back to the night's last mark, or gives the night up if it has none.
 pub fn Volume.interrupt(edit self) {
+  claim @accounts_for_all_of(old self)
+
   if @mark is none { return @abandon() }
   if edit @undo is some(undo) and undo.fate is :open { undo.fate = :undone }
 }
 
 pub fn Volume.set_mark(edit self, label: Name) {
-  require @upload is not none and not @is_settling()
+  require @upload is not none and not @is_settling() and not @has_abandoned_night()
 
   @mark = label
   if edit @undo is some(undo) { undo.fate = :kept }
@@ -125,8 +131,8 @@ pub fn Volume.prepare_undo(edit self, first: Block) {
 pub fn Volume.is_settling(self) -> Bool { @undo is some(undo) and undo.fate is not :open }
 
 // The day on which the blocks are as they were at the night's last mark.
-pub fn Volume.marked_day(self) -> Day {
-  if @undo is some(undo) and undo.fate is not :kept { undo.day } else { @uploading_day() }
+pub spec fn Volume.marked_day(self) -> Day? {
+  if @undo is some(undo) and undo.fate is not :kept { undo.day } else { @upload }
 }
 
 // Records how far settling has got. It's finished if there's no next block.
@@ -159,6 +165,7 @@ pub fn Volume.thin(edit self, downloading: [Day]) {
   // Thinning never makes a point.
   claim every day in @points { (old @points).has(day) }
   claim @upload == old @upload and @policy == old @policy and @geometry == old @geometry
+  claim @mark == old @mark and @undo == old @undo
   claim @accounts_for_all_of(old self)
 
   @keep_only(@policy.kept(@points) + downloading)
@@ -172,6 +179,7 @@ fn Volume.keep_only(edit self, kept: [Day]) {
   }
 
   claim @upload == old @upload and @policy == old @policy and @geometry == old @geometry
+  claim @mark == old @mark and @undo == old @undo
   claim @accounts_for_all_of(old self)
 
   staying = only(@points, kept)
@@ -230,6 +238,10 @@ pub fn Volume.has_abandoned_night(self) -> Bool {
 
 // The days whose contents a sweep has to preserve.
 pub fn Volume.kept_days(self) -> List<Day> {
+  claim every day: Day {
+    result.has(day) == (@points.has(day) or @upload == day or @undo?.day == day)
+  }
+
   day = @upload else return @points
   if @undo is some(undo) { @points + [day, undo.day] } else { @points + [day] }
 }
@@ -240,6 +252,7 @@ pub fn Volume.advance_sweep(edit self, next: Block?) {
     and @upload == old @upload
     and @policy == old @policy
     and @geometry == old @geometry
+  claim @mark == old @mark and @undo == old @undo
   claim every day: Day, block: Block {
     if (old self).accounts_for(day, block) and not @accounts_for(day, block) {
       (old @sweeps).first() is some(sweep)
