@@ -129,6 +129,7 @@ pub fn Blocks.differences(
     }
   }
 
+  claim every difference in result { candidates.has(difference.block()) }
   claim if @has_its_bytes() {
     every difference in result {
       @differs(id, difference.block(), wanted, held)

@@ -23,9 +23,23 @@ claim before state.note_change(was_valid, is_valid) inside state.run_step {
   if blocks.walks_were_right() and was_valid { is_valid }
 }
 
+// **Only a newer mark, a seal or a discard changes what a mark saved.**
+claim before state.note_marks(was_valid, are_kept) inside state.run_step {
+  if blocks.walks_were_right()
+      and was_valid
+      and state.State.mark never called
+      and state.State.seal never called
+      and state.State.discard never called {
+    are_kept
+  }
+}
+
+claim never uses state.State.discard except [upload.begin, upload.discard]
+
 claim never uses saved_state.Database.change except [state.commit]
 
-// The claims on `Upload.receive` cover every night that's sealed.
+// The claims on `Upload.receive` cover every night that's marked or sealed.
+claim never uses state.State.mark except [upload.Upload.receive]
 claim never uses state.State.seal except [upload.Upload.receive]
 
 type GraceSeconds = Int where 0 <= it <= 604_800

@@ -174,13 +174,17 @@ fn run_step<T, E>(
   step: fn(edit State, edit saved_state.Tx) -> T fails E,
 ) -> T {
   spec was_valid = state.accounts_for_versions()
+  spec before = state
   value = step(edit state, edit tx)
   note_change(proof_only(was_valid), proof_only(state.accounts_for_versions()))
+  note_marks(proof_only(was_valid), proof_only(every id: VolumeId { state.keeps_mark(before, id) }))
   value
 }
 
-// This marks the end of a change, for the claim at the top of main.stet.
+// These mark the end of a change, for the claims at the top of main.stet.
 fn note_change(_was_valid: ProofOnly<Bool>, _is_valid: ProofOnly<Bool>) {}
+
+fn note_marks(_was_valid: ProofOnly<Bool>, _are_kept: ProofOnly<Bool>) {}
 
 pub proof fn new_state_is_valid() {
   claim State {}.blocks.has_its_bytes() and State {}.accounts_for_versions()
@@ -537,6 +541,11 @@ pub fn State.differences(
       @blocks.differs(id, difference.block(), wanted, held)
         and difference.gives(@blocks.content_on((id, difference.block()), wanted))
     }
+  }
+
+  // It sends nothing from before where it was asked to start.
+  claim if succeeds and blocks.walks_were_right() {
+    every difference in result.differences { difference.block() >= first }
   }
 
   // Each page gets further, and only a volume that doesn't exist is refused.
