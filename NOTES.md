@@ -41,7 +41,7 @@ SPEC.md is a brief. It leaves these open, and this is what the server does for n
 - `BEGIN` replies only once the volume's abandoned or paused night, if it has one, has been swept away. If the store fails after a paused night was discarded, the reply is `OK` and then the `ERR`.
 - The space of whatever is undone or discarded is freed. What came after a paused night's mark is undone without waiting for a `RESUME`.
 - A restore `FROM` an offset changes nothing before it, and keeps its points like any other. An offset past the disk's size gets `range`, however large it is. Any other that isn't that size or a multiple of the block size gets `bad`. A missing volume or point is reported first, unless the offset isn't a number.
-- Carrying on an upload or a restore doesn't go through the part that's already done.
+- Carrying on an upload or a restore doesn't go through the part that's already done. After a mark that was saved but not answered, the upload may first wait for the tidying that the mark began.
 - A block of zeros is the same as an empty one.
 - Restores still work when the server's disk is full, even after a crash. So do `DISCARD`, sweeps, and the thinning that follows a grace period, while the store has room in reserve.
 - Restores get `down` while the disk's syncs fail.

@@ -1,6 +1,6 @@
 # Changed block restore points
 
-A TCP server that keeps nightly restore points of virtual disks. After one full upload, a client sends only what has changed or become empty. The server seals each night as a point, thins old points into daily, weekly and monthly sets, and restores any point by sending just the blocks that differ from the one that the client holds.
+A TCP server that keeps nightly restore points of virtual disks. After one full upload, a client sends only what has changed or become empty. The server seals each night as a point, thins old points into daily, weekly and monthly sets, and restores any point by sending just the blocks that differ from the one that the client holds. A broken upload or restore can carry on from where it got to.
 
 ## Running it
 
@@ -36,8 +36,11 @@ A request is a line of words. Numbers are decimal, sizes and offsets are in byte
 | `CREATE volume size block_size daily weekly monthly` | `OK` | Makes a volume of zeros. The last three say how many days, weeks and months keep their newest point. |
 | `LIST volume` | `OK size block_size day…` | Lists the points, oldest first. |
 | `BEGIN volume day [base]` | `OK` | Starts a night. `base` is the newest point, and is left out only if there is none. Records follow, and then `SEAL`. |
+| `MARK label` | `OK` | May come anywhere among a night's records. The label and all earlier records are on disk. |
 | `SEAL` | `OK` | The night is a restore point, and is on disk. |
-| `RESTORE volume day [held]` | `OK size`, records, `END` | The records turn the point `held` into `day`, which may be older or newer. Without `held`, they begin by emptying the whole disk. |
+| `RESUME volume day` | `OK label` | Carries on a night from its last saved mark, and undoes whatever came after that. Records follow, as after `BEGIN`. |
+| `DISCARD volume` | `OK` | Discards the paused night. It works on a full disk, while the store has room in reserve. |
+| `RESTORE volume day [held] [FROM offset]` | `OK size`, records, `END` | The records turn the point `held` into `day`, which may be older or newer. Without `held`, they begin by emptying the whole disk. With `FROM`, they change nothing before `offset`. |
 
 Records are the same in both directions. They apply in order, and get no reply.
 
@@ -48,18 +51,53 @@ Records are the same in both directions. They apply in order, and get no reply.
 
 An upload's ranges can have any size and alignment, but the server stores and restores whole blocks. So choose a block size that matches your change tracking, such as 65536. If you lose track of the changes, send `EMPTY` for the whole disk and then all of its data. Blocks that turn out to be the same take no more space.
 
-Any failure is a line `ERR word`, after which the server closes the connection. src/rejection.stet explains each word, apart from `full` (no disk or memory to spare) and `down` (the store failed). A night whose connection ends before `SEAL` is discarded. If `SEAL` gets `ERR down` or no reply, the server may still be working on the night, so a `LIST` without it settles nothing. Repeat the same `BEGIN` until it isn't `busy`: `OK` means that the night has to be sent again, and after `stale`, `LIST` shows what was sealed. A restore is complete only at `END`. One that was cut off leaves a disk that is neither point, so repeat the same request, or restore in full.
+Any failure is a line `ERR word`, after which the server closes the connection. src/rejection.stet explains each word, apart from `full` (no disk or memory to spare) and `down` (the store failed). A night with no mark is discarded if its connection ends before `SEAL`. If its `SEAL` gets `ERR down` or no reply, the server may still be working on the night, so a `LIST` without it settles nothing. Repeat the same `BEGIN` until it isn't `busy`: `OK` means that the night has to be sent again, and after `stale`, `LIST` shows what was sealed. A restore is complete only at `END`. One that was cut off leaves a disk that is neither point, so carry it on, repeat the same request, or restore in full.
 
 Every restore that gets `OK` keeps its wanted point and any held point for the grace period after it ends, even if it ends at `END`. They're listed and can be wanted or held like any other, and each new restore gives them a new period. Once nothing keeps an expired point, it goes within a minute. If the server stops or crashes, the points that were being kept get a whole new period from startup. **A restore that the disk was too full to record may lose its grace in a restart.** It still works, and keeps its points while the server stays up.
 
-A volume's name has up to 64 letters, digits, dots, dashes and underscores. A disk can be up to 1 PiB, a block is 512 bytes to 512 KiB, each count of a policy is at most 366, and an owner can have 1,000 volumes.
+A volume's name or a mark's label has up to 64 letters, digits, dots, dashes and underscores. A disk can be up to 1 PiB, a block is 512 bytes to 512 KiB, each count of a policy is at most 366, and an owner can have 1,000 volumes.
+
+## Carrying on an upload
+Send `MARK` now and then, with a label that tells you where you'd got to, such as an offset. You needn't wait for its `OK`, but read the replies as you go, since they come in order and unread ones eventually stall the connection. If the connection ends in any way before the seal, even by an `ERR` or a crash, the night is *paused*. It waits with no time limit, and isn't listed.
+
+    > BEGIN vm 2026-01-03 2026-01-02     < OK
+    > WRITE 0 65536 …
+    > MARK 65536                         < OK
+    > WRITE 65536 65536 …                  (the link dies)
+
+    > AUTH …                             < OK
+    > RESUME vm 2026-01-03               < OK 65536
+    > WRITE 65536 65536 …
+    > SEAL                               < OK
+
+Go by the label that `RESUME` names, which may be later than the last one you saw answered. Send everything after it again, along with any earlier range that has changed on your disk since. You needn't wait for the server to notice a dead link: `RESUME` takes over, and the old connection gets `replaced`. After `no_mark`, there's nothing to carry on, so `BEGIN` again.
+
+A `BEGIN` that gets `OK` discards the paused night, even for the same day. So **if a marked night's `SEAL` gets no reply** or `ERR down`, don't repeat the `BEGIN`. Send `RESUME`, until it gets one of these:
+- `OK label` means that the night wasn't sealed, and that the old connection no longer can seal it. Carry on from that mark.
+- `ERR no_mark` means that it was sealed, and `LIST` then shows it. That holds if one of its marks was answered, and you've sent no `BEGIN` or `DISCARD` since. If none was answered, go on as for a night with no mark.
+
+## Carrying on a restore
+A restore's `WRITE`s come in order of offset. After a cut, repeat the request within the grace period, and add `FROM` with the end of the last `WRITE` that you applied in full. If there was none, repeat it as it was. The offset has to be a multiple of the block size, or the disk's size. A larger one gets `range`, and any other gets `bad`.
+
+    > RESTORE vm 2026-01-03              < OK 1048576
+                                         < EMPTY 0 1048576
+                                         < WRITE 0 65536 …
+                                         < WRITE 65536 65536 …   (cut off partway)
+
+    > AUTH …                             < OK
+    > RESTORE vm 2026-01-03 FROM 65536   < OK 1048576
+                                         < EMPTY 65536 983040
+                                         < WRITE 65536 65536 …
+                                         < END
 
 ## How it works
 Each block has a history of the days on which it changed (src/history.stet), and a point is just a day to read those histories at. Thinning removes the day from the volume's list (src/volume.stet). The housekeeper then folds that day's versions into the next point, a batch at a time, and frees the bytes that no point needs. It removes an unsealed night in the same way.
 
+A block that's edited after a mark keeps its content at the mark as a version on the day after the night's, so no bytes are copied. Undoing puts those versions back, and a newer mark or the seal drops them. Either visits only the blocks edited since the mark. A `MARK` does that before it's answered, so only after one that wasn't answered may a resumed upload have to wait for the rest of it. Data from a build without marks opens as it is, but that build may refuse the data once a night has been marked.
+
 Grace periods are timed in memory (src/grace.stet), and the store saves only which points are being kept. So a restore waits for a sync, unless its points are being kept already. Data from a build without grace periods opens as it is, but that build may refuse the data once a restore has been recorded.
 
-With a 4 GiB disk and 64 KiB blocks, a full upload ran at about 120 MiB/s and a full restore at 800 MiB/s, in 150 MB of memory. Nothing larger has been tried, except for sparse disks. Leave room for three times the data that the points hold, since the store frees space in the background.
+With a 4 GiB disk and 64 KiB blocks, a full upload ran at about 120 MiB/s and a full restore at 800 MiB/s, in 150 MB of memory. Marks slow an upload by about a tenth, or by half with 512-byte blocks, and resuming near the end took milliseconds. Nothing larger has been tried, except for sparse disks. Leave room for three times the data that the points hold, since the store frees space in the background.
 
 Three kinds of use are much slower:
 - Records far smaller than a block. With 512 KiB blocks, records of 4 KiB upload at 2.5 MiB/s.
@@ -78,40 +116,44 @@ These take the store library at its word. A block's *content* is either emptines
 
 **About retention and uploads:**
 - Thinning keeps exactly the policy's newest points, the newest point of each of its weeks and months, and the points that it's told downloads and grace periods are keeping. Sealing and tidying keep those too, and the saved record of them.
-- A night is sealed only when the client's last line parsed as `SEAL`, with no edit waiting to be saved and no save that failed. Sealing changes no block.
-- Saving a night's edits changes only the blocks that they name. A block whose last edit empties it is then empty, and one whose last edit writes all of it has the new content. Folding changes nothing in a night that's still being uploaded.
+- A night is sealed or marked only when the client's last line parsed as `SEAL` or as that `MARK`, with no edit waiting to be saved and no save that failed. Neither changes any block, and a mark saves the night as it then stands.
+- `RESUME` finds a night exactly when it's of that day and has a mark. It names that mark, and leaves its connection with the volume's only upload hold. Without one, no edit, mark or seal is saved.
+- Saving a night's edits changes only the blocks that they name. A block whose last edit empties it is then empty, and one whose last edit writes all of it has the new content. Folding changes nothing in a night that's still being uploaded, unless it's on its way back to its mark.
 - In a block's history, what a night wrote or emptied stays that way on later days, until it's written again.
 
 **About restores:**
 - A restore can begin exactly when the wanted day and any held day are points, and it then has a hold on both, and both are recorded for a restart.
 - Before a restore is answered `OK`, both its points are noted in memory and marked for a grace period, whether or not the store took its hold.
 - No page of a restore is read unless both its points are still there.
+- An offset is accepted exactly when it's the disk's size or a multiple of the block size within it, and stands for the block that starts there.
 - Each block that's chosen for a restore has the wanted point's content, and differs from what the client holds.
 
 **About owners:**
-- Each of today's commands only passes its connection's owner's volumes to the stored state. That signing in finds the right owner is only tested. Creating, uploading to, sealing, restoring or tidying a volume leaves every other volume's points, blocks, holds and record of restores alone, though `BEGIN` first clears any holds that have ended.
+- Each of today's commands only passes its connection's owner's volumes to the stored state. That signing in finds the right owner is only tested. Creating, uploading to, marking, resuming, discarding, sealing, restoring or tidying a volume leaves every other volume's points, blocks, holds and record of restores alone, though `BEGIN` and `DISCARD` first clear any holds that have ended.
 - The points that are noted for a volume are exactly those of its own downloads and grace periods, and never another owner's.
 - Whether a volume is found, can be created or can be restored depends only on its owner's volumes.
 
 **On one condition,** which is that the store's two walks over a volume's blocks (`Blocks.look_up` and `Blocks.in_use`) return the right ones. The prover can't follow those, so they're only tested, against a scan and through the real server.
 - A night begins as an exact copy of the point that it builds on, or as an empty disk. So nothing that an abandoned night stored is in it.
-- Each page of a restore has every block that differs, up to where the next page starts, however far the folding of expired days has got.
+- Each page of a restore has every block that differs, up to where the next page starts, however far the folding of expired days has got. It has none from before where it starts.
+- No change loses a night's mark, or alters which content a block had at it, unless the change marks, seals or discards a night. Only `BEGIN` and `DISCARD` discard one. Once undoing has finished, each block has the content that it had at the mark.
 
-Those two, and what's said above about stored bytes, rest on facts that are proved of a new store and proved to survive every change. Data that an earlier build saved isn't rechecked against them.
+Those three, and what's said above about stored bytes, rest on facts that are proved of a new store and proved to survive every change. Data that an earlier build saved isn't rechecked against them.
 
 ## What's checked as it runs
 The server refuses a change that would free bytes which a block needs, give a block a content whose bytes aren't stored, or replace stored bytes with others. It checks the first four rules about every change too, and before each page of a restore, that its points are still there.
 
 ## What's only tested
 The tests use plain models, simulated crashes and disk faults, and test/run.py on the built server.
-- That `BEGIN` gets past an abandoned night, and starts the new one.
+- That `BEGIN` gets past an abandoned or paused night, and starts the new one.
+- That a resumed connection waits for the undoing to finish, that `BEGIN` and `DISCARD` get `busy` when they should, and that a refused request leaves a marked night as it was.
 - Parsing requests, turning a night's records into edits, handing each batch of them to the store, writes to part of a block, and that a connection's edits stop once its night is abandoned.
-- That a download asks for every page, formats its records, and keeps its hold to the end.
+- That a download asks for every page from its offset on, formats its records, and keeps its hold to the end.
 - When a grace period starts and ends, that a restart renews it, and that a refused restore gets none.
-- That each seal and tidy is told of the noted points, even one that overlaps the start of a restore. So it's only tested that a cut-off restore can be repeated.
+- That each seal and tidy is told of the noted points, even one that overlaps the start of a restore. So it's only tested that a cut-off restore can be repeated or carried on.
 - That a point in its grace period doesn't change which others the policy keeps.
 - That a restore works, and keeps its points, when the disk is too full for the store to take its hold.
-- That thinning night after night keeps the same points as thinning once would, and that sweeps finish and free their space, even on a full disk.
-- That a sealed night survives a power failure.
+- That thinning night after night keeps the same points as thinning once would, and that sweeps and undoing finish and free their space, even on a full disk.
+- That a sealed night or an answered mark survives a power failure.
 - Signing in, throttling, the timeouts, and that the data's files are private.
 - That a second owner's replies, taken together, are the same whether or not I have a volume. That leaves out timing and `full`, since owners share the server's disk.
