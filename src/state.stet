@@ -372,6 +372,8 @@ pub fn State.apply(edit self, hold: HoldKey, edits: [Edit]) {
   for change in edits {
     invariant if (old @blocks).has_its_bytes() { @blocks.has_its_bytes() }
     invariant @blocks.agrees_with(old @blocks, id, @points(id))
+
+    // The undo day has the night as it stood at its mark.
     invariant if volume.undo is some(undo) { @blocks.agrees_with(old @blocks, id, [undo.day]) }
 
     @blocks.apply(hold.0, volume.geometry, volume.uploading_day(), change, volume.undo?.day)
