@@ -97,7 +97,7 @@ A block that's edited after a mark keeps its content at the mark as a version on
 
 Grace periods are timed in memory (src/grace.stet), and the store saves only which points are being kept. So a restore waits for a sync, unless its points are being kept already. Data from a build without grace periods opens as it is, but that build may refuse the data once a restore has been recorded.
 
-With a 4 GiB disk and 64 KiB blocks, a full upload ran at about 120 MiB/s and a full restore at 800 MiB/s, in 150 MB of memory. Marks slow an upload by about a tenth, or by half with 512-byte blocks, and resuming near the end took milliseconds. Nothing larger has been tried, except for sparse disks. Leave room for three times the data that the points hold, since the store frees space in the background.
+With a 4 GiB disk and 64 KiB blocks, a full upload ran at about 120 MiB/s and a full restore at 800 MiB/s, in 150 MB of memory. A marked upload was about a tenth slower, or took two to three times as long with 512-byte blocks. Resuming near the end of a 2 GiB one took 15 ms. Nothing larger has been tried, except for sparse disks. Leave room for three times the data that the points hold, since the store frees space in the background.
 
 Three kinds of use are much slower:
 - Records far smaller than a block. With 512 KiB blocks, records of 4 KiB upload at 2.5 MiB/s.

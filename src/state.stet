@@ -395,6 +395,8 @@ pub fn State.mark(edit self, hold: HoldKey, label: Name) {
   }
 
   var volume = @volume_of_uploader(hold)
+
+  // allow(slow-guard): it runs once a mark, over the volume's few sweeps.
   volume.set_mark(label)
   @volumes.put(hold.0, volume)
 }
