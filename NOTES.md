@@ -1,10 +1,7 @@
 # Notes
 
 ## Open questions
-SPEC.md is a brief. It leaves these open, and this is what the server does for now.
-
-- **Can a volume be resized, deleted or given another policy?** No. A disk that has grown needs a new volume.
-- **How does a full server get room back?** Someone has to add disk, unless an owner has a paused night to `DISCARD`. Points expire only when a night is sealed, and a full server takes no night. So one owner can stop everyone's uploads.
+- **Should `DELETE` be able to cut a restore or its grace period short?** For now it can't, since rules 4 and 8 promise me those points. It gets `busy` until they're over, even on a full disk. That includes a restore that reached `END`, as the server can't tell whether the `END` arrived. So if I restore a last copy of a volume, by default I wait an hour to delete it.
 
 ## Rules that must always hold
 1. A point restores exactly the bytes that my disk had that night, whichever point I hold.
@@ -12,21 +9,24 @@ SPEC.md is a brief. It leaves these open, and this is what the server does for n
 3. A half-uploaded night is never offered for restoring, and none of it shows up in a later night. That includes a paused one.
 4. A point that I'm downloading is never thinned away.
 5. A block that I emptied never reappears from an older night.
-6. Once I'm told that a night is sealed, only my policy removes it, and never while it's my newest.
+6. Once I'm told that a night is sealed, only my policy or my `DELETE` of its volume removes it. My policy never removes my newest.
 7. Nobody else can read or change my volumes, and that includes which points they keep.
 8. If my restore is cut off and I repeat it within the grace period, I get that same point, byte for byte, however many nights were sealed meanwhile.
 9. Keeping a point longer never changes the bytes of any point, and never costs me one that my policy keeps.
 10. An expired point that I've stopped restoring doesn't stay for ever.
 11. A restore whose point has gone never sends another night's bytes and `END`.
 12. A resumed night has everything that I sent before the mark that `RESUME` named, and nothing that any earlier connection sent after it.
-13. Once a mark is answered `OK`, only my own `BEGIN` or `DISCARD` loses the work before it.
+13. Once a mark is answered `OK`, only my own `BEGIN`, `DISCARD` or `DELETE` loses the work before it.
 14. A restore that I carry on leaves exactly the bytes that an unbroken one would.
+15. Deleting a volume changes no other volume, mine or anyone else's.
+16. Once `DELETE` is answered `OK`, nothing of that volume comes back, either after a crash or in a new volume of the same name.
 
 ## Other rules
-- Anyone with a token may connect. Each token's owner has their own volumes, with no quota on bytes.
+- Anyone with a token may connect. Each token's owner has their own volumes, with no quota on bytes. So one owner can fill the server, and deleting a volume is how an owner gives room back.
+- A volume's size, block size and policy never change, and a single point can't be deleted.
 - A night has to be later than the newest point, so there's one point a day at most. It can't be later than tomorrow in UTC.
 - A policy keeps at least one day. Weeks run from Monday to Sunday, and one point can count as daily, weekly and monthly at once.
-- A policy counts the days, weeks and months that have a point, and not the calendar. So a volume whose uploads stop keeps what its policy has, for ever.
+- A policy counts the days, weeks and months that have a point, and not the calendar. So a volume whose uploads stop keeps what its policy has, until it's deleted.
 - Points are thinned when a night is sealed. An expired one that a download or a grace period keeps goes within a minute of when nothing does.
 - Every restore that's answered `OK` keeps its wanted point and any held point for a grace period after it ends, however it ends. A refused restore keeps nothing.
 - A point in its grace period is listed, and can be wanted or held. Each new restore gives it a new period.
@@ -42,8 +42,12 @@ SPEC.md is a brief. It leaves these open, and this is what the server does for n
 - The space of whatever is undone or discarded is freed. What came after a paused night's mark is undone without waiting for a `RESUME`.
 - A restore `FROM` an offset changes nothing before it, and keeps its points like any other. An offset past the disk's size gets `range`, however large it is. Any other that isn't that size or a multiple of the block size gets `bad`. A missing volume or point is reported first, unless the offset isn't a number.
 - Carrying on an upload or a restore doesn't go through the part that's already done. After a mark that was saved but not answered, the upload may first wait for the tidying that the mark began.
+- `DELETE` removes a volume with its points and any paused night, and is answered once that would survive a power failure, however large the volume is. It has to name the newest point, or none if there's none, and otherwise gets `stale`.
+- A `DELETE` that isn't `stale` gets `busy` while the volume has an upload, a restore or a point in its grace period. A refused one changes nothing. One that gets `down` or no reply may have taken effect.
+- A deleted volume stops counting toward my 1,000 at once, and its space is freed without another request, even across a restart. A `CREATE` of its name waits until its blocks are freed, unless it gets `too_many`.
+- A connection that `RESUME` replaced doesn't hold up a `DELETE`, and can't touch a new volume of that name.
 - A block of zeros is the same as an empty one.
-- Restores still work when the server's disk is full, even after a crash. So do `DISCARD`, sweeps, and the thinning that follows a grace period, while the store has room in reserve.
+- Restores still work when the server's disk is full, even after a crash. So do `DISCARD`, `DELETE`, sweeps, freeing a deleted volume, and the thinning that follows a grace period, while the store has room in reserve.
 - Restores get `down` while the disk's syncs fail.
 - After 30 wrong tokens, a public address gets one more try every 2 seconds, and otherwise `throttled`. A token of 16 bytes or more is never throttled.
 - Only the server's own user can read its files.
