@@ -4,7 +4,7 @@ import sha256
 import server/store
 import ./geometry { Block, Geometry }
 import ./history { Content, Day, Digest, History }
-import ./paging { is_in_order, reaches }
+import ./paging { is_in_order, next_page, reaches }
 import ./volume { VolumeId }
 
 // A change to one block. A write's `at` counts from the start of the block.
@@ -78,9 +78,12 @@ fn Blocks.bytes(self, id: VolumeId, block: Block, digest: Digest) -> List<u8> {
   (@contents.get((id, block, digest)) else panic("a history's contents are stored")).bytes
 }
 
-// Returns the first blocks in `first..end` that have ever held anything that's still kept.
-pub fn Blocks.in_use(self, id: VolumeId, first: Block, end: Block, limit: Size) -> List<Block> {
-  @histories.all().from((id, first)).before((id, end)).limit(limit).keys().map(key => key.1)
+// Returns the first blocks in `first..end` that have ever held anything that's still kept. With no
+// `end`, that's all the rest of the volume.
+pub fn Blocks.in_use(self, id: VolumeId, first: Block, end: Block?, limit: Size) -> List<Block> {
+  rest = @histories.all().from((id, first))
+  walk = if end is some(block) { rest.before((id, block)) } else { rest.through(id) }
+  walk.limit(limit).keys().map(key => key.1)
 }
 
 // Returns the first blocks from `first` on that have a version on this day.
@@ -303,6 +306,23 @@ pub fn Blocks.fold(edit self, id: VolumeId, batch: [Block], days: [Day]) {
   }
 }
 
+// Drops up to `limit` versions of the blocks from `first` on, and returns the block to carry on
+// from if there may be more. It counts versions and not blocks, as one block can have hundreds, and
+// the store reads the bytes of each one that's freed.
+pub fn Blocks.erase(edit self, id: VolumeId, first: Block, limit: Size) -> Block? {
+  batch = @in_use(id, first, none, limit)
+  var room = limit
+  for block in batch {
+    history = @history(id, block)
+    left = max(history.versions.size - room, 0)
+    @replace_history(id, block, history, history.truncated(left))
+    if left > 0 { return block }
+    room -= history.versions.size
+  }
+
+  next_page(batch, limit)
+}
+
 // Saves the new history, and frees the bytes that only the old one needed.
 fn Blocks.replace_history(edit self, id: VolumeId, block: Block, before: History, after: History) {
   proved require @has_history((id, block), before)
@@ -440,7 +460,8 @@ pub spec fn walks_were_right() -> Bool {
     and (every Blocks.in_use(blocks, id, first, end, limit) returned page {
       is_in_order(page, first, limit)
         and (every block: Block {
-          if first <= block < end and blocks.histories.row((id, block)) is not none {
+          if first <= block < (end else block + 1)
+              and blocks.histories.row((id, block)) is not none {
             reaches(page, limit, block)
           }
         })

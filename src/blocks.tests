@@ -92,6 +92,21 @@ test "edits with an undo day can be undone or kept, and either frees the other b
   expect blocks.contents.size() == if is_undone { 3 } else { 4 }
 }
 
+test "erasing frees a few versions at a time, even of one block, and none of another volume's" {
+  var blocks = Blocks()
+  for day, byte in "abcde".bytes { blocks.fill(day, 0, byte) }
+  for block in [2, 3] { blocks.fill(1, block, 'a') }
+  for (owner, name) in [("ann", "v"), ("ann", "vm2"), ("anna", "vm")] {
+    blocks.apply(VolumeId { owner, name }, disk, 1, :write(0, 0, ['a']))
+  }
+
+  expect blocks.erase(vm(), 0, 2) == 0 and blocks.contents.size() == 8
+  expect blocks.erase(vm(), 0, 2) == 0 and blocks.contents.size() == 6
+  expect blocks.erase(vm(), 0, 2) == 3 and blocks.contents.size() == 4
+  expect blocks.erase(vm(), 3, 2) is none and blocks.contents.size() == 3
+  expect blocks.histories.size() == 3 and blocks.in_use(vm(), 0, none, 9) == []
+}
+
 test "the rules notice the loss of bytes that a history refers to" {
   var before = Blocks()
   before.fill(1, 0, 'a')
@@ -151,6 +166,11 @@ test "the walks find the blocks that a scan of every history finds" (steps: List
 
   used = [0, 1, 2, 3].filter(block => not blocks.history(vm(), block).versions.is_empty())
   for first in 0..=4 {
+    for limit in 1..=4 {
+      expect blocks.in_use(vm(), first, none, limit)
+        == used.filter(block => first <= block).first_items(limit)
+    }
+
     for end in first..=4 {
       for limit in 1..=4 {
         expect blocks.in_use(vm(), first, end, limit)

@@ -72,6 +72,11 @@ pub fn History.record(edit self, day: Day, content: Content) {
   if @content_on(day) != content { @versions.push(Version { day, content }) }
 }
 
+// Returns a history of just the oldest versions, up to this many.
+pub fn History.truncated(self, count: Size) -> History {
+  History { versions: @versions.first_items(count) }
+}
+
 // Returns a history of just these days. A version from another day moves to the next of them,
 // unless a newer one hides it by then. Versions that come after all of them are dropped.
 pub fn History.folded(self, days: [Day]) -> History {
