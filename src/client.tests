@@ -1,8 +1,12 @@
 // A client for the tests that run the real main, on a simulated network, disk and clock.
 import net
 import time
+import server/saved_state
+import server/saved_state_disk
 import server/scenarios { close, kill, set_disk_fault, start, write_bytes, write_bytes_until }
+import server/store
 import ./main
+import ./state { database }
 
 pub const settings: [Str] = [
   "--listen",
@@ -13,7 +17,7 @@ pub const settings: [Str] = [
 // Runs a scenario in which Ann has an empty volume named vm. By default that has three whole blocks
 // and a short one, and keeps seven days.
 pub fn with_volume(layout: Str = "1600 512 7 0 0", scenario: fn()) {
-  scenarios.run(main.main, settings: settings, () => {
+  scenarios.run(main.main, settings: settings, other_programs: print_stored_count, () => {
     expect ask("CREATE vm {layout}\n") == "OK\n"
     scenario()
   })
@@ -25,6 +29,25 @@ pub fn without_grace(layout: Str, scenario: fn()) {
     expect ask("CREATE vm {layout}\n") == "OK\n"
     scenario()
   })
+}
+
+fn print_stored_count(_program: Str) -> u8 {
+  {
+    with saved_state.Store = saved_state_disk.open_in(database, "data") {
+      Console.print("{store.read_state(database.state(), state => state.blocks.stored_count())}")
+    }
+  } catch _ {
+    return 1
+  }
+
+  0
+}
+
+// Stops a server that `with_volume` started, and counts the blocks whose bytes are in its data.
+pub fn expect_stored_count(count: Int) {
+  scenarios.wait(10s)
+  scenarios.send_sigterm()
+  expect scenarios.run_command("", program: "count").stdout == "{count}\n"
 }
 
 // Sends bytes on the named connection, which stays open, and returns what arrives.
@@ -133,4 +156,22 @@ pub fn apply_reply(edit disk: List<u8>, reply: Str) -> Restored {
   }
 
   :complete
+}
+
+// ## A disk of four blocks
+
+pub const four_blocks = "2048 512 7 0 0"
+
+// The record that fills a block with this letter.
+pub fn put(block: Int, letter: Str) -> Text { write(block * 512, letter.repeat(512)) }
+
+// Restores a night of vm, and returns a letter for each block, where "0" is an empty one.
+pub fn point(night: Int) -> Text {
+  disk = restore(night, none, List.filled(2_048, u8('?')))
+  letters = disk.chunks(512).map(block => {
+    expect block.all(byte => byte == block[0])
+    if block[0] == 0 { u8('0') } else { block[0] }
+  })
+
+  letters.utf8_lossy()
 }

@@ -17,7 +17,7 @@ pub fn renew_graces() {
 }
 
 pub fn run() {
-  var pending = Set.of(database.state().volume_ids())
+  var pending = Set.of(database.state().volume_ids() + database.state().deleted_ids())
   while not tasks.is_canceled() {
     if pending.is_empty() {
       _ = hold_ended.wait_until(Holds.next_lapse() - Clock.monotonic(), () => Holds.has_ended())

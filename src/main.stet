@@ -23,13 +23,14 @@ claim before state.note_change(was_valid, is_valid) inside state.run_step {
   if blocks.walks_were_right() and was_valid { is_valid }
 }
 
-// **Only a newer mark, a seal or a discard changes what a mark saved.**
+// **Only a newer mark, a seal, a discard or a deletion changes what a mark saved.**
 claim before state.note_marks(was_valid, are_kept) inside state.run_step {
   if blocks.walks_were_right()
       and was_valid
       and state.State.mark never called
       and state.State.seal never called
-      and state.State.discard never called {
+      and state.State.discard never called
+      and state.State.delete never called {
     are_kept
   }
 }

@@ -4,7 +4,6 @@ import net
 import random
 import tasks
 import server/scenarios { checkpoint, close, power_loss, send_sigterm, start, write_bytes }
-import server/store
 import ./client { ask, connect, restore, send, upload, with_volume, write }
 import ./volume
 
@@ -214,29 +213,9 @@ test "a restore that races with the seal that expires its point is either whole 
 
 // ## Freeing space
 
-fn print_stored_count(_program: Str) -> u8 {
-  {
-    with saved_state.Store = saved_state_disk.open_in(database, "data", store_options) {
-      Console.print("{store.read_state(database.state(), state => state.blocks.stored_count())}")
-    }
-  } catch _ {
-    return 1
-  }
-
-  0
-}
-
-// Stops the server, and counts the blocks whose bytes are in its data.
-fn expect_stored_count(count: Int) {
-  scenarios.wait(10s)
-  send_sigterm()
-  expect scenarios.run_command("", program: "count").stdout == "{count}\n"
-}
-
 test "no bytes stay stored that were undone, overwritten after a mark or discarded" {
-  scenarios.run(main, settings: client.settings, other_programs: print_stored_count, () => {
-    size = 1_100 * 512
-    expect ask("CREATE vm {size} 512 7 0 0\n") == "OK\n"
+  size = 1_100 * 512
+  with_volume("{size} 512 7 0 0", () => {
     marked = "{client.begin(1)}{write(0, "a".repeat(size))}MARK m\n"
     expect ask(marked + write(0, "x".repeat(size))) == "OK\nOK\n"
 
@@ -251,7 +230,7 @@ test "no bytes stay stored that were undone, overwritten after a mark or discard
     connect("a")
     reply = scenarios.write_bytes_until("a", requests, 5s, it => it.bytes().size >= replies.size)
     expect reply.bytes() == replies
-    expect_stored_count(count)
+    client.expect_stored_count(count)
   })
 }
 

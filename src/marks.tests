@@ -2,23 +2,9 @@
 // one.
 import tasks
 import server/scenarios { becomes_true, checkpoint, close, power_loss, set_disk_fault, start }
-import ./client { ask, begin, connect, send, upload, with_volume, write }
+import ./client { ask, begin, connect, four_blocks, point, put, send, upload, with_volume, write }
 
 with scenarios
-
-const four_blocks = "2048 512 7 0 0"
-
-fn put(block: Int, letter: Str) -> Text { write(block * 512, letter.repeat(512)) }
-
-fn point(night: Int) -> Text {
-  disk = client.restore(night, none, List.filled(2_048, u8('?')))
-  letters = disk.chunks(512).map(block => {
-    expect block.all(byte => byte == block[0])
-    if block[0] == 0 { u8('0') } else { block[0] }
-  })
-
-  letters.utf8_lossy()
-}
 
 fn resume(night: Int) -> Text { "RESUME vm {client.date(night)}\n" }
 

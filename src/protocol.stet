@@ -12,6 +12,7 @@ pub const max_auth_line_size = max_line_size + 16_384
 
 pub type Command =
   | create(name: Name, geometry: Geometry, policy: Policy)
+  | delete(name: Name, newest: Day?)
   | list(name: Name)
   | begin(name: Name, day: Day, base: Day?)
   | resume(name: Name, day: Day)
@@ -39,6 +40,8 @@ pub fn parse_command(line: [u8]) -> Command? {
       try parse_geometry(size, block_size),
       try parse_policy(daily, weekly, monthly),
     )
+    ["DELETE", name] => :delete(try Name.of(name), none)
+    ["DELETE", name, newest] => :delete(try Name.of(name), try parse_day(newest))
     ["LIST", name] => :list(try Name.of(name))
     ["BEGIN", name, day] => :begin(try Name.of(name), try parse_day(day), none)
     ["BEGIN", name, day, base] => :begin(try Name.of(name), try parse_day(day), try parse_day(base))

@@ -8,10 +8,10 @@ pub type Rejection =
   | no_volume      // The owner has no volume with that name.
   | no_point       // The wanted day isn't a restore point.
   | no_held_point  // The day that the client holds isn't a restore point, or no longer is.
-  | busy           // Another connection is uploading to this volume.
+  | busy           // Another connection is uploading to this volume, or a restore stops a DELETE.
   | no_mark        // The volume has no unsealed night with a mark, or none of that day.
   | replaced       // Another connection has resumed this night.
-  | stale          // The night doesn't build on the volume's newest point.
+  | stale          // A BEGIN or a DELETE doesn't name the volume's newest point.
   | past           // The night isn't after the newest point.
   | future         // The night is after tomorrow.
   | range          // A record, or a restore's offset, goes past the end of the disk.

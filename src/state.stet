@@ -4,7 +4,7 @@ import server/rules
 import server/saved_state
 import server/store
 import ./blocks { Blocks, Difference, Edit }
-import ./geometry { Block, max_batch_blocks }
+import ./geometry { Block, Geometry, max_batch_blocks }
 import ./history { Day }
 import ./holds { HoldKey }
 import ./paging { next_page }
@@ -26,11 +26,15 @@ type Use = upload | download(points: List<Day>)
 // a whole period at startup.
 data Restored { points: List<Day> }
 
+// A deleted volume whose blocks are still being freed. Those before `next` are done.
+data Deleted { geometry: Geometry, next: Block = 0 }
+
 pub type State {
   volumes: store.Table<VolumeId, Volume, store.InMemory, VolumeIndexes> = store.Table(),
   pub readonly blocks: Blocks = Blocks(),
   holds: store.Table<HoldKey, Use, store.Unsaved> = store.Table(),
   restored: store.Table<VolumeId, Restored> = store.Table(),
+  deleted: store.Table<VolumeId, Deleted> = store.Table(),
 }
 
 pub State is store.Tables
@@ -62,12 +66,14 @@ pub State is saved_state.Stored {
       tx.keeps_rule("a point that's being downloaded is never removed", downloads_are_kept)
     proved require kept_downloads
 
-    policies_are_followed = after.volumes.all_changes(before.volumes, (_, old_row, new_row) => {
+    policies_are_followed = after.volumes.all_changes(before.volumes, (id, old_row, new_row) => {
       was = old_row else return true
-      new_row is some(volume) and volume.follows_policy_of(was)
+      volume = new_row else return after.deleted.has(id)
+      volume.follows_policy_of(was)
     })
 
-    kept_policies = tx.keeps_rule("only its policy removes a sealed point", policies_are_followed)
+    kept_policies =
+      tx.keeps_rule("only its policy or a deletion removes a sealed point", policies_are_followed)
     proved require kept_policies
 
     points_were_uploaded = after.volumes.all_changes(before.volumes, (id, old_row, _) => {
@@ -205,7 +211,10 @@ fn State.points(self, id: VolumeId) -> List<Day> { @volumes.get(id)?.points else
 
 pub fn State.volume_ids(self) -> List<VolumeId> { @volumes.all().keys() }
 
-pub fn State.create(edit self, id: VolumeId, take volume: Volume) {
+pub fn State.deleted_ids(self) -> List<VolumeId> { @deleted.all().keys() }
+
+// Returns false if a deleted volume of this name had blocks to free. Each call frees some of them.
+pub fn State.create(edit self, id: VolumeId, take volume: Volume) -> Bool {
   claim @leaves_others_alone(old self, id)
 
   // Only the owner's own volumes can get in the way.
@@ -215,7 +224,9 @@ pub fn State.create(edit self, id: VolumeId, take volume: Volume) {
   } else if owned >= max_volumes_per_owner {
     fails Rejection.too_many
   } else {
-    succeeds and @volumes.row(id) is not none
+    succeeds
+      and result == ((old @deleted).row(id) is none)
+      and result == (@volumes.row(id) is not none)
   }
 
   if @volumes.has(id) { fail Rejection.exists }
@@ -223,7 +234,40 @@ pub fn State.create(edit self, id: VolumeId, take volume: Volume) {
     fail Rejection.too_many
   }
 
+  if @deleted.has(id) {
+    @free(id)
+    return false
+  }
+
   @volumes.insert(id, volume)
+  true
+}
+
+// This leaves the blocks for `free`. `noted` comes from a `Thinning` of the volume, since a restore
+// is owed its points until its grace period is over.
+pub fn State.delete(edit self, id: VolumeId, newest: Day?, noted: [Day]) {
+  claim @leaves_others_alone(old self, id)
+
+  volume = @volume(id)
+  if newest != volume.points.last() { fail Rejection.stale }
+  is_held = not @holds.all().under(id).keys().is_empty()
+  if is_held or not noted.is_empty() { fail Rejection.busy }
+
+  @volumes.remove(id)
+  @restored.remove(id)
+  @deleted.put(id, Deleted { geometry: volume.geometry })
+}
+
+// Frees one batch of a deleted volume's blocks, and forgets the volume once none are left.
+fn State.free(edit self, id: VolumeId, max_blocks: Size = max_batch_blocks) {
+  proved require @volumes.row(id) is none
+  claim @leaves_others_alone(old self, id)
+
+  deleted = @deleted.get(id) else return
+  match @blocks.erase(id, deleted.next, deleted.geometry.batch_size(max_blocks)) {
+    some(next) => @deleted.put(id, Deleted { ..deleted, next })
+    none => @deleted.remove(id)
+  }
 }
 
 // ## Uploads
@@ -609,11 +653,12 @@ pub fn State.release(edit self, ended: [HoldKey]) {
 }
 
 pub fn State.has_sweeps(self, id: VolumeId) -> Bool {
-  @volumes.get(id) is some(volume) and (volume.is_settling() or not volume.sweeps.is_empty())
+  volume = @volumes.get(id) else return @deleted.has(id)
+  volume.is_settling() or not volume.sweeps.is_empty()
 }
 
-// Thins the points that restores no longer need, and then calls `sweep`. A request for a volume
-// that doesn't exist leads here too.
+// Thins the points that restores no longer need, and then calls `sweep`, or `free` if the volume
+// has been deleted. A request for a volume that doesn't exist leads here too.
 pub fn State.tidy(
   edit self,
   id: VolumeId,
@@ -632,7 +677,11 @@ pub fn State.tidy(
       and volume.points.all(day => was.points.has(day))
   }
 
-  before = try @volumes.get(id)
+  before = @volumes.get(id) else {
+    @free(id, max_blocks)
+    return none
+  }
+
   var volume = before
   in_use = @downloading(id) + noted
   volume.thin(in_use)

@@ -10,11 +10,11 @@ fn small_volume() -> Volume {
 test "an owner's quota of volumes doesn't affect other owners" {
   var state = State {}
   for n in 0..1_000 {
-    state.create(VolumeId { owner: "ann", name: "vm{n}" }, small_volume())
+    expect state.create(VolumeId { owner: "ann", name: "vm{n}" }, small_volume())
   }
 
   expect state.create(VolumeId { owner: "ann", name: "vm" }, small_volume()) fails :too_many
-  state.create(VolumeId { owner: "anna", name: "vm" }, small_volume())
+  expect state.create(VolumeId { owner: "anna", name: "vm" }, small_volume())
 }
 
 // ## The rules
@@ -23,7 +23,7 @@ test "an owner's quota of volumes doesn't affect other owners" {
 // Returns the rule that this edit breaks, when days 1 to 3 are sealed and 1 is being downloaded.
 fn rule_broken_by(make_edit: fn(edit State) fails Rejection) -> Text? {
   var world = World {}
-  world.state.create(vm(), small_volume())
+  expect world.state.create(vm(), small_volume())
   for byte in [u8(1), 2, 3] {
     world.begin(gap: 1)
     world.write(0, byte)
@@ -64,7 +64,7 @@ fn State.forge(edit self, points: [Day], take volume: Volume = small_volume()) {
 }
 
 test "a point that the policy keeps can't be removed, nor can the policy or the geometry change" {
-  rule = "only its policy removes a sealed point"
+  rule = "only its policy or a deletion removes a sealed point"
   (geometry, policy) = (small_volume().geometry, small_volume().policy)
   expect is_allowed(state => state.forge([1, 2, 3]))
   expect rule_broken_by(state => state.forge([1, 3])) == rule
@@ -255,7 +255,10 @@ fn check_against_model(
 ) {
   var world = World {}, rng = random.new(seed)
   policy = Policy { daily: 1 + rng.below(3), weekly: rng.below(3), monthly: rng.below(3) }
-  world.state.create(vm(), Volume(Geometry { size: block_count * 512, block_size: 512 }, policy))
+  expect world.state.create(
+    vm(),
+    Volume(Geometry { size: block_count * 512, block_size: 512 }, policy),
+  )
   for _ in 0..steps { take_step(edit world, edit rng) }
 
   points = world.points()

@@ -8,6 +8,8 @@ import server/listener { Connection }
 import ./blocks
 import ./download
 import ./geometry { max_batch_bytes }
+import ./history { Day }
+import ./holds { Hold, Holds, Thinning }
 import ./protocol { max_auth_line_size, max_line_size }
 import ./rejection { Rejection }
 import ./state { commit, database, State }
@@ -58,6 +60,7 @@ fn serve_command(edit connection: Connection, owner: Str) {
   // **A command only names volumes of the owner who signed in.**
   claim before State.volume(_, id) { id.owner == owner }
   claim before State.create(_, id, _) { id.owner == owner }
+  claim before State.delete(_, id, _, _) { id.owner == owner }
   claim before State.begin_upload(_, hold, _, _, _) { hold.0.owner == owner }
   claim before State.discard(_, id) { id.owner == owner }
   claim before State.is_uploading(_, hold) { hold.0.owner == owner }
@@ -74,8 +77,11 @@ fn serve_command(edit connection: Connection, owner: Str) {
   connection.mark_idle()  // A shutdown doesn't wait for a connection that is between requests.
   match (protocol.parse_command(connection.read_line(max_line_size)) else fail Rejection.bad) {
     :create(name, geometry, policy) => {
-      id = VolumeId { owner, name }
-      commit((state, _) => state.create(id, Volume(geometry, policy)))
+      create(VolumeId { owner, name }, Volume(geometry, policy))
+      connection.send("OK\n")
+    }
+    :delete(name, newest) => {
+      delete(VolumeId { owner, name }, newest)
       connection.send("OK\n")
     }
     :list(name) => connection.send(describe(database.state().volume(VolumeId { owner, name })))
@@ -98,6 +104,29 @@ fn serve_command(edit connection: Connection, owner: Str) {
   }
 
   connection.flush()  // The next command may wait for the store before it reads or sends.
+}
+
+// Returns once the volume exists, which is after any deleted one of its name has been freed.
+fn create(id: VolumeId, volume: Volume) {
+  var is_created = false
+  while not is_created {
+    is_created = commit((state, tx) => {
+      if state.create(id, volume) { return true }
+      tx.allow_when_full()  // This has only freed space.
+      false
+    })
+  }
+}
+
+fn delete(id: VolumeId, newest: Day?) {
+  hold = Hold(id)  // When this ends, the housekeeper frees the volume's space.
+  ended = Holds.ended()
+  thinning = Thinning(id)
+  commit((state, tx) => {
+    tx.allow_when_full()  // This is how a client makes room.
+    state.release(ended)
+    state.delete(hold.key.0, newest, thinning.noted)
+  })
 }
 
 fn describe(volume: Volume) -> Text {

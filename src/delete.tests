@@ -1,0 +1,224 @@
+// These tests run the real main. A disk is shown as a letter for each block, and "0" is an empty
+// one.
+import server/scenarios { close, kill, power_loss, send_sigterm, start, wait }
+import ./client {
+  ask, begin, connect, expect_stored_count, four_blocks, point, put, send, upload, with_volume,
+  write,
+}
+
+with scenarios
+
+const create_vm = "CREATE vm {four_blocks}\n"
+
+fn seal_ab00() { upload(1, [put(0, "a"), put(1, "b")]) }
+
+fn seal_two_nights() {
+  seal_ab00()
+  upload(2, [put(0, "c"), put(3, "d")])
+}
+
+// Seals the first night of a volume, with these letters in its first two blocks.
+fn seal_first(name: Str, letters: Str, owner: Str = "ann") {
+  records = put(0, letters[..1]) + put(1, letters[1..])
+  expect ask("BEGIN {name} 2020-01-01\n{records}SEAL\n", owner) == "OK\nOK\n"
+}
+
+fn expect_first(name: Str, letters: Str, owner: Str = "ann") {
+  records = put(0, letters[..1]) + put(1, letters[1..])
+  expect ask("RESTORE {name} 2020-01-01\n", owner) == "OK 2048\nEMPTY 0 2048\n{records}END\n"
+}
+
+// Returns the moment that the request gets "OK", before any work that follows it is done.
+fn ask_briefly(request: Str) {
+  socket = client.stall(request)
+  var received = List<u8>()
+  while received.size < 6 { received.extend(socket.next() else panic("cut off")) }
+  expect received == "OK\nOK\n"
+}
+
+// Unlike `ask`, this reads on through a pause, as when a CREATE waits for the old blocks to be
+// freed.
+fn expect_slow_replies(requests: Str, expected: Str) {
+  connect("slow")
+  replies =
+    scenarios.write_bytes_until("slow", requests, 1m, it => it.bytes().size >= expected.size)
+  expect replies.bytes() == expected
+  close("slow")
+}
+
+fn restart_in_each_way() {
+  match each("none", "stop", "kill", "power") {
+    "none" => return
+    "stop" => send_sigterm()
+    "kill" => kill()
+    else => power_loss()
+  }
+
+  start([])
+}
+
+test "a deleted volume is gone and its blocks are freed, however the server then stops" {
+  with_volume(four_blocks, () => {
+    seal_two_nights()
+    ask_briefly("DELETE vm 2020-01-02\n")
+    restart_in_each_way()
+    for request in [
+      "LIST vm",
+      "RESTORE vm 2020-01-02",
+      "BEGIN vm 2020-01-03 2020-01-02",
+      "RESUME vm 2020-01-03",
+      "DISCARD vm",
+      "DELETE vm 2020-01-02",
+    ] {
+      expect ask("{request}\n") == "ERR no_volume\n"
+    }
+
+    expect_stored_count(0)
+  })
+}
+
+test "DELETE has to name the newest point, or none if there is none" {
+  with_volume(four_blocks, () => {
+    seal_two_nights()
+    for words in ["vm", "vm 2020-01-01", "vm 2020-01-03"] {
+      expect ask("DELETE {words}\n") == "ERR stale\n"
+    }
+
+    for words in ["", "vm soon", "vm 2020-01-02 2020-01-01", "a/b"] {
+      expect ask("DELETE {words}\n") == "ERR bad\n"
+    }
+
+    expect ask("LIST vm\n") == "OK 2048 512 2020-01-01 2020-01-02\n"
+    expect point(2) == "cb0d"
+
+    expect ask("CREATE new {four_blocks}\nDELETE new 2020-01-01\n") == "OK\nERR stale\n"
+    expect ask("DELETE new\n") == "OK\n"
+  })
+}
+
+test "an upload holds up a DELETE, but a paused night goes with its volume" {
+  with_volume(four_blocks, () => {
+    seal_ab00()
+    connect("a")
+    expect send("a", begin(2) + put(2, "x")) == "OK\n"
+    expect ask("DELETE vm 2020-01-01\n") == "ERR busy\n"
+    expect ask("DELETE vm\n") == "ERR stale\n"
+    expect send("a", "MARK m\n") == "OK\n"
+    expect send("a", put(3, "y").repeat(each(0, 512)) + "EMPTY 2048 1\n") == "ERR range\n"
+
+    expect ask("DELETE vm 2020-01-01\n") == "OK\n"
+    expect ask("{create_vm}RESUME vm 2020-01-02\n") == "OK\nERR no_mark\n"
+    expect ask("BEGIN vm 2020-01-02\nSEAL\n") == "OK\nOK\n"
+    expect point(2) == "0000"
+    expect_stored_count(0)
+  })
+}
+
+// Like the ticket's, this disk takes several batches to free. test/run.py has one of 64 MiB.
+const large_size = 1_100 * 512
+const large_layout = "{large_size} 512 7 0 0"
+
+fn seal_large_nights() {
+  for night, letter in ["a", "b"] { upload(night + 1, [write(0, letter.repeat(large_size))]) }
+}
+
+test "a deleted volume's name can be used again at once, and nothing of the old one shows" {
+  with_volume(large_layout, () => {
+    seal_large_nights()
+    again = "CREATE vm 2048 512 1 0 0\nLIST vm\n"
+    if each(false, true) {
+      ask_briefly("DELETE vm 2020-01-02\n")
+      kill()
+      start([])
+      expect_slow_replies(again, "OK\nOK 2048 512\n")
+    } else {
+      expect_slow_replies("DELETE vm 2020-01-02\n{again}", "OK\nOK\nOK 2048 512\n")
+    }
+
+    upload(1, [write(512, "c".repeat(100))])
+    restored = "OK 2048\nEMPTY 0 2048\n{write(512, "c".repeat(100) + "\u{0}".repeat(412))}END\n"
+    expect ask("RESTORE vm 2020-01-01\n") == restored
+    wait(10m, jumps: 4)
+    expect ask("RESTORE vm 2020-01-01\n") == restored
+    expect_stored_count(1)
+  })
+}
+
+test "freeing a large volume carries on after a restart, with no request" {
+  with_volume(large_layout, () => {
+    seal_large_nights()
+    ask_briefly("DELETE vm 2020-01-02\n")
+    restart_in_each_way()
+    expect_stored_count(0)
+  })
+}
+
+test "deleting a volume changes no other, of mine or of another owner's" {
+  with_volume(four_blocks, () => {
+    expect ask("CREATE vm2 {four_blocks}\n") == "OK\n"
+    for name in ["vm", "vm2"] { seal_first(name, "ab") }
+    expect ask("DELETE vm 2020-01-01\n", "bob") == "ERR no_volume\n"
+    expect ask(create_vm, "bob") == "OK\n"
+    seal_first("vm", "ab", "bob")
+
+    // Their grace periods don't hold this up, either.
+    if each(false, true) {
+      expect_first("vm2", "ab")
+      expect_first("vm", "ab", "bob")
+    }
+
+    expect ask("DELETE vm 2020-01-01\n") == "OK\n"
+    wait(10m, jumps: 4)
+    expect_first("vm2", "ab")
+    expect_first("vm", "ab", "bob")
+    expect_stored_count(4)
+  })
+}
+
+test "a volume can be deleted on a full disk, which frees its blocks" {
+  with_volume(four_blocks, () => {
+    expect ask("CREATE vm2 {four_blocks}\n") == "OK\n"
+    seal_first("vm", "ab")
+    seal_first("vm2", "cd")
+    client.fill_disk()
+    expect ask("BEGIN vm2 2020-01-02 2020-01-01\n") == "ERR full\n"
+
+    expect ask("DELETE vm 2020-01-01\n") == "OK\n"
+    expect_first("vm2", "cd")
+    expect_stored_count(2)
+  })
+}
+
+test "a deleted volume stops counting toward the owner's 1,000 at once" {
+  with_volume(four_blocks, () => {
+    requests = List.filled_by(999, n => "CREATE v{n} {four_blocks}\n").join("")
+    expect_slow_replies(requests, "OK\n".repeat(999))
+
+    extra = "CREATE extra {four_blocks}\n"
+    expect ask(extra) == "ERR too_many\n"
+    seal_ab00()
+    expect ask("DELETE vm 2020-01-01\n{extra}{create_vm}") == "OK\nOK\nERR too_many\n"
+  })
+}
+
+// ## Restores
+
+test "a download holds up a DELETE, and so does its grace period, so it can be repeated" {
+  with_volume(large_layout, () => {
+    seal_large_nights()
+    slow = client.stall("RESTORE vm 2020-01-01\n")
+    expect ask("DELETE vm 2020-01-01\n") == "ERR stale\n"
+    expect ask("DELETE vm 2020-01-02\n") == "ERR busy\n"
+
+    _ = take slow
+    restart_in_each_way()
+    wait(59m, jumps: 4)
+    expect ask("DELETE vm 2020-01-02\n") == "ERR busy\n"
+    expect client.restore(1, none, List.filled(large_size, u8(0))) == "a".repeat(large_size)
+
+    wait(59m, jumps: 4)
+    expect ask("DELETE vm 2020-01-02\n") == "ERR busy\n"
+    wait(61s)
+    expect ask("DELETE vm 2020-01-02\n") == "OK\n"
+  })
+}
