@@ -1,5 +1,6 @@
 // A client for the tests that run the real main, on a simulated network, disk and clock.
 import net
+import tasks
 import time
 import server/saved_state
 import server/saved_state_disk
@@ -71,6 +72,12 @@ pub fn ask(requests: [u8], owner: Str = "ann") -> Text {
   replies = send("ask", requests)
   close("ask")
   replies
+}
+
+// Sends one request on the connection "a" and the other on a new one, "b", in every order.
+pub fn race(first: Str, second: Str) -> (Text, Text) {
+  connect("b")
+  simulate(only: [], () => tasks.all(() => send("a", first), () => send("b", second)))
 }
 
 // Sends a request on a new connection, and reads nothing, so a large reply stalls.

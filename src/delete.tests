@@ -1,9 +1,13 @@
 // These tests run the real main. A disk is shown as a letter for each block, and "0" is an empty
 // one.
-import server/scenarios { close, kill, power_loss, send_sigterm, start, wait }
+import sim
+import tasks
+import server/scenarios {
+  becomes_true, close, kill, power_loss, send_sigterm, set_disk_fault, start, wait,
+}
 import ./client {
-  ask, begin, connect, expect_stored_count, four_blocks, point, put, send, upload, with_volume,
-  write,
+  ask, begin, connect, expect_stored_count, four_blocks, point, put, race, send, upload,
+  with_volume, write,
 }
 
 with scenarios
@@ -220,5 +224,140 @@ test "a download holds up a DELETE, and so does its grace period, so it can be r
     expect ask("DELETE vm 2020-01-02\n") == "ERR busy\n"
     wait(61s)
     expect ask("DELETE vm 2020-01-02\n") == "OK\n"
+  })
+}
+
+test "with no grace period, a DELETE only waits for the download, even one that has no hold" {
+  client.without_grace(large_layout, () => {
+    seal_large_nights()
+    if each(false, true) { client.crash_on_full_disk(next_night: 3) }
+    slow = client.stall("RESTORE vm 2020-01-01\n")
+    wait(1s)
+
+    set_disk_fault(:ok)
+    expect becomes_true(30s, () => ask("CREATE other 9 512 1 0 0\n") == "OK\n")
+    expect ask("DELETE vm 2020-01-02\n") == "ERR busy\n"
+
+    blocks = List.filled_by(large_size / 512, block => put(block, "a")).join("")
+    expect client.read_rest(slow) == "OK\nOK {large_size}\nEMPTY 0 {large_size}\n{blocks}END\n"
+    expect ask("DELETE vm 2020-01-02\n") == "OK\n"
+  })
+}
+
+test "a refused restore doesn't hold up a DELETE" {
+  with_volume(four_blocks, () => {
+    seal_ab00()
+    expect ask("RESTORE vm 2020-01-01 FROM 100\n") == "ERR bad\n"
+    expect ask("DELETE vm 2020-01-01\n") == "OK\n"
+  })
+}
+
+// ## Several connections
+
+const delete_vm = "DELETE vm 2020-01-01\n"
+
+test "when a DELETE races another request, only one gets OK" {
+  with_volume(four_blocks, () => {
+    seal_ab00()
+    expect ask("{begin(2)}MARK m\n") == "OK\nOK\n"
+    (request, reply, refusal) = each(
+      (begin(2), "OK\n", "ERR busy\n"),
+      ("RESUME vm 2020-01-02\n", "OK m\n", "ERR busy\n"),
+      (
+        "RESTORE vm 2020-01-01\n",
+        "OK 2048\nEMPTY 0 2048\n{put(0, "a")}{put(1, "b")}END\n",
+        "ERR busy\n",
+      ),
+      (delete_vm, "OK\n", "ERR no_volume\n"),
+    )
+    connect("a")
+    replies = race(delete_vm, request)
+    expect replies == ("OK\n", "ERR no_volume\n") or replies == (refusal, reply)
+    if replies.0 == "ERR busy\n" { expect point(1) == "ab00" } else { expect_stored_count(0) }
+  })
+}
+
+test "a DELETE that races a SEAL never gets the night that it didn't name" {
+  with_volume(four_blocks, () => {
+    seal_ab00()
+    connect("a")
+    expect send("a", begin(2) + put(2, "c")) == "OK\n"
+    (sealed, deleted) = race("SEAL\n", delete_vm)
+    expect sealed == "OK\n" and (deleted == "ERR busy\n" or deleted == "ERR stale\n")
+    expect point(2) == "abc0"
+  })
+}
+
+test "of two CREATEs that wait for a deleted volume, one gets the name and none of the blocks" {
+  with_volume(large_layout, () => {
+    seal_large_nights()
+    for name in ["a", "b"] { connect(name) }
+    ask_briefly("DELETE vm 2020-01-02\n")
+    replies = tasks.map(["a", "b"], name => send(name, "CREATE vm {large_layout}\n"))
+    expect replies.sorted() == ["ERR exists\n", "OK\n"]
+
+    upload(1, [])
+    expect ask("RESTORE vm 2020-01-01\n") == "OK {large_size}\nEMPTY 0 {large_size}\nEND\n"
+  })
+}
+
+test "a replaced connection doesn't hold up a DELETE, and can't touch the next volume" {
+  with_volume(four_blocks, () => {
+    connect("old")
+    expect send("old", "{begin(1)}{put(0, "x")}MARK m\n{put(1, "x")}") == "OK\nOK\n"
+    expect ask("RESUME vm 2020-01-01\n") == "OK m\n"
+    expect ask("DELETE vm\n{create_vm}") == "OK\nOK\n"
+
+    connect("new")
+    expect send("new", "{begin(1)}{put(3, "d")}MARK m\n") == "OK\nOK\n"
+    expect send("old", "EMPTY 1536 512\n" + each("SEAL\n", "MARK n\n")) == "ERR replaced\n"
+    expect send("new", "SEAL\n") == "OK\n"
+    expect point(1) == "000d"
+  })
+}
+
+// ## Failures
+// These run many times, each with a different fault inside `simulate`.
+
+test "whatever fails, a volume is whole or gone, and is whole if its DELETE was refused" {
+  with_volume(four_blocks, () => {
+    seal_ab00()
+    expect ask("{begin(2)}{put(2, "x")}MARK m\n") == "OK\nOK\n"
+    connect("a")
+    reply = simulate(() => send("a", delete_vm))
+    close("a")
+
+    expect becomes_true(1m, () => ask("CREATE other 9 512 1 0 0\n") == "OK\n")
+    if ask("LIST vm\n") == "ERR no_volume\n" {
+      expect reply != "ERR full\n"
+      expect_stored_count(0)
+    } else {
+      expect reply != "OK\n"
+      expect ask("RESUME vm 2020-01-02\nSEAL\n") == "OK m\nOK\n"
+      expect point(1) == "ab00" and point(2) == "abx0"
+    }
+  })
+}
+
+test "whatever fails while a volume is freed, nothing of it shows in the next of its name" {
+  // A batch has 8 of these blocks.
+  (block_size, size) = (512 << 10, 10 * (512 << 10))
+  layout = "{size} {block_size} 7 0 0"
+  with_volume(layout, () => {
+    records = List.filled_by(10, block => write(block * block_size, "a")).join("")
+    expect_slow_replies("{begin(1)}{records}SEAL\n", "OK\nOK\n")
+    connect("a")
+
+    // The store ends a change with a panic if its rows can't be read, which may happen to both the
+    // housekeeper and the CREATE.
+    sim.allow_panics(2)
+    ask_briefly(delete_vm)
+    _ = simulate(() => send("a", "CREATE vm {layout}\n"))
+    close("a")
+
+    expect becomes_true(1m, () => ask("CREATE vm {layout}\n") == "ERR exists\n")
+    upload(1, [])
+    expect ask("RESTORE vm 2020-01-01\n") == "OK {size}\nEMPTY 0 {size}\nEND\n"
+    expect_stored_count(0)
   })
 }

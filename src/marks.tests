@@ -2,7 +2,9 @@
 // one.
 import tasks
 import server/scenarios { becomes_true, checkpoint, close, power_loss, set_disk_fault, start }
-import ./client { ask, begin, connect, four_blocks, point, put, send, upload, with_volume, write }
+import ./client {
+  ask, begin, connect, four_blocks, point, put, race, send, upload, with_volume, write,
+}
 
 with scenarios
 
@@ -236,12 +238,6 @@ test "a refused request leaves the uploading connection its night, and what foll
     expect send("a", "SEAL\n") == "OK\n"
     expect point(2) == "abxd"
   })
-}
-
-// Sends one request on the connection "a" and the other on "b", in every order.
-fn race(first: Str, second: Str) -> (Text, Text) {
-  connect("b")
-  simulate(only: [], () => tasks.all(() => send("a", first), () => send("b", second)))
 }
 
 test "when a SEAL races a RESUME, only one gets OK" {

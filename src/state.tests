@@ -17,6 +17,19 @@ test "an owner's quota of volumes doesn't affect other owners" {
   expect state.create(VolumeId { owner: "anna", name: "vm" }, small_volume())
 }
 
+test "a new volume doesn't inherit a deleted one's record of restores" {
+  var world = World {}
+  expect world.state.create(vm(), small_volume())
+  world.begin(gap: 1)
+  world.end_upload(is_sealed: true)
+  world.begin_download(1, none)
+  world.download_page(0)
+  expect world.state.restored_points(vm()) == [1]
+
+  world.delete(1)
+  expect world.state.restored_points(vm()) == []
+}
+
 // ## The rules
 // These tests break each rule on purpose, which the requests never do.
 
@@ -215,6 +228,25 @@ fn World.discard(edit self) {
   }
 }
 
+// If the volume goes, this makes another like it.
+fn World.delete(edit self, newest: Day?) {
+  was = @state.volume(vm())
+  if newest != @nights.keys().last() {
+    expect @state.delete(vm(), newest, []) fails :stale
+  } else if @upload is not none or not @downloads.is_empty() {
+    expect @state.delete(vm(), newest, []) fails :busy
+  } else {
+    @state.delete(vm(), newest, [])
+    expect @state.volume(vm()) fails :no_volume
+    @nights = Map()
+    @marked = none
+
+    _ = @state.tidy(vm(), [], page_size)
+    while not @state.create(vm(), Volume(was.geometry, was.policy)) {}
+    expect @state.blocks.stored_count() == 0
+  }
+}
+
 // Nights last longer here than in `take_random_step`, and BEGIN seldom discards one.
 fn World.take_step_with_marks(edit self, edit rng: random.Rng) {
   match rng.below(24) {
@@ -240,12 +272,28 @@ fn World.take_step_with_marks(edit self, edit rng: random.Rng) {
   }
 }
 
+fn World.take_step_with_deletions(edit self, edit rng: random.Rng) {
+  match rng.below(60) {
+    0 => @delete(rng.choice(@points()))
+    1 => @delete(@nights.keys().last())
+    2 => {
+      @end_upload(is_sealed: false)
+      @delete(@nights.keys().last())
+    }
+    else => @take_step_with_marks(edit rng)
+  }
+}
+
 test "uploads, downloads and sweeps agree with a model, however they interleave" (seed: u64) {
   check_against_model(seed, 200, (world, rng) => world.take_random_step(edit rng))
 }
 
 test "marks, takeovers and discards agree with the model too" (seed: u64) {
   check_against_model(seed, 600, (world, rng) => world.take_step_with_marks(edit rng))
+}
+
+test "so do deletions, and the volumes that follow them" (seed: u64) {
+  check_against_model(seed, 600, (world, rng) => world.take_step_with_deletions(edit rng))
 }
 
 fn check_against_model(
