@@ -44,7 +44,7 @@
 - Carrying on an upload or a restore doesn't go through the part that's already done. After a mark that was saved but not answered, the upload may first wait for the tidying that the mark began.
 - `DELETE` removes a volume with its points and any paused night, and is answered once that would survive a power failure, however large the volume is. It has to name the newest point, or none if there's none, and otherwise gets `stale`.
 - A `DELETE` that isn't `stale` gets `busy` while the volume has an upload, a restore or a point in its grace period. A refused one changes nothing. One that gets `down` or no reply may have taken effect.
-- A deleted volume stops counting toward my 1,000 at once, and its space is freed without another request, even across a restart. A `CREATE` of its name waits until its blocks are freed, unless it gets `too_many`.
+- A deleted volume stops counting toward my 1,000 at once, and its space goes back to the server's disk without another request, even across a restart. A `CREATE` of its name waits until its blocks are freed, unless it gets `too_many`.
 - A connection that `RESUME` replaced doesn't hold up a `DELETE`, and can't touch a new volume of that name.
 - A block of zeros is the same as an empty one.
 - Restores still work when the server's disk is full, even after a crash. So do `DISCARD`, `DELETE`, sweeps, freeing a deleted volume, and the thinning that follows a grace period, while the store has room in reserve.

@@ -1,5 +1,6 @@
 // These tests run the real main. A disk is shown as a letter for each block, and "0" is an empty
 // one.
+import random
 import sim
 import tasks
 import server/scenarios {
@@ -190,6 +191,47 @@ test "a volume can be deleted on a full disk, which frees its blocks" {
     expect ask("DELETE vm 2020-01-01\n") == "OK\n"
     expect_first("vm2", "cd")
     expect_stored_count(2)
+  })
+}
+
+// Text that the store doesn't compress.
+fn noise(size: Size) -> Text {
+  var rng = random.new(u64(size))
+  List.filled_by(size, _ => u8(rng.below(128))).utf8_lossy()
+}
+
+// The space that the store's files take, apart from what it holds in reserve.
+fn table_bytes() -> Int {
+  var total = 0
+  scenarios.main_host().edit_disk(disk => {
+    for name, bytes in disk.files {
+      if name.ends_with(".table") { total += bytes.size }
+    }
+  })
+
+  total
+}
+
+test "a full server gets a deleted volume's room back, even if more data stays than went" {
+  set_time_limit(120s)
+  (small, large) = (4 << 20, 12 << 20)
+  with_volume("{small} 65536 7 0 0", () => {
+    expect ask("CREATE vm2 {large} 65536 7 0 0\n") == "OK\n"
+    for (name, size) in [("vm", small), ("vm2", large)] {
+      night = "BEGIN {name} 2020-01-01\n{write(0, noise(size))}SEAL\n"
+      expect_slow_replies(night, "OK\nOK\n")
+    }
+
+    wait(1m)
+    before = table_bytes()
+    client.fill_disk()
+    ask_briefly("DELETE vm 2020-01-01\n")
+    restart_in_each_way()
+    expect becomes_true(1m, () => table_bytes() <= before - small)
+
+    night = "BEGIN vm2 2020-01-02 2020-01-01\n{write(0, noise(small / 2))}SEAL\n"
+    expect becomes_true(1m, () => ask("CREATE other 9 512 1 0 0\n") == "OK\n")
+    expect_slow_replies(night, "OK\nOK\n")
   })
 }
 

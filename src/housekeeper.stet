@@ -4,6 +4,7 @@ import error
 import tasks
 import time
 import server/saved_state { Tx }
+import server/store
 import ./volume { VolumeId }
 import ./holds { hold_ended, Holds, Thinning }
 import ./state { commit, database, State }
@@ -16,7 +17,9 @@ pub fn renew_graces() {
   for id in saved.volume_ids() { Holds.begin_grace(id, saved.restored_points(id)) }
 }
 
-pub fn run() {
+pub fn run() { _ = tasks.all(tidy_volumes, compact_after_deletions) }
+
+fn tidy_volumes() {
   var pending = Set.of(database.state().volume_ids() + database.state().deleted_ids())
   while not tasks.is_canceled() {
     if pending.is_empty() {
@@ -44,6 +47,20 @@ fn tidy(id: VolumeId) {
     tx.log_after_commit("swept {time.Date.from_day_number(day)} of {id.owner}'s {id.name}")
   })
 }
+
+// The store only merges its files when enough of their rows have gone, so a deleted volume's bytes
+// could stay on the disk for good. This can take long, so tidying doesn't wait for it.
+fn compact_after_deletions() {
+  while store.on_sync.wait_until(forever, needs_compaction) and not tasks.is_canceled() {
+    freed = database.state().freed
+    _ = attempt(() => {
+      database.erase_removed_data()
+      commit_chore((state, _) => state.record_compaction(freed))
+    })
+  }
+}
+
+fn needs_compaction() -> Bool { database.state().compacted < database.state().freed }
 
 fn commit_chore(step: fn(edit State, edit Tx)) {
   commit((state, tx) => {

@@ -35,6 +35,9 @@ pub type State {
   holds: store.Table<HoldKey, Use, store.Unsaved> = store.Table(),
   restored: store.Table<VolumeId, Restored> = store.Table(),
   deleted: store.Table<VolumeId, Deleted> = store.Table(),
+  // How many deleted volumes have been freed, and how many had been when the last compaction began.
+  pub readonly freed: Int = 0,
+  pub readonly compacted: Int = 0,
 }
 
 pub State is store.Tables
@@ -266,7 +269,10 @@ fn State.free(edit self, id: VolumeId, max_blocks: Size = max_batch_blocks) {
   deleted = @deleted.get(id) else return
   match @blocks.erase(id, deleted.next, deleted.geometry.batch_size(max_blocks)) {
     some(next) => @deleted.put(id, Deleted { ..deleted, next })
-    none => @deleted.remove(id)
+    none => {
+      @deleted.remove(id)
+      @freed += 1
+    }
   }
 }
 
@@ -651,6 +657,8 @@ spec fn State.block_count(self, id: VolumeId) -> Int {
 pub fn State.release(edit self, ended: [HoldKey]) {
   for hold in ended { @holds.remove(hold) }
 }
+
+pub fn State.record_compaction(edit self, freed: Int) { @compacted = freed }
 
 pub fn State.has_sweeps(self, id: VolumeId) -> Bool {
   volume = @volumes.get(id) else return @deleted.has(id)
