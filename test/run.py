@@ -5,6 +5,7 @@ PROGRAM is the server and PORT is a free port. The data goes in the current fold
 the size of the large disk, and BLOCK_SIZE its block size. NIGHTS sets how many points are in a
 grace period at once.
 """
+import contextlib
 import datetime
 import os
 import random
@@ -213,6 +214,58 @@ def undoing_whole_disks():
     assert list(client.restore("undone", 1, 0)) == [(0, block), (block, changed)]
 
 
+def data_size():
+    """The store may remove a file at any time."""
+    total = 0
+    for path in Path("data").rglob("*.table"):
+        with contextlib.suppress(FileNotFoundError):
+            total += path.stat().st_size
+    return total
+
+
+def deleting(restart):
+    """A 64 MiB volume's name is used again at once, with and without a crash in between."""
+    size, block = 64 * MIB, 65536
+    for name in ["reused", "crashed"]:
+        client = Client()
+        client.ask(f"CREATE {name} {size} {block} 7 0 0")
+        for night, letter in enumerate([b"a", b"b"]):
+            client.begin(name, night)
+            client.write(0, letter * size)
+            client.ask("SEAL")
+
+        delete, again = f"DELETE {name} {date(1)}", f"CREATE {name} 2048 512 1 0 0\nLIST {name}"
+        if name == "crashed":
+            client.ask(delete)
+            restart()
+            client = Client()
+            client.ask(again)
+        else:
+            client.ask(f"{delete}\n{again}")
+            assert client.input.readline() == b"OK\n"
+        assert client.input.readline() == b"OK 2048 512\n"
+
+        client.begin(name, 0)
+        client.write(512, b"c" * 100)
+        client.ask("SEAL")
+        assert list(client.restore(name, 0)) == [(0, 2048), (512, b"c" * 100 + bytes(412))]
+
+
+def giving_room_back(restart):
+    """The large disk's files shrink once it's deleted, though the server is killed meanwhile."""
+    size = int(os.environ.get("DISK_MIB", 128)) * MIB
+    restart("--restore-grace", "0")  # Its restores' grace periods would hold up the DELETE.
+    client, before, began = Client(), data_size(), time.monotonic()
+    client.ask(f"DELETE large {date(3)}")
+    print(f"DELETE: {time.monotonic() - began:.3f} s")
+
+    restart()
+    while data_size() > before - size * 0.9:
+        assert time.monotonic() < began + 120, "the room didn't come back"
+        time.sleep(0.1)
+    print(f"its room came back: {time.monotonic() - began:.1f} s")
+
+
 def largest_disk(block):
     """The largest size that's allowed, with data only in its last block."""
     size, name = 1 << 50, f"sparse{block}"
@@ -238,6 +291,18 @@ def largest_disk(block):
     assert client.ask(f"RESUME {name} {date(2)}") == ["n"]
     client.ask("SEAL")
     assert list(client.restore(name, 2, 1)) == []
+
+    # A volume that was never restored has no grace period to hold up its DELETE.
+    name += "-deleted"
+    client.ask(f"CREATE {name} {size} {block} 366 366 366")
+    client.begin(name, 0)
+    client.write(size - 1, b"z")
+    client.ask("SEAL")
+    client.ask(f"DELETE {name} {date(0)}")
+    client.ask(f"CREATE {name} {size} {block} 1 0 0")
+    client.begin(name, 0)
+    client.ask("SEAL")
+    assert list(client.restore(name, 0)) == [(0, size)]
 
 
 def busy_client(number):
@@ -298,8 +363,10 @@ def main():
 
     try:
         large_disk(restart)
+        giving_room_back(restart)
         carrying_on(restart)
         undoing_whole_disks()
+        deleting(restart)
         for block in [512, MIB // 2]:
             largest_disk(block)
         with ThreadPoolExecutor(20) as pool:
