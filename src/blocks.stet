@@ -310,9 +310,26 @@ pub fn Blocks.fold(edit self, id: VolumeId, batch: [Block], days: [Day]) {
 // from if there may be more. It counts versions and not blocks, as one block can have hundreds, and
 // the store reads the bytes of each one that's freed.
 pub fn Blocks.erase(edit self, id: VolumeId, first: Block, limit: Size) -> Block? {
+  claim @leaves_others_alone(old self, id) and @has_no_new_versions(old self)
+  claim if (old self).has_its_bytes() { @has_its_bytes() }
+
+  // **Nothing is left of the blocks that it has passed.**
+  claim if walks_were_right() {
+    every block: Block, day: Day {
+      if block >= first and @has_version(id, block, day) { result is some(next) and next <= block }
+    }
+  }
+
   batch = @in_use(id, first, none, limit)
   var room = limit
-  for block in batch {
+  for done, block in batch {
+    invariant room >= 0
+    invariant @leaves_others_alone(old self, id) and @has_no_new_versions(old self)
+    invariant if (old self).has_its_bytes() { @has_its_bytes() }
+    invariant every erased in batch[..done] {
+      every day: Day { not @has_version(id, erased, day) }
+    }
+
     history = @history(id, block)
     left = max(history.versions.size - room, 0)
     @replace_history(id, block, history, history.truncated(left))
@@ -389,6 +406,12 @@ pub spec fn Blocks.has_its_bytes(self) -> Bool {
 
 pub spec fn Blocks.has_version(self, id: VolumeId, block: Block, day: Day) -> Bool {
   @histories.row((id, block)) is some(history) and history.has_version_on(day)
+}
+
+pub spec fn Blocks.has_no_new_versions(self, before: Blocks) -> Bool {
+  every id: VolumeId, block: Block, day: Day {
+    if @has_version(id, block, day) { before.has_version(id, block, day) }
+  }
 }
 
 // Whether these blocks have what they had on `kept_day` from `day` on, with no later version, and

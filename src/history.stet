@@ -74,6 +74,9 @@ pub fn History.record(edit self, day: Day, content: Content) {
 
 // Returns a history of just the oldest versions, up to this many.
 pub fn History.truncated(self, count: Size) -> History {
+  claim result.versions.size == min(count, @versions.size)
+  claim every version in result.versions { @versions.has(version) }
+
   History { versions: @versions.first_items(count) }
 }
 

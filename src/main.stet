@@ -35,6 +35,12 @@ claim before state.note_marks(was_valid, are_kept) inside state.run_step {
   }
 }
 
+// **Only a DELETE removes a volume.**
+claim before state.note_volumes(are_kept) inside state.run_step {
+  if state.State.delete never called { are_kept }
+}
+
+claim never uses state.State.delete except [talk.delete]
 claim never uses state.State.discard except [upload.begin, upload.discard]
 
 claim never uses saved_state.Database.change except [state.commit]

@@ -95,11 +95,14 @@ pub State is saved_state.Stored {
 }
 
 // Whether each version of each block is one that its volume knows of. Any other could show through
-// in a later night, or be missed by a restore.
+// in a later night or a later volume of that name, or be missed by a restore.
 pub spec fn State.accounts_for_versions(self) -> Bool {
   every id: VolumeId, block: Block, day: Day {
     if @blocks.has_version(id, block, day) {
-      @volumes.row(id) is some(volume) and volume.accounts_for(day, block)
+      match @volumes.row(id) {
+        some(volume) => volume.accounts_for(day, block)
+        none => @deleted.row(id) is some(deleted) and deleted.next <= block
+      }
     }
   }
 }
@@ -112,6 +115,9 @@ spec fn State.leaves_others_alone(self, before: State, id: VolumeId) -> Bool {
     })
     and (every other: VolumeId {
       if other != id { identical(@restored.row(other), before.restored.row(other)) }
+    })
+    and (every other: VolumeId {
+      if other != id { identical(@deleted.row(other), before.deleted.row(other)) }
     })
     and (every hold: HoldKey {
       if hold.0 != id { identical(@holds.row(hold), before.holds.row(hold)) }
@@ -187,6 +193,13 @@ fn run_step<T, E>(
   value = step(edit state, edit tx)
   note_change(proof_only(was_valid), proof_only(state.accounts_for_versions()))
   note_marks(proof_only(was_valid), proof_only(every id: VolumeId { state.keeps_mark(before, id) }))
+  note_volumes(
+    proof_only(
+      every id: VolumeId {
+        state.volumes.row(id) is not none or before.volumes.row(id) is none
+      }
+    )
+  )
   value
 }
 
@@ -194,6 +207,8 @@ fn run_step<T, E>(
 fn note_change(_was_valid: ProofOnly<Bool>, _is_valid: ProofOnly<Bool>) {}
 
 fn note_marks(_was_valid: ProofOnly<Bool>, _are_kept: ProofOnly<Bool>) {}
+
+fn note_volumes(_are_kept: ProofOnly<Bool>) {}
 
 pub proof fn new_state_is_valid() {
   claim State {}.blocks.has_its_bytes() and State {}.accounts_for_versions()
@@ -232,6 +247,11 @@ pub fn State.create(edit self, id: VolumeId, take volume: Volume) -> Bool {
       and result == (@volumes.row(id) is not none)
   }
 
+  // **A new volume has no blocks,** whatever a deleted one of its name had.
+  claim if succeeds and result and (old self).accounts_for_versions() {
+    every block: Block, day: Day { not @blocks.has_version(id, block, day) }
+  }
+
   if @volumes.has(id) { fail Rejection.exists }
   if @volumes.count_by(it => it.owner, id.owner) >= max_volumes_per_owner {
     fail Rejection.too_many
@@ -250,21 +270,57 @@ pub fn State.create(edit self, id: VolumeId, take volume: Volume) -> Bool {
 // is owed its points until its grace period is over.
 pub fn State.delete(edit self, id: VolumeId, newest: Day?, noted: [Day]) {
   claim @leaves_others_alone(old self, id)
+  claim if (old self).accounts_for_versions() { @accounts_for_versions() }
+  claim identical(@blocks, old @blocks) and identical(@holds, old @holds)
+  claim if fails { identical(self, old self) }
+
+  // **It goes exactly when its newest point is named and nothing is using it.**
+  claim match (old @volumes).row(id) {
+    none => fails Rejection.no_volume
+    some(was) => if newest != was.points.last() {
+      fails Rejection.stale
+    } else if noted.size > 0 or (any number: Int { (old @holds).row((id, number)) is not none }) {
+      fails Rejection.busy
+    } else {
+      succeeds
+    }
+  }
+
+  // Its points, its paused night and its record of restores go with it.
+  claim if succeeds { @volumes.row(id) is none and @restored.row(id) is none }
 
   volume = @volume(id)
   if newest != volume.points.last() { fail Rejection.stale }
-  is_held = not @holds.all().under(id).keys().is_empty()
-  if is_held or not noted.is_empty() { fail Rejection.busy }
+  if @is_held(id) or not noted.is_empty() { fail Rejection.busy }
 
   @volumes.remove(id)
   @restored.remove(id)
   @deleted.put(id, Deleted { geometry: volume.geometry })
 }
 
+fn State.is_held(self, id: VolumeId) -> Bool {
+  claim result == any number: Int { @holds.row((id, number)) is not none }
+
+  keys = @holds.all().under(id).keys()
+  prove every hold: HoldKey {
+    keys.has(hold) == (hold.0 == id and @holds.row(hold) is not none)
+  }
+
+  prove if keys.first() is some(hold) { keys.has(hold) and @holds.row((id, hold.1)) is not none }
+  not keys.is_empty()
+}
+
 // Frees one batch of a deleted volume's blocks, and forgets the volume once none are left.
 fn State.free(edit self, id: VolumeId, max_blocks: Size = max_batch_blocks) {
   proved require @volumes.row(id) is none
   claim @leaves_others_alone(old self, id)
+  claim identical(@volumes, old @volumes)
+    and identical(@holds, old @holds)
+    and identical(@restored, old @restored)
+  claim if (old @blocks).has_its_bytes() { @blocks.has_its_bytes() }
+  claim if (old self).accounts_for_versions() and blocks.walks_were_right() {
+    @accounts_for_versions()
+  }
 
   deleted = @deleted.get(id) else return
   match @blocks.erase(id, deleted.next, deleted.geometry.batch_size(max_blocks)) {
@@ -298,6 +354,7 @@ pub fn State.begin_upload(edit self, hold: HoldKey, day: Day, base: Day?, now: M
   }
 
   claim @leaves_others_alone(old self, hold.0)
+  claim if succeeds { @volumes.row(hold.0) is not none }
 
   (id, today) = (hold.0, time.date(now).day_number())
   if @uploaders(id).any(other => other != hold) { fail Rejection.busy }
@@ -559,7 +616,14 @@ fn State.downloading(self, id: VolumeId) -> List<Day> {
     if @holds.row((id, number)) is some(:download(points)) { points.all(day => result.has(day)) }
   }
 
-  @holds.all().under(id).values().flat_map(use => match use {
+  claim result.is_empty() or any number: Int { @holds.row((id, number)) is not none }
+
+  uses = @holds.all().under(id).values()
+  prove if uses.first() is some(use) {
+    uses.has(use) and any hold: HoldKey { hold.0 == id and @holds.row(hold) is not none }
+  }
+
+  uses.flat_map(use => match use {
     :upload => List<Day>()
     :download(points) => points
   })

@@ -7,11 +7,12 @@ import server/config
 import server/listener { Connection }
 import ./blocks
 import ./download
-import ./geometry { max_batch_bytes }
+import ./geometry { Geometry, max_batch_bytes }
 import ./history { Day }
 import ./holds { Hold, Holds, Thinning }
 import ./protocol { max_auth_line_size, max_line_size }
 import ./rejection { Rejection }
+import ./retention { Policy }
 import ./state { commit, database, State }
 import ./upload
 import ./volume { Volume, VolumeId }
@@ -74,10 +75,17 @@ fn serve_command(edit connection: Connection, owner: Str) {
   claim before State.differences(_, id, _, _, _, _) { id.owner == owner }
   claim before blocks.Blocks.in_use(_, id, _, _, _) { id.owner == owner }
 
+  // **A volume is deleted only at the client's DELETE,** with the day that it gave.
+  claim before delete(id, newest) {
+    last protocol.parse_command(_) returned some(:delete(name, day))
+      and name == id.name
+      and day == newest
+  }
+
   connection.mark_idle()  // A shutdown doesn't wait for a connection that is between requests.
   match (protocol.parse_command(connection.read_line(max_line_size)) else fail Rejection.bad) {
     :create(name, geometry, policy) => {
-      create(VolumeId { owner, name }, Volume(geometry, policy))
+      create(VolumeId { owner, name }, geometry, policy)
       connection.send("OK\n")
     }
     :delete(name, newest) => {
@@ -107,11 +115,11 @@ fn serve_command(edit connection: Connection, owner: Str) {
 }
 
 // Returns once the volume exists, which is after any deleted one of its name has been freed.
-fn create(id: VolumeId, volume: Volume) {
+fn create(id: VolumeId, geometry: Geometry, policy: Policy) {
   var is_created = false
   while not is_created {
     is_created = commit((state, tx) => {
-      if state.create(id, volume) { return true }
+      if state.create(id, Volume(geometry, policy)) { return true }
       tx.allow_when_full()  // This has only freed space.
       false
     })
@@ -119,6 +127,8 @@ fn create(id: VolumeId, volume: Volume) {
 }
 
 fn delete(id: VolumeId, newest: Day?) {
+  claim before State.delete(_, named, day, _) { named == id and day == newest }
+
   hold = Hold(id)  // When this ends, the housekeeper frees the volume's space.
   ended = Holds.ended()
   thinning = Thinning(id)
