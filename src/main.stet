@@ -41,6 +41,8 @@ claim before state.note_volumes(are_kept) inside state.run_step {
 }
 
 claim never uses state.State.delete except [talk.delete]
+claim never uses talk.delete except [talk.serve_command]
+
 claim never uses state.State.discard except [upload.begin, upload.discard]
 
 claim never uses saved_state.Database.change except [state.commit]

@@ -108,6 +108,7 @@ proof fn number_grows(period: Period, one: Day, other: Day) {
   require one <= other
   claim period.number(one) <= period.number(other)
 
+  // A later day has a later date, so its month is no earlier.
   time.date_round_trip_from_day(one)
   time.date_round_trip_from_day(other)
   time.epoch_day_is_monotonic(time.date_of_epoch_day(other), time.date_of_epoch_day(one))
