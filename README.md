@@ -1,13 +1,13 @@
 # Changed block restore points
 
-A TCP server that keeps nightly restore points of virtual disks. After one full upload, a client sends only what has changed or become empty. The server seals each night as a point, thins old points into daily, weekly and monthly sets, and restores any point by sending just the blocks that differ from the one that the client holds. A broken upload or restore can carry on from where it got to.
+A TCP server that keeps nightly restore points of virtual disks. After one full upload, a client sends only what has changed or become empty. The server seals each night as a point, thins old points into daily, weekly and monthly sets, and restores any point by sending just the blocks that differ from the one that the client holds. A broken upload or restore can carry on from where it got to, and a retired volume can be deleted.
 
 ## Running it
 
     stet build
     TOKENS=ann:an-example-token-for-ann tmp/main --listen 127.0.0.1:9000 --data data
 
-`TOKENS` lists `owner:token` pairs, separated by commas. Use random tokens. Nothing is encrypted, so put a tunnel in front of the server if the network isn't trusted.
+`TOKENS` lists `owner:token` pairs, separated by commas. Use random tokens. Nothing is encrypted, so put a tunnel in front of the server if the network isn't trusted. **Anyone with your token can destroy your backups,** since `DELETE` can't be undone.
 
 `--restore-grace SECONDS` sets how long a restore keeps its points after it ends, from 0 to 604800. It's 3600 if left out, and with 0 an expired point goes as soon as its last download ends. Any other value makes the server exit with code 2.
 
@@ -34,6 +34,7 @@ A request is a line of words. Numbers are decimal, sizes and offsets are in byte
 |-|-|-|
 | `AUTH token` | `OK` | This has to come first. The token is the rest of the line. |
 | `CREATE volume size block_size daily weekly monthly` | `OK` | Makes a volume of zeros. The last three say how many days, weeks and months keep their newest point. |
+| `DELETE volume [newest]` | `OK` | Removes the volume, with its points and any paused night. `newest` is the newest point, and is left out only if there is none. |
 | `LIST volume` | `OK size block_size day…` | Lists the points, oldest first. |
 | `BEGIN volume day [base]` | `OK` | Starts a night. `base` is the newest point, and is left out only if there is none. Records follow, and then `SEAL`. |
 | `MARK label` | `OK` | May come anywhere among a night's records. The label and all earlier records are on disk. |
@@ -90,6 +91,14 @@ A restore's `WRITE`s come in order of offset. After a cut, repeat the request wi
                                          < WRITE 65536 65536 …
                                          < END
 
+## Deleting a volume
+    > DELETE vm 2026-01-03               < OK
+    > CREATE vm 2097152 4096 7 4 12      < OK
+
+The `OK` comes quickly, once the deletion is on disk, and the volume no longer counts toward your 1,000. Its space is freed in the background, even across a restart. You can `CREATE` its name again at once, but that reply waits until the old blocks are freed. `DELETE` works on a full disk while the store has room in reserve, and is how you give a full server room back.
+
+`stale` means that you didn't name the newest point, so see whether the disk is still being backed up. Otherwise you get `busy` while the volume has an upload or a restore, and **until the grace period of its last restore is over,** since that restore may have to be repeated. Neither changes anything. After `down` or no reply, repeat the request: `no_volume` then means that it's gone.
+
 ## How it works
 Each block has a history of the days on which it changed (src/history.stet), and a point is just a day to read those histories at. Thinning removes the day from the volume's list (src/volume.stet). The housekeeper then folds that day's versions into the next point, a batch at a time, and frees the bytes that no point needs. It removes an unsealed night in the same way.
 
@@ -97,7 +106,9 @@ A block that's edited after a mark keeps its content at the mark as a version on
 
 Grace periods are timed in memory (src/grace.stet), and the store saves only which points are being kept. So a restore waits for a sync, unless its points are being kept already. Data from a build without grace periods opens as it is, but that build may refuse the data once a restore has been recorded.
 
-With a 4 GiB disk and 64 KiB blocks, a full upload ran at about 120 MiB/s and a full restore at 800 MiB/s, in 150 MB of memory. A marked upload was about a tenth slower, or took two to three times as long with 512-byte blocks. Resuming near the end of a 2 GiB one took 15 ms. Nothing larger has been tried, except for sparse disks. Leave room for three times the data that the points hold, since the store frees space in the background.
+`DELETE` only swaps the volume's row for one that says how far freeing has got. The housekeeper erases the blocks a batch at a time, and then has the store compact its files, which may rewrite much of the other volumes' data in the background. A build without `DELETE` refuses the data once a volume has been deleted.
+
+With a 4 GiB disk and 64 KiB blocks, a full upload ran at about 120 MiB/s and a full restore at 800 MiB/s, in 150 MB of memory. A marked upload was about a tenth slower, or took two to three times as long with 512-byte blocks. Resuming near the end of a 2 GiB one took 15 ms. Deleting a 4 GiB volume was answered in 1 ms, and its room was back in about 20 s. With 512-byte blocks, freeing ran at about 20 MiB/s. Nothing larger has been tried, except for sparse disks. Leave room for three times the data that the points hold, since the store frees space in the background.
 
 Three kinds of use are much slower:
 - Records far smaller than a block. With 512 KiB blocks, records of 4 KiB upload at 2.5 MiB/s.
@@ -109,7 +120,7 @@ These take the store library at its word. A block's *content* is either emptines
 
 **For every change to the stored data,** including any that's added later:
 - No change alters which content a block has in any remaining point.
-- Only a volume's policy removes a sealed point, and it never removes the newest. A volume is never removed, and its size, block size and policy never change.
+- Only a volume's policy or its deletion removes a sealed point, and the policy never removes the newest. A volume is removed only by a client's `DELETE`, and its size, block size and policy never change.
 - A point isn't removed while a download has a hold on it.
 - Only the night that's being uploaded can become a point, and it isn't one until it's sealed.
 - Every content that a block has on any day is stored, as bytes that have that SHA-256.
@@ -128,20 +139,25 @@ These take the store library at its word. A block's *content* is either emptines
 - An offset is accepted exactly when it's the disk's size or a multiple of the block size within it, and stands for the block that starts there.
 - Each block that's chosen for a restore has the wanted point's content, and differs from what the client holds.
 
+**About deleting:**
+- A deletion goes through exactly when the volume exists, its newest point is named, no connection has a hold on it, and it's told of no download or grace period. `stale` comes before `busy`, and a refused one changes nothing.
+- It removes the volume's points, its paused night and its record of restores. Freeing its blocks doesn't bring the volume back.
+
 **About owners:**
-- Each of today's commands only passes its connection's owner's volumes to the stored state. That signing in finds the right owner is only tested. Creating, uploading to, marking, resuming, discarding, sealing, restoring or tidying a volume leaves every other volume's points, blocks, holds and record of restores alone, though `BEGIN` and `DISCARD` first clear any holds that have ended.
+- Each of today's commands only passes its connection's owner's volumes to the stored state. That signing in finds the right owner is only tested. Creating, deleting, freeing, uploading to, marking, resuming, discarding, sealing, restoring or tidying a volume leaves every other volume's points, blocks, holds and record of restores alone, though `BEGIN`, `DISCARD` and `DELETE` first clear any holds that have ended.
 - The points that are noted for a volume are exactly those of its own downloads and grace periods, and never another owner's.
 - Whether a volume is found, can be created or can be restored depends only on its owner's volumes.
 
 **On one condition,** which is that the store's two walks over a volume's blocks (`Blocks.look_up` and `Blocks.in_use`) return the right ones. The prover can't follow those, so they're only tested, against a scan and through the real server.
+- A new volume has no blocks, whatever a deleted one of its name had.
 - A night begins as an exact copy of the point that it builds on, or as an empty disk. So nothing that an abandoned night stored is in it.
 - Each page of a restore has every block that differs, up to where the next page starts, however far the folding of expired days has got. It has none from before where it starts.
-- No change loses a night's mark, or alters which content a block had at it, unless the change marks, seals or discards a night. Only `BEGIN` and `DISCARD` discard one. Once undoing has finished, each block has the content that it had at the mark.
+- No change loses a night's mark, or alters which content a block had at it, unless the change marks, seals or discards a night, or deletes a volume. Only `BEGIN` and `DISCARD` discard one. Once undoing has finished, each block has the content that it had at the mark.
 
-Those three, and what's said above about stored bytes, rest on facts that are proved of a new store and proved to survive every change. Data that an earlier build saved isn't rechecked against them.
+Those four, and what's said above about stored bytes, rest on facts that are proved of a new store and proved to survive every change. Data that an earlier build saved isn't rechecked against them.
 
 ## What's checked as it runs
-The server refuses a change that would free bytes which a block needs, give a block a content whose bytes aren't stored, or replace stored bytes with others. It checks the first four rules about every change too, and before each page of a restore, that its points are still there.
+The server refuses a change that would free bytes which a block needs, give a block a content whose bytes aren't stored, or replace stored bytes with others. It checks the first four rules about every change too, apart from which request removes a volume, and it checks before each page of a restore that its points are still there.
 
 ## What's only tested
 The tests use plain models, simulated crashes and disk faults, and test/run.py on the built server.
@@ -154,6 +170,7 @@ The tests use plain models, simulated crashes and disk faults, and test/run.py o
 - That a point in its grace period doesn't change which others the policy keeps.
 - That a restore works, and keeps its points, when the disk is too full for the store to take its hold.
 - That thinning night after night keeps the same points as thinning once would, and that sweeps and undoing finish and free their space, even on a full disk.
-- That a sealed night or an answered mark survives a power failure.
+- That a `DELETE` is told of every download and grace period, that freeing finishes and gives the room back, even after a restart or on a full disk, and that a `CREATE` gets past it.
+- That a sealed night, an answered mark or an answered `DELETE` survives a power failure.
 - Signing in, throttling, the timeouts, and that the data's files are private.
 - That a second owner's replies, taken together, are the same whether or not I have a volume. That leaves out timing and `full`, since owners share the server's disk.

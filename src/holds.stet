@@ -14,8 +14,8 @@ pub type HoldKey = (VolumeId, Int)
 // This ends when it's dropped, however its connection ends.
 pub unique type Hold { pub readonly key: HoldKey } cleanup Holds.end(key)
 
-// A change that may thin a volume, with the points that were noted when it set out. Keep this until
-// the change is over, so that a download which it doesn't know of can wait for it.
+// A change that may thin or delete a volume, with the points that were noted when it set out. Keep
+// this until the change is over, so that a download which it doesn't know of can wait for it.
 pub unique type Thinning { key: HoldKey, pub readonly noted: List<Day> }
   cleanup Holds.end_thinning(key)
 

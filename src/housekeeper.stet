@@ -1,5 +1,5 @@
-// Tidies volumes in the background. A volume is looked at when a hold or a grace period on it ends,
-// and at startup, which ends every hold.
+// Tidies volumes in the background, and frees deleted ones. A volume is looked at when a hold or a
+// grace period on it ends, and at startup, which ends every hold.
 import error
 import tasks
 import time
