@@ -116,35 +116,39 @@ Three kinds of use are much slower:
 - Blocks that change in each of hundreds of points. With 962 points, 512 such blocks take 2 s to upload, and other clients' changes wait meanwhile. That worked in 256 MB of memory, but not in 128 MB.
 
 ## What's proved
-These take the store library at its word. A block's *content* is either emptiness or the SHA-256 of its bytes, so they also suppose that no two blocks have the same hash.
+These take the store library at its word. A block's *content* is either emptiness or the SHA-256 of its bytes, so they also suppose that no two blocks have the same hash. A *hold* is the store's record that a connection is uploading to a volume or downloading from it. A point is *noted* while the server's memory has it down for a download or a grace period.
+
+Most of these rules are about one step on the stored data. Unless a rule says so, it's only tested that a request takes the right steps with the right arguments, and reports their outcome. Nothing is proved about time, memory or room on the disk, and REVIEWS.md has known bugs of that kind.
 
 **For every change to the stored data,** including any that's added later:
 - No change alters which content a block has in any remaining point.
 - Only a volume's policy or its deletion removes a sealed point, and the policy never removes the newest. A volume is removed only by a client's `DELETE`, and its size, block size and policy never change.
 - A point isn't removed while a download has a hold on it.
-- Only the night that's being uploaded can become a point, and it isn't one until it's sealed.
+- Only the night that's being uploaded or is paused can become a point.
 - Every content that a block has on any day is stored, as bytes that have that SHA-256.
 
 **About retention and uploads:**
-- Thinning keeps exactly the policy's newest points, the newest point of each of its weeks and months, and the points that it's told downloads and grace periods are keeping. Sealing and tidying keep those too, and the saved record of them.
-- A night is sealed or marked only when the client's last line parsed as `SEAL` or as that `MARK`, with no edit waiting to be saved and no save that failed. Neither changes any block, and a mark saves the night as it then stands.
-- `RESUME` finds a night exactly when it's of that day and has a mark. It names that mark, and leaves its connection with the volume's only upload hold. Without one, no edit, mark or seal is saved.
+- Thinning keeps exactly the policy's daily, weekly and monthly points, and the noted points that it's told of. Sealing and tidying never drop one of those, or the saved record of a noted one. That they do drop the rest is only tested.
+- An upload seals or marks its night only at the client's `SEAL` or `MARK`, with no edit waiting to be saved and no save that failed. Tidying never makes a night a point. That `BEGIN` and `DISCARD` never do is only tested.
+- Sealing and marking change no block, and a mark saves the night as it then stands.
+- `RESUME` finds a night exactly when it's of that day and has a mark. It names that mark, and leaves its connection with the volume's only upload hold. A connection without that hold can't save an edit, a mark or a seal.
 - Saving a night's edits changes only the blocks that they name. A block whose last edit empties it is then empty, and one whose last edit writes all of it has the new content. Folding changes nothing in a night that's still being uploaded, unless it's on its way back to its mark.
 - In a block's history, what a night wrote or emptied stays that way on later days, until it's written again.
 
 **About restores:**
-- A restore can begin exactly when the wanted day and any held day are points, and it then has a hold on both, and both are recorded for a restart.
-- Before a restore is answered `OK`, both its points are noted in memory and marked for a grace period, whether or not the store took its hold.
-- No page of a restore is read unless both its points are still there.
+- A restore gets a hold exactly when the wanted day and any held day are points. The hold covers both, and both are recorded for a restart. If the disk is too full to save that, the restore goes ahead with neither.
+- Before a restore is answered `OK`, it asks for both its points to be noted and given a grace period, even on a full disk. That they then are is only tested.
+- Before each page (a batch of a restore's blocks) is read, the server checks that both points are still there.
 - An offset is accepted exactly when it's the disk's size or a multiple of the block size within it, and stands for the block that starts there.
-- Each block that's chosen for a restore has the wanted point's content, and differs from what the client holds.
+- Each block that's chosen for a restore has the wanted point's content, and differs from the held point. The server can't tell whether the client's disk really is that point.
 
 **About deleting:**
 - A deletion goes through exactly when the volume exists, its newest point is named, no connection has a hold on it, and it's told of no download or grace period. `stale` comes before `busy`, and a refused one changes nothing.
 - It removes the volume's points, its paused night and its record of restores. Freeing its blocks doesn't bring the volume back.
 
 **About owners:**
-- Each of today's commands only passes its connection's owner's volumes to the stored state. That signing in finds the right owner is only tested. Creating, deleting, freeing, uploading to, marking, resuming, discarding, sealing, restoring or tidying a volume leaves every other volume's points, blocks, holds and record of restores alone, though `BEGIN`, `DISCARD` and `DELETE` first clear any holds that have ended.
+- Each of today's commands names only volumes of the owner who signed in. That signing in finds the right owner is only tested.
+- A request or a tidy for one volume leaves every other volume's points, blocks, holds and record of restores alone. The exception is that `BEGIN`, `DISCARD` and `DELETE` first clear any holds that have ended.
 - The points that are noted for a volume are exactly those of its own downloads and grace periods, and never another owner's.
 - Whether a volume is found, can be created or can be restored depends only on its owner's volumes.
 
@@ -163,7 +167,7 @@ The server refuses a change that would free bytes which a block needs, give a bl
 The tests use plain models, simulated crashes and disk faults, and test/run.py on the built server.
 - That `BEGIN` gets past an abandoned or paused night, and starts the new one.
 - That a resumed connection waits for the undoing to finish, that `BEGIN` and `DISCARD` get `busy` when they should, and that a refused request leaves a marked night as it was.
-- Parsing requests, turning a night's records into edits, handing each batch of them to the store, writes to part of a block, and that a connection's edits stop once its night is abandoned.
+- Parsing requests, turning a night's records into edits, finding the blocks that an `EMPTY` covers, handing each batch of them to the store, writes to part of a block, and that a connection's edits stop once its night is abandoned.
 - That a download asks for every page from its offset on, formats its records, and keeps its hold to the end.
 - When a grace period starts and ends, that a restart renews it, and that a refused restore gets none.
 - That each seal and tidy is told of the noted points, even one that overlaps the start of a restore. So it's only tested that a cut-off restore can be repeated or carried on.
