@@ -1,73 +1,18 @@
 #!/usr/bin/env python3
 """Runs the built server at real sizes, over real sockets.
 
-PROGRAM is the server and PORT is a free port. The data goes in the current folder. DISK_MIB sets
-the size of the large disk, and BLOCK_SIZE its block size. NIGHTS sets how many points are in a
-grace period at once.
+DISK_MIB sets the size of the large disk, and BLOCK_SIZE its block size. NIGHTS sets how many points
+are in a grace period at once.
 """
-import contextlib
-import datetime
 import os
 import random
-import socket
-import subprocess
 import time
 from concurrent.futures import ThreadPoolExecutor
 from pathlib import Path
 
-MIB = 1 << 20
-PORT = int(os.environ["PORT"])
-TOKEN = os.urandom(16).hex()
+from harness import MIB, Client, Server, data_size, date
+
 NOISE = random.Random(1).randbytes(2 * MIB)
-
-
-def start_server(*flags):
-    server = subprocess.Popen(
-        [os.environ["PROGRAM"], "--listen", f"127.0.0.1:{PORT}", *flags],
-        env={**os.environ, "TOKENS": f"ann:{TOKEN}"},
-        stdout=subprocess.PIPE,
-        umask=0,  # so that only the server's own choice makes its files private
-    )
-    assert server.stdout.readline().startswith(b"listening")
-    return server
-
-
-class Client:
-    def __init__(self):
-        self.socket = socket.create_connection(("127.0.0.1", PORT), timeout=300)
-        self.input = self.socket.makefile("rb")
-        self.ask(f"AUTH {TOKEN}")
-
-    def send(self, line, payload=b""):
-        self.socket.sendall(line.encode() + b"\n" + payload)
-
-    def ask(self, line):
-        self.send(line)
-        reply = self.input.readline().decode().split()
-        assert reply[:1] == ["OK"], f"{line} got {reply}"
-        return reply[1:]
-
-    def write(self, start, payload):
-        self.send(f"WRITE {start} {len(payload)}", payload)
-
-    def begin(self, volume, night):
-        self.ask(f"BEGIN {volume} {date(night)} {date(night - 1) if night > 0 else ''}")
-
-    def close(self):
-        self.input.close()
-        self.socket.close()
-
-    def restore(self, volume, night, held=None, offset=None):
-        """Yields (start, bytes) for each write, and (start, length) for each empty range."""
-        days = f"{date(night)} {'' if held is None else date(held)}"
-        self.ask(f"RESTORE {volume} {days} {'' if offset is None else f'FROM {offset}'}")
-        while (words := self.input.readline().split()) != [b"END"]:
-            start, length = int(words[1]), int(words[2])
-            yield start, self.input.read(length) if words[0] == b"WRITE" else length
-
-
-def date(night):
-    return datetime.date(2020, 1, 1) + datetime.timedelta(night)
 
 
 def noise(night, start, length):
@@ -214,15 +159,6 @@ def undoing_whole_disks():
     assert list(client.restore("undone", 1, 0)) == [(0, block), (block, changed)]
 
 
-def data_size():
-    """The store may remove a file at any time."""
-    total = 0
-    for path in Path("data").rglob("*.table"):
-        with contextlib.suppress(FileNotFoundError):
-            total += path.stat().st_size
-    return total
-
-
 def deleting(restart):
     """A 64 MiB volume's name is used again at once, with and without a crash in between."""
     size, block = 64 * MIB, 65536
@@ -353,30 +289,19 @@ def private_files():
 
 
 def main():
-    server = start_server()
-
-    def restart(*flags):
-        nonlocal server
-        server.kill()
-        server.wait()
-        server = start_server(*flags)
-
-    try:
-        large_disk(restart)
-        giving_room_back(restart)
-        carrying_on(restart)
+    with Server() as server:
+        large_disk(server.restart)
+        giving_room_back(server.restart)
+        carrying_on(server.restart)
         undoing_whole_disks()
-        deleting(restart)
+        deleting(server.restart)
         for block in [512, MIB // 2]:
             largest_disk(block)
         with ThreadPoolExecutor(20) as pool:
             list(pool.map(busy_client, range(20)))
-        grace_periods(restart)
-        server.terminate()
-        assert server.wait(30) == 0
+        grace_periods(server.restart)
+        server.stop()
         private_files()
-    finally:
-        server.kill()
 
 
 if __name__ == "__main__":

@@ -1,0 +1,102 @@
+"""The built server and a client for it, which the scripts share.
+
+PROGRAM is the server and PORT is a free port. The data goes in the current folder.
+"""
+import contextlib
+import datetime
+import os
+import shutil
+import socket
+import subprocess
+from pathlib import Path
+
+MIB = 1 << 20
+PORT = int(os.environ["PORT"])
+TOKENS = {owner: os.urandom(16).hex() for owner in ["ann", "bob"]}
+
+
+class Server:
+    """Runs for the length of a `with`, on data of its own."""
+
+    def __init__(self, *flags, memory=None):
+        self.flags, self.memory = flags, memory
+
+    def __enter__(self):
+        assert not Path("data").exists(), "run this in an empty folder"
+        self.start(*self.flags)
+        return self
+
+    def __exit__(self, *_):
+        self.kill()
+        shutil.rmtree("data")
+
+    def start(self, *flags):
+        env = {**os.environ, "TOKENS": ",".join(map(":".join, TOKENS.items()))}
+        if self.memory:
+            env["STET_MEMORY"] = self.memory
+        self.process = subprocess.Popen(
+            [os.environ["PROGRAM"], "--listen", f"127.0.0.1:{PORT}", *flags],
+            env=env,
+            stdout=subprocess.PIPE,
+            umask=0,  # so that only the server's own choice makes its files private
+        )
+        assert self.process.stdout.readline().startswith(b"listening")
+
+    def stop(self):
+        self.process.terminate()
+        assert self.process.wait(30) == 0
+
+    def kill(self):
+        self.process.kill()
+        self.process.wait()
+
+    def restart(self, *flags):
+        self.kill()
+        self.start(*flags)
+
+
+class Client:
+    def __init__(self, owner="ann"):
+        self.socket = socket.create_connection(("127.0.0.1", PORT), timeout=300)
+        self.input = self.socket.makefile("rb")
+        self.ask(f"AUTH {TOKENS[owner]}")
+
+    def send(self, line, payload=b""):
+        self.socket.sendall(line.encode() + b"\n" + payload)
+
+    def ask(self, line):
+        self.send(line)
+        reply = self.input.readline().decode().split()
+        assert reply[:1] == ["OK"], f"{line} got {reply}"
+        return reply[1:]
+
+    def write(self, start, payload):
+        self.send(f"WRITE {start} {len(payload)}", payload)
+
+    def begin(self, volume, night):
+        self.ask(f"BEGIN {volume} {date(night)} {date(night - 1) if night > 0 else ''}")
+
+    def close(self):
+        self.input.close()
+        self.socket.close()
+
+    def restore(self, volume, night, held=None, offset=None):
+        """Yields (start, bytes) for each write, and (start, length) for each empty range."""
+        days = f"{date(night)} {'' if held is None else date(held)}"
+        self.ask(f"RESTORE {volume} {days} {'' if offset is None else f'FROM {offset}'}")
+        while (words := self.input.readline().split()) != [b"END"]:
+            start, length = int(words[1]), int(words[2])
+            yield start, self.input.read(length) if words[0] == b"WRITE" else length
+
+
+def date(night):
+    return datetime.date(2020, 1, 1) + datetime.timedelta(night)
+
+
+def data_size():
+    """The store may remove a file at any time."""
+    total = 0
+    for path in Path("data").rglob("*.table"):
+        with contextlib.suppress(FileNotFoundError):
+            total += path.stat().st_size
+    return total
