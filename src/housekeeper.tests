@@ -83,3 +83,52 @@ test "a full server thins a point once its download has ended" {
     expect ask("LIST vm\n") == "OK {disk_size} 512 2020-01-02\n"
   })
 }
+
+// ## A busy night
+// Every change waits for a slow sync here, as it would for other clients' uploads.
+
+const small_layout = "512 512 1 0 0"
+
+fn ask_patiently(requests: Str, lines: Int, owner: Str = "ann") -> Text {
+  connect("patient", owner)
+  reply = scenarios.write_bytes_until("patient", requests, 5m, it => {
+    it.bytes().count(byte => byte == '\n') >= lines
+  })
+
+  close("patient")
+  reply.body
+}
+
+// Makes a volume whose first point has expired, and is kept only by a restore's grace period.
+fn expire_after_restore(name: Str, owner: Str = "ann") {
+  requests = [
+    "CREATE {name} {small_layout}\nBEGIN {name} 2020-01-01\nSEAL\n",
+    "RESTORE {name} 2020-01-01\nBEGIN {name} 2020-01-02 2020-01-01\nSEAL\n",
+  ]
+  expect ask_patiently(requests.join(""), 8, owner)
+    == "OK\nOK\nOK\nOK 512\nEMPTY 0 512\nEND\nOK\nOK\n"
+}
+
+fn slow_down_with_period(period: Duration) {
+  start(["--listen", "127.0.0.1:8090", "--restore-grace", "{period.seconds()}"])
+  set_disk_fault(:slow(1s))
+}
+
+test "a grace period ends on time while a hundred other volumes are being tidied" {
+  with_volume(small_layout, () => {
+    for n in 0..100 { expire_after_restore("v{n}", "bob") }
+    upload(1, [])
+    slow_down_with_period(5s)
+    wait(6s)
+
+    expect ask_patiently("RESTORE vm 2020-01-01\n", 3) == "OK 512\nEMPTY 0 512\nEND\n"
+    if each(false, true) {
+      wait(7s)
+      expect ask_patiently("DELETE vm 2020-01-01\n", 1) == "OK\n"
+    } else {
+      expect ask_patiently("{begin(2)}SEAL\n", 2) == "OK\nOK\n"
+      wait(1m)
+      expect ask("LIST vm\n") == "OK 512 512 2020-01-02\n"
+    }
+  })
+}
