@@ -55,7 +55,7 @@ pub fn Register.new(grace_period: Duration) -> Register { Register { grace_perio
 pub fn Hold.new(id: VolumeId) -> Hold { Hold { key: (id, Holds.next_number()) } }
 
 pub fn Thinning.new(id: VolumeId) -> Thinning {
-  noted = Holds.noted_points(id)
+  noted = Holds.noted_points(id, Clock.monotonic())
   Thinning { key: Holds.begin_thinning(id), noted }
 }
 
@@ -79,11 +79,12 @@ fn Register.accept_download(edit self, key: HoldKey) {
 }
 
 // The points that this volume's downloads and grace periods keep, whether or not they have rows.
-fn Register.noted_points(self, id: VolumeId) -> List<Day> {
-  // **No other volume's restore counts,** so nor does another owner's.
+fn Register.noted_points(self, id: VolumeId, now: MonotonicTime) -> List<Day> {
+  // **A period counts until it's over, and no longer.** No other volume's restore counts, so nor
+  // does another owner's.
   claim every day: Day {
     result.has(day)
-      == (@graces.end_of(id, day) is not none
+      == ((@graces.end_of(id, day) is some(end) and now < end)
         or (any key, download in @downloads { key.0 == id and download.points.has(day) }))
   }
 

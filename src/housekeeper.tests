@@ -1,4 +1,5 @@
 import net
+import random
 import server/scenarios {
   becomes_true, close, kill, set_disk_fault, start, checkpoint, count_writes_containing, wait,
 }
@@ -130,5 +131,39 @@ test "a grace period ends on time while a hundred other volumes are being tidied
       wait(1m)
       expect ask("LIST vm\n") == "OK 512 512 2020-01-02\n"
     }
+  })
+}
+
+test "whatever other volumes need, each period ends on time and its point goes in a minute" (
+  seed: u64,
+) {
+  set_time_limit(120s)
+  var rng = random.new(seed)
+  with_volume(small_layout, () => {
+    // Each of Bob's volumes has a point to thin, and some have a night to sweep away too.
+    count = rng.below(100)
+    for n in 0..count {
+      expire_after_restore("v{n}", "bob")
+      if rng.below(2) == 0 {
+        connect("night {n}", "bob")
+        expect send("night {n}", "BEGIN v{n} 2020-01-03 2020-01-02\n") == "OK\n"
+      }
+    }
+
+    upload(1, [])
+    period = Duration.from_seconds(5 + rng.below(20))
+    kill()
+    slow_down_with_period(period)
+    wait(Duration.from_seconds(rng.below(40)))
+
+    expire_after_restore("other")
+    expect ask_patiently("RESTORE vm 2020-01-01\n", 3) == "OK 512\nEMPTY 0 512\nEND\n"
+    over = Clock.monotonic() + period
+    wait(period)
+    expect ask_patiently("DELETE vm 2020-01-01\n", 1) == "OK\n"
+
+    wait(over + 55s - Clock.monotonic())
+    lists = List.filled_by(count, n => "LIST v{n}\n").join("")
+    expect ask("LIST other\n") + ask(lists, "bob") == "OK 512 512 2020-01-02\n".repeat(1 + count)
   })
 }
