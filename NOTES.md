@@ -1,7 +1,7 @@
 # Notes
 
 ## Open questions
-- **Should `DELETE` be able to cut a restore or its grace period short?** For now it can't, since rules 4 and 8 promise me those points. It gets `busy` until they're over, even on a full disk. That includes a restore that reached `END`, as the server can't tell whether the `END` arrived. So if I restore a last copy of a volume, by default I wait an hour to delete it.
+None.
 
 ## Rules that must always hold
 1. A point restores exactly the bytes that my disk had that night, whichever point I hold.
@@ -27,7 +27,7 @@
 - A night has to be later than the newest point, so there's one point a day at most. It can't be later than tomorrow in UTC.
 - A policy keeps at least one day. Weeks run from Monday to Sunday, and one point can count as daily, weekly and monthly at once.
 - A policy counts the days, weeks and months that have a point, and not the calendar. So a volume whose uploads stop keeps what its policy has, until it's deleted.
-- Points are thinned when a night is sealed. An expired one that a download or a grace period keeps goes within a minute of when nothing does.
+- Points are thinned when a night is sealed. An expired one that a download or a grace period keeps goes within a minute of when nothing does, whatever other volumes are doing.
 - Every restore that's answered `OK` keeps its wanted point and any held point for a grace period after it ends, however it ends. A refused restore keeps nothing.
 - A point in its grace period is listed, and can be wanted or held. Each new restore gives it a new period.
 - `--restore-grace SECONDS` sets the period, from 0 to 604800, and is 3600 if left out. It's elapsed time, so setting the server's clock doesn't affect it.
@@ -44,6 +44,7 @@
 - Carrying on an upload or a restore doesn't go through the part that's already done. After a mark that was saved but not answered, the upload may first wait for the tidying that the mark began.
 - `DELETE` removes a volume with its points and any paused night, and is answered once that would survive a power failure, however large the volume is. It has to name the newest point, or none if there's none, and otherwise gets `stale`.
 - A `DELETE` that isn't `stale` gets `busy` while the volume has an upload, a restore or a point in its grace period. A refused one changes nothing. One that gets `down` or no reply may have taken effect.
+- `DELETE` never cuts a restore or its grace period short, even on a full disk or after `END`. A period that's over when the request arrives never makes it `busy`.
 - A deleted volume stops counting toward my 1,000 at once, and its space goes back to the server's disk without another request, even across a restart. A `CREATE` of its name waits until its blocks are freed, unless it gets `too_many`.
 - A connection that `RESUME` replaced doesn't hold up a `DELETE`, and can't touch a new volume of that name.
 - A block of zeros is the same as an empty one.

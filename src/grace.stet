@@ -13,10 +13,14 @@ pub spec fn Graces.end_of(self, id: VolumeId, day: Day) -> MonotonicTime? {
   if @ends.get(id) is some(ends) and ends.has(day) { ends[day] } else { none }
 }
 
-pub fn Graces.points(self, id: VolumeId) -> List<Day> {
-  claim every day: Day { result.has(day) == (@end_of(id, day) is not none) }
+// This goes by the time, since `lapse` may not have been called for a while.
+pub fn Graces.points(self, id: VolumeId, now: MonotonicTime) -> List<Day> {
+  claim every day: Day {
+    result.has(day) == (@end_of(id, day) is some(end) and now < end)
+  }
 
-  @ends.get(id)?.keys() else []
+  ends = @ends.get(id) else return []
+  ends.keys().filter(day => now < ends[day])
 }
 
 pub fn Graces.keep(edit self, id: VolumeId, day: Day, until: MonotonicTime) {

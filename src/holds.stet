@@ -88,7 +88,7 @@ fn Register.noted_points(self, id: VolumeId, now: MonotonicTime) -> List<Day> {
         or (any key, download in @downloads { key.0 == id and download.points.has(day) }))
   }
 
-  var noted = @graces.points(id)
+  var noted = @graces.points(id, now)
   for key, download in @downloads {
     if key.0 == id { noted.extend(download.points) }
   }

@@ -1,15 +1,35 @@
 // Tidies volumes in the background, and frees deleted ones. A volume is looked at when a hold or a
-// grace period on it ends, and at startup, which ends every hold.
+// grace period on it ends, and at startup, which ends every hold. It's thinned first, and then
+// handed to another task to be swept, so that no amount of sweeping keeps a point listed.
 import error
 import tasks
 import time
 import server/saved_state { Tx }
 import server/store
 import ./volume { VolumeId }
-import ./holds { hold_ended, Holds, Thinning }
+import ./holds { hold_ended, HoldKey, Holds, Thinning }
 import ./state { commit, database, State }
 
 const retry_delay = 5s
+
+// On a busy server each change waits in line behind the uploads', so many volumes wait together.
+const max_thinnings = 256
+
+// The volumes that have been thinned, and that the sweeping task hasn't yet heard of.
+shared port Thinned = Handover { add, is_empty, take_all }
+
+type Handover { ids: Set<VolumeId> = Set() }
+
+const handed_over = tasks.Notify.new()
+
+fn Handover.add(edit self, id: VolumeId) {
+  @ids.add(id)
+  handed_over.wake_all()
+}
+
+fn Handover.is_empty(self) -> Bool { @ids.is_empty() }
+
+fn Handover.take_all(edit self) -> List<VolumeId> { replace(edit @ids, Set()).keys() }
 
 // This has to run at startup, before anything can thin a volume.
 pub fn renew_graces() {
@@ -17,9 +37,13 @@ pub fn renew_graces() {
   for id in saved.volume_ids() { Holds.begin_grace(id, saved.restored_points(id)) }
 }
 
-pub fn run() { _ = tasks.all(tidy_volumes, compact_after_deletions) }
+pub fn run() {
+  with Thinned = Handover {} {
+    _ = tasks.all(thin_volumes, sweep_volumes, compact_after_deletions)
+  }
+}
 
-fn tidy_volumes() {
+fn thin_volumes() {
   var pending = Set.of(database.state().volume_ids() + database.state().deleted_ids())
   while not tasks.is_canceled() {
     if pending.is_empty() {
@@ -28,22 +52,54 @@ fn tidy_volumes() {
 
     pending.extend(Holds.lapse_graces())
     ended = Holds.ended()
-    if not ended.is_empty() and attempt(() => commit_chore((state, _) => state.release(ended))) {
-      Holds.forget(ended)
+    var failure = if ended.is_empty() { none } else { attempt(() => release(ended)) }
+    if failure is none {
       for (id, _) in ended { pending.add(id) }
     }
 
-    // Volumes take turns, so a large one doesn't hold up the rest.
-    for id in pending.keys() {
-      if attempt(() => tidy(id)) and not database.state().has_sweeps(id) { pending.swap_remove(id) }
+    ids = pending.keys()
+    for i, outcome in tasks.map(ids, max_tasks: max_thinnings, id => attempt(() => thin(id))) {
+      if outcome is none { pending.swap_remove(ids[i]) } else { failure = outcome }
+    }
+
+    if failure is some(why) { pause_after(why) }
+  }
+}
+
+fn release(ended: [HoldKey]) {
+  commit_chore((state, _) => state.release(ended))
+  Holds.forget(ended)
+}
+
+fn thin(id: VolumeId) {
+  thinning = Thinning(id)
+  commit_chore((state, _) => state.thin(id, thinning.noted))
+  Thinned.add(id)
+}
+
+// Volumes take turns, so neither a large one nor one that keeps failing holds up the rest.
+fn sweep_volumes() {
+  var due = Map<VolumeId, MonotonicTime>()
+  while not tasks.is_canceled() {
+    soonest = due.values().min() else MonotonicTime.distant_future()
+    _ = handed_over.wait_until(soonest - Clock.monotonic(), () => not Thinned.is_empty())
+    for id in Thinned.take_all() { due[id] = Clock.monotonic() }
+
+    for id in due.keys() {
+      if due[id] > Clock.monotonic() or tasks.is_canceled() { continue }
+      if attempt(() => tidy(id)) is some(why) {
+        report(why)
+        due[id] = Clock.monotonic() + retry_delay
+      } else if not database.state().has_sweeps(id) {
+        due.swap_remove(id)
+      }
     }
   }
 }
 
 fn tidy(id: VolumeId) {
-  thinning = Thinning(id)
   commit_chore((state, tx) => {
-    day = state.tidy(id, thinning.noted) else return
+    day = state.tidy(id) else return
     tx.log_after_commit("swept {time.Date.from_day_number(day)} of {id.owner}'s {id.name}")
   })
 }
@@ -52,15 +108,17 @@ fn tidy(id: VolumeId) {
 // could stay on the disk for good. This can take long, so tidying doesn't wait for it.
 fn compact_after_deletions() {
   while store.on_sync.wait_until(forever, needs_compaction) and not tasks.is_canceled() {
-    freed = database.state().freed
-    _ = attempt(() => {
-      database.erase_removed_data()
-      commit_chore((state, _) => state.record_compaction(freed))
-    })
+    if attempt(compact) is some(why) { pause_after(why) }
   }
 }
 
 fn needs_compaction() -> Bool { database.state().compacted < database.state().freed }
+
+fn compact() {
+  freed = database.state().freed
+  database.erase_removed_data()
+  commit_chore((state, _) => state.record_compaction(freed))
+}
 
 fn commit_chore(step: fn(edit State, edit Tx)) {
   commit((state, tx) => {
@@ -69,13 +127,17 @@ fn commit_chore(step: fn(edit State, edit Tx)) {
   })
 }
 
-// Returns whether the change was saved. If it wasn't, this pauses first, since it will be retried.
-fn attempt(change: fn() fails error.Error) -> Bool {
-  tasks.isolated(change) catch e {
-    if not tasks.is_canceled() { Log.line("can't tidy the volumes: {e}") }
-    _ = tasks.sleep(retry_delay)
-    return false
-  }
+// Returns why the chore failed, or none if it was done.
+fn attempt(chore: fn() fails error.Error) -> Text? {
+  tasks.isolated(chore) catch e { return "{e}" }
+  none
+}
 
-  true
+fn report(why: Str) {
+  if not tasks.is_canceled() { Log.line("can't tidy the volumes: {why}") }
+}
+
+fn pause_after(why: Str) {
+  report(why)
+  _ = tasks.sleep(retry_delay)
 }

@@ -269,7 +269,7 @@ fn thin_late(is_declared: Bool) {
   }
 
   thinning: holds.Thinning? = if is_declared { holds.Thinning(anns("vm")) } else { none }
-  if tasks.sleep(3s) is :woke { _ = state.commit((draft, _) => draft.tidy(anns("vm"), [])) }
+  if tasks.sleep(3s) is :woke { state.commit((draft, _) => draft.thin(anns("vm"), [])) }
   _ = take thinning
 }
 

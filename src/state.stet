@@ -542,7 +542,7 @@ pub fn State.settle(edit self, id: VolumeId, max_blocks: Size = max_batch_blocks
   volume.is_settling()
 }
 
-// Here and in `tidy`, `noted` comes from a `Thinning` of the volume.
+// Here and in `thin`, `noted` comes from a `Thinning` of the volume.
 pub fn State.seal(edit self, hold: HoldKey, noted: [Day]) {
   claim @leaves_others_alone(old self, hold.0)
   claim if succeeds { @keeps_all(old self, hold.0, noted) }
@@ -729,17 +729,12 @@ pub fn State.has_sweeps(self, id: VolumeId) -> Bool {
   volume.is_settling() or not volume.sweeps.is_empty()
 }
 
-// Thins the points that restores no longer need, and then calls `sweep`, or `free` if the volume
-// has been deleted. A request for a volume that doesn't exist leads here too.
-pub fn State.tidy(
-  edit self,
-  id: VolumeId,
-  noted: [Day],
-  max_blocks: Size = max_batch_blocks,
-) -> Day? {
-  claim @leaves_others_alone(old self, id)
+// Removes the points that restores no longer need. A request for a volume that doesn't exist leads
+// here too.
+pub fn State.thin(edit self, id: VolumeId, noted: [Day]) {
+  claim @leaves_others_alone(old self, id) and identical(@blocks, old @blocks)
   claim @keeps_all(old self, id, noted)
-  claim if (old self).accounts_for_versions() and blocks.walks_were_right() {
+  claim if (old self).accounts_for_versions() {
     @accounts_for_versions() and @keeps_mark(old self, id)
   }
 
@@ -749,17 +744,25 @@ pub fn State.tidy(
       and volume.points.all(day => was.points.has(day))
   }
 
-  before = @volumes.get(id) else {
-    @free(id, max_blocks)
-    return none
-  }
-
+  before = @volumes.get(id) else return
   var volume = before
   in_use = @downloading(id) + noted
   volume.thin(in_use)
   if volume != before { @volumes.put(id, volume) }
   @retain_restored(id, in_use)
-  @sweep(id, max_blocks)
+}
+
+// Calls `sweep`, or `free` if the volume has been deleted.
+pub fn State.tidy(edit self, id: VolumeId, max_blocks: Size = max_batch_blocks) -> Day? {
+  claim @leaves_others_alone(old self, id)
+  claim @has_same_points(old self, id) and identical(@restored, old @restored)
+  claim if (old self).accounts_for_versions() and blocks.walks_were_right() {
+    @accounts_for_versions() and @keeps_mark(old self, id)
+  }
+
+  if @volumes.has(id) { return @sweep(id, max_blocks) }
+  @free(id, max_blocks)
+  none
 }
 
 // Interrupts a night that nobody is uploading, and does one batch of its settling, or else of the

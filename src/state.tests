@@ -186,13 +186,18 @@ fn World.download_page(edit self, index: Size) {
   @state.release([download.hold])
 }
 
+fn World.tidy(edit self) {
+  @state.thin(vm(), [])
+  _ = @state.tidy(vm(), page_size)
+}
+
 fn World.take_random_step(edit self, edit rng: random.Rng) {
   points = @points()
   match rng.below(12) {
     0..=6 if @upload is none => @begin(gap: 1 + rng.below(6))
     0..=3 => @write(rng.below(block_count), u8(rng.below(4)))
     4..=6 => @end_upload(is_sealed: rng.below(4) > 0)
-    7 | 8 => _ = @state.tidy(vm(), [], page_size)
+    7 | 8 => @tidy()
     9 => if rng.choice(points) is some(wanted) {
       @begin_download(wanted, points.get(rng.below(points.size + 1)))
     }
@@ -203,8 +208,8 @@ fn World.take_random_step(edit self, edit rng: random.Rng) {
 fn World.finish_everything(edit self) {
   @end_upload(is_sealed: false)
   while not @downloads.is_empty() { @download_page(0) }
-  _ = @state.tidy(vm(), [], page_size)
-  while @state.has_sweeps(vm()) { _ = @state.tidy(vm(), [], page_size) }
+  @tidy()
+  while @state.has_sweeps(vm()) { @tidy() }
 }
 
 fn World.resume(edit self, day: Day) {
@@ -241,7 +246,7 @@ fn World.delete(edit self, newest: Day?) {
     @nights = Map()
     @marked = none
 
-    _ = @state.tidy(vm(), [], page_size)
+    @tidy()
     while not @state.create(vm(), Volume(was.geometry, was.policy)) {}
     expect @state.blocks.stored_count() == 0
   }
@@ -257,7 +262,7 @@ fn World.take_step_with_marks(edit self, edit rng: random.Rng) {
       expect @state.mark(hold, "stale") fails :replaced
       expect @state.seal(hold, []) fails :replaced
     }
-    5..=8 => _ = @state.tidy(vm(), [], page_size)
+    5..=8 => @tidy()
 
     // A connection lets its night settle before it does anything else.
     _ if @upload is not none and @state.volume(vm()).is_settling() =>
