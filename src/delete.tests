@@ -212,20 +212,21 @@ fn table_bytes() -> Int {
   total
 }
 
-test "a full server gets a deleted volume's room back, even if more data stays than went" {
-  set_time_limit(120s)
+// vm holds a first night that's sealed if the request is a DELETE, and otherwise paused.
+fn expect_room_back_on_full_disk(request: Str) {
   (small, large) = (4 << 20, 12 << 20)
   with_volume("{small} 65536 7 0 0", () => {
     expect ask("CREATE vm2 {large} 65536 7 0 0\n") == "OK\n"
-    for (name, size) in [("vm", small), ("vm2", large)] {
-      night = "BEGIN {name} 2020-01-01\n{write(0, noise(size))}SEAL\n"
+    ending = if request.starts_with("DELETE") { "SEAL" } else { "MARK m" }
+    for (name, size, last_line) in [("vm", small, ending), ("vm2", large, "SEAL")] {
+      night = "BEGIN {name} 2020-01-01\n{write(0, noise(size))}{last_line}\n"
       expect_slow_replies(night, "OK\nOK\n")
     }
 
     wait(1m)
     before = table_bytes()
     client.fill_disk()
-    ask_briefly("DELETE vm 2020-01-01\n")
+    ask_briefly(request)
     restart_in_each_way()
     expect becomes_true(1m, () => table_bytes() <= before - small)
 
@@ -233,6 +234,16 @@ test "a full server gets a deleted volume's room back, even if more data stays t
     expect becomes_true(1m, () => ask("CREATE other 9 512 1 0 0\n") == "OK\n")
     expect_slow_replies(night, "OK\nOK\n")
   })
+}
+
+test "a full server gets a deleted volume's room back, even if more data stays than went" {
+  set_time_limit(120s)
+  expect_room_back_on_full_disk("DELETE vm 2020-01-01\n")
+}
+
+test "it gets a discarded night's room back too" {
+  set_time_limit(120s)
+  expect_room_back_on_full_disk("DISCARD vm\n")
 }
 
 test "a deleted volume stops counting toward the owner's 1,000 at once" {
