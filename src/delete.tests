@@ -246,6 +246,55 @@ test "it gets a discarded night's room back too" {
   expect_room_back_on_full_disk("DISCARD vm\n")
 }
 
+// Bytes that no other call with this `rng` returns.
+fn fresh_block(edit rng: random.Rng) -> Text {
+  List.filled_by(512, _ => u8('a' + rng.below(26))).utf8_lossy()
+}
+
+test "what I give up to make room leaves the files, whatever comes before and after" (seed: u64) {
+  var rng = random.new(seed)
+  with_volume(four_blocks, () => {
+    sealed = List.filled_by(4, _ => fresh_block(edit rng))
+    upload(1, [write(0, sealed.join(""))])
+
+    // Some writes put the sealed bytes back, and some follow the last mark.
+    var given_up = List<Text>(), records = "MARK m\n", replies = "OK\nOK\n"
+    for _ in 0..rng.below(8) {
+      block = rng.below(4)
+      match rng.below(4) {
+        0 => {
+          records.add("MARK m\n")
+          replies.add("OK\n")
+        }
+        1 => records.add(write(block * 512, sealed[block]).repeat(512))
+        else => {
+          given_up.push(fresh_block(edit rng))
+          records.add(write(block * 512, given_up[given_up.size - 1]).repeat(512))
+        }
+      }
+    }
+
+    expect_slow_replies("{begin(2)}{records}EMPTY 2048 1\n", "{replies}ERR range\n")
+    if rng.below(4) == 0 {
+      ask_briefly(delete_vm)
+      given_up.extend(sealed)
+    } else {
+      ask_briefly("DISCARD vm\n")
+    }
+
+    match rng.below(4) {
+      0 => kill()
+      1 => power_loss()
+      2 => _ = ask("{begin(2)}MARK n\n")
+      else => {}
+    }
+
+    if not scenarios.program_is_running() { start([]) }
+    wait(1m)
+    for bytes in given_up { expect scenarios.count_files_containing(bytes[..32]) == 0 }
+  })
+}
+
 test "a deleted volume stops counting toward the owner's 1,000 at once" {
   with_volume(four_blocks, () => {
     requests = List.filled_by(999, n => "CREATE v{n} {four_blocks}\n").join("")
