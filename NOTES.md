@@ -39,7 +39,8 @@ None.
 - `RESUME` names the last saved mark, which may be later than the last one that was answered, and undoes whatever came after it. It takes over from a connection that's still uploading, which gets `replaced` at its next `MARK` or `SEAL` at the latest.
 - A `BEGIN` that's answered `OK` discards the paused night, and so does `DISCARD`. A refused `BEGIN`, `RESUME` or `DISCARD` leaves a marked night as it was. One that gets `down` or no reply may have taken effect.
 - `BEGIN` replies only once the volume's abandoned or paused night, if it has one, has been swept away. If the store fails after a paused night was discarded, the reply is `OK` and then the `ERR`.
-- The space of whatever is undone or discarded is freed. What came after a paused night's mark is undone without waiting for a `RESUME`.
+- After a `DISCARD`, the night's space goes back to the server's disk without another request, even across a restart or on a full disk. Space that thinning, undoing or a `BEGIN` frees goes back only when the store gets to it, which may be never while the server is idle.
+- What came after a paused night's mark is undone without waiting for a `RESUME`.
 - A restore `FROM` an offset changes nothing before it, and keeps its points like any other. An offset past the disk's size gets `range`, however large it is. Any other that isn't that size or a multiple of the block size gets `bad`. A missing volume or point is reported first, unless the offset isn't a number.
 - Carrying on an upload or a restore doesn't go through the part that's already done. After a mark that was saved but not answered, the upload may first wait for the tidying that the mark began.
 - `DELETE` removes a volume with its points and any paused night, and is answered once that would survive a power failure, however large the volume is. It has to name the newest point, or none if there's none, and otherwise gets `stale`.

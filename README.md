@@ -40,7 +40,7 @@ A request is a line of words. Numbers are decimal, sizes and offsets are in byte
 | `MARK label` | `OK` | May come anywhere among a night's records. The label and all earlier records are on disk. |
 | `SEAL` | `OK` | The night is a restore point, and is on disk. |
 | `RESUME volume day` | `OK label` | Carries on a night from its last saved mark, and undoes whatever came after that. Records follow, as after `BEGIN`. |
-| `DISCARD volume` | `OK` | Discards the paused night. It works on a full disk, while the store has room in reserve. |
+| `DISCARD volume` | `OK` | Discards the paused night, and gives its room back as `DELETE` does. It works on a full disk, while the store has room in reserve. |
 | `RESTORE volume day [held] [FROM offset]` | `OK size`, records, `END` | The records turn the point `held` into `day`, which may be older or newer. Without `held`, they begin by emptying the whole disk. With `FROM`, they change nothing before `offset`. |
 
 Records are the same in both directions. They apply in order, and get no reply.
@@ -97,16 +97,18 @@ A restore's `WRITE`s come in order of offset. After a cut, repeat the request wi
 
 The `OK` comes quickly, once the deletion is on disk, and the volume no longer counts toward your 1,000. Its space is freed in the background, even across a restart. You can `CREATE` its name again at once, but that reply waits until the old blocks are freed. `DELETE` works on a full disk while the store has room in reserve, and is how you give a full server room back.
 
+`DISCARD` gives a paused night's room back in the same way. **Only those two promise room back.** What thinning, undoing or a `BEGIN` frees stays in the files until the store gets to it, which it may not do while the server is idle or full.
+
 `stale` means that you didn't name the newest point, so see whether the disk is still being backed up. Otherwise you get `busy` while the volume has an upload or a restore, and **until the grace period of its last restore is over,** since that restore may have to be repeated. Neither changes anything. After `down` or no reply, repeat the request: `no_volume` then means that it's gone.
 
 ## How it works
-Each block has a history of the days on which it changed (src/history.stet), and a point is just a day to read those histories at. Thinning removes the day from the volume's list (src/volume.stet). The housekeeper then folds that day's versions into the next point, a batch at a time, and frees the bytes that no point needs. It removes an unsealed night in the same way.
+Each block has a history of the days on which it changed (src/history.stet), and a point is just a day to read those histories at. Thinning removes the day from the volume's list (src/volume.stet). The housekeeper then folds that day's versions into the next point, a batch at a time, and removes the bytes that no point needs. It removes an unsealed night in the same way.
 
 A block that's edited after a mark keeps its content at the mark as a version on the day after the night's, so no bytes are copied. Undoing puts those versions back, and a newer mark or the seal drops them. Either visits only the blocks edited since the mark. A `MARK` does that before it's answered, so only after one that wasn't answered may a resumed upload have to wait for the rest of it. Data from a build without marks opens as it is, but that build may refuse the data once a night has been marked.
 
 Grace periods are timed in memory (src/grace.stet), and the store saves only which points are being kept. So a restore waits for a sync, unless its points are being kept already. Data from a build without grace periods opens as it is, but that build may refuse the data once a restore has been recorded.
 
-`DELETE` only swaps the volume's row for one that says how far freeing has got. The housekeeper erases the blocks a batch at a time, and then has the store compact its files, which may rewrite much of the other volumes' data in the background. A build without `DELETE` refuses the data once a volume has been deleted.
+`DELETE` only swaps the volume's row for one that says how far freeing has got. The housekeeper erases the blocks a batch at a time, and then has the store compact its files, which may rewrite much of the other volumes' data in the background. It does that too once a `DISCARD`'s night has been swept away. A build without `DELETE` refuses the data once a volume has been deleted, and one whose `DISCARD` gives no room back may refuse data that this one has saved.
 
 With a 4 GiB disk and 64 KiB blocks, a full upload ran at about 120 MiB/s and a full restore at 800 MiB/s, in 150 MB of memory. A marked upload was about a tenth slower, or took two to three times as long with 512-byte blocks. Resuming near the end of a 2 GiB one took 15 ms. Deleting a 4 GiB volume was answered in 1 ms, and its room was back in about 20 s. With 512-byte blocks, freeing ran at about 20 MiB/s. Nothing larger has been tried, except for sparse disks. Leave room for three times the data that the points hold, since the store frees space in the background.
 

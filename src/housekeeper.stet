@@ -38,9 +38,7 @@ pub fn renew_graces() {
 }
 
 pub fn run() {
-  with Thinned = Handover {} {
-    _ = tasks.all(thin_volumes, sweep_volumes, compact_after_deletions)
-  }
+  with Thinned = Handover {} { _ = tasks.all(thin_volumes, sweep_volumes, give_room_back) }
 }
 
 fn thin_volumes() {
@@ -104,9 +102,10 @@ fn tidy(id: VolumeId) {
   })
 }
 
-// The store only merges its files when enough of their rows have gone, so a deleted volume's bytes
-// could stay on the disk for good. This can take long, so tidying doesn't wait for it.
-fn compact_after_deletions() {
+// The store only merges its files when enough of their rows have gone, so the bytes of a deleted
+// volume or a discarded night could stay on the disk for good. This can take long, so tidying
+// doesn't wait for it.
+fn give_room_back() {
   while store.on_sync.wait_until(forever, needs_compaction) and not tasks.is_canceled() {
     if attempt(compact) is some(why) { pause_after(why) }
   }

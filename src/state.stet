@@ -35,7 +35,8 @@ pub type State {
   holds: store.Table<HoldKey, Use, store.Unsaved> = store.Table(),
   restored: store.Table<VolumeId, Restored> = store.Table(),
   deleted: store.Table<VolumeId, Deleted> = store.Table(),
-  // How many deleted volumes have been freed, and how many had been when the last compaction began.
+  // How many deleted volumes and discarded nights have been freed, and how many had been when the
+  // last compaction began.
   pub readonly freed: Int = 0,
   pub readonly compacted: Int = 0,
 }
@@ -360,7 +361,7 @@ pub fn State.begin_upload(edit self, hold: HoldKey, day: Day, base: Day?, now: M
   if @uploaders(id).any(other => other != hold) { fail Rejection.busy }
   if @volume(id).mark is not none {
     @volume(id).check_night(day, base, today)
-    @discard(id)
+    @discard(id, owes_room: false)
     @holds.insert(hold, :upload)
   }
 
@@ -385,13 +386,15 @@ pub fn State.begin_upload(edit self, hold: HoldKey, day: Day, base: Day?, now: M
   true
 }
 
-pub fn State.discard(edit self, id: VolumeId) {
+// With `owes_room`, the store is compacted once the night has been swept away.
+pub fn State.discard(edit self, id: VolumeId, owes_room: Bool = true) {
   claim @leaves_others_alone(old self, id)
 
   var volume = @volume(id)
   if not @uploaders(id).is_empty() { fail Rejection.busy }
   if volume.mark is none { fail Rejection.no_mark }
   volume.abandon()
+  volume.owes_room = owes_room
   @volumes.put(id, volume)
 }
 
@@ -806,6 +809,11 @@ fn State.sweep(edit self, id: VolumeId, max_blocks: Size = max_batch_blocks) -> 
 
   next = next_page(batch, limit)
   volume.advance_sweep(next)
+  if volume.owes_room and not volume.has_abandoned_night() {
+    volume.owes_room = false
+    @freed += 1
+  }
+
   @volumes.put(id, volume)
   if next is none { sweep.day } else { none }
 }

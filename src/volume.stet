@@ -32,6 +32,7 @@ pub type Volume {
   pub readonly sweeps: List<Sweep> = [],  // The unfinished ones, in the order they will run.
   pub readonly mark: Name? = none,        // The label of the night's last mark.
   pub readonly undo: Undo? = none,
+  pub owes_room: Bool = false,  // Whether the abandoned night is one that a DISCARD gave up.
 }
   claim every i in 1..@points.size { @points[i - 1] < @points[i] }
 
