@@ -8,6 +8,7 @@ import os
 import shutil
 import socket
 import subprocess
+import time
 from pathlib import Path
 
 MIB = 1 << 20
@@ -61,6 +62,12 @@ class Client:
         self.input = self.socket.makefile("rb")
         self.ask(f"AUTH {TOKENS[owner]}")
 
+    def __enter__(self):
+        return self
+
+    def __exit__(self, *_):
+        self.close()
+
     def send(self, line, payload=b""):
         self.socket.sendall(line.encode() + b"\n" + payload)
 
@@ -88,6 +95,13 @@ class Client:
             start, length = int(words[1]), int(words[2])
             yield start, self.input.read(length) if words[0] == b"WRITE" else length
 
+    def restore_disk(self, volume, night):
+        records = self.restore(volume, night)
+        disk = bytearray(next(records)[1])
+        for start, block in records:
+            disk[start : start + len(block)] = block
+        return disk
+
 
 def date(night):
     return datetime.date(2020, 1, 1) + datetime.timedelta(night)
@@ -100,3 +114,10 @@ def data_size():
         with contextlib.suppress(FileNotFoundError):
             total += path.stat().st_size
     return total
+
+
+def wait_until(is_true, seconds, failure):
+    deadline = time.monotonic() + seconds
+    while not is_true():
+        assert time.monotonic() < deadline, failure
+        time.sleep(0.1)
