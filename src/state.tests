@@ -313,26 +313,66 @@ fn check_against_model(
     Volume(Geometry { size: block_count * 512, block_size: 512 }, policy),
   )
   for _ in 0..steps { take_step(edit world, edit rng) }
+  world.check_what_is_left(policy)
+}
 
-  points = world.points()
+fn World.check_what_is_left(edit self, policy: Policy) {
+  points = @points()
   for wanted in points {
-    world.begin_download(wanted, none)
-    for held in points { world.begin_download(wanted, held) }
+    @begin_download(wanted, none)
+    for held in points { @begin_download(wanted, held) }
   }
 
   // Once all is quiet, nothing is stored but what the policy's points and a paused night need.
-  world.finish_everything()
-  kept = Set.of(policy.kept(world.nights.keys()))
-  expect Set.of(world.points()) == kept
+  @finish_everything()
+  kept = Set.of(policy.kept(@nights.keys()))
+  expect Set.of(@points()) == kept
 
   var needed = Set<(Int, u8)>()
-  var disks = kept.map(day => world.nights[day])
-  if world.marked is some((_, _, disk)) { disks.push(disk) }
+  var disks = kept.map(day => @nights[day])
+  if @marked is some((_, _, disk)) { disks.push(disk) }
   for disk in disks {
     for block, byte in disk {
       if byte != 0 { needed.add((block, byte)) }
     }
   }
 
-  expect world.state.blocks.stored_count() == needed.size
+  expect @state.blocks.stored_count() == needed.size
+}
+
+// ## How much one change takes on
+// The store holds all that a change frees in memory, so that mustn't grow with a volume's past.
+
+// Seals nights that each write to most blocks, and keeps them all.
+fn World.seal_many(edit self, edit rng: random.Rng, nights: Size) {
+  for _ in 0..nights {
+    @begin(gap: 1)
+    for block in 0..block_count { @write(block, u8(rng.below(1 << rng.below(9)))) }
+    (hold, day, disk) = @upload.take() else panic("the night has begun")
+    @state.seal(hold, noted: @points())
+    @nights[day] = disk
+  }
+}
+
+test "however many points go at once, no change frees more than a batch, and all is freed" (
+  seed: u64,
+) {
+  var world = World {}, rng = random.new(seed)
+  policy = Policy { daily: 1 + rng.below(3), weekly: rng.below(3), monthly: rng.below(3) }
+  geometry = Geometry { size: block_count * 512, block_size: 512 }
+  expect world.state.create(vm(), Volume(geometry, policy))
+  world.seal_many(edit rng, 1 + rng.below(60))
+
+  // Points leave their grace periods in a few groups, some while the others are being swept.
+  var noted = world.points(), limit = 1 + rng.below(4)
+  while not noted.is_empty() or world.state.has_sweeps(vm()) {
+    if rng.below(4) == 0 { noted = noted.filter(_ => rng.below(2) == 0) }
+    world.state.thin(vm(), noted)
+
+    before = world.state.blocks.stored_count()
+    _ = world.state.tidy(vm(), limit)
+    expect before - world.state.blocks.stored_count() <= limit
+  }
+
+  world.check_what_is_left(policy)
 }
