@@ -271,15 +271,17 @@ pub fn Blocks.settle(edit self, id: VolumeId, batch: [Block], day: Day, kept_day
   }
 }
 
-// Drops whatever these blocks have that none of the days needs.
-pub fn Blocks.fold(edit self, id: VolumeId, batch: [Block], days: [Day]) {
+// Drops whatever these blocks have that none of the days needs, and returns how many it has
+// finished. Like `erase`, it frees the bytes of up to `limit` versions, even if one block has more.
+pub fn Blocks.fold(edit self, id: VolumeId, batch: [Block], days: [Day], limit: Size) -> Size {
+  claim result <= batch.size
   claim @agrees_with(old self, id, days) and @leaves_others_alone(old self, id)
   claim if (old self).has_its_bytes() { @has_its_bytes() }
 
-  // The blocks are left with versions on just those days, and no other block is touched.
+  // The finished blocks are left with versions on just those days, and no other gains one.
   claim every key: (VolumeId, Block), day: Day {
     if @has_version(key.0, key.1, day) {
-      if key.0 == id and batch.has(key.1) {
+      if key.0 == id and batch[..result].has(key.1) {
         days.has(day) and (old self).may_fold_into(key, day, days)
       } else {
         (old self).has_version(key.0, key.1, day)
@@ -287,7 +289,9 @@ pub fn Blocks.fold(edit self, id: VolumeId, batch: [Block], days: [Day]) {
     }
   }
 
+  var room = limit
   for done, block in batch {
+    invariant room >= 0
     invariant every key: (VolumeId, Block), day: Day {
       if @has_version(key.0, key.1, day) {
         if key.0 == id and batch[..done].has(key.1) {
@@ -302,8 +306,17 @@ pub fn Blocks.fold(edit self, id: VolumeId, batch: [Block], days: [Day]) {
     invariant if (old self).has_its_bytes() { @has_its_bytes() }
 
     history = @history(id, block)
+    hidden = history.hidden_count(days)
+    if hidden > room {
+      @replace_history(id, block, history, history.without_hidden(days, room))
+      return done
+    }
+
     @replace_history(id, block, history, history.folded(days))
+    room -= hidden
   }
+
+  batch.size
 }
 
 // Drops up to `limit` versions of the blocks from `first` on, and returns the block to carry on

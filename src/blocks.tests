@@ -65,12 +65,23 @@ test "the blocks that changed on several days are merged into one page" {
 test "folding frees the bytes that no kept day has" {
   var blocks = Blocks()
   for day, byte in "abcb".bytes { blocks.fill(day, 0, byte) }
-  blocks.fold(vm(), [0], [0, 3])
+  expect blocks.fold(vm(), [0], [0, 3], 9) == 1
   expect blocks.contents.size() == 2
   expect blocks.bytes_on(3, 0) == List.filled(512, u8('b'))
 
-  blocks.fold(vm(), [0], [])
+  expect blocks.fold(vm(), [0], [], 9) == 1
   expect blocks.histories.size() == 0 and blocks.contents.size() == 0
+}
+
+test "folding frees a few versions at a time, even of one block" {
+  var blocks = Blocks()
+  for day, byte in "abcdef".bytes { blocks.fill(day, 0, byte) }
+  for day, byte in "ab".bytes { blocks.fill(day, 1, byte) }
+
+  expect blocks.fold(vm(), [0, 1], [2, 5], 2) == 0 and blocks.contents.size() == 6
+  expect blocks.fold(vm(), [0, 1], [2, 5], 2) == 1 and blocks.contents.size() == 4
+  expect blocks.fold(vm(), [1], [2, 5], 2) == 1 and blocks.contents.size() == 3
+  expect [2, 5].map(day => blocks.bytes_on(day, 0)?.first() else 0) == "cf"
 }
 
 test "edits with an undo day can be undone or kept, and either frees the other bytes" {
@@ -160,7 +171,7 @@ test "the walks find the blocks that a scan of every history finds" (steps: List
         id = VolumeId { owner: if is_bobs { "bob" } else { "ann" }, name: "vm" }
         blocks.apply(id, disk, day, :write(block, 0, [u8(byte)]))
       }
-      :fold(block, is_kept) => blocks.fold(vm(), [block], days.filter(day => is_kept[day]))
+      :fold(block, is_kept) => _ = blocks.fold(vm(), [block], days.filter(day => is_kept[day]), 9)
     }
   }
 

@@ -80,6 +80,50 @@ pub fn History.truncated(self, count: Size) -> History {
   History { versions: @versions.first_items(count) }
 }
 
+// Whether none of these days falls between the version at this position and the next.
+fn History.is_hidden(self, at: Int, days: [Day]) -> Bool {
+  proved require 0 <= at < @versions.size and days.is_sorted()
+  claim if result {
+    every day in days {
+      day < @versions[at].day or (at + 1 < @versions.size and @versions[at + 1].day <= day)
+    }
+  }
+
+  first = days.get(days.partition_point(day => day < @versions[at].day)) else return true
+  at + 1 < @versions.size and @versions[at + 1].day <= first
+}
+
+// How many versions none of these days has. Folding frees the bytes of no more than that many.
+pub fn History.hidden_count(self, days: [Day]) -> Size {
+  require days.is_sorted()
+
+  var count = 0
+  for at in 0..@versions.size {
+    if @is_hidden(at, days) { count += 1 }
+  }
+
+  count
+}
+
+// Drops up to `count` of those versions. The oldest go first, since one from before the oldest
+// point has no sweep of its own, and is only found through the version that hides it.
+pub fn History.without_hidden(self, days: [Day], count: Size) -> History {
+  require days.is_sorted()
+  claim every day in days { result.content_on(day) == @content_on(day) }
+  claim every version in result.versions { @versions.has(version) }
+
+  var rest = copy self, at = 0
+  while at < rest.versions.size and @versions.size - rest.versions.size < count {
+    invariant at >= 0
+    invariant every day in days { rest.content_on(day) == @content_on(day) }
+    invariant every version in rest.versions { @versions.has(version) }
+
+    if rest.is_hidden(at, days) { _ = rest.versions.remove(at) } else { at += 1 }
+  }
+
+  rest
+}
+
 // Returns a history of just these days. A version from another day moves to the next of them,
 // unless a newer one hides it by then. Versions that come after all of them are dropped.
 pub fn History.folded(self, days: [Day]) -> History {

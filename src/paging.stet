@@ -19,6 +19,11 @@ pub fn next_page(page: [Block], limit: Size) -> Block? {
   if page.size < limit { none } else { page[limit - 1] + 1 }
 }
 
+// Like `next_page`, when only the page's first `done` blocks have been dealt with.
+pub fn next_after(page: [Block], done: Size, limit: Size) -> Block? {
+  if done < page.size { page[done] } else { next_page(page, limit) }
+}
+
 // Joins pages that all start from the same block into one.
 pub fn merge(pages: [List<Block>], limit: Size) -> List<Block> {
   // **No block is lost,** though it may be left for a later page.

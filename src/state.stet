@@ -7,7 +7,7 @@ import ./blocks { Blocks, Difference, Edit }
 import ./geometry { Block, Geometry, max_batch_blocks }
 import ./history { Day }
 import ./holds { HoldKey }
-import ./paging { next_page }
+import ./paging { next_after, next_page }
 import ./rejection { Rejection }
 import ./volume { Name, Volume, VolumeId }
 
@@ -805,9 +805,9 @@ fn State.sweep(edit self, id: VolumeId, max_blocks: Size = max_batch_blocks) -> 
   sweep = try volume.sweeps.first()
   limit = volume.geometry.batch_size(max_blocks)
   batch = @blocks.look_up(id, sweep.day, sweep.next, limit)
-  @blocks.fold(id, batch, volume.kept_days())
+  done = @blocks.fold(id, batch, volume.kept_days(), limit)
 
-  next = next_page(batch, limit)
+  next = next_after(batch, done, limit)
   volume.advance_sweep(next)
   if volume.owes_room and not volume.has_abandoned_night() {
     volume.owes_room = false

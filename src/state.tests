@@ -58,7 +58,7 @@ test "a sealed point's blocks can't be edited or folded away" {
   geometry = small_volume().geometry
   expect is_allowed(state => state.blocks.apply(vm(), geometry, 4, :clear(0)))
   expect not is_allowed(state => state.blocks.apply(vm(), geometry, 3, :clear(0)))
-  expect not is_allowed(state => state.blocks.fold(vm(), [0], [1, 3]))
+  expect not is_allowed(state => { _ = state.blocks.fold(vm(), [0], [1, 3], 9) })
 }
 
 test "a point that's being downloaded can't be removed" {

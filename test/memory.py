@@ -57,8 +57,8 @@ def points_expiring_together(memory, size, block, nights):
             assert client.restore_disk("vm", night) == b"".join(noise(night, size))
 
         bob = Client("bob")
-        bob.ask(f"CREATE v {16 * MIB} {BLOCK} 1 0 0")
-        seal(bob, "v", 0, 0, 16 * MIB)
+        bob.ask(f"CREATE v {size} {block} 1 0 0")
+        seal(bob, "v", 0, 0, size)
 
         server.restart("--restore-grace", "1")
         kept = range(nights - 7, nights)
