@@ -81,7 +81,31 @@ def points_expiring_together(memory, size, block, nights):
         wait_until(has_shrunk, 120, "the room didn't come back")
 
 
+def long_histories(memory, block, dates):
+    """Each of 512 blocks changes in every point, under the longest name. The last has marks."""
+    name, size = "n" * 64, 512 * block
+    with Server("--restore-grace", "0", memory=memory), Client() as client:
+        client.ask(f"CREATE {name} {size} {block} 366 366 366")
+        for night, day in enumerate(dates):
+            client.ask(f"BEGIN {name} {day} {dates[night - 1] if night > 0 else ''}")
+            if night == len(dates) - 1:
+                client.ask("MARK m")
+            client.write(0, b"".join(noise(night, size)))
+            if night == len(dates) - 1:
+                client.ask("MARK n")
+            client.ask("SEAL")
+
+        assert listed(name) == [str(day) for day in dates]
+        for night in [0, len(dates) - 1]:
+            disk = client.restore_disk(name, (dates[night] - date(0)).days)
+            assert disk == b"".join(noise(night, size))
+
+        client.ask(f"DELETE {name} {dates[-1]}")
+        client.ask(f"CREATE {name} {size} {block} 1 0 0")
+
+
 if __name__ == "__main__":
     points_expiring_together("256M", 4 * MIB, BLOCK, nights=70)
     points_expiring_together("48M", MIB // 2, MIB // 2, nights=150)
     importing_a_backlog("64M", 256 * MIB, nights=60)
+    long_histories("48M", 512, [date(night) for night in range(150)])
