@@ -376,3 +376,73 @@ test "however many points go at once, no change frees more than a batch, and all
 
   world.check_what_is_left(policy)
 }
+
+// It also holds an index key, with the volume's name, for each version of each block that's edited.
+
+fn State.version_days(self, last_day: Day) -> List<List<Day>> {
+  var days = List.filled(max_batch_blocks, List<Day>())
+  for day in 1..=last_day {
+    for block in @blocks.look_up(vm(), day, 0, max_batch_blocks) { days[block].push(day) }
+  }
+
+  days
+}
+
+// Makes one change, which has to edit some blocks, and checks how many versions those had.
+fn State.expect_small(edit self, last_day: Day, change: fn(edit State) fails Rejection) {
+  before = @version_days(last_day)
+  change(edit self)
+  after = @version_days(last_day)
+
+  var versions = 0
+  for block, days in before {
+    if days != after[block] { versions += days.size }
+  }
+
+  expect 0 < versions <= 10_000
+}
+
+test "however many points a volume has, no kind of change edits more than 10,000 versions" {
+  var state = State {}
+  geometry = Geometry { size: max_batch_blocks * 512, block_size: 512 }
+  expect state.create(vm(), Volume(geometry, Policy { daily: 23, weekly: 0, monthly: 0 }))
+
+  hold = (vm(), 1)
+  last_day = 26
+  for day in 1..=25 {
+    expect state.begin_upload(hold, day, state.points(vm()).last(), Moment.from_seconds(1 << 30))
+    if day < 25 {
+      for change in whole_disk(u8(day)) { _ = state.apply(hold, [change]) }
+      state.seal(hold, noted: [1])
+    }
+  }
+
+  kind = each("upload", "mark", "undo", "abandon", "thin", "delete")
+  if kind == "upload" {
+    return state.expect_small(last_day, it => { _ = it.apply(hold, whole_disk(99)) })
+  }
+
+  if kind is "mark" | "undo" { state.mark(hold, "m") }
+  if kind is "mark" | "undo" | "abandon" {
+    for change in whole_disk(99) { _ = state.apply(hold, [change]) }
+  }
+
+  if kind == "mark" { state.mark(hold, "n") } else if kind != "thin" { state.release([hold]) }
+  if kind == "thin" { state.thin(vm(), []) }
+  if kind == "delete" { state.delete(vm(), 24, []) }
+
+  state.expect_small(last_day, it => { _ = it.tidy(vm()) })
+  while state.has_sweeps(vm()) { _ = state.tidy(vm()) }
+  points = match kind {
+    "delete" => 0
+    "thin" => 23
+    "mark" => 25
+    else => 24
+  }
+
+  expect state.blocks.stored_count() == points * max_batch_blocks
+}
+
+fn whole_disk(byte: u8) -> List<Edit> {
+  List.filled_by(max_batch_blocks, block => Edit.write(block, 0, [byte]))
+}
