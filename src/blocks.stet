@@ -2,7 +2,7 @@
 // that has always been empty takes no space.
 import sha256
 import server/store
-import ./geometry { Block, Geometry }
+import ./geometry { Block, Geometry, max_batch_versions }
 import ./history { Content, Day, Digest, History }
 import ./paging { is_in_order, next_page, reaches }
 import ./volume { VolumeId }
@@ -72,6 +72,10 @@ pub fn Blocks.new() -> Blocks { Blocks {} }
 
 fn Blocks.history(self, id: VolumeId, block: Block) -> History {
   @histories.get((id, block)) else History()
+}
+
+pub fn Blocks.version_count(self, id: VolumeId, block: Block) -> Size {
+  @histories.read((id, block), history => history.versions.size) else 0
 }
 
 fn Blocks.bytes(self, id: VolumeId, block: Block, digest: Digest) -> List<u8> {
@@ -252,23 +256,30 @@ fn Blocks.put(
   @replace_history(id, block, history, updated)
 }
 
-// From `day` on, gives each of these blocks just the content that it has on `kept_day`.
-pub fn Blocks.settle(edit self, id: VolumeId, batch: [Block], day: Day, kept_day: Day) {
+// From `day` on, gives these blocks just the content that they have on `kept_day`. Returns how many
+// it has done.
+pub fn Blocks.settle(edit self, id: VolumeId, batch: [Block], day: Day, kept_day: Day) -> Size {
   require day <= kept_day
+  claim result <= batch.size
   claim @leaves_others_alone(old self, id)
   claim if (old self).has_its_bytes() { @has_its_bytes() }
-  claim @has_settled(old self, id, batch, day, kept_day)
+  claim @has_settled(old self, id, batch[..result], day, kept_day)
 
+  var versions = 0
   for done, block in batch {
     invariant @leaves_others_alone(old self, id)
     invariant if (old self).has_its_bytes() { @has_its_bytes() }
     invariant @has_settled(old self, id, batch[..done], day, kept_day)
 
+    if versions >= max_batch_versions { return done }
     history = @history(id, block)
     var settled = copy history
     settled.record(day, history.content_on(kept_day))
     @replace_history(id, block, history, settled)
+    versions += history.versions.size
   }
+
+  batch.size
 }
 
 // Drops whatever these blocks have that none of the days needs, and returns how many it has
@@ -289,7 +300,7 @@ pub fn Blocks.fold(edit self, id: VolumeId, batch: [Block], days: [Day], limit: 
     }
   }
 
-  var room = limit
+  var room = limit, versions = 0
   for done, block in batch {
     invariant room >= 0
     invariant every key: (VolumeId, Block), day: Day {
@@ -305,6 +316,7 @@ pub fn Blocks.fold(edit self, id: VolumeId, batch: [Block], days: [Day], limit: 
     invariant @agrees_with(old self, id, days) and @leaves_others_alone(old self, id)
     invariant if (old self).has_its_bytes() { @has_its_bytes() }
 
+    if versions >= max_batch_versions { return done }
     history = @history(id, block)
     hidden = history.hidden_count(days)
     if hidden > room {
@@ -314,6 +326,7 @@ pub fn Blocks.fold(edit self, id: VolumeId, batch: [Block], days: [Day], limit: 
 
     @replace_history(id, block, history, history.folded(days))
     room -= hidden
+    versions += history.versions.size
   }
 
   batch.size

@@ -96,7 +96,7 @@ test "edits with an undo day can be undone or kept, and either frees the other b
   expect changed == [0, 1, 2]
 
   is_undone = each(true, false)
-  blocks.settle(vm(), changed, 2, kept_day: if is_undone { 3 } else { 2 })
+  expect blocks.settle(vm(), changed, 2, kept_day: if is_undone { 3 } else { 2 }) == 3
   expect blocks.look_up(vm(), 3, 0, 9) == []
   expect [0, 1, 2].map(block => blocks.bytes_on(2, block)?.first_items(3).utf8_lossy() else "")
     == if is_undone { ["bbb", "aaa", ""] } else { ["xyb", "", "z\u{0}\u{0}"] }

@@ -42,6 +42,10 @@ pub fn Geometry.block_starting_at(self, offset: Size) -> Block {
 pub const max_batch_bytes = 4 << 20
 pub const max_batch_blocks = 512
 
+// The store also holds an index key for each version of each block that a change edits, and a key
+// has the volume's name. So a change leaves the rest of its batch once it has met this many.
+pub const max_batch_versions = 8_192
+
 // How many blocks to read or write in one go. Tests lower `max_blocks`, to page a small disk.
 pub fn Geometry.batch_size(self, max_blocks: Size = max_batch_blocks) -> Size {
   min(max_blocks, max_batch_bytes / @block_size)

@@ -4,7 +4,7 @@ import server/rules
 import server/saved_state
 import server/store
 import ./blocks { Blocks, Difference, Edit }
-import ./geometry { Block, Geometry, max_batch_blocks }
+import ./geometry { Block, Geometry, max_batch_blocks, max_batch_versions }
 import ./history { Day }
 import ./holds { HoldKey }
 import ./paging { next_after, next_page }
@@ -445,8 +445,10 @@ fn State.volume_of_uploader(self, hold: HoldKey) -> Volume {
   @volume(hold.0)
 }
 
-pub fn State.apply(edit self, hold: HoldKey, edits: [Edit]) {
+// Makes as many of the edits as fit in one change, in order, and returns how many that was.
+pub fn State.apply(edit self, hold: HoldKey, edits: [Edit]) -> Size {
   spec id = hold.0
+  claim if succeeds { min(1, edits.size) <= result <= edits.size }
   claim if (old self).accounts_for_versions() { @accounts_for_versions() }
   claim if (old @blocks).has_its_bytes() { @blocks.has_its_bytes() }
   claim identical(@holds, old @holds)
@@ -467,27 +469,33 @@ pub fn State.apply(edit self, hold: HoldKey, edits: [Edit]) {
 
   // **The last edit of each block shows in the night.**
   claim if succeeds and @volumes.row(id) is some(row) and row.upload is some(day) {
-    every i, change in edits {
-      if edits[i + 1..].all(later => later.block() != change.block()) {
+    every i, change in edits[..result] {
+      if edits[i + 1..result].all(later => later.block() != change.block()) {
         change.has_left(@blocks.content_on((id, change.block()), day), row.geometry)
       }
     }
   }
 
   var volume = @volume_of_uploader(hold)
-  volume.prepare_undo(edits.map(change => change.block()).min() else return)
+  volume.prepare_undo(edits.map(change => change.block()).min() else return 0)
   proof same_without_undo(self, id, volume.uploading_day(), volume.marked_day() else 0)
   if volume.mark is not none { @volumes.put(hold.0, volume) }
 
-  for change in edits {
+  var versions = 0
+  for done, change in edits {
+    invariant done > 0 or versions == 0
     invariant if (old @blocks).has_its_bytes() { @blocks.has_its_bytes() }
     invariant @blocks.agrees_with(old @blocks, id, @points(id))
 
     // The undo day has the night as it stood at its mark.
     invariant if volume.undo is some(undo) { @blocks.agrees_with(old @blocks, id, [undo.day]) }
 
+    if versions >= max_batch_versions { return done }
     @blocks.apply(hold.0, volume.geometry, volume.uploading_day(), change, volume.undo?.day)
+    versions += @blocks.version_count(hold.0, change.block())
   }
+
+  edits.size
 }
 
 // The night has to settle before it's edited again.
@@ -537,9 +545,10 @@ pub fn State.settle(edit self, id: VolumeId, max_blocks: Size = max_batch_blocks
   limit = volume.geometry.batch_size(max_blocks)
   batch = @blocks.look_up(id, undo.day, undo.first, limit)
   day = volume.uploading_day()
-  @blocks.settle(id, batch, day, kept_day: if undo.fate is :undone { undo.day } else { day })
+  kept_day = if undo.fate is :undone { undo.day } else { day }
+  done = @blocks.settle(id, batch, day, kept_day)
 
-  volume.advance_settling(next_page(batch, limit))
+  volume.advance_settling(next_after(batch, done, limit))
   @volumes.put(id, volume)
   proof same_without_undo(self, id, day, undo.day)
   volume.is_settling()

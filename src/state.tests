@@ -145,7 +145,8 @@ fn World.begin(edit self, gap: Int) {
 fn World.write(edit self, block: Block, byte: u8) {
   edit night = @upload else return
   night.2[block] = byte
-  @state.apply(night.0, [if byte == 0 { :clear(block) } else { :write(block, 7, [byte]) }])
+  change: Edit = if byte == 0 { :clear(block) } else { :write(block, 7, [byte]) }
+  expect @state.apply(night.0, [change]) == 1
 }
 
 fn World.end_upload(edit self, is_sealed: Bool) {

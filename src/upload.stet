@@ -191,7 +191,8 @@ fn Upload.add(edit self, take change: Edit) {
 fn Upload.save_batch(edit self) {
   claim if succeeds { @batch.is_empty() }
 
-  if @batch.is_empty() { return }
-  commit((state, _) => state.apply(@hold.key, @batch))
-  @batch.clear()
+  while not @batch.is_empty() {
+    saved = commit((state, _) => state.apply(@hold.key, @batch))
+    @batch.remove_range(0, saved)
+  }
 }
