@@ -379,7 +379,8 @@ fn Blocks.replace_history(edit self, id: VolumeId, block: Block, before: History
 
   if after == before { return }
 
-  for version in before.versions {
+  for at, version in before.versions {
+    if after.has_at(at, version) { continue }
     if version.content is :stored(digest) and not after.holds(version.content) {
       @contents.remove((id, block, digest))
     }
@@ -577,10 +578,16 @@ pub fn Blocks.lost_no_bytes(self, before: Blocks) -> Bool {
 pub fn Blocks.stored_new_bytes(self, before: Blocks) -> Bool {
   @histories.all_changes(before.histories, (key, old_row, new_row) => {
     history = new_row else return true
-    history.versions.all(version => {
-      :stored(digest) = version.content else return true
-      old_row?.holds(version.content) == true or @contents.has((key.0, key.1, digest))
-    })
+    for at, version in history.versions {
+      :stored(digest) = version.content else continue
+      if old_row is some(was) and (was.has_at(at, version) or was.holds(version.content)) {
+        continue
+      }
+
+      if not @contents.has((key.0, key.1, digest)) { return false }
+    }
+
+    true
   })
 }
 

@@ -53,6 +53,13 @@ pub fn History.holds(self, content: Content) -> Bool {
   @versions.any(version => version.content == content)
 }
 
+// Most edits leave most versions where they were, so asking this first saves a search for each.
+pub fn History.has_at(self, at: Int, version: Version) -> Bool {
+  claim if result { @holds(version.content) }
+
+  @versions.get(at) == version
+}
+
 pub spec fn History.has_version_on(self, day: Day) -> Bool {
   any version in @versions { version.day == day }
 }
