@@ -1,0 +1,146 @@
+// These tests run the real main, and flip a bit in its files while it's stopped.
+import random
+import sim
+import server/scenarios { close, send_sigterm, start, wait }
+import ./client { ask, begin, connect, without_grace, write }
+
+with scenarios
+
+// The store checks its files in pieces that are smaller than this, so damage stays in one block.
+const block_size = 16_384
+const disk_size = 4 * block_size
+const layout = "{disk_size} {block_size} 7 0 0"
+
+// Text that the store doesn't compress.
+fn noise(seed: Int, size: Size = disk_size) -> Text {
+  var rng = random.new(u64(seed))
+  List.filled_by(size, _ => u8('0' + rng.below(75))).utf8_lossy()
+}
+
+// Returns the replies, once they end with `last` or the server has closed the connection.
+fn ask_until(requests: Str, last: Str, owner: Str = "ann") -> Text {
+  connect("ask", owner)
+  reply = scenarios.write_bytes_until("ask", requests, 1m, it => it.bytes().ends_with(last))
+  close("ask")
+  reply.body
+}
+
+fn try_night(night: Int, records: Str, owner: Str = "ann") -> Text {
+  ask_until("{begin(night)}{records}SEAL\n", "OK\nOK\n", owner)
+}
+
+fn restore(night: Int, owner: Str = "ann") -> Text {
+  ask_until("RESTORE vm {client.date(night)}\n", "END\n", owner)
+}
+
+// What a restore sends for these blocks of a disk.
+fn writes(disk: Str, first: Int, end: Int) -> Text {
+  List
+    .filled_by(end - first, i => {
+      at = (first + i) * block_size
+      write(at, disk[at..at + block_size])
+    })
+    .join("")
+}
+
+fn whole(disk: Str) -> Text {
+  "OK {disk.size}\nEMPTY 0 {disk.size}\n{writes(disk, 0, disk.size / block_size)}END\n"
+}
+
+// A deletion has the store move all of its rows from its journal into a table.
+fn compact() {
+  expect ask("CREATE scrap 9 512 1 0 0\nDELETE scrap\n") == "OK\nOK\n"
+  wait(5s)
+}
+
+// Flips a bit wherever the store's tables have these bytes. Doing it again repairs them.
+fn flip(bytes: Str) {
+  send_sigterm()
+  var count = 0
+  scenarios.main_host().edit_disk(disk => {
+    for name in disk.files.keys() {
+      if name.ends_with(".table") and disk.files[name].find_bytes(bytes) is some(at) {
+        disk.files[name][at + bytes.size] ^= 1
+        count += 1
+      }
+    }
+  })
+
+  expect count > 0
+  start([])
+}
+
+fn flip_third_block() { flip(noise(1)[2 * block_size + 100..][..32]) }
+
+// Ann and Bob each have a first night, and the third block of Ann's is damaged.
+fn with_damage(scenario: fn()) {
+  without_grace(layout, () => {
+    expect ask("CREATE vm {layout}\n", "bob") == "OK\n"
+    expect try_night(1, write(0, noise(1))) == "OK\nOK\n"
+    expect try_night(1, write(0, noise(2)), "bob") == "OK\nOK\n"
+    compact()
+    flip_third_block()
+    scenario()
+  })
+}
+
+test "a night that sends a damaged block again isn't sealed" {
+  sim.allow_panics(100)
+  with_damage(() => {
+    records = each(
+      write(0, noise(1)),
+      "EMPTY 0 {disk_size}\n{write(0, noise(1))}",
+      write(2 * block_size + 5, "part"),
+    )
+    expect try_night(2, records).ends_with("ERR down\n")
+    expect ask("LIST vm\n") == "OK {disk_size} {block_size} 2020-01-01\n"
+    expect restore(1, "bob") == whole(noise(2))
+  })
+}
+
+test "a CREATE that can't free the damaged volume of its name gets a reply" {
+  sim.allow_panics(100)
+  with_damage(() => {
+    expect ask("DELETE vm 2020-01-01\n") == "OK\n"
+    if each(false, true) { start([]) }
+    expect ask("CREATE vm {layout}\n") == "ERR down\n"
+    expect restore(1, "bob") == whole(noise(2))
+  })
+}
+
+test "a restore sends every block up to the damaged one, and can carry on after it" {
+  with_damage(() => {
+    expect restore(1) == "OK {disk_size}\nEMPTY 0 {disk_size}\n{writes(noise(1), 0, 2)}ERR down\n"
+
+    next = 3 * block_size
+    expect ask_until("RESTORE vm 2020-01-01 FROM {next}\n", "END\n")
+      == "OK {disk_size}\nEMPTY {next} {block_size}\n{writes(noise(1), 3, 4)}END\n"
+  })
+}
+
+test "once damage has been found, no night is taken until the file is mended" {
+  sim.allow_panics(100)
+  with_damage(() => {
+    connect("early", "bob")
+    expect client.send("early", "{begin(2)}{write(0, "b")}MARK m\n") == "OK\nOK\n"
+
+    // It's found by a restore, by a night, or by the store as it merges its files.
+    match each("restore", "night", "merge") {
+      "restore" => expect restore(1).ends_with("ERR down\n")
+      "night" => expect try_night(2, write(0, noise(1))) == "OK\nERR down\n"
+      else => compact()
+    }
+
+    expect client.send("early", each("SEAL\n", write(0, "c") + "MARK n\n")) == "ERR down\n"
+    expect ask(begin(2)) == "ERR down\n"
+    expect ask("RESUME vm 2020-01-02\n", "bob") == "ERR down\n"
+    expect ask("LIST vm\n", "bob") == "OK {disk_size} {block_size} 2020-01-01\n"
+    expect restore(1, "bob") == whole(noise(2))
+
+    flip_third_block()
+    expect try_night(2, write(0, noise(1))) == "OK\nOK\n"
+    expect ask("RESUME vm 2020-01-02\nSEAL\n", "bob") == "OK m\nOK\n"
+    expect restore(2) == whole(noise(1))
+    expect restore(2, "bob") == whole("b" + noise(2)[1..])
+  })
+}

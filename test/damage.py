@@ -1,0 +1,112 @@
+#!/usr/bin/env python3
+"""Flips a bit in the built server's files. slow/full_size.py runs these at larger sizes."""
+import os
+import shutil
+import time
+from pathlib import Path
+
+from harness import MIB, Client, Server, data_size, date
+
+BLOCK = 65536
+DAMAGED_BYTE = 10_486_760
+FLAGS = ["--restore-grace", "0"]
+
+
+def try_night(owner, volume, night, disk, is_emptied=False):
+    """Returns whether the night was sealed. The only other answer that's allowed is ERR down."""
+    with Client(owner) as client:
+        client.send(f"BEGIN {volume} {date(night)} {date(night - 1) if night > 0 else ''}")
+        if is_emptied:
+            client.send(f"EMPTY 0 {len(disk)}")
+        client.write(0, disk)
+        client.send("SEAL")
+        reply = client.input.readline()
+        if reply == b"OK\n":
+            reply = client.input.readline()
+        assert reply in [b"OK\n", b"ERR down\n"], reply
+        return reply == b"OK\n"
+
+
+def first_nights(anns, bobs):
+    for owner, volume, disk, days in [("ann", "vm", anns, 7), ("bob", "v", bobs, 1)]:
+        with Client(owner) as client:
+            client.ask(f"CREATE {volume} {len(disk)} {BLOCK} {days} 0 0")
+        assert try_night(owner, volume, 0, disk)
+
+
+def damage(server, disk):
+    """Returns the damaged file's path, and what it held."""
+    server.stop()
+    needle = disk[DAMAGED_BYTE : DAMAGED_BYTE + 32]
+    [path] = [path for path in Path("data").rglob("*.table") if needle in path.read_bytes()]
+    good = path.read_bytes()
+    at = good.find(needle)
+    path.write_bytes(good[:at] + bytes([good[at] ^ 1]) + good[at + 1 :])
+    server.start(*FLAGS)
+    return path, good
+
+
+def restored(owner, volume, night):
+    with Client(owner) as client:
+        return client.restore_disk(volume, night)
+
+
+def sending_it_again(memory, anns_size, bobs_size, is_emptied):
+    """The operator then puts back a good copy of the file."""
+    anns, bobs = os.urandom(anns_size), os.urandom(bobs_size)
+    with Server(*FLAGS, memory=memory) as server:
+        first_nights(anns, bobs)
+        path, good = damage(server, anns)
+
+        assert not try_night("ann", "vm", 1, anns, is_emptied)
+        with Client() as client:
+            assert client.ask("LIST vm") == [str(anns_size), str(BLOCK), str(date(0))]
+        assert restored("bob", "v", 0) == bobs
+
+        server.stop()
+        path.write_bytes(good)
+        server.start(*FLAGS)
+        for owner, volume, disk in [("ann", "vm", anns), ("bob", "v", bobs)]:
+            assert try_night(owner, volume, 1, disk)
+            assert restored(owner, volume, 1) == disk
+
+
+def carrying_on_regardless(memory, anns_size, bobs_size, is_deleted, idle_seconds):
+    """If Ann leaves her volume alone, only the store's merging can find the damage. The operator
+    then starts afresh."""
+    anns, bobs = os.urandom(anns_size), os.urandom(bobs_size)
+    with Server(*FLAGS, memory=memory) as server:
+        first_nights(anns, bobs)
+        damage(server, anns)
+        if is_deleted:
+            with Client() as client:
+                client.ask(f"DELETE vm {date(0)}")
+                client.send(f"CREATE vm {anns_size} {BLOCK} 7 0 0")
+                assert client.input.readline() == b"ERR down\n"
+
+        newest = 0
+        for tried in range(29):
+            if tried == 20:
+                server.restart(*FLAGS)
+            disk = os.urandom(bobs_size)
+            if try_night("bob", "v", newest + 1, disk):
+                newest, bobs = newest + 1, disk
+
+        assert restored("bob", "v", newest) == bobs
+        time.sleep(idle_seconds)
+        print(f"{newest} nights were sealed, and the files take {data_size() // MIB} MiB")
+        assert newest < 20, "nights went on, though the store couldn't merge its files"
+        assert data_size() < 10 * bobs_size
+
+        server.stop()
+        shutil.move("data", "damaged")
+        server.start(*FLAGS)
+        first_nights(anns, bobs)
+        assert restored("ann", "vm", 0) == anns and restored("bob", "v", 0) == bobs
+        shutil.rmtree("damaged")
+
+
+if __name__ == "__main__":
+    for choice in [False, True]:
+        sending_it_again("128M", 16 * MIB, 32 * MIB, is_emptied=choice)
+        carrying_on_regardless("128M", 16 * MIB, 32 * MIB, is_deleted=choice, idle_seconds=2)
