@@ -144,3 +144,66 @@ test "once damage has been found, no night is taken until the file is mended" {
     expect restore(2, "bob") == whole("b" + noise(2)[1..])
   })
 }
+
+// ## Any bit
+
+// The bit may be in a block's bytes, its history, an index or what a later night has replaced.
+// Returns false if the server then refuses to start.
+fn flip_any(edit rng: random.Rng) -> Bool {
+  send_sigterm()
+  scenarios.main_host().edit_disk(disk => {
+    names = disk.files.keys().filter(name => name.ends_with(".table"))
+    edit file = disk.files[names[rng.below(names.size)]]
+    file[rng.below(file.size)] ^= u8(1 << rng.below(8))
+  })
+
+  since = scenarios.checkpoint()
+  start([])
+  expect since.exit_codes().all(code => code == 4)
+  since.exit_codes().is_empty()
+}
+
+test "whichever bit goes bad, a night gets ERR down or every block that it sent restores" (
+  seed: u64,
+) {
+  set_time_limit(120s)
+  sim.allow_panics(100)
+  var rng = random.new(seed)
+  (count, size) = (96, 96 * 512)
+
+  // These blocks compress well, so that much of a file is about them and isn't their bytes.
+  block_of = List.filled_by(4, i => noise(i, 16).repeat(32))
+  without_grace("{size} 512 7 0 0", () => {
+    expect try_night(1, write(0, block_of[0].repeat(count))) == "OK\nOK\n"
+    compact()
+    rewritten = rng.below(2) * (1 + rng.below(count))
+    expect try_night(2, write(0, block_of[1].repeat(rewritten))) == "OK\nOK\n"
+    if not flip_any(edit rng) { return }
+
+    var sent = Map<Int, Text>(), records = ""
+    if rng.below(4) == 0 { records.add("EMPTY 0 {size}\n") }
+    for _ in 0..1 + rng.below(4) {
+      (first, bytes) = (rng.below(count), block_of[rng.below(4)])
+      for block in first..min(first + 1 + rng.below(3), count) {
+        sent[block] = bytes
+        records.add(write(block * 512, bytes))
+      }
+    }
+
+    reply = try_night(3, records)
+    listed = "OK {size} 512 2020-01-01 2020-01-02"
+    if reply != "OK\nOK\n" {
+      expect reply is "ERR down\n" | "OK\nERR down\n"
+      expect ask("LIST vm\n") == "{listed}\n"
+      return
+    }
+
+    expect ask("LIST vm\n") == "{listed} 2020-01-03\n"
+    for block, bytes in sent {
+      at = block * 512
+      restored = ask_until("RESTORE vm 2020-01-03 FROM {at}\n", "END\n")
+      expect restored.starts_with("OK {size}\nEMPTY {at} {size - at}\n{write(at, bytes)}")
+      expect restored.ends_with("END\n") or restored.ends_with("ERR down\n")
+    }
+  })
+}
