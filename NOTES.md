@@ -20,6 +20,8 @@ None.
 14. A restore that I carry on leaves exactly the bytes that an unbroken one would.
 15. Deleting a volume changes no other volume, mine or anyone else's.
 16. Once `DELETE` is answered `OK`, nothing of that volume comes back, either after a crash or in a new volume of the same name.
+17. When a night is answered `OK`, every block that I sent in it can be restored, unless the server's disk goes bad afterward.
+18. Thinning and freeing always finish, in the memory that was enough to take the nights.
 
 ## Other rules
 - Anyone with a token may connect. Each token's owner has their own volumes, with no quota on bytes. So one owner can fill the server, and deleting a volume is how an owner gives room back.
@@ -50,6 +52,7 @@ None.
 - A connection that `RESUME` replaced doesn't hold up a `DELETE`, and can't touch a new volume of that name.
 - A block of zeros is the same as an empty one.
 - Restores still work when the server's disk is full, even after a crash. So do `DISCARD`, `DELETE`, sweeps, freeing a deleted volume, and the thinning that follows a grace period, while the store has room in reserve.
+- A request that meets damage gets `down`. Once the server has found any, so does every owner's `BEGIN` and `RESUME`, and a night that's under way does at its next batch of records or its `SEAL`. A restart forgets it, until it's found again. `CREATE`, `DELETE` and `DISCARD` still work unless they meet it, but no room comes back.
 - Restores get `down` while the disk's syncs fail.
 - After 30 wrong tokens, a public address gets one more try every 2 seconds, and otherwise `throttled`. A token of 16 bytes or more is never throttled.
 - Only the server's own user can read its files.

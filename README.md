@@ -101,6 +101,20 @@ The `OK` comes quickly, once the deletion is on disk, and the volume no longer c
 
 `stale` means that you didn't name the newest point, so see whether the disk is still being backed up. Otherwise you get `busy` while the volume has an upload or a restore, and **until the grace period of its last restore is over,** since that restore may have to be repeated. Neither changes anything. After `down` or no reply, repeat the request: `no_volume` then means that it's gone.
 
+## If the server's disk goes bad
+The store checks each piece of a file as it reads it. A request that meets damage gets `ERR down`, and so does a night that sends a block whose stored copy is damaged. The store can't merge a damaged file, and so can't free room. So **once the server has found damage, every owner's nights get `ERR down`** until it's restarted, and again when it next finds it. The log then says `nights are refused`, and names the file once a merge has met it.
+
+`LIST` keeps working, and so do restores of undamaged points. A restore of a damaged point stops at the damaged block, and you can get the rest with `FROM` an offset past it.
+
+**The server doesn't repair damage, or search for any that nothing has read.** A night only vouches for the blocks that it sends, so it can get `OK` though a block that it takes from an earlier night is damaged. Only a full restore checks a whole point, and what was just read may come from memory and not the disk. If the damage is in the store's journal or its own records of its files, the server exits with code 4 at startup.
+
+`DELETE` doesn't get rid of damage, and nor does a restart. To take nights again, stop the server and do one of these:
+- **If you have a good copy of the file that the log names,** put it in its place in data/store, and start the server. Nothing is lost. A `.table` file never changes, so a copy from any time will do.
+- **Otherwise, start afresh.**
+  1. Rename the data folder, as with `mv data damaged`, and start the server, which makes an empty one. Use a sound disk.
+  2. Each owner sends `CREATE` for their volumes again, and then a full night with no `base`.
+  3. The earlier points aren't in the new folder. To restore one, run a server with `--data damaged` on another port. Remove that folder once nobody needs them.
+
 ## How it works
 Each block has a history of the days on which it changed (src/history.stet), and a point is just a day to read those histories at. Thinning removes the day from the volume's list (src/volume.stet). The housekeeper then folds that day's versions into the next point, a batch at a time, and removes the bytes that no point needs. It removes an unsealed night in the same way.
 

@@ -246,8 +246,12 @@ fn Blocks.put(
   }
 
   content = content_of(bytes)
-  if content is :stored(digest) and not history.holds(content) {
-    @contents.put((id, block, digest), BlockBytes { bytes })
+  if content is :stored(digest) {
+    // `has` reads the stored copy, and stops the change if it's damaged.
+    key = (id, block, digest)
+    if not (history.holds(content) and @contents.has(key)) {
+      @contents.put(key, BlockBytes { bytes })
+    }
   }
 
   var updated = history

@@ -1,4 +1,5 @@
-// These tests run the real main, and flip a bit in its files while it's stopped.
+// These tests run the real main, and flip a bit in its files while it's stopped. The store stops a
+// task that reads a damaged row, which counts as a panic here.
 import random
 import sim
 import server/scenarios { close, send_sigterm, start, wait }
@@ -109,6 +110,7 @@ test "a CREATE that can't free the damaged volume of its name gets a reply" {
 }
 
 test "a restore sends every block up to the damaged one, and can carry on after it" {
+  sim.allow_panics(100)
   with_damage(() => {
     expect restore(1) == "OK {disk_size}\nEMPTY 0 {disk_size}\n{writes(noise(1), 0, 2)}ERR down\n"
 
@@ -124,10 +126,12 @@ test "once damage has been found, no night is taken until the file is mended" {
     connect("early", "bob")
     expect client.send("early", "{begin(2)}{write(0, "b")}MARK m\n") == "OK\nOK\n"
 
-    // It's found by a restore, by a night, or by the store as it merges its files.
-    match each("restore", "night", "merge") {
+    // It's found by a restore, by a night, by freeing, or by the store as it merges its files.
+    finder = each("restore", "night", "freeing", "merge")
+    match finder {
       "restore" => expect restore(1).ends_with("ERR down\n")
       "night" => expect try_night(2, write(0, noise(1))) == "OK\nERR down\n"
+      "freeing" => expect ask("DELETE vm 2020-01-01\n") == "OK\n"
       else => compact()
     }
 
@@ -138,6 +142,10 @@ test "once damage has been found, no night is taken until the file is mended" {
     expect restore(1, "bob") == whole(noise(2))
 
     flip_third_block()
+    if finder == "freeing" {
+      expect ask_until("CREATE vm {layout}\n{begin(1)}SEAL\n", "OK\nOK\nOK\n") == "OK\nOK\nOK\n"
+    }
+
     expect try_night(2, write(0, noise(1))) == "OK\nOK\n"
     expect ask("RESUME vm 2020-01-02\nSEAL\n", "bob") == "OK m\nOK\n"
     expect restore(2) == whole(noise(1))
@@ -147,8 +155,8 @@ test "once damage has been found, no night is taken until the file is mended" {
 
 // ## Any bit
 
-// The bit may be in a block's bytes, its history, an index or what a later night has replaced.
-// Returns false if the server then refuses to start.
+// Returns false if the server then refuses to start. A test's build reads every history at startup,
+// which the built server doesn't, so test/damage.py flips bits in those too.
 fn flip_any(edit rng: random.Rng) -> Bool {
   send_sigterm()
   scenarios.main_host().edit_disk(disk => {

@@ -2,10 +2,11 @@
 import error
 import server/listener { Connection }
 import server/store
-import ./geometry { Block, Geometry }
+import ./damage
+import ./geometry { Block, Geometry, max_batch_blocks }
 import ./history { Day }
 import ./holds { Hold, Holds }
-import ./state { commit, database, State }
+import ./state { commit, database, Page, State }
 import ./volume { VolumeId }
 
 // With no `held` point, nothing is assumed about the client's disk. Nothing before `offset` is
@@ -44,14 +45,9 @@ pub fn send(edit connection: Connection, id: VolumeId, wanted: Day, held: Day?, 
   connection.send("OK {geometry.size}\n")
   if held is none and start < end { records.add_empty(start, end) }
 
-  var next: Block? = start
+  var next: Block? = start, reader = Reader {}
   while next is some(first) {
-    page = store.read_state(database.state(), state => {
-      // If a hold ever came too late, its day would read as some other night's bytes.
-      state.check_points(hold.key.0, wanted, held)
-      state.differences(hold.key.0, wanted, held, first)
-    })
-
+    page = reader.read(id, wanted, held, first)
     for difference in page.differences {
       match difference {
         :empty(block) => records.add_empty(block, block + 1)
@@ -66,6 +62,38 @@ pub fn send(edit connection: Connection, id: VolumeId, wanted: Day, held: Day?, 
   records.end_empty_run()
   connection.send(concat([records.output, "END\n"]))
   connection.flush()  // The grace period mustn't start while part of the reply is held back.
+}
+
+// Reads a restore's pages. After it meets damage it goes a block at a time, so that the restore
+// only stops at a block that is itself damaged.
+type Reader { has_met_damage: Bool = false, misses: Int = 0 }
+
+fn Reader.read(edit self, id: VolumeId, wanted: Day, held: Day?, first: Block) -> Page {
+  claim before State.check_points(_, named, _, _) { named == id }
+  claim before State.differences(_, named, _, _, _, _) { named == id }
+  claim before State.difference_at(_, named, _, _, _) { named == id }
+
+  max_blocks = if @has_met_damage { 1 } else { max_batch_blocks }
+  store.read_state(database.state(), state => {
+    // If a hold ever came too late, its day would read as some other night's bytes.
+    state.check_points(id, wanted, held)
+    state.differences(id, wanted, held, first, max_blocks)
+  }) catch error.Error(failure) {
+    damage.look_for(failure)
+
+    // A sparse disk may have too many blocks to try them all.
+    if failure.cause is not :damaged or @misses >= max_batch_blocks { fail failure }
+    @has_met_damage = true
+
+    // A walk also passes rows that the point doesn't need, such as those a later night replaced.
+    page = store.read_state(database.state(), state => {
+      state.check_points(id, wanted, held)
+      state.difference_at(id, wanted, held, first)
+    })
+
+    @misses = if page.differences.is_empty() { @misses + 1 } else { 0 }
+    page
+  }
 }
 
 // Formats records, joining a run of empty blocks into one.

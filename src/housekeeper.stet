@@ -6,6 +6,7 @@ import tasks
 import time
 import server/saved_state { Tx }
 import server/store
+import ./damage
 import ./volume { VolumeId }
 import ./holds { hold_ended, HoldKey, Holds, Thinning }
 import ./state { commit, database, State }
@@ -111,7 +112,10 @@ fn give_room_back() {
   }
 }
 
-fn needs_compaction() -> Bool { database.state().compacted < database.state().freed }
+// With a damaged file, each try would rewrite much of the store and then fail.
+fn needs_compaction() -> Bool {
+  database.state().compacted < database.state().freed and not damage.is_found()
+}
 
 fn compact() {
   freed = database.state().freed
@@ -128,7 +132,11 @@ fn commit_chore(step: fn(edit State, edit Tx)) {
 
 // Returns why the chore failed, or none if it was done.
 fn attempt(chore: fn() fails error.Error) -> Text? {
-  tasks.isolated(chore) catch e { return "{e}" }
+  tasks.isolated(chore) catch e {
+    if e is error.Error(failure) { damage.look_for(failure) }
+    return "{e}"
+  }
+
   none
 }
 

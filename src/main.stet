@@ -10,6 +10,7 @@ import server/listener
 import server/saved_state
 import server/saved_state_disk
 import ./blocks
+import ./damage
 import ./holds { Holds, Register }
 import ./housekeeper
 import ./state { database }
@@ -83,7 +84,8 @@ fn main() {
   options = cli.read<Options>("restore-points")
   tokens = config.tokens_from_env("TOKENS")
   data: Path = options.data?.path() else "data"
-  with saved_state.Store = saved_state_disk.open_in(database, data, store_options),
+  with Log = damage.LogWatcher {},
+      saved_state.Store = saved_state_disk.open_in(database, data, store_options),
       Holds = Register(Duration.from_seconds(options.restore_grace)) {
     housekeeper.renew_graces()
     database.upkeep().run(() => run_listener(options.listen, tokens))

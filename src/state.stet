@@ -1,4 +1,6 @@
 // The stored data. Its methods edit a draft, which the store discards if they fail.
+import error
+import tasks
 import time
 import server/rules
 import server/saved_state
@@ -181,7 +183,21 @@ proof fn same_without_undo(state: State, id: VolumeId, day: Day, undo_day: Day) 
 pub fn commit<T: Copy + Owned, E: Copy>(
   step: fn(edit State, edit saved_state.Tx) -> T fails E,
 ) -> T {
-  database.change(rules.no_caller(), (state, tx) => run_step(edit state, edit tx, step))
+  // The store stops a change's task if it can't read a row, which would leave a client no reply.
+  tasks.isolated(() => {
+    database.change(rules.no_caller(), (state, tx) => run_step(edit state, edit tx, step))
+  }) catch tasks.StopReport(stop) {
+    fail error_for(stop)
+  }
+}
+
+fn error_for(stop: tasks.StopReport) -> error.Error {
+  cause: error.Cause = if stop.code == "{tasks.damaged_row_code}" { :damaged } else { :down }
+  if stop.had_side_effect {
+    return error.outcome_unknown("a change was stopped", cause, :store)
+  }
+
+  error.failed("a change was stopped", cause, :store)
 }
 
 fn run_step<T, E>(
@@ -717,6 +733,34 @@ pub fn State.differences(
   Page {
     differences: @blocks.differences(id, candidates, wanted, held),
     next: next_page(candidates, limit),
+  }
+}
+
+// A page of just this block. It takes no walk, so it only reads what an upload of the block does.
+pub fn State.difference_at(self, id: VolumeId, wanted: Day, held: Day?, block: Block) -> Page {
+  proved require @points(id).has(wanted) and @points(id).has(held else wanted)
+
+  // **It has the wanted point's bytes exactly if the block differs,** and skips no block.
+  claim if succeeds and @blocks.differs(id, block, wanted, held) {
+    not result.differences.is_empty()
+  }
+
+  claim if succeeds and @blocks.has_its_bytes() {
+    every difference in result.differences {
+      difference.block() == block
+        and @blocks.differs(id, block, wanted, held)
+        and difference.gives(@blocks.content_on((id, block), wanted))
+    }
+  }
+
+  claim if succeeds {
+    if block + 1 < @block_count(id) { result.next == block + 1 } else { result.next is none }
+  }
+
+  is_last = block + 1 >= @volume(id).geometry.block_count()
+  Page {
+    differences: @blocks.differences(id, [block], wanted, held),
+    next: if is_last { none } else { block + 1 },
   }
 }
 

@@ -6,6 +6,7 @@ import server/auth_throttle
 import server/config
 import server/listener { Connection }
 import ./blocks
+import ./damage
 import ./download
 import ./geometry { Geometry, max_batch_bytes }
 import ./history { Day }
@@ -37,6 +38,7 @@ pub fn handle_connection(edit connection: Connection, tokens: config.Tokens) {
     match e {
       Rejection(reason) => connection.send("ERR {reason.name}\n")
       error.Error(failure) => {
+        damage.look_for(failure)
         Log.line("the store failed: {failure}")
         connection.send(if failure.status == 507 { "ERR full\n" } else { "ERR down\n" })
       }
@@ -73,6 +75,7 @@ fn serve_command(edit connection: Connection, owner: Str) {
   claim before State.begin_download(_, hold, _, _) { hold.0.owner == owner }
   claim before State.check_points(_, id, _, _) { id.owner == owner }
   claim before State.differences(_, id, _, _, _, _) { id.owner == owner }
+  claim before State.difference_at(_, id, _, _, _) { id.owner == owner }
   claim before blocks.Blocks.in_use(_, id, _, _, _) { id.owner == owner }
 
   // **A volume is deleted only at the client's DELETE,** with the day that it gave.

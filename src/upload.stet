@@ -4,6 +4,7 @@
 import server/listener { Connection }
 import server/store
 import ./blocks { Edit }
+import ./damage
 import ./geometry { Block, Geometry, Offset }
 import ./history { Day }
 import ./holds { Hold, Holds, Thinning }
@@ -19,6 +20,7 @@ pub unique type Upload { hold: Hold, geometry: Geometry, batch: List<Edit> = [] 
 pub fn begin(edit connection: Connection, id: VolumeId, day: Day, base: Day?) -> Upload {
   claim if succeeds { result.hold.key.0 == id }
 
+  damage.refuse_if_found()
   hold = Hold(id)
 
   // A client that has just lost its connection shouldn't have to wait for the housekeeper.
@@ -44,6 +46,7 @@ pub fn begin(edit connection: Connection, id: VolumeId, day: Day, base: Day?) ->
 pub fn resume(edit connection: Connection, id: VolumeId, day: Day) -> Upload {
   claim if succeeds { result.hold.key.0 == id }
 
+  damage.refuse_if_found()
   hold = Hold(id)
   label = commit((state, _) => state.resume(hold.key, day))
   connection.send("OK {label}\n")
@@ -127,6 +130,7 @@ fn Upload.mark(self, label: Name) {
 }
 
 fn Upload.seal(self) {
+  damage.refuse_if_found()
   thinning = Thinning(@hold.key.0)
   commit((state, _) => state.seal(@hold.key, thinning.noted))
 }
@@ -192,6 +196,7 @@ fn Upload.save_batch(edit self) {
   claim if succeeds { @batch.is_empty() }
 
   while not @batch.is_empty() {
+    damage.refuse_if_found()
     saved = commit((state, _) => state.apply(@hold.key, @batch))
     @batch.remove_range(0, saved)
   }

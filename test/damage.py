@@ -1,11 +1,12 @@
 #!/usr/bin/env python3
 """Flips a bit in the built server's files. slow/full_size.py runs these at larger sizes."""
 import os
+import random
 import shutil
 import time
 from pathlib import Path
 
-from harness import MIB, Client, Server, data_size, date
+from harness import MIB, Client, Server, data_size, date, wait_until
 
 BLOCK = 65536
 DAMAGED_BYTE = 10_486_760
@@ -103,10 +104,54 @@ def carrying_on_regardless(memory, anns_size, bobs_size, is_deleted, idle_second
         server.start(*FLAGS)
         first_nights(anns, bobs)
         assert restored("ann", "vm", 0) == anns and restored("bob", "v", 0) == bobs
+
+        server.restart(*FLAGS, "--data", "damaged")
+        assert restored("bob", "v", newest) == bobs
+        server.kill()
         shutil.rmtree("damaged")
+
+
+def any_bit(seed):
+    """A night gets ERR down, or every block that it sent restores. The blocks compress well, so
+    much of the file is their histories, and a later night has replaced some of those."""
+    rng, count = random.Random(seed), 300
+    kinds = [rng.randbytes(16) * 32 for _ in range(4)]
+    with Server(*FLAGS) as server:
+        with Client() as client:
+            client.ask(f"CREATE vm {count * 512} 512 7 0 0")
+            assert try_night("ann", "vm", 0, kinds[0] * count)
+            client.ask("CREATE scrap 9 512 1 0 0")
+            client.ask("DELETE scrap")  # This has the store write its rows to a table.
+        wait_until(lambda: data_size() > 0, 60, "no table was written")
+        time.sleep(0.1)
+        assert try_night("ann", "vm", 1, kinds[1] * rng.choice([0, count]))
+
+        server.stop()
+        path = max(Path("data").rglob("*.table"), key=lambda path: path.stat().st_size)
+        table = bytearray(path.read_bytes())
+        table[rng.randrange(len(table))] ^= 1 << rng.randrange(8)
+        path.write_bytes(table)
+        if not server.try_to_start(*FLAGS):
+            assert server.process.wait(30) == 4
+            return "didn't start"
+
+        sent = [rng.choice(kinds) for _ in range(rng.choice([rng.randrange(1, count), count]))]
+        is_sealed = try_night("ann", "vm", 2, b"".join(sent))
+        with Client() as client:
+            assert len(client.ask("LIST vm")[2:]) == (3 if is_sealed else 2)
+            if not is_sealed:
+                return "refused"
+
+            records = client.restore("vm", 2)
+            assert next(records) == (0, count * 512)
+            for at, block in enumerate(sent):
+                assert next(records) == (at * 512, block)
+        return "sealed"
 
 
 if __name__ == "__main__":
     for choice in [False, True]:
         sending_it_again("128M", 16 * MIB, 32 * MIB, is_emptied=choice)
         carrying_on_regardless("128M", 16 * MIB, 32 * MIB, is_deleted=choice, idle_seconds=2)
+    outcomes = [any_bit(seed) for seed in range(60)]
+    assert "sealed" in outcomes and "refused" in outcomes

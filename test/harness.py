@@ -32,6 +32,9 @@ class Server:
         shutil.rmtree("data")
 
     def start(self, *flags):
+        assert self.try_to_start(*flags)
+
+    def try_to_start(self, *flags):
         env = {**os.environ, "TOKENS": ",".join(map(":".join, TOKENS.items()))}
         if self.memory:
             env["STET_MEMORY"] = self.memory
@@ -41,7 +44,7 @@ class Server:
             stdout=subprocess.PIPE,
             umask=0,  # so that only the server's own choice makes its files private
         )
-        assert self.process.stdout.readline().startswith(b"listening")
+        return self.process.stdout.readline().startswith(b"listening")
 
     def stop(self):
         self.process.terminate()
