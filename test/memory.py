@@ -1,6 +1,7 @@
 #!/usr/bin/env python3
 """Runs the built server with little memory. slow/full_size.py runs these at larger sizes."""
 import random
+import time
 
 from harness import MIB, Client, Server, data_size, date, wait_until
 
@@ -104,8 +105,25 @@ def long_histories(memory, block, dates):
         client.ask(f"CREATE {name} {size} {block} 1 0 0")
 
 
+def too_little_for_a_batch():
+    """The store opens in this much, and takes small nights, but a batch of 4 MiB doesn't fit."""
+    size = 64 * MIB
+    with Server("--restore-grace", "0", memory="32M"):
+        with Client() as client:
+            client.ask(f"CREATE vm {size} {BLOCK} 7 0 0")
+            client.begin("vm", 0)
+            client.write(0, b"".join(noise(0, size)))
+            client.send("SEAL")
+            assert client.input.readline() == b"ERR full\n"
+
+        time.sleep(1)
+        with Client() as client:
+            seal(client, "vm", 0, 0, BLOCK)
+
+
 if __name__ == "__main__":
     points_expiring_together("256M", 4 * MIB, BLOCK, nights=70)
     points_expiring_together("48M", MIB // 2, MIB // 2, nights=150)
     importing_a_backlog("64M", 256 * MIB, nights=60)
     long_histories("48M", 512, [date(night) for night in range(150)])
+    too_little_for_a_batch()
