@@ -59,6 +59,10 @@ class Server:
         self.start(*flags)
 
 
+class Full(Exception):
+    """The reply was ERR full."""
+
+
 class Client:
     def __init__(self, owner="ann"):
         self.socket = socket.create_connection(("127.0.0.1", PORT), timeout=300)
@@ -74,9 +78,15 @@ class Client:
     def send(self, line, payload=b""):
         self.socket.sendall(line.encode() + b"\n" + payload)
 
+    def read_words(self):
+        line = self.input.readline()
+        if line == b"ERR full\n":
+            raise Full
+        return line.decode().split()
+
     def ask(self, line):
         self.send(line)
-        reply = self.input.readline().decode().split()
+        reply = self.read_words()
         assert reply[:1] == ["OK"], f"{line} got {reply}"
         return reply[1:]
 
@@ -94,9 +104,9 @@ class Client:
         """Yields (start, bytes) for each write, and (start, length) for each empty range."""
         days = f"{date(night)} {'' if held is None else date(held)}"
         self.ask(f"RESTORE {volume} {days} {'' if offset is None else f'FROM {offset}'}")
-        while (words := self.input.readline().split()) != [b"END"]:
+        while (words := self.read_words()) != ["END"]:
             start, length = int(words[1]), int(words[2])
-            yield start, self.input.read(length) if words[0] == b"WRITE" else length
+            yield start, self.input.read(length) if words[0] == "WRITE" else length
 
     def restore_disk(self, volume, night):
         records = self.restore(volume, night)
