@@ -52,6 +52,7 @@ None.
 - A connection that `RESUME` replaced doesn't hold up a `DELETE`, and can't touch a new volume of that name.
 - A block of zeros is the same as an empty one.
 - Restores still work when the server's disk is full, even after a crash. So do `DISCARD`, `DELETE`, sweeps, freeing a deleted volume, and the thinning that follows a grace period, while the store has room in reserve.
+- A request that memory is too short for gets `full`, or `down` if it may have taken effect.
 - A request that meets damage gets `down`. Once the server has found any, so does every owner's `BEGIN` and `RESUME`, and a night that's under way does at its next batch of records or its `SEAL`. A restart forgets it, until it's found again. `CREATE`, `DELETE` and `DISCARD` still work unless they meet it, but no room comes back.
 - Restores get `down` while the disk's syncs fail.
 - After 30 wrong tokens, a public address gets one more try every 2 seconds, and otherwise `throttled`. A token of 16 bytes or more is never throttled.

@@ -11,6 +11,7 @@ import server/saved_state
 import server/saved_state_disk
 import ./blocks
 import ./damage
+import ./doubt { Doubted, Doubts }
 import ./holds { Holds, Register }
 import ./housekeeper
 import ./state { database }
@@ -65,15 +66,18 @@ data Options is cli.Cli {
 const store_options = saved_state.Options { erase_within: forever }
 
 fn run_listener(address: net.Address, tokens: config.Tokens) {
-  has_listened = listener.serve(
-    address.host,
-    address.port,
-    talk.options,
-    port => Console.line("listening on {address.line_with_port(port)}"),
-    connection => talk.handle_connection(edit connection, tokens),
-    talk.send_goodbye,
-    background: housekeeper.run,
-  )
+  has_listened = with Doubts = Doubted() {
+    listener.serve(
+      address.host,
+      address.port,
+      talk.options,
+      port => Console.line("listening on {address.line_with_port(port)}"),
+      connection => talk.handle_connection(edit connection, tokens),
+      talk.send_goodbye,
+      background: housekeeper.run,
+    )
+  }
+
   if not has_listened { tasks.quit(1) }
 }
 

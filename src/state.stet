@@ -192,7 +192,14 @@ pub fn commit<T: Copy + Owned, E: Copy>(
 }
 
 fn error_for(stop: tasks.StopReport) -> error.Error {
-  cause: error.Cause = if stop.code == "{tasks.damaged_row_code}" { :damaged } else { :down }
+  cause: error.Cause = if stop.code == "{tasks.damaged_row_code}" {
+    :damaged
+  } else if stop.reason is :memory {
+    :no_memory
+  } else {
+    :down
+  }
+
   if stop.had_side_effect {
     return error.outcome_unknown("a change was stopped", cause, :store)
   }

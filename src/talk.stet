@@ -1,12 +1,14 @@
 // Handles one connection: it signs the client in, and then runs its commands.
 import error
 import net
+import tasks
 import time
 import server/auth_throttle
 import server/config
 import server/listener { Connection }
 import ./blocks
 import ./damage
+import ./doubt { Doubts }
 import ./download
 import ./geometry { Geometry, max_batch_bytes }
 import ./history { Day }
@@ -40,11 +42,19 @@ pub fn handle_connection(edit connection: Connection, tokens: config.Tokens) {
       error.Error(failure) => {
         damage.look_for(failure)
         Log.line("the store failed: {failure}")
-        connection.send(if failure.status == 507 { "ERR full\n" } else { "ERR down\n" })
+        connection.send(if is_full(failure) { "ERR full\n" } else { "ERR down\n" })
       }
       listener.EndReason(reason) => fail reason
     }
+
+    connection.flush()
+    _ = Doubts.end(connection.socket)
   }
+}
+
+// A request that may have taken effect gets `down` whatever the cause, so that it's looked into.
+fn is_full(failure: error.Error) -> Bool {
+  failure.status == 507 or (failure.cause is :no_memory and failure.had_no_effect())
 }
 
 // Returns the name of the token's owner.
@@ -86,7 +96,9 @@ fn serve_command(edit connection: Connection, owner: Str) {
   }
 
   connection.mark_idle()  // A shutdown doesn't wait for a connection that is between requests.
-  match (protocol.parse_command(connection.read_line(max_line_size)) else fail Rejection.bad) {
+  command = protocol.parse_command(connection.read_line(max_line_size)) else fail Rejection.bad
+  if command is not :list(_) | :restore(_, _, _, _) { Doubts.begin(connection.socket) }
+  match command {
     :create(name, geometry, policy) => {
       create(VolumeId { owner, name }, geometry, policy)
       connection.send("OK\n")
@@ -115,6 +127,7 @@ fn serve_command(edit connection: Connection, owner: Str) {
   }
 
   connection.flush()  // The next command may wait for the store before it reads or sends.
+  _ = Doubts.end(connection.socket)
 }
 
 // Returns once the volume exists, which is after any deleted one of its name has been freed.
@@ -149,9 +162,22 @@ fn describe(volume: Volume) -> Text {
 
 // The listener calls this whenever a connection ends, unless handle_connection returned normally.
 pub fn send_goodbye(socket: net.Conn, reason: listener.EndReason) {
+  was_in_doubt = Doubts.end(socket.id())
   match reason {
     :full => _ = Net.write(socket, "ERR full\n")
+    :stopped(:memory) => {
+      // This can't land inside a record, since a socket takes nothing after a write is cut short.
+      _ = Net.write(socket, if was_in_doubt { "ERR down\n" } else { "ERR full\n" })
+      tasks.limit_waits(5s, () => discard_input(socket))
+    }
     :too_long => _ = Net.write(socket, "ERR bad\n")
     :draining | :idle | :stopped(_) | :closed | :aborted => {}
   }
+}
+
+// A stopped connection is reset, so a client that's still sending has to finish first.
+fn discard_input(socket: net.Conn) {
+  Net.shutdown(socket)
+  var input = List<u8>()
+  while Net.read(socket, edit input, 16 << 10) is :ok(_) { input.clear() }
 }

@@ -5,6 +5,7 @@ import server/listener { Connection }
 import server/store
 import ./blocks { Edit }
 import ./damage
+import ./doubt { Doubts }
 import ./geometry { Block, Geometry, Offset }
 import ./history { Day }
 import ./holds { Hold, Holds, Thinning }
@@ -39,6 +40,7 @@ pub fn begin(edit connection: Connection, id: VolumeId, day: Day, base: Day?) ->
   }
 
   connection.send("OK\n")
+  connection.flush()  // A connection that's stopped for memory loses what it has held back.
   Upload { hold, geometry: database.state().volume(id).geometry }
 }
 
@@ -104,6 +106,7 @@ pub fn Upload.receive(edit self, edit connection: Connection) {
   claim before State.settle(_, id, _) { id == old @hold.key.0 }
   claim before State.seal(_, hold, _) { hold == old @hold.key }
 
+  _ = Doubts.end(connection.socket)  // A refusal now only pauses or abandons the night.
   loop {
     connection.mark_idle()
     match (protocol.parse_record(connection.read_line(max_line_size)) else fail Rejection.bad) {
@@ -120,6 +123,7 @@ pub fn Upload.receive(edit self, edit connection: Connection) {
   }
 
   @save_batch()
+  Doubts.begin(connection.socket)
   @seal()
 }
 
