@@ -29,7 +29,9 @@ pub fn send(edit connection: Connection, id: VolumeId, wanted: Day, held: Day?, 
   commit((state, tx) => {
     tx.allow_when_full()  // A full disk mustn't stop a restore.
     state.begin_download(hold.key, wanted, held)
-    _ = state.volume(id).geometry.block_starting_at(offset)  // A refused restore saves nothing.
+
+    // A refused restore saves nothing.
+    _ = state.volume(hold.key.0).geometry.block_starting_at(offset)
   }) catch error.Error { status: 507, .. } {
     // The store is too full to take the hold, so only the note keeps these points.
   }
@@ -69,6 +71,7 @@ pub fn send(edit connection: Connection, id: VolumeId, wanted: Day, held: Day?, 
 type Reader { has_met_damage: Bool = false, misses: Int = 0 }
 
 fn Reader.read(edit self, id: VolumeId, wanted: Day, held: Day?, first: Block) -> Page {
+  claim before State.volume(_, named) { named == id }
   claim before State.check_points(_, named, _, _) { named == id }
   claim before State.differences(_, named, _, _, _, _) { named == id }
   claim before State.difference_at(_, named, _, _, _) { named == id }

@@ -144,6 +144,7 @@ fn create(id: VolumeId, geometry: Geometry, policy: Policy) {
 
 fn delete(id: VolumeId, newest: Day?) {
   claim before State.delete(_, named, day, _) { named == id and day == newest }
+  claim before State.volume(_, named) { named == id }
 
   hold = Hold(id)  // When this ends, the housekeeper frees the volume's space.
   ended = Holds.ended()

@@ -20,6 +20,9 @@ pub unique type Upload { hold: Hold, geometry: Geometry, batch: List<Edit> = [] 
 // sealed.
 pub fn begin(edit connection: Connection, id: VolumeId, day: Day, base: Day?) -> Upload {
   claim if succeeds { result.hold.key.0 == id }
+  claim before State.volume(_, named) { named == id }
+  claim before State.discard(_, named, _) { named == id }
+  claim before State.settle(_, named, _) { named == id }
 
   damage.refuse_if_found()
   hold = Hold(id)
@@ -47,6 +50,8 @@ pub fn begin(edit connection: Connection, id: VolumeId, day: Day, base: Day?) ->
 // Replies as soon as the night is this connection's, and returns once it's back at its mark.
 pub fn resume(edit connection: Connection, id: VolumeId, day: Day) -> Upload {
   claim if succeeds { result.hold.key.0 == id }
+  claim before State.volume(_, named) { named == id }
+  claim before State.settle(_, named, _) { named == id }
 
   damage.refuse_if_found()
   hold = Hold(id)
