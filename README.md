@@ -11,6 +11,8 @@ A TCP server that keeps nightly restore points of virtual disks. After one full 
 
 `--restore-grace SECONDS` sets how long a restore keeps its points after it ends, from 0 to 604800. It's 3600 if left out, and with 0 an expired point goes as soon as its last download ends. Any other value makes the server exit with code 2.
 
+`STET_MEMORY=256M` limits the server's memory, which also limits its connections, to 10 in that much. It needs 32 MB to start, and about 64 MB to take nights of more than a few MiB. Thinning and freeing work in any amount that it starts with. A request that memory is too short for gets `ERR full`, or `ERR down` if it may have taken effect.
+
 This uploads two nights from bash, and then restores the second onto the first:
 
     exec 3<>/dev/tcp/127.0.0.1/9000
@@ -50,11 +52,11 @@ Records are the same in both directions. They apply in order, and get no reply.
 | `WRITE offset length` | Exactly `length` bytes follow the line. |
 | `EMPTY offset length` | The range is zeros. |
 
-An upload's ranges can have any size and alignment, but the server stores and restores whole blocks. So choose a block size that matches your change tracking, such as 65536. If you lose track of the changes, send `EMPTY` for the whole disk and then all of its data. Blocks that turn out to be the same take no more space.
+An upload's ranges can have any size and alignment, but the server stores and restores whole blocks. So choose a block size that matches your change tracking, such as 65536. If you lose track of the changes, send `EMPTY` for the whole disk and then all of its data. Blocks that turn out to be the same take no more space, and their stored copies are read to check them.
 
-Any failure is a line `ERR word`, after which the server closes the connection. src/rejection.stet explains each word, apart from `full` (no disk or memory to spare) and `down` (the store failed). A night with no mark is discarded if its connection ends before `SEAL`. If its `SEAL` gets `ERR down` or no reply, the server may still be working on the night, so a `LIST` without it settles nothing. Repeat the same `BEGIN` until it isn't `busy`: `OK` means that the night has to be sent again, and after `stale`, `LIST` shows what was sealed. A restore is complete only at `END`. One that was cut off leaves a disk that is neither point, so carry it on, repeat the same request, or restore in full.
+Any failure is a line `ERR word`, after which the server closes the connection. src/rejection.stet explains each word, apart from `full` (no disk or memory to spare) and `down` (the store failed, or a file is damaged). A night with no mark is discarded if its connection ends before `SEAL`. If its `SEAL` gets `ERR down` or no reply, the server may still be working on the night, so a `LIST` without it settles nothing. Repeat the same `BEGIN` until it isn't `busy`: `OK` means that the night has to be sent again, and after `stale`, `LIST` shows what was sealed. A restore is complete only at `END`. One that was cut off leaves a disk that is neither point, so carry it on, repeat the same request, or restore in full.
 
-Every restore that gets `OK` keeps its wanted point and any held point for the grace period after it ends, even if it ends at `END`. They're listed and can be wanted or held like any other, and each new restore gives them a new period. Once nothing keeps an expired point, it goes within a minute. If the server stops or crashes, the points that were being kept get a whole new period from startup. **A restore that the disk was too full to record may lose its grace in a restart.** It still works, and keeps its points while the server stays up.
+Every restore that gets `OK` keeps its wanted point and any held point for the grace period after it ends, even if it ends at `END`. They're listed and can be wanted or held like any other, and each new restore gives them a new period. Once nothing keeps an expired point, it goes within a minute, even on a busy night. If the server stops or crashes, the points that were being kept get a whole new period from startup. **A restore that the disk was too full to record may lose its grace in a restart.** It still works, and keeps its points while the server stays up.
 
 A volume's name or a mark's label has up to 64 letters, digits, dots, dashes and underscores. A disk can be up to 1 PiB, a block is 512 bytes to 512 KiB, each count of a policy is at most 366, and an owner can have 1,000 volumes.
 
@@ -116,7 +118,7 @@ The store checks each piece of a file as it reads it. A request that meets damag
   3. The earlier points aren't in the new folder. To restore one, run a server with `--data damaged` on another port. Remove that folder once nobody needs them.
 
 ## How it works
-Each block has a history of the days on which it changed (src/history.stet), and a point is just a day to read those histories at. Thinning removes the day from the volume's list (src/volume.stet). The housekeeper then folds that day's versions into the next point, a batch at a time, and removes the bytes that no point needs. It removes an unsealed night in the same way.
+Each block has a history of the days on which it changed (src/history.stet), and a point is just a day to read those histories at. Thinning removes the day from the volume's list (src/volume.stet). The housekeeper then folds that day's versions into the next point, a batch at a time, and removes the bytes that no point needs. It removes an unsealed night in the same way. A batch is limited by the versions that it edits and frees as well as by its blocks, so the memory that it takes hardly grows with a volume's points.
 
 A block that's edited after a mark keeps its content at the mark as a version on the day after the night's, so no bytes are copied. Undoing puts those versions back, and a newer mark or the seal drops them. Either visits only the blocks edited since the mark. A `MARK` does that before it's answered, so only after one that wasn't answered may a resumed upload have to wait for the rest of it. Data from a build without marks opens as it is, but that build may refuse the data once a night has been marked.
 
@@ -129,12 +131,12 @@ With a 4 GiB disk and 64 KiB blocks, a full upload ran at about 120 MiB/s and a 
 Three kinds of use are much slower:
 - Records far smaller than a block. With 512 KiB blocks, records of 4 KiB upload at 2.5 MiB/s.
 - Restoring across hundreds of points. With 512-byte blocks, going across 365 took 39 s, where a full restore took 4 s.
-- Blocks that change in each of hundreds of points. With 962 points, 512 such blocks take 2 s to upload, and other clients' changes wait meanwhile. That worked in 256 MB of memory, but not in 128 MB.
+- Blocks that change in each of hundreds of points. Sealing 946 nights of 512 such blocks took 11 minutes in all, in 256 MB of memory and under a name of 64 letters.
 
 ## What's proved
 These take the store library at its word. A block's *content* is either emptiness or the SHA-256 of its bytes, so they also suppose that no two blocks have the same hash. A *hold* is the store's record that a connection is uploading to a volume or downloading from it. A point is *noted* while the server's memory has it down for a download or a grace period.
 
-Most of these rules are about one step on the stored data. Unless a rule says so, it's only tested that a request takes the right steps with the right arguments, and reports their outcome. Nothing is proved about time, memory or room on the disk, and REVIEWS.md has known bugs of that kind.
+Most of these rules are about one step on the stored data. Unless a rule says so, it's only tested that a request takes the right steps with the right arguments, and reports their outcome. Nothing is proved about how long anything takes, or about memory, room on the disk or damaged files.
 
 **For every change to the stored data,** including any that's added later:
 - No change alters which content a block has in any remaining point.
@@ -165,7 +167,7 @@ Most of these rules are about one step on the stored data. Unless a rule says so
 **About owners:**
 - Each of today's commands names only volumes of the owner who signed in. That signing in finds the right owner is only tested.
 - A request or a tidy for one volume leaves every other volume's points, blocks, holds and record of restores alone. The exception is that `BEGIN`, `DISCARD` and `DELETE` first clear any holds that have ended.
-- The points that are noted for a volume are exactly those of its own downloads and grace periods, and never another owner's.
+- The points that are noted for a volume are exactly those of its own downloads, and of its grace periods that aren't over at the time given. They're never another owner's.
 - Whether a volume is found, can be created or can be restored depends only on its owner's volumes.
 
 **On one condition,** which is that the store's two walks over a volume's blocks (`Blocks.look_up` and `Blocks.in_use`) return the right ones. The prover can't follow those, so they're only tested, against a scan and through the real server.
@@ -180,17 +182,20 @@ Those four, and what's said above about stored bytes, rest on facts that are pro
 The server refuses a change that would free bytes which a block needs, give a block a content whose bytes aren't stored, or replace stored bytes with others. It checks the first four rules about every change too, apart from which request removes a volume, and it checks before each page of a restore that its points are still there.
 
 ## What's only tested
-The tests use plain models, simulated crashes and disk faults, and test/run.py on the built server.
+The tests use plain models, simulated crashes and disk faults, and the scripts in test/ on the built server. slow/full_size.py runs larger cases, and isn't part of the gate.
 - That `BEGIN` gets past an abandoned or paused night, and starts the new one.
 - That a resumed connection waits for the undoing to finish, that `BEGIN` and `DISCARD` get `busy` when they should, and that a refused request leaves a marked night as it was.
-- Parsing requests, turning a night's records into edits, finding the blocks that an `EMPTY` covers, handing each batch of them to the store, writes to part of a block, and that a connection's edits stop once its night is abandoned.
+- Parsing requests, turning a night's records into edits, finding the blocks that an `EMPTY` covers, handing each batch of them to the store until all are saved, writes to part of a block, and that a connection's edits stop once its night is abandoned.
 - That a download asks for every page from its offset on, formats its records, and keeps its hold to the end.
-- When a grace period starts and ends, that a restart renews it, and that a refused restore gets none.
+- When a grace period starts and ends, that a restart renews it, that a refused restore gets none, and that its point goes within a minute on a busy night.
 - That each seal and tidy is told of the noted points, even one that overlaps the start of a restore. So it's only tested that a cut-off restore can be repeated or carried on.
 - That a point in its grace period doesn't change which others the policy keeps.
 - That a restore works, and keeps its points, when the disk is too full for the store to take its hold.
 - That thinning night after night keeps the same points as thinning once would, and that sweeps and undoing finish and free their space, even on a full disk.
 - That a `DELETE` is told of every download and grace period, that freeing finishes and gives the room back, even after a restart or on a full disk, and that a `CREATE` gets past it.
+- That a `DISCARD` gives its room back in the same way.
+- That no change frees or edits more than a batch, that uploads, thinning and freeing work in little memory, and that a client gets `full` when it's too little.
+- That a night which sends a damaged block isn't sealed, that damage gets `down` and stops later nights, that other points still restore, and both ways of recovering from it.
 - That a sealed night, an answered mark or an answered `DELETE` survives a power failure.
 - Signing in, throttling, the timeouts, and that the data's files are private.
 - That a second owner's replies, taken together, are the same whether or not I have a volume. That leaves out timing and `full`, since owners share the server's disk.

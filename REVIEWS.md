@@ -1,4 +1,5 @@
 # Reviews
+All five bugs below have since been fixed, and test/ and slow/ have their cases.
 
 ## 2027-01-07, of 42b824f
 Two bugs were found, both on the built server. No restore gave wrong bytes, and no sealed night or answered mark was lost.
