@@ -177,22 +177,21 @@ test "whichever bit goes bad, a night gets ERR down or every block that it sent 
   set_time_limit(120s)
   sim.allow_panics(100)
   var rng = random.new(seed)
-  (count, size) = (96, 96 * 512)
-
-  // These blocks compress well, so that much of a file is about them and isn't their bytes.
-  block_of = List.filled_by(4, i => noise(i, 16).repeat(32))
+  (count, size) = (48, 48 * 512)
+  disks = List.filled_by(3, i => noise(i, size))
   without_grace("{size} 512 7 0 0", () => {
-    expect try_night(1, write(0, block_of[0].repeat(count))) == "OK\nOK\n"
+    expect try_night(1, write(0, disks[0])) == "OK\nOK\n"
     compact()
     rewritten = rng.below(2) * (1 + rng.below(count))
-    expect try_night(2, write(0, block_of[1].repeat(rewritten))) == "OK\nOK\n"
+    expect try_night(2, write(0, disks[1][..rewritten * 512])) == "OK\nOK\n"
     if not flip_any(edit rng) { return }
 
     var sent = Map<Int, Text>(), records = ""
     if rng.below(4) == 0 { records.add("EMPTY 0 {size}\n") }
     for _ in 0..1 + rng.below(4) {
-      (first, bytes) = (rng.below(count), block_of[rng.below(4)])
-      for block in first..min(first + 1 + rng.below(3), count) {
+      (first, disk) = (rng.below(count), disks[rng.below(3)])
+      for block in first..min(first + 1 + rng.below(8), count) {
+        bytes = disk[block * 512..][..512]
         sent[block] = bytes
         records.add(write(block * 512, bytes))
       }
