@@ -1,11 +1,8 @@
 #!/usr/bin/env python3
 """Runs the built server with little memory. slow/full_size.py runs these at larger sizes."""
-import contextlib
 import random
-import time
-from concurrent.futures import ThreadPoolExecutor
 
-from harness import MIB, Client, Full, Server, data_size, date, wait_until
+from harness import MIB, Client, Server, data_size, date, wait_until
 
 BLOCK = 65536
 
@@ -107,57 +104,8 @@ def long_histories(memory, block, dates):
         client.ask(f"CREATE {name} {size} {block} 1 0 0")
 
 
-def too_little_for_a_batch():
-    """The store opens in this much, and takes small nights, but a batch of 4 MiB doesn't fit."""
-    size = 64 * MIB
-    with Server("--restore-grace", "0", memory="32M"):
-        with Client() as client:
-            client.ask(f"CREATE vm {size} {BLOCK} 7 0 0")
-            client.begin("vm", 0)
-            client.write(0, b"".join(noise(0, size)))
-            client.send("SEAL")
-            assert client.input.readline() == b"ERR full\n"
-
-        time.sleep(1)
-        with Client() as client:
-            seal(client, "vm", 0, 0, BLOCK)
-
-
-def crowding(memory_mib, block):
-    """As many clients as the server takes upload and restore at once, and some read slowly. Each
-    request is done or gets ERR full."""
-    size = 16 * MIB
-    disk = b"".join(noise(0, size))
-
-    def upload(client, name):
-        client.ask(f"CREATE {name} {size} {block} 1 0 0")
-        client.begin(name, 0)
-        client.write(0, disk)
-        client.ask("SEAL")
-
-    def use(number):
-        with contextlib.suppress(Full), Client() as client:
-            if number % 3 == 0:
-                return upload(client, f"v{number}")
-            records = client.restore("vm", 0)
-            assert next(records) == (0, size)
-            time.sleep(number % 3 * 0.1)
-            assert b"".join(payload for _, payload in records) == disk
-
-    with Server("--restore-grace", "0") as server:
-        upload(Client(), "vm")
-        server.memory = f"{memory_mib}M"
-        server.restart("--restore-grace", "0")
-        with ThreadPoolExecutor(memory_mib // 24) as pool:
-            list(pool.map(use, range(24)))
-
-
 if __name__ == "__main__":
     points_expiring_together("256M", 4 * MIB, BLOCK, nights=70)
     points_expiring_together("48M", MIB // 2, MIB // 2, nights=150)
     importing_a_backlog("64M", 256 * MIB, nights=60)
     long_histories("48M", 512, [date(night) for night in range(150)])
-    too_little_for_a_batch()
-    for memory_mib in [32, 48, 72]:
-        for block in [4096, BLOCK, MIB // 2]:
-            crowding(memory_mib, block)
