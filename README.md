@@ -11,7 +11,7 @@ A TCP server that keeps nightly restore points of virtual disks. After one full 
 
 `--restore-grace SECONDS` sets how long a restore keeps its points after it ends, from 0 to 604800. It's 3600 if left out, and with 0 an expired point goes as soon as its last download ends. Any other value makes the server exit with code 2.
 
-`STET_MEMORY=256M` limits the server's memory, which also limits its connections, to 10 in that much. It needs 32 MB to start, and about 64 MB to take nights of more than a few MiB. Thinning and freeing work in any amount that it starts with. A request that memory is too short for gets `ERR full`, or `ERR down` if it may have taken effect.
+`STET_MEMORY=256M` limits the server's memory, which also limits its connections, to 10 in that much. It needs 32 MB to start, and about 96 MB to be sure of taking nights of more than a few MiB. Thinning and freeing work in any amount that it starts with. A request that memory is too short for gets `ERR full`, or `ERR down` if it may have taken effect.
 
 This uploads two nights from bash, and then restores the second onto the first:
 

@@ -107,5 +107,5 @@ def long_histories(memory, block, dates):
 if __name__ == "__main__":
     points_expiring_together("256M", 4 * MIB, BLOCK, nights=70)
     points_expiring_together("48M", MIB // 2, MIB // 2, nights=150)
-    importing_a_backlog("64M", 256 * MIB, nights=60)
+    importing_a_backlog("96M", 384 * MIB, nights=60)
     long_histories("48M", 512, [date(night) for night in range(150)])
