@@ -56,9 +56,10 @@ pub fn send(connection: Str, request: [u8]) -> Text {
   write_bytes(connection, request, 5s).bytes().utf8_lossy()
 }
 
-// Like `send`, for requests that end with a restore. It reads on through the server's pauses.
-pub fn send_until_end(connection: Str, requests: [u8]) -> Text {
-  write_bytes_until(connection, requests, 30s, reply => reply.bytes().ends_with("END\n")).body
+// Like `send`, but it reads on through the server's pauses, until the replies have this ending or
+// the connection is closed.
+pub fn send_until(connection: Str, requests: [u8], ending: Str, timeout: Duration = 30s) -> Text {
+  write_bytes_until(connection, requests, timeout, reply => reply.bytes().ends_with(ending)).body
 }
 
 // Opens a new connection with this name, and signs in.
@@ -74,6 +75,19 @@ pub fn ask(requests: [u8], owner: Str = "ann") -> Text {
   replies
 }
 
+// Like `ask`, but it reads on as `send_until` does.
+pub fn ask_until(requests: [u8], ending: Str, owner: Str = "ann") -> Text {
+  connect("ask", owner)
+  replies = send_until("ask", requests, ending)
+  close("ask")
+  replies
+}
+
+// Expects exactly these replies, which may come with pauses.
+pub fn expect_replies(requests: [u8], replies: Str, owner: Str = "ann") {
+  expect ask_until(requests, replies, owner) == replies
+}
+
 // Sends one request on the connection "a" and the other on a new one, "b", in every order.
 pub fn race(first: Str, second: Str) -> (Text, Text) {
   connect("b")
@@ -85,6 +99,13 @@ pub fn stall(request: Str, owner: Str = "ann") -> net.Conn {
   slow = net.connect("127.0.0.1", scenarios.port)
   slow.add("AUTH token-that-{owner}-has\n{request}".bytes)
   slow
+}
+
+// Reads at least this many bytes of what a stalled connection is sent.
+pub fn read_first(slow: net.Conn, size: Size) -> Text {
+  var received = List<u8>()
+  while received.size < size { received.extend(slow.next() else panic("cut off")) }
+  received.utf8_lossy()
 }
 
 // Reads what a stalled connection is sent, until a restore's END or until it's closed.
@@ -125,17 +146,9 @@ pub fn crash_on_full_disk(next_night: Int) {
 // Restores a night of vm onto `disk`, which has the night `held` if that's given.
 pub fn restore(night: Int, held: Int?, take disk: List<u8>) -> List<u8> {
   held_date = held.map(other => " {date(other)}") else ""
-  reply = ask_until_end("RESTORE vm {date(night)}{held_date}\n")
+  reply = ask_until("RESTORE vm {date(night)}{held_date}\n", "END\n")
   expect apply_reply(edit disk, reply) is :complete
   disk
-}
-
-// Like `ask`, for requests that end with a restore.
-pub fn ask_until_end(requests: Str) -> Text {
-  connect("restore")
-  reply = send_until_end("restore", requests)
-  close("restore")
-  reply
 }
 
 // `last_write` is where the last WRITE that was applied in full ends.

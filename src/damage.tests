@@ -3,7 +3,7 @@
 import random
 import sim
 import server/scenarios { close, send_sigterm, start, wait }
-import ./client { ask, begin, connect, without_grace, write }
+import ./client { ask, ask_until, begin, connect, without_grace, write }
 
 with scenarios
 
@@ -16,14 +16,6 @@ const layout = "{disk_size} {block_size} 7 0 0"
 fn noise(seed: Int, size: Size = disk_size) -> Text {
   var rng = random.new(u64(seed))
   List.filled_by(size, _ => u8('0' + rng.below(75))).utf8_lossy()
-}
-
-// Returns the replies, once they end with `last` or the server has closed the connection.
-fn ask_until(requests: Str, last: Str, owner: Str = "ann") -> Text {
-  connect("ask", owner)
-  reply = scenarios.write_bytes_until("ask", requests, 1m, it => it.bytes().ends_with(last))
-  close("ask")
-  reply.body
 }
 
 fn try_night(night: Int, records: Str, owner: Str = "ann") -> Text {
@@ -143,7 +135,7 @@ test "once damage has been found, no night is taken until the file is mended" {
 
     flip_third_block()
     if finder == "freeing" {
-      expect ask_until("CREATE vm {layout}\n{begin(1)}SEAL\n", "OK\nOK\nOK\n") == "OK\nOK\nOK\n"
+      client.expect_replies("CREATE vm {layout}\n{begin(1)}SEAL\n", "OK\nOK\nOK\n")
     }
 
     expect try_night(2, write(0, noise(1))) == "OK\nOK\n"

@@ -7,8 +7,8 @@ import server/scenarios {
   becomes_true, close, kill, power_loss, send_sigterm, set_disk_fault, start, wait,
 }
 import ./client {
-  ask, begin, connect, expect_stored_count, four_blocks, point, put, race, send, upload,
-  with_volume, write,
+  ask, begin, connect, expect_replies, expect_stored_count, four_blocks, point, put, race, send,
+  upload, with_volume, write,
 }
 
 with scenarios
@@ -35,20 +35,7 @@ fn expect_first(name: Str, letters: Str, owner: Str = "ann") {
 
 // Returns the moment that the request gets "OK", before any work that follows it is done.
 fn ask_briefly(request: Str) {
-  socket = client.stall(request)
-  var received = List<u8>()
-  while received.size < 6 { received.extend(socket.next() else panic("cut off")) }
-  expect received == "OK\nOK\n"
-}
-
-// Unlike `ask`, this reads on through a pause, as when a CREATE waits for the old blocks to be
-// freed.
-fn expect_slow_replies(requests: Str, expected: Str) {
-  connect("slow")
-  replies =
-    scenarios.write_bytes_until("slow", requests, 1m, it => it.bytes().size >= expected.size)
-  expect replies.bytes() == expected
-  close("slow")
+  expect client.read_first(client.stall(request), 6) == "OK\nOK\n"
 }
 
 fn restart_in_each_way() {
@@ -135,9 +122,9 @@ test "a deleted volume's name can be used again at once, and nothing of the old 
       ask_briefly("DELETE vm 2020-01-02\n")
       kill()
       start([])
-      expect_slow_replies(again, "OK\nOK 2048 512\n")
+      expect_replies(again, "OK\nOK 2048 512\n")
     } else {
-      expect_slow_replies("DELETE vm 2020-01-02\n{again}", "OK\nOK\nOK 2048 512\n")
+      expect_replies("DELETE vm 2020-01-02\n{again}", "OK\nOK\nOK 2048 512\n")
     }
 
     upload(1, [write(512, "c".repeat(100))])
@@ -220,7 +207,7 @@ fn expect_room_back_on_full_disk(request: Str) {
     ending = if request.starts_with("DELETE") { "SEAL" } else { "MARK m" }
     for (name, size, last_line) in [("vm", small, ending), ("vm2", large, "SEAL")] {
       night = "BEGIN {name} 2020-01-01\n{write(0, noise(size))}{last_line}\n"
-      expect_slow_replies(night, "OK\nOK\n")
+      expect_replies(night, "OK\nOK\n")
     }
 
     wait(1m)
@@ -232,7 +219,7 @@ fn expect_room_back_on_full_disk(request: Str) {
 
     night = "BEGIN vm2 2020-01-02 2020-01-01\n{write(0, noise(small / 2))}SEAL\n"
     expect becomes_true(1m, () => ask("CREATE other 9 512 1 0 0\n") == "OK\n")
-    expect_slow_replies(night, "OK\nOK\n")
+    expect_replies(night, "OK\nOK\n")
   })
 }
 
@@ -274,7 +261,7 @@ test "what I give up to make room leaves the files, whatever comes before and af
       }
     }
 
-    expect_slow_replies("{begin(2)}{records}EMPTY 2048 1\n", "{replies}ERR range\n")
+    expect_replies("{begin(2)}{records}EMPTY 2048 1\n", "{replies}ERR range\n")
     if rng.below(4) == 0 {
       ask_briefly(delete_vm)
       given_up.extend(sealed)
@@ -298,7 +285,7 @@ test "what I give up to make room leaves the files, whatever comes before and af
 test "a deleted volume stops counting toward the owner's 1,000 at once" {
   with_volume(four_blocks, () => {
     requests = List.filled_by(999, n => "CREATE v{n} {four_blocks}\n").join("")
-    expect_slow_replies(requests, "OK\n".repeat(999))
+    expect_replies(requests, "OK\n".repeat(999))
 
     extra = "CREATE extra {four_blocks}\n"
     expect ask(extra) == "ERR too_many\n"
@@ -447,7 +434,7 @@ test "whatever fails while a volume is freed, nothing of it shows in the next of
   layout = "{size} {block_size} 7 0 0"
   with_volume(layout, () => {
     records = List.filled_by(10, block => write(block * block_size, "a")).join("")
-    expect_slow_replies("{begin(1)}{records}SEAL\n", "OK\nOK\n")
+    expect_replies("{begin(1)}{records}SEAL\n", "OK\nOK\n")
     connect("a")
 
     // The store ends a change with a panic if its rows can't be read, which may happen to both the

@@ -132,8 +132,7 @@ const large_size = 520 * 512
 // Starts restoring night 2 from night 1 on a connection that doesn't read. Both expire.
 fn expire_during_download() -> net.Conn {
   for night in 1..=2 { upload(night, [write(0, "{night}".repeat(large_size))]) }
-  slow = net.connect("127.0.0.1", scenarios.port)
-  slow.add("AUTH token-that-ann-has\nRESTORE vm 2020-01-02 2020-01-01\n".bytes)
+  slow = stall("RESTORE vm 2020-01-02 2020-01-01\n")
   for night in 3..=5 { upload(night, ["EMPTY 0 {large_size}\n"]) }
 
   expect ask("LIST vm\n") == "OK {large_size} 512 2020-01-01 2020-01-02 2020-01-04 2020-01-05\n"
@@ -147,11 +146,8 @@ fn has_only_the_newest_points() -> Bool {
 test "a download's points outlive their policy until it's complete" {
   without_grace("{large_size} 512 2 0 0", () => {
     slow = expire_during_download()
-    var received = List<u8>()
-    while not received.ends_with("END\n") { received.extend(slow.next() else panic("cut off")) }
-
     records = List.filled_by(520, block => write(block * 512, block_of("2"))).join("")
-    expect received == "OK\nOK {large_size}\n{records}END\n"
+    expect read_rest(slow) == "OK\nOK {large_size}\n{records}END\n"
     expect has_only_the_newest_points()
   })
 }
@@ -163,8 +159,7 @@ test "a download that began on a full disk keeps its point once uploads resume" 
     expect ask(client.begin(2)) == "ERR full\n"
     kill()
     start([])
-    slow = net.connect("127.0.0.1", scenarios.port)
-    slow.add("AUTH token-that-ann-has\nRESTORE vm 2020-01-01\n".bytes)
+    slow = stall("RESTORE vm 2020-01-01\n")
     scenarios.wait(1s)
 
     set_disk_fault(:ok)
@@ -173,11 +168,8 @@ test "a download that began on a full disk keeps its point once uploads resume" 
     scenarios.wait(10s)  // The housekeeper is retrying, and gets its turn to thin.
     expect ask("LIST vm\n") == "OK {large_size} 512 2020-01-01 2020-01-02\n"
 
-    var received = List<u8>()
-    while not received.ends_with("END\n") { received.extend(slow.next() else panic("cut off")) }
-
     records = List.filled_by(520, block => write(block * 512, block_of("1"))).join("")
-    expect received == "OK\nOK {large_size}\nEMPTY 0 {large_size}\n{records}END\n"
+    expect read_rest(slow) == "OK\nOK {large_size}\nEMPTY 0 {large_size}\n{records}END\n"
     expect ask("LIST vm\n") == "OK {large_size} 512 2020-01-02\n"
   })
 }

@@ -67,14 +67,14 @@ test "a restore that's cut off can be carried on for an hour, which gives it ano
   with_volume(large_layout, () => {
     upload(1, [write(0, "1".repeat(large_size))])
     slow = stall("RESTORE vm 2020-01-01\n")
-    var received = List<u8>(), disk = List.filled(large_size, u8('z'))
-    while received.size < 11 * 512 { received.extend(slow.next() else panic("cut off")) }
+    received = client.read_first(slow, 11 * 512)
     _ = take slow
-    expect client.apply_reply(edit disk, received[3..11 * 512].utf8_lossy()) == :cut_off(5_120)
+    var disk = List.filled(large_size, u8('z'))
+    expect client.apply_reply(edit disk, received[3..11 * 512]) == :cut_off(5_120)
 
     upload(2, ["EMPTY 0 {large_size}\n"])
     wait(59m, jumps: 10)
-    reply = client.ask_until_end("RESTORE vm 2020-01-01 FROM 5120\n")
+    reply = client.ask_until("RESTORE vm 2020-01-01 FROM 5120\n", "END\n")
     blocks = List.filled_by(510, i => write(5_120 + i * 512, "1".repeat(512))).join("")
     expect reply == "OK {large_size}\nEMPTY 5120 {large_size - 5_120}\n{blocks}END\n"
     expect client.apply_reply(edit disk, reply) is :complete

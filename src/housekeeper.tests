@@ -1,9 +1,10 @@
-import net
 import random
 import server/scenarios {
   becomes_true, close, kill, set_disk_fault, start, checkpoint, count_writes_containing, wait,
 }
-import ./client { ask, begin, connect, fill_disk, send, upload, with_volume, write }
+import ./client {
+  ask, begin, connect, expect_replies, fill_disk, send, stall, upload, with_volume, write,
+}
 
 with scenarios
 
@@ -71,8 +72,7 @@ test "a full server sweeps away the night that filled it" {
 test "a full server thins a point once its download has ended" {
   client.without_grace("{disk_size} 512 1 0 0", () => {
     upload(1, [write(0, "a".repeat(disk_size))])
-    slow = net.connect("127.0.0.1", scenarios.port)
-    slow.add("AUTH token-that-ann-has\nRESTORE vm 2020-01-01\n".bytes)
+    slow = stall("RESTORE vm 2020-01-01\n")
     upload(2, ["EMPTY 0 {disk_size}\n"])
     fill_disk()
     expect ask(begin(3) + write(0, "x".repeat(disk_size))) == "OK\nERR full\n"
@@ -90,24 +90,13 @@ test "a full server thins a point once its download has ended" {
 
 const small_layout = "512 512 1 0 0"
 
-fn ask_patiently(requests: Str, lines: Int, owner: Str = "ann") -> Text {
-  connect("patient", owner)
-  reply = scenarios.write_bytes_until("patient", requests, 5m, it => {
-    it.bytes().count(byte => byte == '\n') >= lines
-  })
-
-  close("patient")
-  reply.body
-}
-
 // Makes a volume whose first point has expired, and is kept only by a restore's grace period.
 fn expire_after_restore(name: Str, owner: Str = "ann") {
   requests = [
     "CREATE {name} {small_layout}\nBEGIN {name} 2020-01-01\nSEAL\n",
     "RESTORE {name} 2020-01-01\nBEGIN {name} 2020-01-02 2020-01-01\nSEAL\n",
   ]
-  expect ask_patiently(requests.join(""), 8, owner)
-    == "OK\nOK\nOK\nOK 512\nEMPTY 0 512\nEND\nOK\nOK\n"
+  expect_replies(requests.join(""), "OK\nOK\nOK\nOK 512\nEMPTY 0 512\nEND\nOK\nOK\n", owner)
 }
 
 fn slow_down_with_period(period: Duration) {
@@ -122,12 +111,12 @@ test "a grace period ends on time while a hundred other volumes are being tidied
     slow_down_with_period(5s)
     wait(6s)
 
-    expect ask_patiently("RESTORE vm 2020-01-01\n", 3) == "OK 512\nEMPTY 0 512\nEND\n"
+    expect_replies("RESTORE vm 2020-01-01\n", "OK 512\nEMPTY 0 512\nEND\n")
     if each(false, true) {
       wait(7s)
-      expect ask_patiently("DELETE vm 2020-01-01\n", 1) == "OK\n"
+      expect_replies("DELETE vm 2020-01-01\n", "OK\n")
     } else {
-      expect ask_patiently("{begin(2)}SEAL\n", 2) == "OK\nOK\n"
+      expect_replies("{begin(2)}SEAL\n", "OK\nOK\n")
       wait(1m)
       expect ask("LIST vm\n") == "OK 512 512 2020-01-02\n"
     }
@@ -157,10 +146,10 @@ test "whatever other volumes need, each period ends on time and its point goes i
     wait(Duration.from_seconds(rng.below(40)))
 
     expire_after_restore("other")
-    expect ask_patiently("RESTORE vm 2020-01-01\n", 3) == "OK 512\nEMPTY 0 512\nEND\n"
+    expect_replies("RESTORE vm 2020-01-01\n", "OK 512\nEMPTY 0 512\nEND\n")
     over = Clock.monotonic() + period
     wait(period)
-    expect ask_patiently("DELETE vm 2020-01-01\n", 1) == "OK\n"
+    expect_replies("DELETE vm 2020-01-01\n", "OK\n")
 
     wait(over + 55s - Clock.monotonic())
     lists = List.filled_by(count, n => "LIST v{n}\n").join("")

@@ -228,8 +228,7 @@ test "no bytes stay stored that were undone, overwritten after a mark or discard
       ("DISCARD vm\n", "OK\n", 0),
     )
     connect("a")
-    reply = scenarios.write_bytes_until("a", requests, 5s, it => it.bytes().size >= replies.size)
-    expect reply.bytes() == replies
+    expect client.send_until("a", requests, replies, timeout: 5s) == replies
     client.expect_stored_count(count)
   })
 }

@@ -1,7 +1,7 @@
 // Two owners have volumes with the same name, days and bytes, which is when a key that left out the
 // owner would do the most harm.
 import tasks
-import server/scenarios { close }
+import server/scenarios
 import ./client { ask, begin, connect, send, upload, with_volume, write }
 import ./main
 
@@ -12,14 +12,6 @@ const disk_size = 520 * 512
 const layout = "{disk_size} 512 2 0 0"
 
 fn block_of(letter: Str) -> Text { letter.repeat(512) }
-
-// Sends requests on a new connection of Bob's, and returns their replies.
-fn ask_as_bob(requests: Str) -> Text {
-  connect("bob", owner: "bob")
-  replies = send("bob", requests)
-  close("bob")
-  replies
-}
 
 // Bob is refused in each way, and then uploads, abandons, empties, folds and restores his own vm.
 fn bobs_replies() -> List<Text> {
@@ -34,7 +26,7 @@ fn bobs_replies() -> List<Text> {
     begin(2) + write(0, "x".repeat(disk_size)),
     "{begin(2)}EMPTY 0 {disk_size}\nSEAL\n",
     "{begin(3)}SEAL\nLIST vm\nRESTORE vm 2020-01-03\n",
-  ].map(requests => ask_as_bob(requests))
+  ].map(requests => ask(requests, "bob"))
 }
 
 // Seals two nights, and leaves the third unsealed on the connection "ann".
@@ -94,13 +86,13 @@ test "another owner's replies are the same whether or not I have a volume" {
 
 test "two owners can upload and fold volumes of the same name at once" {
   with_volume("512 512 1 0 0", () => {
-    expect ask_as_bob("CREATE vm 512 512 1 0 0\n") == "OK\n"
+    expect ask("CREATE vm 512 512 1 0 0\n", "bob") == "OK\n"
     owners = ["ann", "bob"]
     for owner in owners { connect(owner, owner) }
     replies = simulate(only: [], () => tasks.map(owners, owner => {
       first = "{begin(1)}{write(0, block_of("z"))}SEAL\n"
       second = "{begin(2)}{write(0, owner)}SEAL\n"
-      client.send_until_end(owner, "{first}{second}RESTORE vm 2020-01-02\n")
+      client.send_until(owner, "{first}{second}RESTORE vm 2020-01-02\n", "END\n")
     }))
 
     for i, owner in owners {
