@@ -1,10 +1,14 @@
 // A client for the tests that run the real main, on a simulated network, disk and clock.
 import net
+import random
 import tasks
 import time
 import server/saved_state
 import server/saved_state_disk
-import server/scenarios { close, kill, set_disk_fault, start, write_bytes, write_bytes_until }
+import server/scenarios {
+  becomes_true, close, kill, power_loss, send_sigterm, set_disk_fault, start, write_bytes,
+  write_bytes_until,
+}
 import server/store
 import ./main
 import ./state { database }
@@ -118,6 +122,17 @@ pub fn read_rest(slow: net.Conn) -> Text {
 // The record that writes this text at `start`.
 pub fn write(start: Int, text: Str) -> Text { "WRITE {start} {text.size}\n{text}" }
 
+pub fn block_of(letter: Str) -> Text { letter.repeat(512) }
+
+// The record that fills a block with this letter.
+pub fn put(block: Int, letter: Str) -> Text { write(block * 512, block_of(letter)) }
+
+// Text that the store doesn't compress.
+pub fn noise(seed: Int, size: Size) -> Text {
+  var rng = random.new(u64(seed))
+  List.filled_by(size, _ => u8(rng.below(128))).utf8_lossy()
+}
+
 // Night 1 is 2020-01-01.
 pub fn date(night: Int) -> time.Date {
   time.Date { year: 2019, month: 12, day: 31 }.plus_days(night) else panic("no such date")
@@ -130,17 +145,6 @@ pub fn begin(night: Int) -> Text {
 
 pub fn upload(night: Int, records: [Text]) {
   expect ask("{begin(night)}{records.join("")}SEAL\n") == "OK\nOK\n"
-}
-
-// Unlike `set_disk_fault(:full)`, this lets the store use the room that it holds in reserve.
-pub fn fill_disk() { scenarios.main_host().edit_disk(disk => disk.free_bytes = 0) }
-
-// The store then takes no change at all, so it can't take a hold.
-pub fn crash_on_full_disk(next_night: Int) {
-  set_disk_fault(:full)
-  expect ask(begin(next_night)) == "ERR full\n"
-  kill()
-  start([])
 }
 
 // Restores a night of vm onto `disk`, which has the night `held` if that's given.
@@ -178,12 +182,45 @@ pub fn apply_reply(edit disk: List<u8>, reply: Str) -> Restored {
   :complete
 }
 
+// ## Restarts and disk faults
+
+pub type Stop = sigterm | kill | power_loss
+
+pub fn restart(stop: Stop) {
+  match stop {
+    :sigterm => send_sigterm()
+    :kill => kill()
+    :power_loss => power_loss()
+  }
+
+  start([])
+}
+
+pub fn restart_with_grace(period: Duration) {
+  start(["--listen", "127.0.0.1:8090", "--restore-grace", "{period.seconds()}"])
+}
+
+// Unlike `set_disk_fault(:full)`, this lets the store use the room that it holds in reserve.
+pub fn fill_disk() { scenarios.main_host().edit_disk(disk => disk.free_bytes = 0) }
+
+// The store then takes no change at all, so it can't take a hold.
+pub fn crash_on_full_disk(next_night: Int) {
+  set_disk_fault(:full)
+  expect ask(begin(next_night)) == "ERR full\n"
+  restart(:kill)
+}
+
+// Asks for a change that has nothing to do with vm, and returns the reply.
+pub fn ask_for_unrelated_change() -> Text { ask("CREATE other 9 512 1 0 0\n") }
+
+// The store takes a while to notice that its disk works again, and refuses changes until then.
+pub fn expect_recovery(timeout: Duration) {
+  expect becomes_true(timeout, () => ask_for_unrelated_change() == "OK\n")
+}
+
 // ## A disk of four blocks
 
 pub const four_blocks = "2048 512 7 0 0"
-
-// The record that fills a block with this letter.
-pub fn put(block: Int, letter: Str) -> Text { write(block * 512, letter.repeat(512)) }
 
 // Restores a night of vm, and returns a letter for each block, where "0" is an empty one.
 pub fn point(night: Int) -> Text {

@@ -3,7 +3,7 @@
 import random
 import sim
 import server/scenarios { close, send_sigterm, start, wait }
-import ./client { ask, ask_until, begin, connect, without_grace, write }
+import ./client { ask, ask_until, begin, connect, noise, without_grace, write }
 
 with scenarios
 
@@ -12,17 +12,15 @@ const block_size = 16_384
 const disk_size = 4 * block_size
 const layout = "{disk_size} {block_size} 7 0 0"
 
-// Text that the store doesn't compress.
-fn noise(seed: Int, size: Size = disk_size) -> Text {
-  var rng = random.new(u64(seed))
-  List.filled_by(size, _ => u8('0' + rng.below(75))).utf8_lossy()
-}
+fn anns_disk() -> Text { noise(1, disk_size) }
+
+fn bobs_disk() -> Text { noise(2, disk_size) }
 
 fn try_night(night: Int, records: Str, owner: Str = "ann") -> Text {
   ask_until("{begin(night)}{records}SEAL\n", "OK\nOK\n", owner)
 }
 
-fn restore(night: Int, owner: Str = "ann") -> Text {
+fn ask_for_restore(night: Int, owner: Str = "ann") -> Text {
   ask_until("RESTORE vm {client.date(night)}\n", "END\n", owner)
 }
 
@@ -63,14 +61,14 @@ fn flip(bytes: Str) {
   start([])
 }
 
-fn flip_third_block() { flip(noise(1)[2 * block_size + 100..][..32]) }
+fn flip_third_block() { flip(anns_disk()[2 * block_size + 100..][..32]) }
 
 // Ann and Bob each have a first night, and the third block of Ann's is damaged.
 fn with_damage(scenario: fn()) {
   without_grace(layout, () => {
     expect ask("CREATE vm {layout}\n", "bob") == "OK\n"
-    expect try_night(1, write(0, noise(1))) == "OK\nOK\n"
-    expect try_night(1, write(0, noise(2)), "bob") == "OK\nOK\n"
+    expect try_night(1, write(0, anns_disk())) == "OK\nOK\n"
+    expect try_night(1, write(0, bobs_disk()), "bob") == "OK\nOK\n"
     compact()
     flip_third_block()
     scenario()
@@ -81,13 +79,13 @@ test "a night that sends a damaged block again isn't sealed" {
   sim.allow_panics(100)
   with_damage(() => {
     records = each(
-      write(0, noise(1)),
-      "EMPTY 0 {disk_size}\n{write(0, noise(1))}",
+      write(0, anns_disk()),
+      "EMPTY 0 {disk_size}\n{write(0, anns_disk())}",
       write(2 * block_size + 5, "part"),
     )
     expect try_night(2, records).ends_with("ERR down\n")
     expect ask("LIST vm\n") == "OK {disk_size} {block_size} 2020-01-01\n"
-    expect restore(1, "bob") == whole(noise(2))
+    expect ask_for_restore(1, "bob") == whole(bobs_disk())
   })
 }
 
@@ -97,18 +95,19 @@ test "a CREATE that can't free the damaged volume of its name gets a reply" {
     expect ask("DELETE vm 2020-01-01\n") == "OK\n"
     if each(false, true) { start([]) }
     expect ask("CREATE vm {layout}\n") == "ERR down\n"
-    expect restore(1, "bob") == whole(noise(2))
+    expect ask_for_restore(1, "bob") == whole(bobs_disk())
   })
 }
 
 test "a restore sends every block up to the damaged one, and can carry on after it" {
   sim.allow_panics(100)
   with_damage(() => {
-    expect restore(1) == "OK {disk_size}\nEMPTY 0 {disk_size}\n{writes(noise(1), 0, 2)}ERR down\n"
+    expect ask_for_restore(1)
+      == "OK {disk_size}\nEMPTY 0 {disk_size}\n{writes(anns_disk(), 0, 2)}ERR down\n"
 
     next = 3 * block_size
     expect ask_until("RESTORE vm 2020-01-01 FROM {next}\n", "END\n")
-      == "OK {disk_size}\nEMPTY {next} {block_size}\n{writes(noise(1), 3, 4)}END\n"
+      == "OK {disk_size}\nEMPTY {next} {block_size}\n{writes(anns_disk(), 3, 4)}END\n"
   })
 }
 
@@ -121,8 +120,8 @@ test "once damage has been found, no night is taken until the file is mended" {
     // It's found by a restore, by a night, by freeing, or by the store as it merges its files.
     finder = each("restore", "night", "freeing", "merge")
     match finder {
-      "restore" => expect restore(1).ends_with("ERR down\n")
-      "night" => expect try_night(2, write(0, noise(1))) == "OK\nERR down\n"
+      "restore" => expect ask_for_restore(1).ends_with("ERR down\n")
+      "night" => expect try_night(2, write(0, anns_disk())) == "OK\nERR down\n"
       "freeing" => expect ask("DELETE vm 2020-01-01\n") == "OK\n"
       else => compact()
     }
@@ -131,17 +130,17 @@ test "once damage has been found, no night is taken until the file is mended" {
     expect ask(begin(2)) == "ERR down\n"
     expect ask("RESUME vm 2020-01-02\n", "bob") == "ERR down\n"
     expect ask("LIST vm\n", "bob") == "OK {disk_size} {block_size} 2020-01-01\n"
-    expect restore(1, "bob") == whole(noise(2))
+    expect ask_for_restore(1, "bob") == whole(bobs_disk())
 
     flip_third_block()
     if finder == "freeing" {
       client.expect_replies("CREATE vm {layout}\n{begin(1)}SEAL\n", "OK\nOK\nOK\n")
     }
 
-    expect try_night(2, write(0, noise(1))) == "OK\nOK\n"
+    expect try_night(2, write(0, anns_disk())) == "OK\nOK\n"
     expect ask("RESUME vm 2020-01-02\nSEAL\n", "bob") == "OK m\nOK\n"
-    expect restore(2) == whole(noise(1))
-    expect restore(2, "bob") == whole("b" + noise(2)[1..])
+    expect ask_for_restore(2) == whole(anns_disk())
+    expect ask_for_restore(2, "bob") == whole("b" + bobs_disk()[1..])
   })
 }
 

@@ -3,12 +3,10 @@
 import random
 import sim
 import tasks
-import server/scenarios {
-  becomes_true, close, kill, power_loss, send_sigterm, set_disk_fault, start, wait,
-}
+import server/scenarios { becomes_true, close, kill, power_loss, set_disk_fault, start, wait }
 import ./client {
-  ask, begin, connect, expect_replies, expect_stored_count, four_blocks, point, put, race, send,
-  upload, with_volume, write,
+  ask, begin, connect, expect_replies, expect_stored_count, four_blocks, noise, point, put, race,
+  restart, send, Stop, upload, with_volume, write,
 }
 
 with scenarios
@@ -38,15 +36,9 @@ fn ask_briefly(request: Str) {
   expect client.read_first(client.stall(request), 6) == "OK\nOK\n"
 }
 
+// One of the ways is not to restart at all.
 fn restart_in_each_way() {
-  match each("none", "stop", "kill", "power") {
-    "none" => return
-    "stop" => send_sigterm()
-    "kill" => kill()
-    else => power_loss()
-  }
-
-  start([])
+  if each(false, true) { restart(each(Stop.all)) }
 }
 
 test "a deleted volume is gone and its blocks are freed, however the server then stops" {
@@ -120,8 +112,7 @@ test "a deleted volume's name can be used again at once, and nothing of the old 
     again = "CREATE vm 2048 512 1 0 0\nLIST vm\n"
     if each(false, true) {
       ask_briefly("DELETE vm 2020-01-02\n")
-      kill()
-      start([])
+      restart(:kill)
       expect_replies(again, "OK\nOK 2048 512\n")
     } else {
       expect_replies("DELETE vm 2020-01-02\n{again}", "OK\nOK\nOK 2048 512\n")
@@ -181,12 +172,6 @@ test "a volume can be deleted on a full disk, which frees its blocks" {
   })
 }
 
-// Text that the store doesn't compress.
-fn noise(size: Size) -> Text {
-  var rng = random.new(u64(size))
-  List.filled_by(size, _ => u8(rng.below(128))).utf8_lossy()
-}
-
 // The space that the store's files take, apart from what it holds in reserve.
 fn table_bytes() -> Int {
   var total = 0
@@ -206,7 +191,7 @@ fn expect_room_back_on_full_disk(request: Str) {
     expect ask("CREATE vm2 {large} 65536 7 0 0\n") == "OK\n"
     ending = if request.starts_with("DELETE") { "SEAL" } else { "MARK m" }
     for (name, size, last_line) in [("vm", small, ending), ("vm2", large, "SEAL")] {
-      night = "BEGIN {name} 2020-01-01\n{write(0, noise(size))}{last_line}\n"
+      night = "BEGIN {name} 2020-01-01\n{write(0, noise(size, size))}{last_line}\n"
       expect_replies(night, "OK\nOK\n")
     }
 
@@ -217,8 +202,8 @@ fn expect_room_back_on_full_disk(request: Str) {
     restart_in_each_way()
     expect becomes_true(1m, () => table_bytes() <= before - small)
 
-    night = "BEGIN vm2 2020-01-02 2020-01-01\n{write(0, noise(small / 2))}SEAL\n"
-    expect becomes_true(1m, () => ask("CREATE other 9 512 1 0 0\n") == "OK\n")
+    night = "BEGIN vm2 2020-01-02 2020-01-01\n{write(0, noise(0, small / 2))}SEAL\n"
+    client.expect_recovery(1m)
     expect_replies(night, "OK\nOK\n")
   })
 }
@@ -233,10 +218,7 @@ test "it gets a discarded night's room back too" {
   expect_room_back_on_full_disk("DISCARD vm\n")
 }
 
-// Bytes that no other call with this `rng` returns.
-fn fresh_block(edit rng: random.Rng) -> Text {
-  List.filled_by(512, _ => u8('a' + rng.below(26))).utf8_lossy()
-}
+fn fresh_block(edit rng: random.Rng) -> Text { noise(rng.below(1 << 48), 512) }
 
 test "what I give up to make room leaves the files, whatever comes before and after" (seed: u64) {
   var rng = random.new(seed)
@@ -324,7 +306,7 @@ test "with no grace period, a DELETE only waits for the download, even one that 
     wait(1s)
 
     set_disk_fault(:ok)
-    expect becomes_true(30s, () => ask("CREATE other 9 512 1 0 0\n") == "OK\n")
+    client.expect_recovery(30s)
     expect ask("DELETE vm 2020-01-02\n") == "ERR busy\n"
 
     blocks = List.filled_by(large_size / 512, block => put(block, "a")).join("")
@@ -416,7 +398,7 @@ test "whatever fails, a volume is whole or gone, and is whole if its DELETE was 
     reply = simulate(() => send("a", delete_vm))
     close("a")
 
-    expect becomes_true(1m, () => ask("CREATE other 9 512 1 0 0\n") == "OK\n")
+    client.expect_recovery(1m)
     if ask("LIST vm\n") == "ERR no_volume\n" {
       expect reply != "ERR full\n"
       expect_stored_count(0)

@@ -1,11 +1,12 @@
 import net
 import random
-import server/scenarios { becomes_true, kill, set_disk_fault, start }
-import ./client { ask, connect, read_rest, stall, upload, with_volume, without_grace, write }
+import server/scenarios { becomes_true, set_disk_fault }
+import ./client {
+  ask, block_of, connect, read_rest, restart, stall, Stop, upload, with_volume, without_grace,
+  write,
+}
 
 with scenarios
-
-fn block_of(letter: Str) -> Text { letter.repeat(512) }
 
 // The reply to a RESTORE that has these records.
 fn reply(records: [Text]) -> Text { "OK 1600\n{records.join("")}END\n" }
@@ -87,10 +88,7 @@ test "a full disk doesn't stop a restore" {
 test "a crash on a full disk doesn't stop a restore" {
   with_volume(() => {
     upload(1, [write(0, block_of("a"))])
-    set_disk_fault(:full)
-    expect ask(client.begin(2)) == "ERR full\n"
-    kill()
-    start([])
+    client.crash_on_full_disk(next_night: 2)
     expect ask("RESTORE vm 2020-01-01\n") == reply(["EMPTY 0 1600\n", write(0, block_of("a"))])
     set_disk_fault(:ok)
   })
@@ -103,17 +101,10 @@ test "restores get the same replies through any run of full disks and restarts" 
     var rng = random.new(seed)
     for _ in 0..4 {
       set_disk_fault(if rng.below(4) == 0 { :ok } else { :full })
-      match rng.below(4) {
-        0 => _ = ask(client.begin(3) + write(0, "x"))
-        stop => {
-          match stop {
-            1 => kill()
-            2 => scenarios.power_loss()
-            else => scenarios.send_sigterm()
-          }
-
-          start([])
-        }
+      if rng.below(4) == 0 {
+        _ = ask(client.begin(3) + write(0, "x"))
+      } else {
+        restart(Stop.all[rng.below(Stop.all.size)])
       }
 
       expect ask("RESTORE vm 2020-01-02\n") == reply(["EMPTY 0 1600\n"])
@@ -155,10 +146,7 @@ test "a download's points outlive their policy until it's complete" {
 test "a download that began on a full disk keeps its point once uploads resume" {
   without_grace("{large_size} 512 1 0 0", () => {
     upload(1, [write(0, "1".repeat(large_size))])
-    set_disk_fault(:full)
-    expect ask(client.begin(2)) == "ERR full\n"
-    kill()
-    start([])
+    client.crash_on_full_disk(next_night: 2)
     slow = stall("RESTORE vm 2020-01-01\n")
     scenarios.wait(1s)
 
@@ -221,7 +209,7 @@ test "holds outlast the rollback that follows another client's failed sync" {
 
     since = scenarios.checkpoint()
     set_disk_fault(:error)
-    expect ask("CREATE other 9 512 1 0 0\n") == "ERR down\n"
+    expect client.ask_for_unrelated_change() == "ERR down\n"
     set_disk_fault(:ok)
     expect becomes_true(1m, () => since.was_logged("rolling back"))
     expect becomes_true(1m, () => ask(client.begin(6)) == "ERR busy\n")
@@ -239,10 +227,7 @@ test "a download that's cut off doesn't keep its points for ever" {
     match each("disconnect", "stall", "crash") {
       "disconnect" => _ = take slow
       "stall" => scenarios.wait(2m)
-      else => {
-        kill()
-        start([])
-      }
+      else => restart(:kill)
     }
 
     expect becomes_true(5s, has_only_the_newest_points)
@@ -304,10 +289,7 @@ test "a restore that's refused for its offset keeps nothing, even after a restar
     expect client.send("a", "RESTORE vm 2020-01-01 FROM {offset}\n") == "ERR {reason}\n"
     if is_full { expect ask(client.begin(2)) == "ERR full\n" }
     set_disk_fault(:ok)
-    if each(false, true) {
-      kill()
-      start([])
-    }
+    if each(false, true) { restart(:kill) }
 
     expect becomes_true(30s, () => ask("{client.begin(2)}SEAL\n") == "OK\nOK\n")
     expect ask("LIST vm\n") == "OK 1024 512 2020-01-02\n"

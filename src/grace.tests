@@ -3,7 +3,9 @@ import net
 import random
 import tasks
 import server/scenarios { becomes_true, checkpoint, kill, set_disk_fault, start, wait }
-import ./client { ask, stall, upload, with_volume, without_grace, write }
+import ./client {
+  ask, restart, restart_with_grace, stall, upload, with_volume, without_grace, write,
+}
 import ./main
 import ./retention
 
@@ -194,8 +196,7 @@ test "a restart renews both points of a restore before they expire, unless their
     is_over = each(false, true)
     wait(if is_over { 1h + 1s } else { 59m }, jumps: 10)
     wait(1s)
-    kill()
-    start([])
+    restart(:kill)
     for night in 3..=5 { upload(night, []) }
 
     expected: List<Int> = if is_over { [4, 5] } else { [1, 2, 4, 5] }
@@ -228,12 +229,7 @@ test "whatever fails, a restore that got OK can be repeated after its point has 
 test "restores on a full disk get their hour, even those that are the first to find it full" {
   with_volume("1024 512 2 0 0", () => {
     for night in 1..=2 { upload(night, []) }
-    set_disk_fault(:full)
-    if each(false, true) {
-      expect ask(client.begin(3)) == "ERR full\n"
-      kill()
-      start([])
-    }
+    if each(false, true) { client.crash_on_full_disk(next_night: 3) } else { set_disk_fault(:full) }
 
     names = ["a", "b", "c"]
     for name in names { client.connect(name) }
@@ -255,17 +251,13 @@ test "restores on a full disk get their hour, even those that are the first to f
 test "a full server thins a point once its hour has ended" {
   with_volume(large_layout, () => {
     _ = expire_during_download()
-    scenarios.main_host().edit_disk(disk => disk.free_bytes = 0)
+    client.fill_disk()
     expect ask(client.begin(3)) == "ERR full\n"
     expect_night_1_to_last_an_hour()
   })
 }
 
 // ## The setting
-
-fn start_with_period(seconds: Str) {
-  start(["--listen", "127.0.0.1:8090", "--restore-grace", seconds])
-}
 
 test "with a period of 0, a restore that has ended keeps nothing" {
   without_grace("1024 512 2 0 0", () => {
@@ -282,7 +274,7 @@ test "with a period of 0, a restore that has ended keeps nothing" {
 test "a period doesn't start while the end of a reply is waiting to be sent" {
   size = 100 * 512  // The network buffers one of these replies, but not two.
   with_volume("{size} 512 1 0 0", () => {
-    start_with_period("10")
+    restart_with_grace(10s)
     upload(1, [write(0, "1".repeat(size))])
     slow = stall("RESTORE vm 2020-01-01\n".repeat(3))
     upload(2, [])
@@ -296,10 +288,10 @@ test "a restart with a period of 0 ends the hours that were running, for good" {
   with_volume("1024 512 2 0 0", () => {
     expire_after_restore()
     expect ask("RESTORE vm 2020-01-04 2020-01-05\n") == "OK 1024\nEND\n"
-    start_with_period("0")
+    restart_with_grace(0s)
     expect listed() == [4, 5]
 
-    start_with_period("3600")
+    restart_with_grace(1h)
     upload(6, [])
     expect listed() == [5, 6]
   })
@@ -307,7 +299,7 @@ test "a restart with a period of 0 ends the hours that were running, for good" {
 
 test "the period can be as long as a week" {
   with_volume("1024 512 2 0 0", () => {
-    start_with_period("604800")
+    restart_with_grace(604_800s)
     expire_after_restore()
     wait(604_790s, jumps: 10)
     expect listed() == [1, 2, 4, 5]
@@ -334,7 +326,7 @@ test "restores, seals, waits and restarts agree with a model" (seed: u64) {
   var rng = random.new(seed)
   policy = retention.Policy { daily: 1 + rng.below(2), weekly: rng.below(3), monthly: 0 }
   with_volume("512 512 {policy.daily} {policy.weekly} 0", () => {
-    start_with_period("180")
+    restart_with_grace(3m)
     var disks = List<Text>(), ends = Map<Int, Int>(), now = 0, points = List<Int>()
     for _ in 0..16 {
       match rng.below(9) {
@@ -357,8 +349,7 @@ test "restores, seals, waits and restarts agree with a model" (seed: u64) {
           ends.retain((_, end) => end > now)
         }
         else => {
-          scenarios.power_loss()
-          start([])
+          restart(:power_loss)
           for night in ends.keys() { ends[night] = now + 3 }
         }
       }

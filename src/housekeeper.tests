@@ -3,7 +3,7 @@ import server/scenarios {
   becomes_true, close, kill, set_disk_fault, start, checkpoint, count_writes_containing, wait,
 }
 import ./client {
-  ask, begin, connect, expect_replies, fill_disk, send, stall, upload, with_volume, write,
+  ask, begin, connect, expect_replies, fill_disk, restart, send, stall, upload, with_volume, write,
 }
 
 with scenarios
@@ -23,12 +23,7 @@ fn half_upload() {
 test "none of a half-uploaded night shows up in a later one" {
   with_volume(layout, () => {
     half_upload()
-    if each(true, false) {
-      close("a")
-    } else {
-      kill()
-      start([])
-    }
+    if each(true, false) { close("a") } else { restart(:kill) }
 
     day = client.date(each(2, 3))
     expect ask("BEGIN vm {day} 2020-01-01\nSEAL\n") == "OK\nOK\n"
@@ -100,7 +95,7 @@ fn expire_after_restore(name: Str, owner: Str = "ann") {
 }
 
 fn slow_down_with_period(period: Duration) {
-  start(["--listen", "127.0.0.1:8090", "--restore-grace", "{period.seconds()}"])
+  client.restart_with_grace(period)
   set_disk_fault(:slow(1s))
 }
 

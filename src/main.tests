@@ -3,8 +3,8 @@ import fake_net
 import net
 import random
 import tasks
-import server/scenarios { checkpoint, close, power_loss, send_sigterm, start, write_bytes }
-import ./client { ask, connect, restore, send, upload, with_volume, write }
+import server/scenarios { checkpoint, close, send_sigterm, write_bytes }
+import ./client { ask, connect, restart, restore, send, upload, with_volume, write }
 import ./volume
 
 with scenarios
@@ -15,8 +15,7 @@ test "a volume is created once, and survives a power failure" {
   with_server(() => {
     expect ask("LIST vm\n") == "ERR no_volume\n"
     expect ask("CREATE vm 2000 512 7 4 12\n") == "OK\n"
-    power_loss()
-    start([])
+    restart(:power_loss)
     expect ask("CREATE vm 9 512 1 0 0\n") == "ERR exists\n"
     expect ask("LIST vm\n") == "OK 2000 512\n"
   })
@@ -187,8 +186,7 @@ test "whatever fails, a night is sealed whole or not at all, and the other point
       expect restore(3, 2, disk("a0a")) == disk("c00")
     }
 
-    power_loss()
-    start([])
+    restart(:power_loss)
     in_grace = if was_lost { " 2020-01-01" } else { "" }
     expect ask("LIST vm\n") == "OK 1536 512{in_grace} 2020-01-02 2020-01-03\n"
     expect restore(2, none, disk("???")) == disk("a0a")
@@ -281,8 +279,7 @@ test "a restore's grace isn't lost to a change that set out before it and is sav
     expect restore(1, none, disk("?")) == disk("a")
 
     scenarios.wait(5s)
-    power_loss()
-    start([])
+    restart(:power_loss)
     upload(2, ["EMPTY 0 512\n"])
     expect restore(1, none, disk("?")) == disk("a")
   })

@@ -1,9 +1,10 @@
 // These tests run the real main. A disk is shown as a letter for each block, and "0" is an empty
 // one.
 import tasks
-import server/scenarios { becomes_true, checkpoint, close, power_loss, set_disk_fault, start }
+import server/scenarios { becomes_true, checkpoint, close, set_disk_fault }
 import ./client {
-  ask, begin, connect, four_blocks, point, put, race, send, upload, with_volume, write,
+  ask, begin, connect, four_blocks, point, put, race, restart, send, Stop, upload, with_volume,
+  write,
 }
 
 with scenarios
@@ -18,18 +19,10 @@ test "a night carries on from its last mark, however its connection ended" {
 
     // The second is enough to fill a batch, so it reaches the store.
     expect send("a", put(2, "x") + each("", put(1, "x").repeat(512))) == ""
-    match each("drop", "silence", "stop", "kill", "power") {
+    match each("drop", "silence", "restart") {
       "drop" => close("a")
       "silence" => scenarios.wait(11m, jumps: 4)
-      stop => {
-        match stop {
-          "stop" => scenarios.send_sigterm()
-          "kill" => scenarios.kill()
-          else => power_loss()
-        }
-
-        start([])
-      }
+      else => restart(each(Stop.all))
     }
 
     expect ask("LIST vm\n") == "OK 2048 512\n"
@@ -152,8 +145,7 @@ test "DISCARD is refused while a night is being uploaded, or if none is paused" 
 
     expect ask("{begin(1)}{put(0, "x")}MARK m\n") == "OK\nOK\n"
     expect ask("DISCARD vm\nLIST vm\n") == "OK\nOK 2048 512\n"
-    power_loss()
-    start([])
+    restart(:power_loss)
     expect ask(resume(1)) == "ERR no_mark\n"
     upload(1, [])
     expect point(1) == "0000"
@@ -234,7 +226,7 @@ test "a refused request leaves the uploading connection its night, and what foll
     expect ask(resume(2)) == "ERR full\n"
 
     set_disk_fault(:ok)
-    expect becomes_true(30s, () => ask("CREATE other 9 512 1 0 0\n") == "OK\n")
+    client.expect_recovery(30s)
     expect send("a", "SEAL\n") == "OK\n"
     expect point(2) == "abxd"
   })

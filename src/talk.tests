@@ -2,7 +2,7 @@
 // owner would do the most harm.
 import tasks
 import server/scenarios
-import ./client { ask, begin, connect, send, upload, with_volume, write }
+import ./client { ask, begin, block_of, connect, send, upload, with_volume, write }
 import ./main
 
 with scenarios
@@ -10,8 +10,6 @@ with scenarios
 // More blocks than fit in a batch, so that part of an unsealed night reaches the store.
 const disk_size = 520 * 512
 const layout = "{disk_size} 512 2 0 0"
-
-fn block_of(letter: Str) -> Text { letter.repeat(512) }
 
 // Bob is refused in each way, and then uploads, abandons, empties, folds and restores his own vm.
 fn bobs_replies() -> List<Text> {

@@ -1,7 +1,7 @@
 import random
 import tasks
-import server/scenarios { close, power_loss, start, write_bytes }
-import ./client { ask, connect, send, with_volume, write }
+import server/scenarios { close, write_bytes }
+import ./client { ask, connect, restart, send, with_volume, write }
 
 with scenarios
 
@@ -12,8 +12,7 @@ test "a night is listed only once it's sealed, and then survives a power failure
     expect ask("LIST vm\n") == "OK 1600 512\n"
     expect send("a", "SEAL\n") == "OK\n"
 
-    power_loss()
-    start([])
+    restart(:power_loss)
     expect ask("LIST vm\n") == "OK 1600 512 2020-01-01\n"
   })
 }
