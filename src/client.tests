@@ -10,6 +10,7 @@ import server/scenarios {
   write_bytes_until,
 }
 import server/store
+import ./geometry { max_batch_blocks }
 import ./main
 import ./state { database }
 
@@ -231,4 +232,30 @@ pub fn point(night: Int) -> Text {
   })
 
   letters.utf8_lossy()
+}
+
+// ## A large disk
+
+// An upload saves its records once it has this many, and a restore's page has this many blocks.
+pub const batch = max_batch_blocks
+
+// This is two whole batches and part of a third. So some of an unsealed night reaches the store,
+// freeing takes several changes, and a restore stalls after its first page if it isn't read.
+// test/run.py has disks of real sizes.
+pub const large_blocks = 2 * batch + 76
+pub const large_size = large_blocks * 512
+
+pub fn large_layout(daily: Int) -> Text { "{large_size} 512 {daily} 0 0" }
+
+// The one record that fills the large disk with this letter.
+pub fn write_large(letter: Str) -> Text { write(0, letter.repeat(large_size)) }
+
+// The records that a restore sends for blocks that are filled with this letter.
+pub fn put_each(letter: Str, first: Int = 0, end: Int = large_blocks) -> Text {
+  List.filled_by(end - first, i => put(first + i, letter)).join("")
+}
+
+// Restores a night of the large disk in full.
+pub fn restore_large(night: Int) -> List<u8> {
+  restore(night, none, List.filled(large_size, u8('?')))
 }

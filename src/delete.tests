@@ -5,8 +5,9 @@ import sim
 import tasks
 import server/scenarios { becomes_true, close, kill, power_loss, set_disk_fault, start, wait }
 import ./client {
-  ask, begin, connect, expect_replies, expect_stored_count, four_blocks, noise, point, put, race,
-  restart, send, Stop, upload, with_volume, write,
+  ask, batch, begin, connect, expect_replies, expect_stored_count, four_blocks, large_layout,
+  large_size, noise, point, put, put_each, race, restart, restore_large, send, Stop, upload,
+  with_volume, write, write_large,
 }
 
 with scenarios
@@ -88,7 +89,7 @@ test "an upload holds up a DELETE, but a paused night goes with its volume" {
     expect ask("DELETE vm 2020-01-01\n") == "ERR busy\n"
     expect ask("DELETE vm\n") == "ERR stale\n"
     expect send("a", "MARK m\n") == "OK\n"
-    expect send("a", put(3, "y").repeat(each(0, 512)) + "EMPTY 2048 1\n") == "ERR range\n"
+    expect send("a", put(3, "y").repeat(each(0, batch)) + "EMPTY 2048 1\n") == "ERR range\n"
 
     expect ask("DELETE vm 2020-01-01\n") == "OK\n"
     expect ask("{create_vm}RESUME vm 2020-01-02\n") == "OK\nERR no_mark\n"
@@ -98,16 +99,12 @@ test "an upload holds up a DELETE, but a paused night goes with its volume" {
   })
 }
 
-// Like the ticket's, this disk takes several batches to free. test/run.py has one of 64 MiB.
-const large_size = 1_100 * 512
-const large_layout = "{large_size} 512 7 0 0"
-
 fn seal_large_nights() {
-  for night, letter in ["a", "b"] { upload(night + 1, [write(0, letter.repeat(large_size))]) }
+  for night, letter in ["a", "b"] { upload(night + 1, [write_large(letter)]) }
 }
 
 test "a deleted volume's name can be used again at once, and nothing of the old one shows" {
-  with_volume(large_layout, () => {
+  with_volume(large_layout(daily: 7), () => {
     seal_large_nights()
     again = "CREATE vm 2048 512 1 0 0\nLIST vm\n"
     if each(false, true) {
@@ -128,7 +125,7 @@ test "a deleted volume's name can be used again at once, and nothing of the old 
 }
 
 test "freeing a large volume carries on after a restart, with no request" {
-  with_volume(large_layout, () => {
+  with_volume(large_layout(daily: 7), () => {
     seal_large_nights()
     ask_briefly("DELETE vm 2020-01-02\n")
     restart_in_each_way()
@@ -235,10 +232,10 @@ test "what I give up to make room leaves the files, whatever comes before and af
           records.add("MARK m\n")
           replies.add("OK\n")
         }
-        1 => records.add(write(block * 512, sealed[block]).repeat(512))
+        1 => records.add(write(block * 512, sealed[block]).repeat(batch))
         else => {
           given_up.push(fresh_block(edit rng))
-          records.add(write(block * 512, given_up[given_up.size - 1]).repeat(512))
+          records.add(write(block * 512, given_up[given_up.size - 1]).repeat(batch))
         }
       }
     }
@@ -279,7 +276,7 @@ test "a deleted volume stops counting toward the owner's 1,000 at once" {
 // ## Restores
 
 test "a download holds up a DELETE, and so does its grace period, so it can be repeated" {
-  with_volume(large_layout, () => {
+  with_volume(large_layout(daily: 7), () => {
     seal_large_nights()
     slow = client.stall("RESTORE vm 2020-01-01\n")
     expect ask("DELETE vm 2020-01-01\n") == "ERR stale\n"
@@ -289,7 +286,7 @@ test "a download holds up a DELETE, and so does its grace period, so it can be r
     restart_in_each_way()
     wait(59m, jumps: 4)
     expect ask("DELETE vm 2020-01-02\n") == "ERR busy\n"
-    expect client.restore(1, none, List.filled(large_size, u8(0))) == "a".repeat(large_size)
+    expect restore_large(1) == "a".repeat(large_size)
 
     wait(59m, jumps: 4)
     expect ask("DELETE vm 2020-01-02\n") == "ERR busy\n"
@@ -299,7 +296,7 @@ test "a download holds up a DELETE, and so does its grace period, so it can be r
 }
 
 test "with no grace period, a DELETE only waits for the download, even one that has no hold" {
-  client.without_grace(large_layout, () => {
+  client.without_grace(large_layout(daily: 7), () => {
     seal_large_nights()
     if each(false, true) { client.crash_on_full_disk(next_night: 3) }
     slow = client.stall("RESTORE vm 2020-01-01\n")
@@ -309,7 +306,7 @@ test "with no grace period, a DELETE only waits for the download, even one that 
     client.expect_recovery(30s)
     expect ask("DELETE vm 2020-01-02\n") == "ERR busy\n"
 
-    blocks = List.filled_by(large_size / 512, block => put(block, "a")).join("")
+    blocks = put_each("a")
     expect client.read_rest(slow) == "OK\nOK {large_size}\nEMPTY 0 {large_size}\n{blocks}END\n"
     expect ask("DELETE vm 2020-01-02\n") == "OK\n"
   })
@@ -360,11 +357,11 @@ test "a DELETE that races a SEAL never gets the night that it didn't name" {
 }
 
 test "of two CREATEs that wait for a deleted volume, one gets the name and none of the blocks" {
-  with_volume(large_layout, () => {
+  with_volume(large_layout(daily: 7), () => {
     seal_large_nights()
     for name in ["a", "b"] { connect(name) }
     ask_briefly("DELETE vm 2020-01-02\n")
-    replies = tasks.map(["a", "b"], name => send(name, "CREATE vm {large_layout}\n"))
+    replies = tasks.map(["a", "b"], name => send(name, "CREATE vm {large_layout(daily: 7)}\n"))
     expect replies.sorted() == ["ERR exists\n", "OK\n"]
 
     upload(1, [])

@@ -2,8 +2,8 @@ import net
 import random
 import server/scenarios { becomes_true, set_disk_fault }
 import ./client {
-  ask, block_of, connect, read_rest, restart, stall, Stop, upload, with_volume, without_grace,
-  write,
+  ask, ask_until, block_of, connect, large_layout, large_size, put_each, read_rest, restart,
+  restore_large, stall, Stop, upload, with_volume, without_grace, write, write_large,
 }
 
 with scenarios
@@ -117,12 +117,9 @@ test "restores get the same replies through any run of full disks and restarts" 
   })
 }
 
-// This takes two pages, and the first is more than the network will buffer.
-const large_size = 520 * 512
-
 // Starts restoring night 2 from night 1 on a connection that doesn't read. Both expire.
 fn expire_during_download() -> net.Conn {
-  for night in 1..=2 { upload(night, [write(0, "{night}".repeat(large_size))]) }
+  for night in 1..=2 { upload(night, [write_large("{night}")]) }
   slow = stall("RESTORE vm 2020-01-02 2020-01-01\n")
   for night in 3..=5 { upload(night, ["EMPTY 0 {large_size}\n"]) }
 
@@ -135,40 +132,34 @@ fn has_only_the_newest_points() -> Bool {
 }
 
 test "a download's points outlive their policy until it's complete" {
-  without_grace("{large_size} 512 2 0 0", () => {
+  without_grace(large_layout(daily: 2), () => {
     slow = expire_during_download()
-    records = List.filled_by(520, block => write(block * 512, block_of("2"))).join("")
-    expect read_rest(slow) == "OK\nOK {large_size}\n{records}END\n"
+    expect read_rest(slow) == "OK\nOK {large_size}\n{put_each("2")}END\n"
     expect has_only_the_newest_points()
   })
 }
 
 test "a download that began on a full disk keeps its point once uploads resume" {
-  without_grace("{large_size} 512 1 0 0", () => {
-    upload(1, [write(0, "1".repeat(large_size))])
+  without_grace(large_layout(daily: 1), () => {
+    upload(1, [write_large("1")])
     client.crash_on_full_disk(next_night: 2)
     slow = stall("RESTORE vm 2020-01-01\n")
     scenarios.wait(1s)
 
     set_disk_fault(:ok)
     night = "{client.begin(2)}EMPTY 0 {large_size}\nSEAL\n"
-    expect becomes_true(30s, () => ask(night) == "OK\nOK\n")
+    expect becomes_true(30s, () => ask_until(night, "OK\nOK\n") == "OK\nOK\n")
     scenarios.wait(10s)  // The housekeeper is retrying, and gets its turn to thin.
     expect ask("LIST vm\n") == "OK {large_size} 512 2020-01-01 2020-01-02\n"
 
-    records = List.filled_by(520, block => write(block * 512, block_of("1"))).join("")
-    expect read_rest(slow) == "OK\nOK {large_size}\nEMPTY 0 {large_size}\n{records}END\n"
+    expect read_rest(slow) == "OK\nOK {large_size}\nEMPTY 0 {large_size}\n{put_each("1")}END\n"
     expect ask("LIST vm\n") == "OK {large_size} 512 2020-01-02\n"
   })
 }
 
-fn every_block(letter: Str) -> Text {
-  List.filled_by(520, block => write(block * 512, block_of(letter))).join("")
-}
-
 test "a download that began on a full disk keeps the point that the client holds" {
-  with_volume("{large_size} 512 2 0 0", () => {
-    for night in 1..=2 { upload(night, [write(0, "{night}".repeat(large_size))]) }
+  with_volume(large_layout(daily: 2), () => {
+    for night in 1..=2 { upload(night, [write_large("{night}")]) }
     client.crash_on_full_disk(next_night: 3)
     slow = stall("RESTORE vm 2020-01-02 2020-01-01\n")
     scenarios.wait(1s)
@@ -177,13 +168,13 @@ test "a download that began on a full disk keeps the point that the client holds
     expect becomes_true(30s, () => ask("{client.begin(3)}SEAL\n") == "OK\nOK\n")
     upload(4, [])
     expect ask("LIST vm\n") == "OK {large_size} 512 2020-01-01 2020-01-02 2020-01-03 2020-01-04\n"
-    expect read_rest(slow) == "OK\nOK {large_size}\n{every_block("2")}END\n"
+    expect read_rest(slow) == "OK\nOK {large_size}\n{put_each("2")}END\n"
   })
 }
 
 test "a restore with no hold, which begins as its point's last download ends, is whole or refused" {
-  without_grace("{large_size} 512 1 0 0", () => {
-    upload(1, [write(0, "1".repeat(large_size))])
+  without_grace(large_layout(daily: 1), () => {
+    upload(1, [write_large("1")])
     before_crash = stall("RESTORE vm 2020-01-01\n")
     upload(2, ["EMPTY 0 {large_size}\n"])
     client.crash_on_full_disk(next_night: 3)
@@ -197,15 +188,15 @@ test "a restore with no hold, which begins as its point's last download ends, is
     scenarios.wait(each(0s, 1s, 4s, 5s, 10s))
     received = read_rest(stall("RESTORE vm 2020-01-01\n"))
     expect received == "OK\nERR no_point\n"
-      or received == "OK\nOK {large_size}\nEMPTY 0 {large_size}\n{every_block("1")}END\n"
+      or received == "OK\nOK {large_size}\nEMPTY 0 {large_size}\n{put_each("1")}END\n"
   })
 }
 
 test "holds outlast the rollback that follows another client's failed sync" {
-  with_volume("{large_size} 512 2 0 0", () => {
+  with_volume(large_layout(daily: 2), () => {
     slow = expire_during_download()
     connect("uploader")
-    expect client.send("uploader", client.begin(6) + write(0, "6".repeat(large_size))) == "OK\n"
+    expect client.send("uploader", client.begin(6) + write_large("6")) == "OK\n"
 
     since = scenarios.checkpoint()
     set_disk_fault(:error)
@@ -216,13 +207,13 @@ test "holds outlast the rollback that follows another client's failed sync" {
 
     expect client.send("uploader", "SEAL\n") == "OK\n"
     expect ask("LIST vm\n") == "OK {large_size} 512 2020-01-01 2020-01-02 2020-01-05 2020-01-06\n"
-    expect client.restore(6, none, List.filled(large_size, u8(0))) == "6".repeat(large_size)
+    expect restore_large(6) == "6".repeat(large_size)
     _ = take slow
   })
 }
 
 test "a download that's cut off doesn't keep its points for ever" {
-  without_grace("{large_size} 512 2 0 0", () => {
+  without_grace(large_layout(daily: 2), () => {
     slow = expire_during_download()
     match each("disconnect", "stall", "crash") {
       "disconnect" => _ = take slow

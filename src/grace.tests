@@ -4,16 +4,15 @@ import random
 import tasks
 import server/scenarios { becomes_true, checkpoint, kill, set_disk_fault, start, wait }
 import ./client {
-  ask, restart, restart_with_grace, stall, upload, with_volume, without_grace, write,
+  ask, large_layout, large_size, put_each, restart, restart_with_grace, restore_large, stall,
+  upload, with_volume, without_grace, write, write_large,
 }
 import ./main
 import ./retention
 
 with scenarios
 
-// This takes two pages, and the first is more than the network will buffer.
-const large_size = 520 * 512
-const large_layout = "{large_size} 512 1 0 0"
+const layout = large_layout(daily: 1)
 
 // The nights that LIST shows, all of which are in January.
 fn listed(owner: Str = "ann") -> List<Int> {
@@ -21,13 +20,9 @@ fn listed(owner: Str = "ann") -> List<Int> {
   reply.words().list()[3..].map(day => day.trim_prefix("2020-01-").to_int() else panic("{reply}"))
 }
 
-fn large_disk(night: Int) -> List<u8> {
-  client.restore(night, none, List.filled(large_size, u8('?')))
-}
-
 // Starts restoring night 1, and then seals a night that empties the first block.
 fn expire_during_download() -> net.Conn {
-  upload(1, [write(0, "1".repeat(large_size))])
+  upload(1, [write_large("1")])
   slow = stall("RESTORE vm 2020-01-01\n")
   upload(2, ["EMPTY 0 512\n"])
   slow
@@ -44,19 +39,19 @@ fn expect_night_1_to_last_an_hour() {
 }
 
 test "a restore that's cut off can be repeated for an hour, which gives it another" {
-  with_volume(large_layout, () => {
+  with_volume(layout, () => {
     _ = expire_during_download()
     wait(59m, jumps: 10)
     expect listed() == [1, 2]
-    expect large_disk(1) == "1".repeat(large_size)
+    expect restore_large(1) == "1".repeat(large_size)
 
     expect_night_1_to_last_an_hour()
-    expect large_disk(2) == "\u{0}".repeat(512) + "1".repeat(large_size - 512)
+    expect restore_large(2) == "\u{0}".repeat(512) + "1".repeat(large_size - 512)
   })
 }
 
 test "the hour starts when the server gives up on a client that has stopped reading" {
-  with_volume(large_layout, () => {
+  with_volume(layout, () => {
     slow = expire_during_download()
     wait(90s)
     expect_night_1_to_last_an_hour()
@@ -64,10 +59,9 @@ test "the hour starts when the server gives up on a client that has stopped read
   })
 }
 
-// The ticket's disk is 64 MiB, and test/run.py carries on a restore of one that large.
 test "a restore that's cut off can be carried on for an hour, which gives it another" {
-  with_volume(large_layout, () => {
-    upload(1, [write(0, "1".repeat(large_size))])
+  with_volume(layout, () => {
+    upload(1, [write_large("1")])
     slow = stall("RESTORE vm 2020-01-01\n")
     received = client.read_first(slow, 11 * 512)
     _ = take slow
@@ -77,7 +71,7 @@ test "a restore that's cut off can be carried on for an hour, which gives it ano
     upload(2, ["EMPTY 0 {large_size}\n"])
     wait(59m, jumps: 10)
     reply = client.ask_until("RESTORE vm 2020-01-01 FROM 5120\n", "END\n")
-    blocks = List.filled_by(510, i => write(5_120 + i * 512, "1".repeat(512))).join("")
+    blocks = put_each("1", first: 10)
     expect reply == "OK {large_size}\nEMPTY 5120 {large_size - 5_120}\n{blocks}END\n"
     expect client.apply_reply(edit disk, reply) is :complete
     expect disk == "1".repeat(large_size)
@@ -135,9 +129,9 @@ test "a refused restore keeps nothing" {
 }
 
 test "another owner's restore keeps no point of my volume of the same name" {
-  with_volume(large_layout, () => {
-    first_night = "{client.begin(1)}{write(0, "1".repeat(large_size))}SEAL\n"
-    expect ask("CREATE vm {large_layout}\n", "bob") == "OK\n"
+  with_volume(layout, () => {
+    first_night = "{client.begin(1)}{write_large("1")}SEAL\n"
+    expect ask("CREATE vm {layout}\n", "bob") == "OK\n"
     for owner in ["ann", "bob"] { expect ask(first_night, owner) == "OK\nOK\n" }
 
     bobs = stall("RESTORE vm 2020-01-01\n", "bob")
@@ -154,7 +148,7 @@ test "another owner's restore keeps no point of my volume of the same name" {
 }
 
 test "setting the server's clock doesn't shorten or lengthen the hour" {
-  with_volume(large_layout, () => {
+  with_volume(layout, () => {
     _ = expire_during_download()
     wait(1s)
     scenarios.move_clock(each(24h, -24h))
@@ -165,7 +159,7 @@ test "setting the server's clock doesn't shorten or lengthen the hour" {
 // ## Restarts
 
 test "a download that a crash cut off gets a whole hour from startup" {
-  with_volume(large_layout, () => {
+  with_volume(layout, () => {
     slow = expire_during_download()
     if each(true, false) { kill() } else { scenarios.power_loss() }
     wait(3h, jumps: 1)
@@ -176,7 +170,7 @@ test "a download that a crash cut off gets a whole hour from startup" {
 }
 
 test "an hour that a stop interrupted starts again, each time" {
-  with_volume(large_layout, () => {
+  with_volume(layout, () => {
     _ = expire_during_download()
     for _ in 0..each(1, 2) {
       wait(30m, jumps: 10)
@@ -249,7 +243,7 @@ test "restores on a full disk get their hour, even those that are the first to f
 }
 
 test "a full server thins a point once its hour has ended" {
-  with_volume(large_layout, () => {
+  with_volume(layout, () => {
     _ = expire_during_download()
     client.fill_disk()
     expect ask(client.begin(3)) == "ERR full\n"

@@ -3,20 +3,19 @@ import server/scenarios {
   becomes_true, close, kill, set_disk_fault, start, checkpoint, count_writes_containing, wait,
 }
 import ./client {
-  ask, begin, connect, expect_replies, fill_disk, restart, send, stall, upload, with_volume, write,
+  ask, begin, connect, expect_replies, fill_disk, large_layout, large_size, restart, send, stall,
+  upload, with_volume, write, write_large,
 }
 
 with scenarios
 
-// More blocks than fit in a batch, so that part of an unsealed night reaches the store.
-const disk_size = 600 * 512
-const layout = "{disk_size} 512 7 0 0"
+const layout = large_layout(daily: 7)
 
 // Seals one block, and then leaves the second night unsealed on the connection "a".
 fn half_upload() {
   upload(1, [write(0, "a".repeat(512))])
   connect("a")
-  expect send("a", begin(2) + write(0, "x".repeat(disk_size))) == "OK\n"
+  expect send("a", begin(2) + write_large("x")) == "OK\n"
   expect becomes_true(5s, () => count_writes_containing("x".repeat(512)) > 0)
 }
 
@@ -28,7 +27,7 @@ test "none of a half-uploaded night shows up in a later one" {
     day = client.date(each(2, 3))
     expect ask("BEGIN vm {day} 2020-01-01\nSEAL\n") == "OK\nOK\n"
     expect ask("RESTORE vm {day}\n")
-      == "OK {disk_size}\nEMPTY 0 {disk_size}\n{write(0, "a".repeat(512))}END\n"
+      == "OK {large_size}\nEMPTY 0 {large_size}\n{write(0, "a".repeat(512))}END\n"
   })
 }
 
@@ -59,24 +58,26 @@ test "a full server sweeps away the night that filled it" {
     half_upload()
     since = checkpoint()
     fill_disk()
-    expect send("a", write(0, "y".repeat(disk_size))) == "ERR full\n"
+    expect send("a", write_large("y")) == "ERR full\n"
     expect becomes_true(1m, () => since.was_logged("swept 2020-01-02"))
   })
 }
 
 test "a full server thins a point once its download has ended" {
-  client.without_grace("{disk_size} 512 1 0 0", () => {
-    upload(1, [write(0, "a".repeat(disk_size))])
+  client.without_grace(large_layout(daily: 1), () => {
+    upload(1, [write_large("a")])
     slow = stall("RESTORE vm 2020-01-01\n")
-    upload(2, ["EMPTY 0 {disk_size}\n"])
+    upload(2, ["EMPTY 0 {large_size}\n"])
+    connect("a")
+    expect send("a", begin(3)) == "OK\n"
     fill_disk()
-    expect ask(begin(3) + write(0, "x".repeat(disk_size))) == "OK\nERR full\n"
-    expect ask("LIST vm\n") == "OK {disk_size} 512 2020-01-01 2020-01-02\n"
+    expect send("a", write_large("x")) == "ERR full\n"
+    expect ask("LIST vm\n") == "OK {large_size} 512 2020-01-01 2020-01-02\n"
 
     since = checkpoint()
     _ = take slow
     expect becomes_true(1m, () => since.was_logged("swept 2020-01-02"))
-    expect ask("LIST vm\n") == "OK {disk_size} 512 2020-01-02\n"
+    expect ask("LIST vm\n") == "OK {large_size} 512 2020-01-02\n"
   })
 }
 

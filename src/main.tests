@@ -4,7 +4,10 @@ import net
 import random
 import tasks
 import server/scenarios { checkpoint, close, send_sigterm, write_bytes }
-import ./client { ask, connect, restart, restore, send, upload, with_volume, write }
+import ./client {
+  ask, batch, connect, large_blocks, large_layout, large_size, put_each, restart, restore, send,
+  upload, with_volume, write, write_large,
+}
 import ./volume
 
 with scenarios
@@ -212,16 +215,15 @@ test "a restore that races with the seal that expires its point is either whole 
 // ## Freeing space
 
 test "no bytes stay stored that were undone, overwritten after a mark or discarded" {
-  size = 1_100 * 512
-  with_volume("{size} 512 7 0 0", () => {
-    marked = "{client.begin(1)}{write(0, "a".repeat(size))}MARK m\n"
-    expect ask(marked + write(0, "x".repeat(size))) == "OK\nOK\n"
+  with_volume(large_layout(daily: 7), () => {
+    marked = "{client.begin(1)}{write_large("a")}MARK m\n"
+    expect ask(marked + write_large("x")) == "OK\nOK\n"
 
-    again = "RESUME vm 2020-01-01\n{write(0, "y".repeat(size))}"
+    again = "RESUME vm 2020-01-01\n{write_large("y")}"
     (requests, replies, count) = each(
-      ("", "", 1_100),
-      ("{again}EMPTY 0 512\nMARK n\n", "OK m\nOK\n", 1_099),
-      ("{again}EMPTY 0 1024\nSEAL\n", "OK m\nOK\n", 1_098),
+      ("", "", large_blocks),
+      ("{again}EMPTY 0 512\nMARK n\n", "OK m\nOK\n", large_blocks - 1),
+      ("{again}EMPTY 0 1024\nSEAL\n", "OK m\nOK\n", large_blocks - 2),
       ("{client.begin(1)}{write(0, "b")}SEAL\n", "OK\nOK\n", 1),
       ("DISCARD vm\n", "OK\n", 0),
     )
@@ -288,20 +290,20 @@ test "a restore's grace isn't lost to a change that set out before it and is sav
 test "a restore whose point has gone stops, and sends no other night's bytes and no END" {
   settings = client.settings + ["--restore-grace", "0"]
   scenarios.run(() => main_with_late_thinning(is_declared: false), settings: settings, () => {
-    size = 520 * 512  // The first page has 512 blocks.
-    expect ask("CREATE vm {size} 512 1 0 0\n") == "OK\n"
-    upload(1, [write(0, "1".repeat(size))])
+    expect ask("CREATE vm {large_size} 512 1 0 0\n") == "OK\n"
+    upload(1, [write_large("1")])
     client.crash_on_full_disk(next_night: 2)
     slow = client.stall("RESTORE vm 2020-01-01\n")
     scenarios.wait(1s)
 
     scenarios.set_disk_fault(:ok)
-    night = "{client.begin(2)}{write(0, "2".repeat(size))}SEAL\n"
+    night = "{client.begin(2)}{write_large("2")}SEAL\n"
     expect scenarios.becomes_true(30s, () => ask(night) == "OK\nOK\n")
     expect ask("CREATE cue 512 512 1 0 0\n") == "OK\n"
     scenarios.wait(5s)
 
-    page = List.filled_by(512, block => write(block * 512, "1".repeat(512))).join("")
-    expect client.read_rest(slow) == "OK\nOK {size}\nEMPTY 0 {size}\n{page}ERR no_point\n"
+    page = put_each("1", end: batch)
+    expect client.read_rest(slow)
+      == "OK\nOK {large_size}\nEMPTY 0 {large_size}\n{page}ERR no_point\n"
   })
 }

@@ -3,8 +3,8 @@
 import tasks
 import server/scenarios { becomes_true, checkpoint, close, set_disk_fault }
 import ./client {
-  ask, begin, connect, four_blocks, point, put, race, restart, send, Stop, upload, with_volume,
-  write,
+  ask, batch, begin, connect, four_blocks, large_layout, large_size, point, put, race, restart,
+  send, Stop, upload, with_volume, write, write_large,
 }
 
 with scenarios
@@ -18,7 +18,7 @@ test "a night carries on from its last mark, however its connection ended" {
     expect send("a", "{put(1, "b")}MARK two\n") == "OK\n"
 
     // The second is enough to fill a batch, so it reaches the store.
-    expect send("a", put(2, "x") + each("", put(1, "x").repeat(512))) == ""
+    expect send("a", put(2, "x") + each("", put(1, "x").repeat(batch))) == ""
     match each("drop", "silence", "restart") {
       "drop" => close("a")
       "silence" => scenarios.wait(11m, jumps: 4)
@@ -33,19 +33,18 @@ test "a night carries on from its last mark, however its connection ended" {
   })
 }
 
-// The ticket's disk is 64 MiB, and test/run.py has that one.
 test "whatever followed the mark is undone each time, even over many batches" {
-  size = 1_100 * 512
-  with_volume("{size} 512 7 0 0", () => {
-    upload(1, [write(0, "a".repeat(size))])
+  with_volume(large_layout(daily: 7), () => {
+    upload(1, [write_large("a")])
     marked = "{begin(2)}EMPTY 0 512\n{write(512, "b".repeat(100))}MARK m\n"
-    undone = "{write(0, "x".repeat(size))}EMPTY {size / 2} {size / 2}\nEMPTY {size} 1\n"
+    half = large_size / 2
+    undone = "{write_large("x")}EMPTY {half} {half}\nEMPTY {large_size} 1\n"
     expect ask(marked + undone) == "OK\nOK\nERR range\n"
-    expect ask(resume(2) + write(0, "y".repeat(size))) == "OK m\n"
+    expect ask(resume(2) + write_large("y")) == "OK m\n"
     expect ask("{resume(2)}{write(612, "c".repeat(100))}SEAL\n") == "OK m\nOK\n"
 
     block = write(512, "b".repeat(100) + "c".repeat(100) + "a".repeat(312))
-    expect ask("RESTORE vm 2020-01-02 2020-01-01\n") == "OK {size}\nEMPTY 0 512\n{block}END\n"
+    expect ask("RESTORE vm 2020-01-02 2020-01-01\n") == "OK {large_size}\nEMPTY 0 512\n{block}END\n"
   })
 }
 
@@ -67,7 +66,7 @@ test "a paused night keeps its bytes while the point that also had them is thinn
     upload(1, [put(0, "a"), put(1, "b")])
     expect point(1) == "ab00"
     upload(2, [put(0, "c")])
-    tail = (put(0, "x") + put(1, "x")).repeat(each(1, 256))
+    tail = (put(0, "x") + put(1, "x")).repeat(each(1, batch / 2))
     connect("a")
     expect send("a", "{begin(3)}{put(0, "a")}EMPTY 512 512\nMARK m\n{tail}") == "OK\nOK\n"
     is_dropped = each(true, false)
@@ -185,11 +184,11 @@ test "RESUME takes a marked night over, and nothing more of the old connection's
     for name in ["old", "new"] { connect(name) }
     expect send("old", begin(1) + put(0, "a")) == "OK\n"
     expect ask(resume(1)) == "ERR no_mark\n"
-    expect send("old", "MARK m\n" + put(1, "x").repeat(each(1, 512))) == "OK\n"
+    expect send("old", "MARK m\n" + put(1, "x").repeat(each(1, batch))) == "OK\n"
     for request in [begin(1), "DISCARD vm\n"] { expect ask(request) == "ERR busy\n" }
 
     expect send("new", resume(1)) == "OK m\n"
-    if each("SEAL\n", "MARK n\n", put(2, "y").repeat(511), none) is some(last_words) {
+    if each("SEAL\n", "MARK n\n", put(2, "y").repeat(batch - 1), none) is some(last_words) {
       expect send("old", put(2, "y") + last_words) == "ERR replaced\n"
     }
 
@@ -219,7 +218,7 @@ test "a replaced connection can't touch the night once it's paused, nor a later 
 test "a refused request leaves the uploading connection its night, and what followed its mark" {
   with_volume(four_blocks, () => {
     mark_second_night()
-    expect send("a", put(3, "d").repeat(512)) == ""
+    expect send("a", put(3, "d").repeat(batch)) == ""
     expect ask(resume(3)) == "ERR no_mark\n"
     for request in [begin(2), "DISCARD vm\n"] { expect ask(request) == "ERR busy\n" }
     set_disk_fault(:full)
@@ -235,7 +234,7 @@ test "a refused request leaves the uploading connection its night, and what foll
 test "when a SEAL races a RESUME, only one gets OK" {
   with_volume(four_blocks, () => {
     mark_second_night()
-    expect send("a", put(3, "d").repeat(each(1, 512))) == ""
+    expect send("a", put(3, "d").repeat(each(1, batch))) == ""
     replies = race("SEAL\n", resume(2))
     if replies == ("OK\n", "ERR no_mark\n") {
       expect point(2) == "abxd"
@@ -272,14 +271,13 @@ test "when a RESUME races a request that would discard the night, only one gets 
 }
 
 test "of two BEGINs over a large paused night, one gets the volume and none of that night" {
-  size = 1_100 * 512
-  with_volume("{size} 512 7 0 0", () => {
-    expect ask("{begin(1)}{write(0, "x".repeat(size))}MARK m\n") == "OK\nOK\n"
+  with_volume(large_layout(daily: 7), () => {
+    expect ask("{begin(1)}{write_large("x")}MARK m\n") == "OK\nOK\n"
     for name in ["a", "b"] { connect(name) }
     replies = tasks.map(["a", "b"], name => send(name, begin(1)))
     expect replies.sorted() == ["ERR busy\n", "OK\n"]
     expect send(if replies[0] == "OK\n" { "a" } else { "b" }, "SEAL\n") == "OK\n"
-    expect ask("RESTORE vm 2020-01-01\n") == "OK {size}\nEMPTY 0 {size}\nEND\n"
+    expect ask("RESTORE vm 2020-01-01\n") == "OK {large_size}\nEMPTY 0 {large_size}\nEND\n"
   })
 }
 
@@ -302,9 +300,8 @@ test "RESUME tells a client whose SEAL got no reply whether the night was sealed
 }
 
 test "a BEGIN that has discarded the paused night gets OK, even if the disk then fails" {
-  size = 1_100 * 512
-  with_volume("{size} 512 7 0 0", () => {
-    expect ask("{begin(1)}{write(0, "x".repeat(size))}MARK m\n") == "OK\nOK\n"
+  with_volume(large_layout(daily: 7), () => {
+    expect ask("{begin(1)}{write_large("x")}MARK m\n") == "OK\nOK\n"
     connect("a")
     set_disk_fault(:slow(1s))
     expect scenarios.write_bytes("a", begin(1), 1_500ms).bytes() == ""
@@ -355,7 +352,7 @@ test "whatever fails, a night is as it was at its last answered mark, or at a la
 test "whatever fails in a takeover, the old connection seals all of its night or none" {
   with_volume(four_blocks, () => {
     mark_second_night()
-    expect send("a", "EMPTY 0 512\n" + put(2, "y").repeat(511)) == ""
+    expect send("a", "EMPTY 0 512\n" + put(2, "y").repeat(batch - 1)) == ""
     connect("b")
     resumed = simulate(() => send("b", resume(2)))
     close("b")

@@ -2,14 +2,15 @@
 // owner would do the most harm.
 import tasks
 import server/scenarios
-import ./client { ask, begin, block_of, connect, send, upload, with_volume, write }
+import ./client {
+  ask, begin, block_of, connect, large_layout, large_size, restore_large, send, upload, with_volume,
+  write, write_large,
+}
 import ./main
 
 with scenarios
 
-// More blocks than fit in a batch, so that part of an unsealed night reaches the store.
-const disk_size = 520 * 512
-const layout = "{disk_size} 512 2 0 0"
+const layout = large_layout(daily: 2)
 
 // Bob is refused in each way, and then uploads, abandons, empties, folds and restores his own vm.
 fn bobs_replies() -> List<Text> {
@@ -17,12 +18,12 @@ fn bobs_replies() -> List<Text> {
     "LIST vm\n",
     "RESTORE vm 2020-01-01\n",
     begin(1),
-    "CREATE vm {disk_size} 512 1 0 0\nRESTORE vm 2020-01-01\n",
+    "CREATE vm {large_size} 512 1 0 0\nRESTORE vm 2020-01-01\n",
     begin(2),
     "{begin(1)}{write(0, block_of("a"))}{write(513, "b")}SEAL\nRESTORE vm 2020-01-01\n",
     "RESTORE vm 2020-01-01 2020-01-02\n",
-    begin(2) + write(0, "x".repeat(disk_size)),
-    "{begin(2)}EMPTY 0 {disk_size}\nSEAL\n",
+    begin(2) + write_large("x"),
+    "{begin(2)}EMPTY 0 {large_size}\nSEAL\n",
     "{begin(3)}SEAL\nLIST vm\nRESTORE vm 2020-01-03\n",
   ].map(requests => ask(requests, "bob"))
 }
@@ -32,10 +33,10 @@ fn upload_anns_nights() {
   upload(1, [write(0, "a".repeat(1_536))])
   upload(2, [write(512, block_of("c"))])
   connect("ann")
-  expect send("ann", begin(3) + write(0, "d".repeat(disk_size))) == "OK\n"
+  expect send("ann", begin(3) + write_large("d")) == "OK\n"
 }
 
-fn restored(records: [Text]) -> Text { "OK {disk_size}\n{records.join("")}END\n" }
+fn restored(records: [Text]) -> Text { "OK {large_size}\n{records.join("")}END\n" }
 
 test "another owner's uploads, empties and folds leave my volume of the same name alone" {
   client.without_grace(layout, () => {
@@ -45,19 +46,19 @@ test "another owner's uploads, empties and folds leave my volume of the same nam
     expect since.was_logged("swept 2020-01-03 of bob's vm")
 
     (a, c) = (block_of("a"), block_of("c"))
-    expect ask("LIST vm\n") == "OK {disk_size} 512 2020-01-01 2020-01-02\n"
+    expect ask("LIST vm\n") == "OK {large_size} 512 2020-01-01 2020-01-02\n"
     expect ask("RESTORE vm 2020-01-01\n")
-      == restored(["EMPTY 0 {disk_size}\n", write(0, a), write(512, a), write(1_024, a)])
+      == restored(["EMPTY 0 {large_size}\n", write(0, a), write(512, a), write(1_024, a)])
     expect ask("RESTORE vm 2020-01-02 2020-01-01\n") == restored([write(512, c)])
 
     expect send("ann", "SEAL\n") == "OK\n"
-    expect client.restore(3, none, List.filled(disk_size, u8(0))) == "d".repeat(disk_size)
+    expect restore_large(3) == "d".repeat(large_size)
   })
 }
 
 test "another owner's replies are the same whether or not I have a volume" {
   // Bob gets exactly these in both runs.
-  empty_disk = "EMPTY 0 {disk_size}\n"
+  empty_disk = "EMPTY 0 {large_size}\n"
   first_night = [empty_disk, write(0, block_of("a")), write(512, "\u{0}b" + "\u{0}".repeat(510))]
   expected: List<Text> = [
     "ERR no_volume\n",
@@ -69,7 +70,7 @@ test "another owner's replies are the same whether or not I have a volume" {
     "ERR no_held_point\n",
     "OK\n",
     "OK\nOK\n",
-    "OK\nOK\nOK {disk_size} 512 2020-01-01 2020-01-03\n{restored([empty_disk])}",
+    "OK\nOK\nOK {large_size} 512 2020-01-01 2020-01-03\n{restored([empty_disk])}",
   ]
 
   scenarios.run(main.main, settings: client.settings, () => {

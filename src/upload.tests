@@ -1,7 +1,9 @@
 import random
 import tasks
 import server/scenarios { close, write_bytes }
-import ./client { ask, connect, restart, send, with_volume, write }
+import ./client {
+  ask, connect, large_layout, large_size, restart, send, with_volume, write, write_large,
+}
 
 with scenarios
 
@@ -155,10 +157,10 @@ test "writes and empties of any range of bytes restore as they would on a plain 
 }
 
 test "a range with more blocks than a batch is emptied to its end" {
-  size = 1_100 * 512
-  with_volume("{size} 512 7 0 0", () => {
-    client.upload(1, [write(0, "a".repeat(size))])
-    client.upload(2, ["EMPTY 0 {size}\n"])
-    expect ask("RESTORE vm 2020-01-02 2020-01-01\n") == "OK {size}\nEMPTY 0 {size}\nEND\n"
+  with_volume(large_layout(daily: 7), () => {
+    client.upload(1, [write_large("a")])
+    client.upload(2, ["EMPTY 0 {large_size}\n"])
+    expect ask("RESTORE vm 2020-01-02 2020-01-01\n")
+      == "OK {large_size}\nEMPTY 0 {large_size}\nEND\n"
   })
 }
