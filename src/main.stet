@@ -81,17 +81,34 @@ fn run_listener(address: net.Address, tokens: config.Tokens) {
   if not has_listened { tasks.quit(1) }
 }
 
+type Settings { listen: net.Address, tokens: config.Tokens, data: Path, grace_period: Duration }
+
+fn set_up() -> Settings {
+  system.private_file_modes()  // so that this machine's other users can't read the disks
+  options = cli.read<Options>("restore-points")
+  Settings {
+    listen: options.listen,
+    tokens: config.tokens_from_env("TOKENS"),
+    data: options.data?.path() else "data",
+    grace_period: Duration.from_seconds(options.restore_grace),
+  }
+}
+
+fn serve(settings: Settings) {
+  housekeeper.renew_graces()
+  database.upkeep().run(() => run_listener(settings.listen, settings.tokens))
+}
+
 // The exit code is 2 for a bad setting, 3 if the data is in use, 4 if it's damaged, and 1 for any
 // other failure.
 fn main() {
-  system.private_file_modes()  // so that this machine's other users can't read the disks
-  options = cli.read<Options>("restore-points")
-  tokens = config.tokens_from_env("TOKENS")
-  data: Path = options.data?.path() else "data"
+  settings = set_up()
+
+  // main.tests repeats this `with` for a task that runs beside `serve`, since a task can't reach a
+  // `with` that it's passed into. So anything else belongs in `set_up` or `serve`.
   with Log = damage.LogWatcher {},
-      saved_state.Store = saved_state_disk.open_in(database, data, store_options),
-      Holds = Register(Duration.from_seconds(options.restore_grace)) {
-    housekeeper.renew_graces()
-    database.upkeep().run(() => run_listener(options.listen, tokens))
+      saved_state.Store = saved_state_disk.open_in(database, settings.data, store_options),
+      Holds = Register(settings.grace_period) {
+    serve(settings)
   }
 }

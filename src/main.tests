@@ -242,19 +242,17 @@ fn anns(name: volume.Name) -> volume.VolumeId { volume.VolumeId { owner: "ann", 
 fn has_cue() -> Bool { database.state().volume_ids().has(anns("cue")) }
 
 fn main_with_late_thinning(is_declared: Bool) -> u8 {
-  (options, tokens) = (cli.read<Options>("restore-points"), config.tokens_from_env("TOKENS"))
-  with saved_state.Store = saved_state_disk.open_in(database, "data", store_options),
-      Holds = Register(Duration.from_seconds(options.restore_grace)) {
-    housekeeper.renew_graces()
-    database.upkeep().run(() => {
-      tasks.cancel_when(
-        () => run_listener(options.listen, tokens),
-        () => {
-          thin_late(is_declared)
-          _ = tasks.sleep(forever)
-        },
-      )
-    })
+  settings = set_up()
+  with Log = damage.LogWatcher {},
+      saved_state.Store = saved_state_disk.open_in(database, settings.data, store_options),
+      Holds = Register(settings.grace_period) {
+    tasks.cancel_when(
+      () => serve(settings),
+      () => {
+        thin_late(is_declared)
+        _ = tasks.sleep(forever)
+      },
+    )
   }
 
   0
