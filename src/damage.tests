@@ -144,6 +144,20 @@ test "once damage has been found, no night is taken until the file is mended" {
   })
 }
 
+test "damage stops another owner's nights, but not their DISCARD, CREATE or DELETE" {
+  sim.allow_panics(100)
+  with_damage(() => {
+    expect ask("CREATE p 512 512 1 0 0\nBEGIN p 2020-01-01\nMARK m\n", "bob") == "OK\nOK\nOK\n"
+    expect ask_for_restore(1).ends_with("ERR down\n")
+
+    expect ask("RESUME p 2020-01-01\n", "bob") == "ERR down\n"
+    expect ask("DISCARD p\n", "bob") == "OK\n"
+    expect ask("CREATE q 512 512 1 0 0\n", "bob") == "OK\n"
+    expect ask("BEGIN q 2020-01-01\n", "bob") == "ERR down\n"
+    expect ask("DELETE q\n", "bob") == "OK\n"
+  })
+}
+
 // ## Any bit
 
 // Returns false if the server then refuses to start. A test's build reads every history at startup,

@@ -124,6 +124,19 @@ test "a deleted volume's name can be used again at once, and nothing of the old 
   })
 }
 
+test "a held day means the new volume's point, even if a deleted one had that day too" {
+  layout = "1024 512 7 0 0"
+  client.without_grace(layout, () => {
+    upload(1, [write(0, "o".repeat(1_024))])
+    expect_replies("{delete_vm}CREATE vm {layout}\n", "OK\nOK\n")
+    upload(1, [write(0, "n".repeat(1_024))])
+    upload(2, [put(0, "m")])
+    expect ask("RESTORE vm 2020-01-02 2020-01-01\n") == "OK 1024\n{put(0, "m")}END\n"
+    expect ask("RESTORE vm 2020-01-02\n")
+      == "OK 1024\nEMPTY 0 1024\n{put(0, "m")}{put(1, "n")}END\n"
+  })
+}
+
 test "freeing a large volume carries on after a restart, with no request" {
   with_volume(large_layout(daily: 7), () => {
     seal_large_nights()

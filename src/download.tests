@@ -251,6 +251,30 @@ test "a restore from an offset changes nothing before it" {
   })
 }
 
+test "a block's size needn't be a power of two, nor divide the disk's" {
+  without_grace("2500 1000 7 0 0", () => {
+    upload(1, [write(999, "ab"), write(2_499, "z")])
+    zeros = "\u{0}".repeat(999)
+    (a, b, z) = (write(0, zeros + "a"), write(1_000, "b" + zeros), write(2_000, zeros[..499] + "z"))
+    expect ask("RESTORE vm 2020-01-01\n") == "OK 2500\nEMPTY 0 2500\n{a}{b}{z}END\n"
+    expect ask("RESTORE vm 2020-01-01 FROM 2000\n") == "OK 2500\nEMPTY 2000 500\n{z}END\n"
+    expect ask("RESTORE vm 2020-01-01 FROM 1024\n") == "ERR bad\n"
+
+    upload(2, ["EMPTY 1000 1\n", "EMPTY 2499 1\n"])
+    expect ask("RESTORE vm 2020-01-02 2020-01-01\n") == "OK 2500\nEMPTY 1000 1500\nEND\n"
+  })
+}
+
+test "a volume may be named FROM, and have a single byte" {
+  without_grace(client.four_blocks, () => {
+    x = write(0, "x")
+    expect ask("CREATE FROM 1 512 1 0 0\nBEGIN FROM 2020-01-01\n{x}SEAL\n") == "OK\nOK\nOK\n"
+    expect ask("RESTORE FROM 2020-01-01 FROM 0\n") == "OK 1\nEMPTY 0 1\n{x}END\n"
+    expect ask("RESTORE FROM 2020-01-01 FROM 1\n") == "OK 1\nEND\n"
+    expect ask("RESTORE FROM 2020-01-01 FROM 512\n") == "ERR range\n"
+  })
+}
+
 test "an offset has to be where a block starts or the disk ends, and is checked last" {
   with_two_nights(() => {
     for (request, reason) in [

@@ -134,6 +134,14 @@ test "when two clients create the same volume at once, only one succeeds" {
   })
 }
 
+test "a second server on the same data exits with code 3, and the first carries on" {
+  client.without_grace("2000 512 7 0 0", () => {
+    upload(1, [])
+    expect scenarios.run_command("--listen 127.0.0.1:8091").exit_code == 3
+    expect ask("LIST vm\n") == "OK 2000 512 2020-01-01\n"
+  })
+}
+
 fn main_then_report_privacy() -> u8 {
   exit_code = main()
   Log.line("new files are private: {FileInfo.are_new_files_private()}")

@@ -33,6 +33,18 @@ test "a night has to build on the newest point, and come after it" {
   })
 }
 
+test "a week that spans the new year keeps one point" {
+  client.without_grace("512 512 1 2 0", () => {
+    for days in ["2020-12-27", "2020-12-31 2020-12-27", "2021-01-03 2020-12-31"] {
+      expect ask("BEGIN vm {days}\nSEAL\n") == "OK\nOK\n"
+    }
+
+    expect ask("LIST vm\n") == "OK 512 512 2020-12-27 2021-01-03\n"
+    expect ask("BEGIN vm 2021-01-04 2021-01-03\nSEAL\n") == "OK\nOK\n"
+    expect ask("LIST vm\n") == "OK 512 512 2021-01-03 2021-01-04\n"
+  })
+}
+
 test "the seal that follows a rejected record isn't run" {
   with_volume(() => {
     (record, reason) = each(
