@@ -2,6 +2,7 @@
 """Runs the built server at sizes that take too long for test/. All of it takes half an hour.
 
 Run it in an empty folder, with PROGRAM and PORT set as for test/. Name cases to run just those.
+The first three are test/damage.py's and test/memory.py's own cases, with larger arguments.
 """
 import datetime
 import os
@@ -13,8 +14,7 @@ from pathlib import Path
 sys.path.insert(0, str(Path(__file__).resolve().parent.parent / "test"))
 import damage
 import memory
-from harness import MIB, Client, Server, data_size, date, wait_until
-from memory import BLOCK, listed, seal
+from harness import BLOCK, MIB, NO_GRACE, Client, Server, data_size, date, listed, wait_until
 
 GIB = 1024 * MIB
 
@@ -38,7 +38,7 @@ def most_points():
 
 def discarding():
     for is_killed in [False, True]:
-        with Server("--restore-grace", "0") as server:
+        with Server(*NO_GRACE) as server:
             with Client() as client:
                 client.ask(f"CREATE vm {GIB} {BLOCK} 7 0 0")
                 client.begin("vm", 0)
@@ -47,12 +47,12 @@ def discarding():
 
             with Client() as client:
                 client.ask(f"CREATE other {3 * GIB} {BLOCK} 7 0 0")
-                seal(client, "other", 0, 0, 3 * GIB)
+                client.seal_noise("other", 0, 0, 3 * GIB)
                 client.ask("DISCARD vm")
 
             began = time.monotonic()
             if is_killed:
-                server.restart("--restore-grace", "0")
+                server.restart(*NO_GRACE)
             wait_until(lambda: data_size() < 3100 * MIB, 120, "the room didn't come back")
             print(f"a discarded GiB came back in {time.monotonic() - began:.0f} s")
 
@@ -71,7 +71,7 @@ def busy_night():
 
     def restore_first_night(client, name):
         client.ask(f"CREATE {name} 2048 512 1 0 0")
-        seal(client, name, 0, 0, 2048)
+        client.seal_noise(name, 0, 0, 2048)
         client.restore_disk(name, 0)
         return time.monotonic()
 
@@ -85,7 +85,7 @@ def busy_night():
             client.ask(f"DELETE deleted-{name} {date(0)}")
 
             ended = restore_first_night(client, name)
-            seal(client, name, 1, 0, 2048)
+            client.seal_noise(name, 1, 0, 2048)
             seconds = ended + 65 - time.monotonic()
             wait_until(lambda: listed(name) == [str(date(1))], seconds, "the expired point stayed")
             print(f"the expired point went {time.monotonic() - ended:.0f} s after its restore")

@@ -6,17 +6,15 @@ import shutil
 import time
 from pathlib import Path
 
-from harness import MIB, Client, Server, data_size, date, wait_until
+from harness import BLOCK, MIB, NO_GRACE, Client, Server, begin_line, data_size, date, wait_until
 
-BLOCK = 65536
 DAMAGED_BYTE = 10_486_760
-FLAGS = ["--restore-grace", "0"]
 
 
 def try_night(owner, volume, night, disk, is_emptied=False):
     """Returns whether the night was sealed. The only other answer that's allowed is ERR down."""
     with Client(owner) as client:
-        client.send(f"BEGIN {volume} {date(night)} {date(night - 1) if night > 0 else ''}")
+        client.send(begin_line(volume, night))
         if is_emptied:
             client.send(f"EMPTY 0 {len(disk)}")
         client.write(0, disk)
@@ -43,7 +41,7 @@ def damage(server, disk):
     good = path.read_bytes()
     at = good.find(needle)
     path.write_bytes(good[:at] + bytes([good[at] ^ 1]) + good[at + 1 :])
-    server.start(*FLAGS)
+    server.start(*NO_GRACE)
     return path, good
 
 
@@ -55,7 +53,7 @@ def restored(owner, volume, night):
 def sending_it_again(memory, anns_size, bobs_size, is_emptied):
     """The operator then puts back a good copy of the file."""
     anns, bobs = os.urandom(anns_size), os.urandom(bobs_size)
-    with Server(*FLAGS, memory=memory) as server:
+    with Server(*NO_GRACE, memory=memory) as server:
         first_nights(anns, bobs)
         path, good = damage(server, anns)
 
@@ -66,7 +64,7 @@ def sending_it_again(memory, anns_size, bobs_size, is_emptied):
 
         server.stop()
         path.write_bytes(good)
-        server.start(*FLAGS)
+        server.start(*NO_GRACE)
         for owner, volume, disk in [("ann", "vm", anns), ("bob", "v", bobs)]:
             assert try_night(owner, volume, 1, disk)
             assert restored(owner, volume, 1) == disk
@@ -76,7 +74,7 @@ def carrying_on_regardless(memory, anns_size, bobs_size, is_deleted, idle_second
     """If Ann leaves her volume alone, only the store's merging can find the damage. The operator
     then starts afresh."""
     anns, bobs = os.urandom(anns_size), os.urandom(bobs_size)
-    with Server(*FLAGS, memory=memory) as server:
+    with Server(*NO_GRACE, memory=memory) as server:
         first_nights(anns, bobs)
         damage(server, anns)
         if is_deleted:
@@ -88,7 +86,7 @@ def carrying_on_regardless(memory, anns_size, bobs_size, is_deleted, idle_second
         newest = 0
         for tried in range(29):
             if tried == 20:
-                server.restart(*FLAGS)
+                server.restart(*NO_GRACE)
             disk = os.urandom(bobs_size)
             if try_night("bob", "v", newest + 1, disk):
                 newest, bobs = newest + 1, disk
@@ -101,11 +99,11 @@ def carrying_on_regardless(memory, anns_size, bobs_size, is_deleted, idle_second
 
         server.stop()
         shutil.move("data", "damaged")
-        server.start(*FLAGS)
+        server.start(*NO_GRACE)
         first_nights(anns, bobs)
         assert restored("ann", "vm", 0) == anns and restored("bob", "v", 0) == bobs
 
-        server.restart(*FLAGS, "--data", "damaged")
+        server.restart(*NO_GRACE, "--data", "damaged")
         assert restored("bob", "v", newest) == bobs
         server.kill()
         shutil.rmtree("damaged")
@@ -116,7 +114,7 @@ def any_bit(seed):
     much of the file is their histories, and a later night has replaced some of those."""
     rng, count = random.Random(seed), 300
     kinds = [rng.randbytes(16) * 32 for _ in range(4)]
-    with Server(*FLAGS) as server:
+    with Server(*NO_GRACE) as server:
         with Client() as client:
             client.ask(f"CREATE vm {count * 512} 512 7 0 0")
             assert try_night("ann", "vm", 0, kinds[0] * count)
@@ -131,7 +129,7 @@ def any_bit(seed):
         table = bytearray(path.read_bytes())
         table[rng.randrange(len(table))] ^= 1 << rng.randrange(8)
         path.write_bytes(table)
-        if not server.try_to_start(*FLAGS):
+        if not server.try_to_start(*NO_GRACE):
             assert server.process.wait(30) == 4
             return "didn't start"
 

@@ -1,10 +1,11 @@
-"""The built server and a client for it, which the scripts share.
+"""The built server, a client for it, and the other helpers that the scripts share.
 
 PROGRAM is the server and PORT is a free port. The data goes in the current folder.
 """
 import contextlib
 import datetime
 import os
+import random
 import shutil
 import socket
 import subprocess
@@ -12,6 +13,8 @@ import time
 from pathlib import Path
 
 MIB = 1 << 20
+BLOCK = 65536
+NO_GRACE = ["--restore-grace", "0"]
 PORT = int(os.environ["PORT"])
 TOKENS = {owner: os.urandom(16).hex() for owner in ["ann", "bob"]}
 
@@ -94,7 +97,15 @@ class Client:
         self.send(f"WRITE {start} {len(payload)}", payload)
 
     def begin(self, volume, night):
-        self.ask(f"BEGIN {volume} {date(night)} {date(night - 1) if night > 0 else ''}")
+        self.ask(begin_line(volume, night))
+
+    def seal_noise(self, volume, night, start, size):
+        """Seals a night that writes `noise(night, size)` at `start`."""
+        self.begin(volume, night)
+        self.send(f"WRITE {start} {size}")
+        for piece in noise_pieces(night, size):
+            self.socket.sendall(piece)
+        self.ask("SEAL")
 
     def close(self):
         self.input.close()
@@ -118,6 +129,31 @@ class Client:
 
 def date(night):
     return datetime.date(2020, 1, 1) + datetime.timedelta(night)
+
+
+def days(nights):
+    return [str(date(night)) for night in nights]
+
+
+def begin_line(volume, night):
+    """Begins a night on top of the one before. The first is night 0."""
+    return f"BEGIN {volume} {date(night)} {date(night - 1) if night > 0 else ''}"
+
+
+def listed(volume):
+    with Client() as client:
+        return client.ask(f"LIST {volume}")[2:]
+
+
+def noise(night, size):
+    """A night's random bytes, which the store can't compress."""
+    return b"".join(noise_pieces(night, size))
+
+
+def noise_pieces(night, size):
+    rng = random.Random(night)
+    for start in range(0, size, MIB):
+        yield rng.randbytes(min(MIB, size - start))
 
 
 def data_size():

@@ -4,31 +4,30 @@ import contextlib
 import time
 from concurrent.futures import ThreadPoolExecutor
 
-from harness import MIB, Client, Full, Server
-from memory import BLOCK, noise, seal
+from harness import BLOCK, MIB, NO_GRACE, Client, Full, Server, noise
 
 
 def too_little_for_a_batch():
     """The store opens in this much, and takes small nights, but a batch of 4 MiB doesn't fit."""
     size = 64 * MIB
-    with Server("--restore-grace", "0", memory="32M"):
+    with Server(*NO_GRACE, memory="32M"):
         with Client() as client:
             client.ask(f"CREATE vm {size} {BLOCK} 7 0 0")
             client.begin("vm", 0)
-            client.write(0, b"".join(noise(0, size)))
+            client.write(0, noise(0, size))
             client.send("SEAL")
             assert client.input.readline() == b"ERR full\n"
 
         time.sleep(1)
         with Client() as client:
-            seal(client, "vm", 0, 0, BLOCK)
+            client.seal_noise("vm", 0, 0, BLOCK)
 
 
 def crowding(memory_mib, block):
     """As many clients as the server takes upload and restore at once, and some read slowly. Each
     request is done or gets ERR full."""
     size = 16 * MIB
-    disk = b"".join(noise(0, size))
+    disk = noise(0, size)
 
     def upload(client, name):
         client.ask(f"CREATE {name} {size} {block} 1 0 0")
@@ -45,10 +44,10 @@ def crowding(memory_mib, block):
             time.sleep(number % 3 * 0.1)
             assert b"".join(payload for _, payload in records) == disk
 
-    with Server("--restore-grace", "0") as server:
+    with Server(*NO_GRACE) as server:
         upload(Client(), "vm")
         server.memory = f"{memory_mib}M"
-        server.restart("--restore-grace", "0")
+        server.restart(*NO_GRACE)
         with ThreadPoolExecutor(memory_mib // 24) as pool:
             list(pool.map(use, range(24)))
 

@@ -10,21 +10,23 @@ import time
 from concurrent.futures import ThreadPoolExecutor
 from pathlib import Path
 
-from harness import MIB, Client, Server, data_size, date
+from harness import BLOCK, MIB, NO_GRACE, Client, Server, data_size, date, days, listed, wait_until
 
-NOISE = random.Random(1).randbytes(2 * MIB)
+LARGE_SIZE = int(os.environ.get("DISK_MIB", 128)) * MIB
+LARGE_BLOCK = int(os.environ.get("BLOCK_SIZE", BLOCK))
+NIGHTS = int(os.environ.get("NIGHTS", 200))
+PATTERNS = random.Random(1).randbytes(2 * MIB)
 
 
-def noise(night, start, length):
-    """Bytes that differ from one night to the next, and from one place to another."""
+def pattern(night, start, length):
+    """Bytes that differ from one night to the next, and from one place to another. They're quick
+    to make, so they don't slow what's being timed."""
     offset = (night * 7919 + start // 512) % MIB
-    return NOISE[offset : offset + length]
+    return PATTERNS[offset : offset + length]
 
 
-def large_disk(restart):
-    """A full upload, a killed one, and nights that change a tenth and fold the oldest."""
-    size = int(os.environ.get("DISK_MIB", 128)) * MIB
-    block = int(os.environ.get("BLOCK_SIZE", 65536))
+def large_disk(restart, size, block):
+    """A full upload, a killed one, nights that change a tenth and fold the oldest, and a DELETE."""
     rng = random.Random(2)
     client = Client()
     client.ask(f"CREATE large {size} {block} 2 0 0")
@@ -35,17 +37,17 @@ def large_disk(restart):
     client.begin("large", 0)
     client.send(f"WRITE 0 {size}")
     for start in range(0, size, block):
-        client.socket.sendall(noise(0, start, block))
+        client.socket.sendall(pattern(0, start, block))
     client.ask("SEAL")
     print(f"full upload: {size / MIB / (time.monotonic() - began):.0f} MiB/s")
 
     client.begin("large", 1)
     for start in range(0, size // 4, block):
-        client.write(start, noise(99, start, block))
+        client.write(start, pattern(99, start, block))
     restart()
 
     client = Client()
-    assert client.ask("LIST large")[2:] == [str(date(0))]
+    assert listed("large") == days([0])
     for night in range(1, 4):
         began = time.monotonic()
         disk = list(nights[-1])
@@ -55,7 +57,7 @@ def large_disk(restart):
             if disk[at] is None:
                 client.send(f"EMPTY {at * block} {block}")
             else:
-                client.write(at * block, noise(night, at * block, block))
+                client.write(at * block, pattern(night, at * block, block))
         client.ask("SEAL")
         nights.append(disk)
         print(f"night {night}: {time.monotonic() - began:.1f} s")
@@ -69,16 +71,29 @@ def large_disk(restart):
                 disk[at : at + record // block] = [None] * (record // block)
             else:
                 assert disk[at] != nights[wanted][at], "a block that's the same was sent"
-                assert record == noise(nights[wanted][at], start, block)
+                assert record == pattern(nights[wanted][at], start, block)
                 disk[at] = nights[wanted][at]
         assert disk == nights[wanted]
         print(f"restore of {wanted} from {held}: {time.monotonic() - began:.1f} s")
 
+    check_room_comes_back(restart, "large", size)
 
-def carrying_on(restart):
+
+def check_room_comes_back(restart, volume, size):
+    """Deletes a volume. The files shrink by its size, though the server is killed meanwhile."""
+    restart(*NO_GRACE)  # Its restores' grace periods would hold up the DELETE.
+    client, newest, before, began = Client(), listed(volume)[-1], data_size(), time.monotonic()
+    client.ask(f"DELETE {volume} {newest}")
+    print(f"DELETE: {time.monotonic() - began:.3f} s")
+
+    restart()
+    seconds = began + 120 - time.monotonic()
+    wait_until(lambda: data_size() <= before - size * 0.9, seconds, "the room didn't come back")
+    print(f"its room came back: {time.monotonic() - began:.1f} s")
+
+
+def carrying_on(restart, size, block):
     """A full upload that's killed and then taken over, and a restore that's cut off."""
-    size = int(os.environ.get("DISK_MIB", 128)) * MIB
-    block = int(os.environ.get("BLOCK_SIZE", 65536))
     step, last = size // 16, size - block
     client = Client()
     client.ask(f"CREATE carried {size} {block} 1 0 0")
@@ -89,7 +104,7 @@ def carrying_on(restart):
     for start in range(0, last, block):
         if start % step == 0:
             client.send(f"MARK {start}")
-        client.write(start, noise(0, start, block))
+        client.write(start, pattern(0, start, block))
     client.send(f"MARK {last}")
     assert client.input.read(17 * 3) == b"OK\n" * 17
     print(f"marked upload: {size / MIB / (time.monotonic() - began):.0f} MiB/s")
@@ -101,11 +116,11 @@ def carrying_on(restart):
     old.ask("MARK again")
     print(f"resuming near the end: {time.monotonic() - began:.3f} s")
     for start in range(0, size // 4, block):
-        old.write(start, noise(99, start, block))
+        old.write(start, pattern(99, start, block))
 
     client = Client()
     assert client.ask(f"RESUME carried {date(0)}") == ["again"]
-    client.write(last, noise(0, last, block))
+    client.write(last, pattern(0, last, block))
     client.ask("SEAL")
     old.send("SEAL")
     assert old.input.readline() == b"ERR replaced\n"
@@ -113,7 +128,7 @@ def carrying_on(restart):
     records = client.restore("carried", 0)
     assert next(records) == (0, size)
     for start in range(0, 10 * block, block):
-        assert next(records) == (start, noise(0, start, block))
+        assert next(records) == (start, pattern(0, start, block))
     client.close()
 
     client = Client()
@@ -125,14 +140,14 @@ def carrying_on(restart):
         records = client.restore("carried", 0, offset=offset)
         assert next(records) == (offset, size - offset)
         for start in range(offset, size, block):
-            assert next(records) == (start, noise(0, start, block))
+            assert next(records) == (start, pattern(0, start, block))
         assert list(records) == []
         print(f"restore from offset {offset}: {time.monotonic() - began:.3f} s")
 
 
 def undoing_whole_disks():
     """All of a 64 MiB disk is overwritten after a mark, twice."""
-    size, block = 64 * MIB, 65536
+    size, block = 64 * MIB, BLOCK
     client = Client()
     client.ask(f"CREATE undone {size} {block} 7 0 0")
     client.begin("undone", 0)
@@ -161,7 +176,7 @@ def undoing_whole_disks():
 
 def deleting(restart):
     """A 64 MiB volume's name is used again at once, with and without a crash in between."""
-    size, block = 64 * MIB, 65536
+    size, block = 64 * MIB, BLOCK
     for name in ["reused", "crashed"]:
         client = Client()
         client.ask(f"CREATE {name} {size} {block} 7 0 0")
@@ -185,21 +200,6 @@ def deleting(restart):
         client.write(512, b"c" * 100)
         client.ask("SEAL")
         assert list(client.restore(name, 0)) == [(0, 2048), (512, b"c" * 100 + bytes(412))]
-
-
-def giving_room_back(restart):
-    """The large disk's files shrink once it's deleted, though the server is killed meanwhile."""
-    size = int(os.environ.get("DISK_MIB", 128)) * MIB
-    restart("--restore-grace", "0")  # Its restores' grace periods would hold up the DELETE.
-    client, before, began = Client(), data_size(), time.monotonic()
-    client.ask(f"DELETE large {date(3)}")
-    print(f"DELETE: {time.monotonic() - began:.3f} s")
-
-    restart()
-    while data_size() > before - size * 0.9:
-        assert time.monotonic() < began + 120, "the room didn't come back"
-        time.sleep(0.1)
-    print(f"its room came back: {time.monotonic() - began:.1f} s")
 
 
 def largest_disk(block):
@@ -247,37 +247,35 @@ def busy_client(number):
     client = Client()
     client.ask(f"CREATE {name} {MIB} 4096 2 1 1")
     for night in range(10):
-        block = noise(night, number * 512, 4096)
+        block = pattern(night, number * 512, 4096)
         client.begin(name, night)
         client.write(0, block)
         client.ask("SEAL")
         assert list(client.restore(name, night)) == [(0, MIB), (0, block)]
 
 
-def grace_periods(restart):
+def grace_periods(restart, nights):
     """Every night is restored and expires. They all outlast a crash, and then go by themselves."""
-    nights = int(os.environ.get("NIGHTS", 200))
     client = Client()
     client.ask("CREATE graced 512 512 1 0 0")
     for night in range(nights):
         began = time.monotonic()
         client.begin("graced", night)
-        client.write(0, noise(night, 0, 512))
+        client.write(0, pattern(night, 0, 512))
         client.ask("SEAL")
-        assert list(client.restore("graced", night)) == [(0, 512), (0, noise(night, 0, 512))]
+        assert list(client.restore("graced", night)) == [(0, 512), (0, pattern(night, 0, 512))]
     print(f"a night and its restore, with {nights} points kept: {time.monotonic() - began:.2f} s")
 
     restart("--restore-grace", "604800")
     client = Client()
-    assert client.ask("LIST graced")[2:] == [str(date(night)) for night in range(nights)]
-    assert list(client.restore("graced", 0, nights - 1)) == [(0, noise(0, 0, 512))]
+    assert listed("graced") == days(range(nights))
+    assert list(client.restore("graced", 0, nights - 1)) == [(0, pattern(0, 0, 512))]
 
     restart("--restore-grace", "1")
-    client, deadline = Client(), time.monotonic() + 61
-    while client.ask("LIST graced")[2:] != [str(date(nights - 1))]:
-        assert time.monotonic() < deadline, "the expired points stayed"
-        time.sleep(0.1)
-    assert list(client.restore("graced", nights - 1)) == [(0, 512), (0, noise(nights - 1, 0, 512))]
+    wait_until(lambda: listed("graced") == days([nights - 1]), 61, "the expired points stayed")
+    client = Client()
+    newest = pattern(nights - 1, 0, 512)
+    assert list(client.restore("graced", nights - 1)) == [(0, 512), (0, newest)]
 
 
 def private_files():
@@ -290,16 +288,15 @@ def private_files():
 
 def main():
     with Server() as server:
-        large_disk(server.restart)
-        giving_room_back(server.restart)
-        carrying_on(server.restart)
+        large_disk(server.restart, LARGE_SIZE, LARGE_BLOCK)
+        carrying_on(server.restart, LARGE_SIZE, LARGE_BLOCK)
         undoing_whole_disks()
         deleting(server.restart)
         for block in [512, MIB // 2]:
             largest_disk(block)
         with ThreadPoolExecutor(20) as pool:
             list(pool.map(busy_client, range(20)))
-        grace_periods(server.restart)
+        grace_periods(server.restart, NIGHTS)
         server.stop()
         private_files()
 
