@@ -109,6 +109,34 @@ def carrying_on_regardless(memory, anns_size, bobs_size, is_deleted, idle_second
         shutil.rmtree("damaged")
 
 
+def another_owners_requests():
+    """Once Ann's restore has met damage, Bob's nights are refused, and nothing else of his is."""
+    anns = os.urandom(64 * MIB)
+    with Server(*NO_GRACE) as server:
+        with Client() as client:
+            client.ask(f"CREATE vm {len(anns)} {BLOCK} 7 0 0")
+        assert try_night("ann", "vm", 0, anns)
+        with Client("bob") as client:
+            client.ask("CREATE p 512 512 1 0 0")
+            client.begin("p", 0)
+            client.ask("MARK m")
+        damage(server, anns)
+
+        with Client() as client:
+            client.send(f"RESTORE vm {date(0)}")
+            assert client.input.read().endswith(b"ERR down\n")
+        for request, reply in [
+            (f"RESUME p {date(0)}", ["ERR", "down"]),
+            ("DISCARD p", ["OK"]),
+            ("CREATE q 512 512 1 0 0", ["OK"]),
+            (begin_line("q", 0), ["ERR", "down"]),
+            ("DELETE q", ["OK"]),
+        ]:
+            with Client("bob") as client:
+                client.send(request)
+                assert client.read_words() == reply, request
+
+
 def any_bit(seed):
     """A night gets ERR down, or every block that it sent restores. The blocks compress well, so
     much of the file is their histories, and a later night has replaced some of those."""
@@ -151,5 +179,6 @@ if __name__ == "__main__":
     for choice in [False, True]:
         sending_it_again("128M", 16 * MIB, 32 * MIB, is_emptied=choice)
         carrying_on_regardless("128M", 16 * MIB, 32 * MIB, is_deleted=choice, idle_seconds=2)
+    another_owners_requests()
     outcomes = [any_bit(seed) for seed in range(60)]
     assert "sealed" in outcomes and "refused" in outcomes

@@ -19,6 +19,18 @@ PORT = int(os.environ["PORT"])
 TOKENS = {owner: os.urandom(16).hex() for owner in ["ann", "bob"]}
 
 
+def launch(port, flags=(), memory=None):
+    env = {**os.environ, "TOKENS": ",".join(map(":".join, TOKENS.items()))}
+    if memory:
+        env["STET_MEMORY"] = memory
+    return subprocess.Popen(
+        [os.environ["PROGRAM"], "--listen", f"127.0.0.1:{port}", *flags],
+        env=env,
+        stdout=subprocess.PIPE,
+        umask=0,  # so that only the server's own choice makes its files private
+    )
+
+
 class Server:
     """Runs for the length of a `with`, on data of its own."""
 
@@ -38,15 +50,7 @@ class Server:
         assert self.try_to_start(*flags)
 
     def try_to_start(self, *flags):
-        env = {**os.environ, "TOKENS": ",".join(map(":".join, TOKENS.items()))}
-        if self.memory:
-            env["STET_MEMORY"] = self.memory
-        self.process = subprocess.Popen(
-            [os.environ["PROGRAM"], "--listen", f"127.0.0.1:{PORT}", *flags],
-            env=env,
-            stdout=subprocess.PIPE,
-            umask=0,  # so that only the server's own choice makes its files private
-        )
+        self.process = launch(PORT, flags, self.memory)
         return self.process.stdout.readline().startswith(b"listening")
 
     def stop(self):

@@ -23,6 +23,19 @@ def too_little_for_a_batch():
             client.seal_noise("vm", 0, 0, BLOCK)
 
 
+def too_many_connections():
+    """256 MB has room for ten, and for another once one of those has closed."""
+    with Server(*NO_GRACE, memory="256M"):
+        clients = [Client() for _ in range(10)]
+        with contextlib.suppress(Full):
+            Client()
+            raise AssertionError("an eleventh connection signed in")
+
+        clients.pop().close()
+        time.sleep(1)
+        Client().close()
+
+
 def crowding(memory_mib, block):
     """As many clients as the server takes upload and restore at once, and some read slowly. Each
     request is done or gets ERR full."""
@@ -54,6 +67,7 @@ def crowding(memory_mib, block):
 
 if __name__ == "__main__":
     too_little_for_a_batch()
+    too_many_connections()
     for memory_mib in [32, 48, 72]:
         for block in [4096, BLOCK, MIB // 2]:
             crowding(memory_mib, block)

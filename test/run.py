@@ -10,7 +10,9 @@ import time
 from concurrent.futures import ThreadPoolExecutor
 from pathlib import Path
 
-from harness import BLOCK, MIB, NO_GRACE, Client, Server, data_size, date, days, listed, wait_until
+from harness import (
+    BLOCK, MIB, NO_GRACE, PORT, Client, Server, data_size, date, days, launch, listed, wait_until,
+)
 
 LARGE_SIZE = int(os.environ.get("DISK_MIB", 128)) * MIB
 LARGE_BLOCK = int(os.environ.get("BLOCK_SIZE", BLOCK))
@@ -278,6 +280,19 @@ def grace_periods(restart, nights):
     assert list(client.restore("graced", nights - 1)) == [(0, 512), (0, newest)]
 
 
+def second_server():
+    """One that's started on the same data gives up, and the first carries on."""
+    with Client() as client:
+        client.ask("CREATE contested 512 512 1 0 0")
+        client.seal_noise("contested", 0, 0, 512)
+    second = launch(PORT + 1)
+    try:
+        assert second.wait(60) == 3
+    finally:
+        second.kill()
+    assert listed("contested") == days([0])
+
+
 def private_files():
     """The machine's other users can't open anything that the server has saved."""
     paths = [Path("data"), *Path("data").rglob("*")]
@@ -297,6 +312,7 @@ def main():
         with ThreadPoolExecutor(20) as pool:
             list(pool.map(busy_client, range(20)))
         grace_periods(server.restart, NIGHTS)
+        second_server()
         server.stop()
         private_files()
 
