@@ -3,6 +3,7 @@ import error
 import server/listener { Connection }
 import server/store
 import ./damage
+import ./failures
 import ./geometry { Block, Geometry, max_batch_blocks }
 import ./history { Day }
 import ./holds { Hold, Holds }
@@ -32,8 +33,9 @@ pub fn send(edit connection: Connection, id: VolumeId, wanted: Day, held: Day?, 
 
     // A refused restore saves nothing.
     _ = state.volume(hold.key.0).geometry.block_starting_at(offset)
-  }) catch error.Error { status: 507, .. } {
-    // The store is too full to take the hold, so only the note keeps these points.
+  }) catch error.Error(failure) {
+    // If the store is too full to take the hold, only the note keeps these points.
+    if not failures.is_disk_full(failure) { fail failure }
   }
 
   // Changes that overlap may be saved in either order. From here on, they all know of the note.

@@ -11,7 +11,7 @@ import server/saved_state
 import server/saved_state_disk
 import ./blocks
 import ./damage
-import ./doubt { Doubted, Doubts }
+import ./failures { Doubted, Doubts }
 import ./holds { Holds, Register }
 import ./housekeeper
 import ./state { database }
@@ -73,7 +73,7 @@ fn run_listener(address: net.Address, tokens: config.Tokens) {
       talk.options,
       port => Console.line("listening on {address.line_with_port(port)}"),
       connection => talk.handle_connection(edit connection, tokens),
-      talk.send_goodbye,
+      failures.send_goodbye,
       background: housekeeper.run,
     )
   }

@@ -1,11 +1,11 @@
 // The stored data. Its methods edit a draft, which the store discards if they fail.
-import error
 import tasks
 import time
 import server/rules
 import server/saved_state
 import server/store
 import ./blocks { Blocks, Difference, Edit }
+import ./failures
 import ./geometry { Block, Geometry, max_batch_blocks, max_batch_versions }
 import ./history { Day }
 import ./holds { HoldKey }
@@ -183,28 +183,12 @@ proof fn same_without_undo(state: State, id: VolumeId, day: Day, undo_day: Day) 
 pub fn commit<T: Copy + Owned, E: Copy>(
   step: fn(edit State, edit saved_state.Tx) -> T fails E,
 ) -> T {
-  // The store stops a change's task if it can't read a row, which would leave a client no reply.
+  // The store may stop a change's task, which would otherwise leave a client with no reply.
   tasks.isolated(() => {
     database.change(rules.no_caller(), (state, tx) => run_step(edit state, edit tx, step))
   }) catch tasks.StopReport(stop) {
-    fail error_for(stop)
+    fail failures.of_stopped_change(stop)
   }
-}
-
-fn error_for(stop: tasks.StopReport) -> error.Error {
-  cause: error.Cause = if stop.code == "{tasks.damaged_row_code}" {
-    :damaged
-  } else if stop.reason is :memory {
-    :no_memory
-  } else {
-    :down
-  }
-
-  if stop.had_side_effect {
-    return error.outcome_unknown("a change was stopped", cause, :store)
-  }
-
-  error.failed("a change was stopped", cause, :store)
 }
 
 fn run_step<T, E>(

@@ -1,15 +1,13 @@
 // Handles one connection: it signs the client in, and then runs its commands.
 import error
-import net
-import tasks
 import time
 import server/auth_throttle
 import server/config
 import server/listener { Connection }
 import ./blocks
 import ./damage
-import ./doubt { Doubts }
 import ./download
+import ./failures { confirm, while_in_doubt }
 import ./geometry { Geometry, max_batch_bytes }
 import ./history { Day }
 import ./holds { Hold, Holds, Thinning }
@@ -38,23 +36,14 @@ pub fn handle_connection(edit connection: Connection, tokens: config.Tokens) {
   } catch e {
     // Every failure ends the connection, so that a disk's bytes are never taken for commands.
     match e {
-      Rejection(reason) => connection.send("ERR {reason.name}\n")
+      Rejection(reason) => failures.send_rejection(edit connection, reason)
       error.Error(failure) => {
         damage.look_for(failure)
-        Log.line("the store failed: {failure}")
-        connection.send(if is_full(failure) { "ERR full\n" } else { "ERR down\n" })
+        failures.send_store_failure(edit connection, failure)
       }
       listener.EndReason(reason) => fail reason
     }
-
-    connection.flush()
-    _ = Doubts.end(connection.socket)
   }
-}
-
-// A request that may have taken effect gets `down` whatever the cause, so that it's looked into.
-fn is_full(failure: error.Error) -> Bool {
-  failure.status == 507 or (failure.cause is :no_memory and failure.had_no_effect())
 }
 
 // Returns the name of the token's owner.
@@ -97,37 +86,28 @@ fn serve_command(edit connection: Connection, owner: Str) {
 
   connection.mark_idle()  // A shutdown doesn't wait for a connection that is between requests.
   command = protocol.parse_command(connection.read_line(max_line_size)) else fail Rejection.bad
-  if command is not :list(_) | :restore(_, _, _, _) { Doubts.begin(connection.socket) }
   match command {
-    :create(name, geometry, policy) => {
-      create(VolumeId { owner, name }, geometry, policy)
-      connection.send("OK\n")
-    }
-    :delete(name, newest) => {
-      delete(VolumeId { owner, name }, newest)
-      connection.send("OK\n")
-    }
+    :create(name, geometry, policy) =>
+      confirm(edit connection, () => create(VolumeId { owner, name }, geometry, policy))
+    :delete(name, newest) =>
+      confirm(edit connection, () => delete(VolumeId { owner, name }, newest))
+    :discard(name) => confirm(edit connection, () => upload.discard(VolumeId { owner, name }))
     :list(name) => connection.send(describe(database.state().volume(VolumeId { owner, name })))
     :begin(name, day, base) => {
-      var night = upload.begin(edit connection, VolumeId { owner, name }, day, base)
+      id = VolumeId { owner, name }
+      var night = while_in_doubt(edit connection, it => upload.begin(edit it, id, day, base))
       night.receive(edit connection)
-      connection.send("OK\n")
     }
     :resume(name, day) => {
-      var night = upload.resume(edit connection, VolumeId { owner, name }, day)
+      id = VolumeId { owner, name }
+      var night = while_in_doubt(edit connection, it => upload.resume(edit it, id, day))
       night.receive(edit connection)
-      connection.send("OK\n")
-    }
-    :discard(name) => {
-      upload.discard(VolumeId { owner, name })
-      connection.send("OK\n")
     }
     :restore(name, wanted, held, offset) =>
       download.send(edit connection, VolumeId { owner, name }, wanted, held, offset)
   }
 
   connection.flush()  // The next command may wait for the store before it reads or sends.
-  _ = Doubts.end(connection.socket)
 }
 
 // Returns once the volume exists, which is after any deleted one of its name has been freed.
@@ -159,26 +139,4 @@ fn delete(id: VolumeId, newest: Day?) {
 fn describe(volume: Volume) -> Text {
   days = volume.points.map(day => " {time.Date.from_day_number(day)}").join("")
   "OK {volume.geometry.size} {volume.geometry.block_size}{days}\n"
-}
-
-// The listener calls this whenever a connection ends, unless handle_connection returned normally.
-pub fn send_goodbye(socket: net.Conn, reason: listener.EndReason) {
-  was_in_doubt = Doubts.end(socket.id())
-  match reason {
-    :full => _ = Net.write(socket, "ERR full\n")
-    :stopped(:memory) => {
-      // This can't land inside a record, since a socket takes nothing after a write is cut short.
-      _ = Net.write(socket, if was_in_doubt { "ERR down\n" } else { "ERR full\n" })
-      tasks.limit_waits(5s, () => discard_input(socket))
-    }
-    :too_long => _ = Net.write(socket, "ERR bad\n")
-    :draining | :idle | :stopped(_) | :closed | :aborted => {}
-  }
-}
-
-// A stopped connection is reset, so a client that's still sending has to finish first.
-fn discard_input(socket: net.Conn) {
-  Net.shutdown(socket)
-  var input = List<u8>()
-  while Net.read(socket, edit input, 16 << 10) is :ok(_) { input.clear() }
 }

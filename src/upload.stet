@@ -5,7 +5,7 @@ import server/listener { Connection }
 import server/store
 import ./blocks { Edit }
 import ./damage
-import ./doubt { Doubts }
+import ./failures
 import ./geometry { Block, Geometry, Offset }
 import ./history { Day }
 import ./holds { Hold, Holds, Thinning }
@@ -43,7 +43,6 @@ pub fn begin(edit connection: Connection, id: VolumeId, day: Day, base: Day?) ->
   }
 
   connection.send("OK\n")
-  connection.flush()  // A connection that's stopped for memory loses what it has held back.
   Upload { hold, geometry: database.state().volume(id).geometry }
 }
 
@@ -83,7 +82,7 @@ fn settle(id: VolumeId) {
   }
 }
 
-// Reads the night's edits, and returns once it's sealed and on disk.
+// Reads the night's edits, and replies once it's sealed and on disk.
 pub fn Upload.receive(edit self, edit connection: Connection) {
   // **A night is sealed only at the client's SEAL,** and only if all that came before was saved.
   claim before Upload.seal(night) {
@@ -94,14 +93,17 @@ pub fn Upload.receive(edit self, edit connection: Connection) {
 
   claim if succeeds { Upload.seal returned _ }
 
-  // **So is a mark,** and its reply comes only once it's saved too.
+  // **So is a mark.**
   claim before Upload.mark(night, label) {
     last protocol.parse_record(_) returned some(:mark(label))
       and night.batch.is_empty()
       and Upload.save_batch never failed
   }
 
-  claim before Connection.send(_, _) { last Upload.mark returned _ }
+  // The reply to either comes only once it's saved too.
+  claim before Connection.send(_, _) {
+    if Upload.seal called { Upload.seal returned _ } else { last Upload.mark returned _ }
+  }
 
   // It only names its own volume.
   claim before State.volume(_, id) { id == old @hold.key.0 }
@@ -111,7 +113,7 @@ pub fn Upload.receive(edit self, edit connection: Connection) {
   claim before State.settle(_, id, _) { id == old @hold.key.0 }
   claim before State.seal(_, hold, _) { hold == old @hold.key }
 
-  _ = Doubts.end(connection.socket)  // A refusal now only pauses or abandons the night.
+  // Until the seal, nothing is in doubt, since a failure only pauses or abandons the night.
   loop {
     connection.mark_idle()
     match (protocol.parse_record(connection.read_line(max_line_size)) else fail Rejection.bad) {
@@ -128,8 +130,7 @@ pub fn Upload.receive(edit self, edit connection: Connection) {
   }
 
   @save_batch()
-  Doubts.begin(connection.socket)
-  @seal()
+  failures.confirm(edit connection, () => @seal())
 }
 
 // This settles before the reply, so a RESUME from an answered mark never visits what came before.
