@@ -15,9 +15,12 @@ fn note() {
 
 pub fn is_found() -> Bool { ProcessCounters.count(found) > 0 }
 
-// Call this wherever a failure of the store's is caught.
-pub fn look_for(failure: error.Error) {
-  if failure.cause is :damaged { note() }
+// Runs a call of the store's, and notes any damage that makes it fail.
+pub fn watch<T, E>(call: fn() -> T fails E | error.Error) -> T {
+  call() catch error.Error(failure) {
+    if failure.cause is :damaged { note() }
+    fail failure
+  }
 }
 
 pub fn refuse_if_found() {

@@ -1,13 +1,11 @@
 // Sends the records that turn the point that a client holds into the one that it wants.
 import error
 import server/listener { Connection }
-import server/store
-import ./damage
 import ./failures
 import ./geometry { Block, Geometry, max_batch_blocks }
 import ./history { Day }
 import ./holds { Hold, Holds }
-import ./state { commit, database, Page, State }
+import ./state { commit, database, Page, read_blocks, State }
 import ./volume { VolumeId }
 
 // With no `held` point, nothing is assumed about the client's disk. Nothing before `offset` is
@@ -79,19 +77,17 @@ fn Reader.read(edit self, id: VolumeId, wanted: Day, held: Day?, first: Block) -
   claim before State.difference_at(_, named, _, _, _) { named == id }
 
   max_blocks = if @has_met_damage { 1 } else { max_batch_blocks }
-  store.read_state(database.state(), state => {
+  read_blocks(state => {
     // If a hold ever came too late, its day would read as some other night's bytes.
     state.check_points(id, wanted, held)
     state.differences(id, wanted, held, first, max_blocks)
   }) catch error.Error(failure) {
-    damage.look_for(failure)
-
     // A sparse disk may have too many blocks to try them all.
     if failure.cause is not :damaged or @misses >= max_batch_blocks { fail failure }
     @has_met_damage = true
 
     // A walk also passes rows that the point doesn't need, such as those a later night replaced.
-    page = store.read_state(database.state(), state => {
+    page = read_blocks(state => {
       state.check_points(id, wanted, held)
       state.difference_at(id, wanted, held, first)
     })

@@ -9,7 +9,7 @@ import server/store
 import ./damage
 import ./volume { VolumeId }
 import ./holds { hold_ended, HoldKey, Holds, Thinning }
-import ./state { commit, database, State }
+import ./state { commit, compact_files, database, State }
 
 const retry_delay = 5s
 
@@ -119,7 +119,7 @@ fn needs_compaction() -> Bool {
 
 fn compact() {
   freed = database.state().freed
-  database.erase_removed_data()
+  compact_files()
   commit_chore((state, _) => state.record_compaction(freed))
 }
 
@@ -132,11 +132,7 @@ fn commit_chore(step: fn(edit State, edit Tx)) {
 
 // Returns why the chore failed, or none if it was done.
 fn attempt(chore: fn() fails error.Error) -> Text? {
-  tasks.isolated(chore) catch e {
-    if e is error.Error(failure) { damage.look_for(failure) }
-    return "{e}"
-  }
-
+  tasks.isolated(chore) catch e { return "{e}" }
   none
 }
 

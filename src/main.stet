@@ -9,6 +9,7 @@ import server/config
 import server/listener
 import server/saved_state
 import server/saved_state_disk
+import server/store
 import ./blocks
 import ./damage
 import ./failures { Doubted, Doubts }
@@ -47,7 +48,10 @@ claim never uses talk.delete except [talk.serve_command]
 
 claim never uses state.State.discard except [upload.begin, upload.discard]
 
+// These are the only ways to the store's files, and each notes any damage that it meets.
 claim never uses saved_state.Database.change except [state.commit]
+claim never uses store.read_state except [state.read_blocks]
+claim never uses saved_state.Database.erase_removed_data except [state.compact_files]
 
 // The claims on `Upload.receive` cover every night that's marked or sealed.
 claim never uses state.State.mark except [upload.Upload.receive]

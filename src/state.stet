@@ -1,10 +1,13 @@
 // The stored data. Its methods edit a draft, which the store discards if they fail.
+import error
 import tasks
 import time
+import server/marks
 import server/rules
 import server/saved_state
 import server/store
 import ./blocks { Blocks, Difference, Edit }
+import ./damage
 import ./failures
 import ./geometry { Block, Geometry, max_batch_blocks, max_batch_versions }
 import ./history { Day }
@@ -183,13 +186,25 @@ proof fn same_without_undo(state: State, id: VolumeId, day: Day, undo_day: Day) 
 pub fn commit<T: Copy + Owned, E: Copy>(
   step: fn(edit State, edit saved_state.Tx) -> T fails E,
 ) -> T {
-  // The store may stop a change's task, which would otherwise leave a client with no reply.
-  tasks.isolated(() => {
-    database.change(rules.no_caller(), (state, tx) => run_step(edit state, edit tx, step))
-  }) catch tasks.StopReport(stop) {
-    fail failures.of_stopped_change(stop)
-  }
+  damage.watch(() => {
+    // The store may stop a change's task, which would otherwise leave a client with no reply.
+    tasks.isolated(() => {
+      database.change(rules.no_caller(), (state, tx) => run_step(edit state, edit tx, step))
+    }) catch tasks.StopReport(stop) {
+      fail failures.of_stopped_change(stop)
+    }
+  })
 }
+
+// Runs a query that needs the blocks, which are on disk. The other tables can be read directly.
+pub fn read_blocks<T: Copy + Owned, E: Copy>(
+  query: pure fn(State) -> T fails E | error.Error allowing marks.Rows,
+) -> T {
+  damage.watch(() => store.read_state(database.state(), query))
+}
+
+// Has the store rewrite its files without the rows that have been removed.
+pub fn compact_files() { damage.watch(() => database.erase_removed_data()) }
 
 fn run_step<T, E>(
   edit state: State,

@@ -5,7 +5,6 @@ import server/auth_throttle
 import server/config
 import server/listener { Connection }
 import ./blocks
-import ./damage
 import ./download
 import ./failures { confirm, while_in_doubt }
 import ./geometry { Geometry, max_batch_bytes }
@@ -37,10 +36,7 @@ pub fn handle_connection(edit connection: Connection, tokens: config.Tokens) {
     // Every failure ends the connection, so that a disk's bytes are never taken for commands.
     match e {
       Rejection(reason) => failures.send_rejection(edit connection, reason)
-      error.Error(failure) => {
-        damage.look_for(failure)
-        failures.send_store_failure(edit connection, failure)
-      }
+      error.Error(failure) => failures.send_store_failure(edit connection, failure)
       listener.EndReason(reason) => fail reason
     }
   }

@@ -2,7 +2,6 @@
 // Any failure ends the upload, which means that a night with a missing edit can't be marked or
 // sealed.
 import server/listener { Connection }
-import server/store
 import ./blocks { Edit }
 import ./damage
 import ./failures
@@ -11,7 +10,7 @@ import ./history { Day }
 import ./holds { Hold, Holds, Thinning }
 import ./protocol { max_line_size }
 import ./rejection { Rejection }
-import ./state { commit, database, State }
+import ./state { commit, database, read_blocks, State }
 import ./volume { Name, VolumeId }
 
 pub unique type Upload { hold: Hold, geometry: Geometry, batch: List<Edit> = [] }
@@ -185,10 +184,8 @@ fn Upload.clear(edit self, first: Block, end: Block) {
 
   var next = first
   loop {
-    found = store.read_state(
-      database.state(),
-      state => state.blocks.in_use(@hold.key.0, next, end, @geometry.batch_size()),
-    )
+    found =
+      read_blocks(state => state.blocks.in_use(@hold.key.0, next, end, @geometry.batch_size()))
     for block in found { @add(:clear(block)) }
 
     if found.size < @geometry.batch_size() { return }
