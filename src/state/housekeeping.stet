@@ -1,0 +1,117 @@
+// The changes that the housekeeper makes.
+part of state
+
+pub fn State.record_compaction(edit self, freed: Int) { @compacted = freed }
+
+pub fn State.has_sweeps(self, id: VolumeId) -> Bool {
+  volume = @volumes.get(id) else return @deleted.has(id)
+  volume.is_settling() or not volume.sweeps.is_empty()
+}
+
+// Removes the points that restores no longer need. A request for a volume that doesn't exist leads
+// here too.
+pub fn State.thin(edit self, id: VolumeId, noted: [Day]) {
+  claim @leaves_others_alone(old self, id) and identical(@blocks, old @blocks)
+  claim @keeps_all(old self, id, noted)
+  claim if (old self).accounts_for_versions() {
+    @accounts_for_versions() and @keeps_mark(old self, id)
+  }
+
+  claim if (old @volumes).row(id) is some(was) {
+    @volumes.row(id) is some(volume)
+      and volume.has_all_kept(was, was.points)
+      and volume.points.all(day => was.points.has(day))
+  }
+
+  before = @volumes.get(id) else return
+  var volume = before
+  in_use = @downloading(id) + noted
+  volume.thin(in_use)
+  if volume != before { @volumes.put(id, volume) }
+  @retain_restored(id, in_use)
+}
+
+// Calls `sweep`, or `free` if the volume has been deleted.
+pub fn State.tidy(edit self, id: VolumeId, max_blocks: Size = max_batch_blocks) -> Day? {
+  claim @leaves_others_alone(old self, id)
+  claim @has_same_points(old self, id) and identical(@restored, old @restored)
+  claim if (old self).accounts_for_versions() and blocks.walks_were_right() {
+    @accounts_for_versions() and @keeps_mark(old self, id)
+  }
+
+  if @volumes.has(id) { return @sweep(id, max_blocks) }
+  @free(id, max_blocks)
+  none
+}
+
+// Interrupts a night that nobody is uploading, and does one batch of its settling, or else of the
+// first sweep. Returns the sweep's day if that finished it.
+fn State.sweep(edit self, id: VolumeId, max_blocks: Size = max_batch_blocks) -> Day? {
+  claim @has_same_points(old self, id)
+
+  // **A sweep changes no point,** nor what a mark saved, nor a night that's still being uploaded,
+  // unless that's on its way back to its mark.
+  claim @blocks.agrees_with(old @blocks, id, @points(id))
+  claim if (old self).accounts_for_versions() and blocks.walks_were_right() {
+    @keeps_mark(old self, id)
+  }
+
+  claim if @volumes.row(id)?.upload is some(day)
+      and (any number: Int { @holds.row((id, number)) is some(:upload) })
+      and not ((old @volumes).row(id)?.undo is some(undo) and undo.fate is :undone) {
+    @blocks.agrees_with(old @blocks, id, [day])
+  }
+
+  claim identical(@holds, old @holds) and @leaves_others_alone(old self, id)
+  claim if (old @blocks).has_its_bytes() { @blocks.has_its_bytes() }
+  claim if (old self).accounts_for_versions() and blocks.walks_were_right() {
+    @accounts_for_versions()
+  }
+
+  var volume = try @volumes.get(id)
+  if @uploaders(id).is_empty() { volume.interrupt() }
+  if volume.is_settling() {
+    @volumes.put(id, volume)
+    prove if (old self).accounts_for_versions() { @accounts_for_versions() }
+    prove @keeps_mark(old self, id)
+    _ = @settle(id, max_blocks)
+    return none
+  }
+
+  sweep = try volume.sweeps.first()
+  limit = volume.geometry.batch_size(max_blocks)
+  batch = @blocks.look_up(id, sweep.day, sweep.next, limit)
+  done = @blocks.fold(id, batch, volume.kept_days(), limit)
+
+  next = next_after(batch, done, limit)
+  volume.advance_sweep(next)
+  if volume.owes_room and not volume.has_abandoned_night() {
+    volume.owes_room = false
+    @freed += 1
+  }
+
+  @volumes.put(id, volume)
+  if next is none { sweep.day } else { none }
+}
+
+// Frees one batch of a deleted volume's blocks, and forgets the volume once none are left.
+fn State.free(edit self, id: VolumeId, max_blocks: Size = max_batch_blocks) {
+  proved require @volumes.row(id) is none
+  claim @leaves_others_alone(old self, id)
+  claim identical(@volumes, old @volumes)
+    and identical(@holds, old @holds)
+    and identical(@restored, old @restored)
+  claim if (old @blocks).has_its_bytes() { @blocks.has_its_bytes() }
+  claim if (old self).accounts_for_versions() and blocks.walks_were_right() {
+    @accounts_for_versions()
+  }
+
+  deleted = @deleted.get(id) else return
+  match @blocks.erase(id, deleted.next, deleted.geometry.batch_size(max_blocks)) {
+    some(next) => @deleted.put(id, Deleted { ..deleted, next })
+    none => {
+      @deleted.remove(id)
+      @freed += 1
+    }
+  }
+}
