@@ -1,5 +1,5 @@
 // A hold says that a connection is using a volume. Its row is in the store, so that taking one and
-// tidying the volume can't interleave. Removing that row can fail, so a connection only reports
+// thinning the volume can't interleave. Removing that row can fail, so a connection only reports
 // here that its hold has ended, and the housekeeper keeps trying until the row is gone.
 //
 // Adding the row can fail too, on a full disk. So a download's points are also noted here, and

@@ -1,6 +1,7 @@
-// Tidies volumes in the background, and frees deleted ones. A volume is looked at when a hold or a
-// grace period on it ends, and at startup, which ends every hold. It's thinned first, and then
-// handed to another task to be swept, so that no amount of sweeping keeps a point listed.
+// Tidies the volumes in the background, which is three jobs: thinning them, freeing their
+// leftovers, and giving room back. Each has a task, so that no amount of freeing keeps a point
+// listed. A volume is looked at when a hold or a grace period on it ends, and at startup, which
+// ends every hold.
 import error
 import tasks
 import time
@@ -16,7 +17,7 @@ const retry_delay = 5s
 // On a busy server each change waits in line behind the uploads', so many volumes wait together.
 const max_thinnings = 256
 
-// The volumes that have been thinned, and that the sweeping task hasn't yet heard of.
+// The volumes that have been thinned, and that `free_all_leftovers` hasn't yet heard of.
 shared port Thinned = Handover { add, is_empty, take_all }
 
 type Handover { ids: Set<VolumeId> = Set() }
@@ -39,7 +40,9 @@ pub fn renew_graces() {
 }
 
 pub fn run() {
-  with Thinned = Handover {} { _ = tasks.all(thin_volumes, sweep_volumes, give_room_back) }
+  with Thinned = Handover {} {
+    _ = tasks.all(thin_volumes, free_all_leftovers, give_room_back)
+  }
 }
 
 fn thin_volumes() {
@@ -77,7 +80,7 @@ fn thin(id: VolumeId) {
 }
 
 // Volumes take turns, so neither a large one nor one that keeps failing holds up the rest.
-fn sweep_volumes() {
+fn free_all_leftovers() {
   var due = Map<VolumeId, MonotonicTime>()
   while not tasks.is_canceled() {
     soonest = due.values().min() else MonotonicTime.distant_future()
@@ -86,26 +89,25 @@ fn sweep_volumes() {
 
     for id in due.keys() {
       if due[id] > Clock.monotonic() or tasks.is_canceled() { continue }
-      if attempt(() => tidy(id)) is some(why) {
+      if attempt(() => free_leftovers(id)) is some(why) {
         report(why)
         due[id] = Clock.monotonic() + retry_delay
-      } else if not database.state().has_sweeps(id) {
+      } else if not database.state().has_leftovers(id) {
         due.swap_remove(id)
       }
     }
   }
 }
 
-fn tidy(id: VolumeId) {
+fn free_leftovers(id: VolumeId) {
   commit_chore((state, tx) => {
-    day = state.tidy(id) else return
+    day = state.free_leftovers(id) else return
     tx.log_after_commit("swept {time.Date.from_day_number(day)} of {id.owner}'s {id.name}")
   })
 }
 
 // The store only merges its files when enough of their rows have gone, so the bytes of a deleted
-// volume or a discarded night could stay on the disk for good. This can take long, so tidying
-// doesn't wait for it.
+// volume or a discarded night could stay on the disk for good.
 fn give_room_back() {
   while store.on_sync.wait_until(forever, needs_compaction) and not tasks.is_canceled() {
     if attempt(compact) is some(why) { pause_after(why) }

@@ -189,7 +189,7 @@ fn World.download_page(edit self, index: Size) {
 
 fn World.tidy(edit self) {
   @state.thin(vm(), [])
-  _ = @state.tidy(vm(), page_size)
+  _ = @state.free_leftovers(vm(), page_size)
 }
 
 fn World.take_random_step(edit self, edit rng: random.Rng) {
@@ -210,7 +210,7 @@ fn World.finish_everything(edit self) {
   @end_upload(is_sealed: false)
   while not @downloads.is_empty() { @download_page(0) }
   @tidy()
-  while @state.has_sweeps(vm()) { @tidy() }
+  while @state.has_leftovers(vm()) { @tidy() }
 }
 
 fn World.resume(edit self, day: Day) {
@@ -366,12 +366,12 @@ test "however many points go at once, no change frees more than a batch, and all
 
   // Points leave their grace periods in a few groups, some while the others are being swept.
   var noted = world.points(), limit = 1 + rng.below(4)
-  while not noted.is_empty() or world.state.has_sweeps(vm()) {
+  while not noted.is_empty() or world.state.has_leftovers(vm()) {
     if rng.below(4) == 0 { noted = noted.filter(_ => rng.below(2) == 0) }
     world.state.thin(vm(), noted)
 
     before = world.state.blocks.stored_count()
-    _ = world.state.tidy(vm(), limit)
+    _ = world.state.free_leftovers(vm(), limit)
     expect before - world.state.blocks.stored_count() <= limit
   }
 
@@ -432,8 +432,8 @@ test "however many points a volume has, no kind of change edits more than 10,000
   if kind == "thin" { state.thin(vm(), []) }
   if kind == "delete" { state.delete(vm(), 24, []) }
 
-  state.expect_small(last_day, it => { _ = it.tidy(vm()) })
-  while state.has_sweeps(vm()) { _ = state.tidy(vm()) }
+  state.expect_small(last_day, it => { _ = it.free_leftovers(vm()) })
+  while state.has_leftovers(vm()) { _ = state.free_leftovers(vm()) }
   points = match kind {
     "delete" => 0
     "thin" => 23

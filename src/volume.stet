@@ -146,11 +146,12 @@ pub fn Volume.advance_settling(edit self, next: Block?) {
   if edit @undo is some(undo) { undo.first = first }
 }
 
-// Removes the points that neither the policy nor a download needs. That changes no block: their
-// versions show through in the next point until a sweep folds them into it.
-pub fn Volume.thin(edit self, downloading: [Day]) {
-  // **A point that's being downloaded stays,** and so do the newest ones.
-  claim every day in downloading {
+// Removes the points that the policy doesn't keep, unless they're in use by a download or a grace
+// period. That changes no block: their versions show through in the next point until a sweep folds
+// them into it.
+pub fn Volume.thin(edit self, in_use: [Day]) {
+  // **A point that's in use stays,** and so do the newest ones.
+  claim every day in in_use {
     if (old @points).has(day) { @points.has(day) }
   }
 
@@ -160,7 +161,7 @@ pub fn Volume.thin(edit self, downloading: [Day]) {
 
   // **Only the policy removes a point,** and it removes every one that nothing needs.
   claim every day in old @points {
-    @points.has(day) == (@policy.keeps(old @points, day) or downloading.has(day))
+    @points.has(day) == (@policy.keeps(old @points, day) or in_use.has(day))
   }
 
   // Thinning never makes a point.
@@ -169,7 +170,7 @@ pub fn Volume.thin(edit self, downloading: [Day]) {
   claim @mark == old @mark and @undo == old @undo
   claim @accounts_for_all_of(old self)
 
-  @keep_only(@policy.kept(@points) + downloading)
+  @keep_only(@policy.kept(@points) + in_use)
 }
 
 // Removes the other points, and adds their sweeps.

@@ -19,7 +19,7 @@ fn volume_with(points: [Day], take volume: Volume = new_volume()) -> Volume {
 
 test "an expired day is swept, but the oldest point's blocks aren't all visited" {
   var volume = volume_with([1, 2, 3, 4, 5, 6])
-  volume.thin(downloading: [2])
+  volume.thin(in_use: [2])
   expect volume.points == [2, 5, 6]
   expect volume.sweeps.map(sweep => sweep.day) == [2, 3, 4]
   expect volume.days_between(5, 2).sorted() == [3, 4, 5]

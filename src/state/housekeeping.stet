@@ -1,12 +1,9 @@
-// The changes that the housekeeper makes.
+// The changes that the housekeeper makes. Thinning only takes points off a volume's list. That
+// leaves versions in its blocks, and so do a mark, an abandoned night and a deletion. These
+// leftovers are freed a batch at a time.
 part of state
 
 pub fn State.record_compaction(edit self, freed: Int) { @compacted = freed }
-
-pub fn State.has_sweeps(self, id: VolumeId) -> Bool {
-  volume = @volumes.get(id) else return @deleted.has(id)
-  volume.is_settling() or not volume.sweeps.is_empty()
-}
 
 // Removes the points that restores no longer need. A request for a volume that doesn't exist leads
 // here too.
@@ -31,8 +28,13 @@ pub fn State.thin(edit self, id: VolumeId, noted: [Day]) {
   @retain_restored(id, in_use)
 }
 
-// Calls `sweep`, or `free` if the volume has been deleted.
-pub fn State.tidy(edit self, id: VolumeId, max_blocks: Size = max_batch_blocks) -> Day? {
+pub fn State.has_leftovers(self, id: VolumeId) -> Bool {
+  volume = @volumes.get(id) else return @deleted.has(id)
+  volume.is_settling() or not volume.sweeps.is_empty()
+}
+
+// Does one batch. Returns a sweep's day if that finished it.
+pub fn State.free_leftovers(edit self, id: VolumeId, max_blocks: Size = max_batch_blocks) -> Day? {
   claim @leaves_others_alone(old self, id)
   claim @has_same_points(old self, id) and identical(@restored, old @restored)
   claim if (old self).accounts_for_versions() and blocks.walks_were_right() {
@@ -40,7 +42,7 @@ pub fn State.tidy(edit self, id: VolumeId, max_blocks: Size = max_batch_blocks) 
   }
 
   if @volumes.has(id) { return @sweep(id, max_blocks) }
-  @free(id, max_blocks)
+  @free_deleted(id, max_blocks)
   none
 }
 
@@ -95,7 +97,7 @@ fn State.sweep(edit self, id: VolumeId, max_blocks: Size = max_batch_blocks) -> 
 }
 
 // Frees one batch of a deleted volume's blocks, and forgets the volume once none are left.
-fn State.free(edit self, id: VolumeId, max_blocks: Size = max_batch_blocks) {
+fn State.free_deleted(edit self, id: VolumeId, max_blocks: Size = max_batch_blocks) {
   proved require @volumes.row(id) is none
   claim @leaves_others_alone(old self, id)
   claim identical(@volumes, old @volumes)
