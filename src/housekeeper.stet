@@ -106,8 +106,6 @@ fn free_leftovers(id: VolumeId) {
   })
 }
 
-// The store only merges its files when enough of their rows have gone, so the bytes of a deleted
-// volume or a discarded night could stay on the disk for good.
 fn give_room_back() {
   while store.on_sync.wait_until(forever, needs_compaction) and not tasks.is_canceled() {
     if attempt(compact) is some(why) { pause_after(why) }
@@ -116,7 +114,7 @@ fn give_room_back() {
 
 // With a damaged file, each try would rewrite much of the store and then fail.
 fn needs_compaction() -> Bool {
-  database.state().compacted < database.state().freed and not damage.is_found()
+  database.state().needs_compaction() and not damage.is_found()
 }
 
 fn compact() {

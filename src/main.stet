@@ -32,7 +32,7 @@ claim before state.note_marks(was_valid, are_kept) inside state.run_step {
       and was_valid
       and state.State.mark never called
       and state.State.seal never called
-      and state.State.discard never called
+      and state.State.abandon_paused_night never called
       and state.State.delete never called {
     are_kept
   }
@@ -46,7 +46,7 @@ claim before state.note_volumes(are_kept) inside state.run_step {
 claim never uses state.State.delete except [talk.delete]
 claim never uses talk.delete except [talk.serve_command]
 
-claim never uses state.State.discard except [upload.begin, upload.discard]
+claim never uses state.State.abandon_paused_night except [upload.begin, upload.discard]
 
 // These are the only ways to the store's files, and each notes any damage that it meets.
 claim never uses saved_state.Database.change except [state.commit]

@@ -45,7 +45,7 @@ pub type State {
   // How many deleted volumes and discarded nights have been freed, and how many had been when the
   // last compaction began.
   pub readonly freed: Int = 0,
-  pub readonly compacted: Int = 0,
+  compacted: Int = 0,
 }
 
 pub State is store.Tables

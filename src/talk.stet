@@ -60,7 +60,8 @@ fn serve_command(edit connection: Connection, owner: Str) {
   claim before State.create(_, id, _) { id.owner == owner }
   claim before State.delete(_, id, _, _) { id.owner == owner }
   claim before State.begin_upload(_, hold, _, _, _) { hold.0.owner == owner }
-  claim before State.discard(_, id, _) { id.owner == owner }
+  claim before State.discard(_, id) { id.owner == owner }
+  claim before State.abandon_paused_night(_, id) { id.owner == owner }
   claim before State.is_uploading(_, hold) { hold.0.owner == owner }
   claim before State.resume(_, hold, _) { hold.0.owner == owner }
   claim before State.apply(_, hold, _) { hold.0.owner == owner }

@@ -20,7 +20,7 @@ pub unique type Upload { hold: Hold, geometry: Geometry, batch: List<Edit> = [] 
 pub fn begin(edit connection: Connection, id: VolumeId, day: Day, base: Day?) -> Upload {
   claim if succeeds { result.hold.key.0 == id }
   claim before State.volume(_, named) { named == id }
-  claim before State.discard(_, named, _) { named == id }
+  claim before State.abandon_paused_night(_, named) { named == id }
   claim before State.settle(_, named, _) { named == id }
 
   damage.refuse_if_found()

@@ -32,7 +32,8 @@ pub type Volume {
   pub readonly sweeps: List<Sweep> = [],  // The unfinished ones, in the order they will run.
   pub readonly mark: Name? = none,        // The label of the night's last mark.
   pub readonly undo: Undo? = none,
-  pub owes_room: Bool = false,  // Whether the abandoned night is one that a DISCARD gave up.
+  // Whether the abandoned night is one that a DISCARD gave up.
+  pub readonly owes_room: Bool = false,
 }
   claim every i in 1..@points.size { @points[i - 1] < @points[i] }
 
@@ -98,6 +99,9 @@ pub fn Volume.abandon(edit self) {
   @end_night()
   @sweeps.insert(0, Sweep { day })
 }
+
+// Promises the abandoned night's room back. `advance_sweep` ends that once the night has gone.
+pub fn Volume.owe_room(edit self) { @owes_room = true }
 
 // The next night waits for the undo day's sweep too.
 fn Volume.end_night(edit self) {
@@ -265,6 +269,7 @@ pub fn Volume.advance_sweep(edit self, next: Block?) {
   }
 
   if next is some(block) { @sweeps[0].next = block } else { _ = @sweeps.remove(0) }
+  if @owes_room and not @has_abandoned_night() { @owes_room = false }
 }
 
 // The days on which a block can have changed between two points, which may be in either order. An

@@ -3,8 +3,6 @@
 // leftovers are freed a batch at a time.
 part of state
 
-pub fn State.record_compaction(edit self, freed: Int) { @compacted = freed }
-
 // Removes the points that restores no longer need. A request for a volume that doesn't exist leads
 // here too.
 pub fn State.thin(edit self, id: VolumeId, noted: [Day]) {
@@ -41,14 +39,19 @@ pub fn State.free_leftovers(edit self, id: VolumeId, max_blocks: Size = max_batc
     @accounts_for_versions() and @keeps_mark(old self, id)
   }
 
-  if @volumes.has(id) { return @sweep(id, max_blocks) }
-  @free_deleted(id, max_blocks)
-  none
+  claim @blocks.agrees_with(old @blocks, id, @points(id)) and identical(@holds, old @holds)
+  claim if (old @blocks).has_its_bytes() { @blocks.has_its_bytes() }
+
+  owed_room = @owes_room(id)
+  var swept: Day? = none
+  if @volumes.has(id) { swept = @sweep(id, max_blocks) } else { @free_deleted(id, max_blocks) }
+  if owed_room and not @owes_room(id) { @freed += 1 }
+  swept
 }
 
 // Interrupts a night that nobody is uploading, and does one batch of its settling, or else of the
 // first sweep. Returns the sweep's day if that finished it.
-fn State.sweep(edit self, id: VolumeId, max_blocks: Size = max_batch_blocks) -> Day? {
+fn State.sweep(edit self, id: VolumeId, max_blocks: Size) -> Day? {
   claim @has_same_points(old self, id)
 
   // **A sweep changes no point,** nor what a mark saved, nor a night that's still being uploaded,
@@ -87,17 +90,12 @@ fn State.sweep(edit self, id: VolumeId, max_blocks: Size = max_batch_blocks) -> 
 
   next = next_after(batch, done, limit)
   volume.advance_sweep(next)
-  if volume.owes_room and not volume.has_abandoned_night() {
-    volume.owes_room = false
-    @freed += 1
-  }
-
   @volumes.put(id, volume)
   if next is none { sweep.day } else { none }
 }
 
 // Frees one batch of a deleted volume's blocks, and forgets the volume once none are left.
-fn State.free_deleted(edit self, id: VolumeId, max_blocks: Size = max_batch_blocks) {
+fn State.free_deleted(edit self, id: VolumeId, max_blocks: Size) {
   proved require @volumes.row(id) is none
   claim @leaves_others_alone(old self, id)
   claim identical(@volumes, old @volumes)
@@ -111,9 +109,20 @@ fn State.free_deleted(edit self, id: VolumeId, max_blocks: Size = max_batch_bloc
   deleted = @deleted.get(id) else return
   match @blocks.erase(id, deleted.next, deleted.geometry.batch_size(max_blocks)) {
     some(next) => @deleted.put(id, Deleted { ..deleted, next })
-    none => {
-      @deleted.remove(id)
-      @freed += 1
-    }
+    none => @deleted.remove(id)
   }
 }
+
+// ## Giving room back
+// The store only merges its files when enough of their rows have gone, so freed bytes could stay on
+// the disk for good. DELETE and DISCARD promise their room back, so a compaction follows each of
+// them, once its leftovers have been freed.
+
+fn State.owes_room(self, id: VolumeId) -> Bool {
+  @volumes.read(id, volume => volume.owes_room) else @deleted.has(id)
+}
+
+pub fn State.needs_compaction(self) -> Bool { @compacted < @freed }
+
+// `freed` is what that count was when the compaction began.
+pub fn State.record_compaction(edit self, freed: Int) { @compacted = freed }

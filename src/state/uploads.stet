@@ -27,11 +27,11 @@ pub fn State.begin_upload(edit self, hold: HoldKey, day: Day, base: Day?, now: M
   if @uploaders(id).any(other => other != hold) { fail Rejection.busy }
   if @volume(id).mark is not none {
     @volume(id).check_night(day, base, today)
-    @discard(id, owes_room: false)
+    @abandon_paused_night(id)
     @holds.insert(hold, :upload)
   }
 
-  _ = @sweep(id)
+  _ = @free_leftovers(id)
   var volume = @volume(id)
   if volume.has_abandoned_night() { return false }
 
@@ -52,15 +52,23 @@ pub fn State.begin_upload(edit self, hold: HoldKey, day: Day, base: Day?, now: M
   true
 }
 
-// With `owes_room`, the store is compacted once the night has been swept away.
-pub fn State.discard(edit self, id: VolumeId, owes_room: Bool = true) {
+// Unlike a BEGIN, this gives the paused night's room back.
+pub fn State.discard(edit self, id: VolumeId) {
+  claim @leaves_others_alone(old self, id)
+
+  @abandon_paused_night(id)
+  var volume = @volume(id)
+  volume.owe_room()
+  @volumes.put(id, volume)
+}
+
+fn State.abandon_paused_night(edit self, id: VolumeId) {
   claim @leaves_others_alone(old self, id)
 
   var volume = @volume(id)
   if not @uploaders(id).is_empty() { fail Rejection.busy }
   if volume.mark is none { fail Rejection.no_mark }
   volume.abandon()
-  volume.owes_room = owes_room
   @volumes.put(id, volume)
 }
 

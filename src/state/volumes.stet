@@ -30,7 +30,7 @@ pub fn State.create(edit self, id: VolumeId, take volume: Volume) -> Bool {
   }
 
   if @deleted.has(id) {
-    @free_deleted(id)
+    _ = @free_leftovers(id)
     return false
   }
 
@@ -38,8 +38,8 @@ pub fn State.create(edit self, id: VolumeId, take volume: Volume) -> Bool {
   true
 }
 
-// This leaves the blocks for `free_deleted`. `noted` comes from a `Thinning` of the volume, since a
-// restore is owed its points until its grace period is over.
+// This leaves the blocks for `free_leftovers`. `noted` comes from a `Thinning` of the volume, since
+// a restore is owed its points until its grace period is over.
 pub fn State.delete(edit self, id: VolumeId, newest: Day?, noted: [Day]) {
   claim @leaves_others_alone(old self, id)
   claim if (old self).accounts_for_versions() { @accounts_for_versions() }
