@@ -7,6 +7,7 @@
 import tasks
 import ./grace { Graces }
 import ./history { Day }
+import ./reminders
 import ./volume { VolumeId }
 
 pub type HoldKey = (VolumeId, Int)
@@ -19,7 +20,6 @@ pub unique type Hold { pub readonly key: HoldKey } cleanup Holds.end(key)
 pub unique type Thinning { key: HoldKey, pub readonly noted: List<Day> }
   cleanup Holds.end_thinning(key)
 
-pub const hold_ended = tasks.Notify.new()
 const thinning_ended = tasks.Notify.new()
 
 pub shared port Holds = Register {
@@ -102,7 +102,7 @@ fn Register.end(edit self, key: HoldKey) {
   }
 
   @ended_keys.add(key)
-  hold_ended.wake_all()
+  reminders.alarm.wake_all()
 }
 
 // The holds that have ended, and may still have rows.

@@ -1,16 +1,17 @@
 // Tidies the volumes in the background, which is three jobs: thinning them, freeing their
 // leftovers, and giving room back. Each has a task, so that no amount of freeing keeps a point
-// listed. A volume is looked at when a hold or a grace period on it ends, and at startup, which
-// ends every hold.
+// listed. A volume is looked at when a hold, a grace period or a reminder of it ends, and at
+// startup.
 import error
 import tasks
 import time
 import server/saved_state { Tx }
 import server/store
 import ./damage
-import ./volume { VolumeId }
-import ./holds { hold_ended, HoldKey, Holds, Thinning }
+import ./holds { HoldKey, Holds, Thinning }
+import ./reminders { alarm, Inbox, Reminders }
 import ./state { commit, compact_files, database, State }
+import ./volume { VolumeId }
 
 const retry_delay = 5s
 
@@ -18,20 +19,9 @@ const retry_delay = 5s
 const max_thinnings = 256
 
 // The volumes that have been thinned, and that `free_all_leftovers` hasn't yet heard of.
-shared port Thinned = Handover { add, is_empty, take_all }
-
-type Handover { ids: Set<VolumeId> = Set() }
+shared port Thinned = Inbox { add, is_empty, take_all }
 
 const handed_over = tasks.Notify.new()
-
-fn Handover.add(edit self, id: VolumeId) {
-  @ids.add(id)
-  handed_over.wake_all()
-}
-
-fn Handover.is_empty(self) -> Bool { @ids.is_empty() }
-
-fn Handover.take_all(edit self) -> List<VolumeId> { replace(edit @ids, Set()).keys() }
 
 // This has to run at startup, before anything can thin a volume.
 pub fn renew_graces() {
@@ -40,7 +30,7 @@ pub fn renew_graces() {
 }
 
 pub fn run() {
-  with Thinned = Handover {} {
+  with Thinned = Inbox() {
     _ = tasks.all(thin_volumes, free_all_leftovers, give_room_back)
   }
 }
@@ -49,10 +39,11 @@ fn thin_volumes() {
   var pending = Set.of(database.state().volume_ids() + database.state().deleted_ids())
   while not tasks.is_canceled() {
     if pending.is_empty() {
-      _ = hold_ended.wait_until(Holds.next_lapse() - Clock.monotonic(), () => Holds.has_ended())
+      timeout = Holds.next_lapse() - Clock.monotonic()
+      _ = alarm.wait_until(timeout, () => Holds.has_ended() or not Reminders.is_empty())
     }
 
-    pending.extend(Holds.lapse_graces())
+    pending.extend(Holds.lapse_graces() + Reminders.take_all())
     ended = Holds.ended()
     var failure = if ended.is_empty() { none } else { attempt(() => release(ended)) }
     if failure is none {
@@ -77,6 +68,7 @@ fn thin(id: VolumeId) {
   thinning = Thinning(id)
   commit_chore((state, _) => state.thin(id, thinning.noted))
   Thinned.add(id)
+  handed_over.wake_all()
 }
 
 // Volumes take turns, so neither a large one nor one that keeps failing holds up the rest.

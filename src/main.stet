@@ -15,6 +15,7 @@ import ./damage
 import ./failures { Doubted, Doubts }
 import ./holds { Holds, Register }
 import ./housekeeper
+import ./reminders { Inbox, Reminders }
 import ./state { database }
 import ./talk
 import ./upload
@@ -46,7 +47,7 @@ claim before state.note_volumes(are_kept) inside state.run_step {
 claim never uses state.State.delete except [talk.delete]
 claim never uses talk.delete except [talk.serve_command]
 
-claim never uses state.State.abandon_paused_night except [upload.begin, upload.discard]
+claim never uses state.State.abandon_paused_night except [upload.begin, talk.discard]
 
 // These are the only ways to the store's files, and each notes any damage that it meets.
 claim never uses saved_state.Database.change except [state.commit]
@@ -70,7 +71,7 @@ data Options is cli.Cli {
 const store_options = saved_state.Options { erase_within: forever }
 
 fn run_listener(address: net.Address, tokens: config.Tokens) {
-  has_listened = with Doubts = Doubted() {
+  has_listened = with Doubts = Doubted(), Reminders = Inbox() {
     listener.serve(
       address.host,
       address.port,

@@ -9,9 +9,10 @@ import ./download
 import ./failures { confirm, while_in_doubt }
 import ./geometry { Geometry, max_batch_bytes }
 import ./history { Day }
-import ./holds { Hold, Holds, Thinning }
+import ./holds { Holds, Thinning }
 import ./protocol { max_auth_line_size, max_line_size }
 import ./rejection { Rejection }
+import ./reminders { Reminder }
 import ./retention { Policy }
 import ./state { commit, database, State }
 import ./upload
@@ -88,7 +89,7 @@ fn serve_command(edit connection: Connection, owner: Str) {
       confirm(edit connection, () => create(VolumeId { owner, name }, geometry, policy))
     :delete(name, newest) =>
       confirm(edit connection, () => delete(VolumeId { owner, name }, newest))
-    :discard(name) => confirm(edit connection, () => upload.discard(VolumeId { owner, name }))
+    :discard(name) => confirm(edit connection, () => discard(VolumeId { owner, name }))
     :list(name) => connection.send(describe(database.state().volume(VolumeId { owner, name })))
     :begin(name, day, base) => {
       id = VolumeId { owner, name }
@@ -123,14 +124,23 @@ fn delete(id: VolumeId, newest: Day?) {
   claim before State.delete(_, named, day, _) { named == id and day == newest }
   claim before State.volume(_, named) { named == id }
 
-  hold = Hold(id)  // When this ends, the housekeeper frees the volume's space.
-  ended = Holds.ended()
   thinning = Thinning(id)
+  make_room(id, state => state.delete(id, newest, thinning.noted))
+}
+
+fn discard(id: VolumeId) { make_room(id, state => state.discard(id)) }
+
+// Makes a change that gives up some of a volume's data, which the housekeeper then frees.
+fn make_room(id: VolumeId, give_up: fn(edit State) fails Rejection) {
+  reminder = Reminder(id)
+  ended = Holds.ended()  // A connection that has gone mustn't make the volume busy.
   commit((state, tx) => {
-    tx.allow_when_full()  // This is how a client makes room.
+    tx.allow_when_full()
     state.release(ended)
-    state.delete(hold.key.0, newest, thinning.noted)
+    give_up(edit state)
   })
+
+  _ = take reminder
 }
 
 fn describe(volume: Volume) -> Text {

@@ -61,16 +61,6 @@ pub fn resume(edit connection: Connection, id: VolumeId, day: Day) -> Upload {
   Upload { hold, geometry: database.state().volume(id).geometry }
 }
 
-pub fn discard(id: VolumeId) {
-  hold = Hold(id)  // When this ends, the housekeeper frees the night's space.
-  ended = Holds.ended()
-  commit((state, tx) => {
-    tx.allow_when_full()  // This is how a client makes room.
-    state.release(ended)
-    state.discard(hold.key.0)
-  })
-}
-
 fn settle(id: VolumeId) {
   var has_more = true
   while has_more {
