@@ -4,8 +4,10 @@ import server/listener { Connection }
 import ./failures
 import ./geometry { Block, Geometry, max_batch_blocks }
 import ./history { Day }
-import ./holds { Hold, Holds }
+import ./holds { Hold }
+import ./notes { Note, Notes }
 import ./state { commit, database, Page, read_blocks, State }
+import ./thinnings
 import ./volume { VolumeId }
 
 // With no `held` point, nothing is assumed about the client's disk. Nothing before `offset` is
@@ -13,10 +15,10 @@ import ./volume { VolumeId }
 pub fn send(edit connection: Connection, id: VolumeId, wanted: Day, held: Day?, offset: Size) {
   // **Both points are noted before anything is sent,** whether or not the store takes the hold, and
   // they're owed a grace period by then.
-  claim before Connection.send(_, _) { Holds.accept_download called }
-  claim before Holds.accept_download(key) {
+  claim before Connection.send(_, _) { Notes.accept_download called }
+  claim before Notes.accept_download(key) {
     key.0 == id
-      and last Holds.note_download(key, points) returned _
+      and last Notes.begin_download(key, points) returned _
       and points.has(wanted)
       and points.has(held else wanted)
   }
@@ -24,7 +26,8 @@ pub fn send(edit connection: Connection, id: VolumeId, wanted: Day, held: Day?, 
   claim before State.volume(_, named) { named == id }
 
   hold = Hold(id)
-  Holds.note_download(hold.key, [wanted, held else wanted])
+  note = Note(hold, [wanted, held else wanted])
+  unaware = thinnings.so_far(id)
   commit((state, tx) => {
     tx.allow_when_full()  // A full disk mustn't stop a restore.
     state.begin_download(hold.key, wanted, held)
@@ -37,13 +40,13 @@ pub fn send(edit connection: Connection, id: VolumeId, wanted: Day, held: Day?, 
   }
 
   // Changes that overlap may be saved in either order. From here on, they all know of the note.
-  if not hold.wait_for_earlier_thinnings() { fail listener.EndReason.aborted }
+  if not unaware.wait() { fail listener.EndReason.aborted }
   database.state().check_points(id, wanted, held)
 
   geometry = database.state().volume(id).geometry
   (start, end) = (geometry.block_starting_at(offset), geometry.block_count())
   var records = Records { geometry }
-  Holds.accept_download(hold.key)
+  Notes.accept_download(note.key)
   connection.send("OK {geometry.size}\n")
   if held is none and start < end { records.add_empty(start, end) }
 

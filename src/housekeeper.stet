@@ -8,9 +8,11 @@ import time
 import server/saved_state { Tx }
 import server/store
 import ./damage
-import ./holds { HoldKey, Holds, Thinning }
+import ./holds { HoldKey, Holds }
+import ./notes { Notes }
 import ./reminders { alarm, Inbox, Reminders }
 import ./state { commit, compact_files, database, State }
+import ./thinnings { Thinning }
 import ./volume { VolumeId }
 
 const retry_delay = 5s
@@ -26,7 +28,7 @@ const handed_over = tasks.Notify.new()
 // This has to run at startup, before anything can thin a volume.
 pub fn renew_graces() {
   saved = database.state()
-  for id in saved.volume_ids() { Holds.begin_grace(id, saved.restored_points(id)) }
+  for id in saved.volume_ids() { Notes.begin_grace(id, saved.restored_points(id)) }
 }
 
 pub fn run() {
@@ -39,11 +41,11 @@ fn thin_volumes() {
   var pending = Set.of(database.state().volume_ids() + database.state().deleted_ids())
   while not tasks.is_canceled() {
     if pending.is_empty() {
-      timeout = Holds.next_lapse() - Clock.monotonic()
+      timeout = Notes.next_lapse() - Clock.monotonic()
       _ = alarm.wait_until(timeout, () => Holds.has_ended() or not Reminders.is_empty())
     }
 
-    pending.extend(Holds.lapse_graces() + Reminders.take_all())
+    pending.extend(Notes.lapse_graces() + Reminders.take_all())
     ended = Holds.ended()
     var failure = if ended.is_empty() { none } else { attempt(() => release(ended)) }
     if failure is none {

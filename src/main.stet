@@ -15,9 +15,11 @@ import ./damage
 import ./failures { Doubted, Doubts }
 import ./holds { Holds, Register }
 import ./housekeeper
+import ./notes { Notebook, Notes }
 import ./reminders { Inbox, Reminders }
 import ./state { database }
 import ./talk
+import ./thinnings { Thinnings, UnderWay }
 import ./upload
 
 // **No change leaves a block with a version that its volume has lost track of.** The claims about a
@@ -71,7 +73,7 @@ data Options is cli.Cli {
 const store_options = saved_state.Options { erase_within: forever }
 
 fn run_listener(address: net.Address, tokens: config.Tokens) {
-  has_listened = with Doubts = Doubted(), Reminders = Inbox() {
+  has_listened = with Doubts = Doubted(), Holds = Register(), Reminders = Inbox() {
     listener.serve(
       address.host,
       address.port,
@@ -113,7 +115,8 @@ fn main() {
   // `with` that it's passed into. So anything else belongs in `set_up` or `serve`.
   with Log = damage.LogWatcher {},
       saved_state.Store = saved_state_disk.open_in(database, settings.data, store_options),
-      Holds = Register(settings.grace_period) {
+      Notes = Notebook(settings.grace_period),
+      Thinnings = UnderWay() {
     serve(settings)
   }
 }

@@ -253,7 +253,8 @@ fn main_with_late_thinning(is_declared: Bool) -> u8 {
   settings = set_up()
   with Log = damage.LogWatcher {},
       saved_state.Store = saved_state_disk.open_in(database, settings.data, store_options),
-      Holds = Register(settings.grace_period) {
+      Notes = Notebook(settings.grace_period),
+      Thinnings = UnderWay() {
     tasks.cancel_when(
       () => serve(settings),
       () => {
@@ -273,7 +274,7 @@ fn thin_late(is_declared: Bool) {
     if tasks.sleep(100ms) is not :woke { return }
   }
 
-  thinning: holds.Thinning? = if is_declared { holds.Thinning(anns("vm")) } else { none }
+  thinning: thinnings.Thinning? = if is_declared { thinnings.Thinning(anns("vm")) } else { none }
   if tasks.sleep(3s) is :woke { state.commit((draft, _) => draft.thin(anns("vm"), [])) }
   _ = take thinning
 }

@@ -9,12 +9,13 @@ import ./download
 import ./failures { confirm, while_in_doubt }
 import ./geometry { Geometry, max_batch_bytes }
 import ./history { Day }
-import ./holds { Holds, Thinning }
+import ./holds { Holds }
 import ./protocol { max_auth_line_size, max_line_size }
 import ./rejection { Rejection }
 import ./reminders { Reminder }
 import ./retention { Policy }
 import ./state { commit, database, State }
+import ./thinnings { Thinning }
 import ./upload
 import ./volume { Volume, VolumeId }
 

@@ -7,10 +7,11 @@ import ./damage
 import ./failures
 import ./geometry { Block, Geometry, Offset }
 import ./history { Day }
-import ./holds { Hold, Holds, Thinning }
+import ./holds { Hold, Holds }
 import ./protocol { max_line_size }
 import ./rejection { Rejection }
 import ./state { commit, database, read_blocks, State }
+import ./thinnings { Thinning }
 import ./volume { Name, VolumeId }
 
 pub unique type Upload { hold: Hold, geometry: Geometry, batch: List<Edit> = [] }
