@@ -50,9 +50,9 @@ pub fn send(edit connection: Connection, id: VolumeId, wanted: Day, held: Day?, 
   connection.send("OK {geometry.size}\n")
   if held is none and start < end { records.add_empty(start, end) }
 
-  var next: Block? = start, reader = Reader {}
+  var next: Block? = start, reader = Reader { wanted, held }
   while next is some(first) {
-    page = reader.read(id, wanted, held, first)
+    page = reader.read(id, first)
     for difference in page.differences {
       match difference {
         :empty(block) => records.add_empty(block, block + 1)
@@ -69,35 +69,49 @@ pub fn send(edit connection: Connection, id: VolumeId, wanted: Day, held: Day?, 
   connection.flush()  // The grace period mustn't start while part of the reply is held back.
 }
 
-// Reads a restore's pages. After it meets damage it goes a block at a time, so that the restore
-// only stops at a block that is itself damaged.
-type Reader { has_met_damage: Bool = false, misses: Int = 0 }
+// Reads a restore's pages, so that it only stops at a block that is itself damaged. A page is found
+// by a walk, which may meet damage in a later block, or in a row that the point doesn't need. The
+// block that the page starts from is then read by itself, and the next walk starts after it.
+type Reader {
+  wanted: Day,
+  held: Day?,
+  page_size: Size = max_batch_blocks,  // This is 1 once a walk has met damage.
+  misses: Int = 0,  // How many blocks read by themselves, in a row, had nothing to send.
+}
 
-fn Reader.read(edit self, id: VolumeId, wanted: Day, held: Day?, first: Block) -> Page {
+// A sparse disk may have too many blocks before the damage to try them all, so a restore gives up.
+const max_misses = 512
+
+fn Reader.read(edit self, id: VolumeId, first: Block) -> Page {
   claim before State.volume(_, named) { named == id }
   claim before State.check_points(_, named, _, _) { named == id }
   claim before State.differences(_, named, _, _, _, _) { named == id }
   claim before State.difference_at(_, named, _, _, _) { named == id }
 
-  max_blocks = if @has_met_damage { 1 } else { max_batch_blocks }
-  read_blocks(state => {
-    // If a hold ever came too late, its day would read as some other night's bytes.
-    state.check_points(id, wanted, held)
-    state.differences(id, wanted, held, first, max_blocks)
-  }) catch error.Error(failure) {
-    // A sparse disk may have too many blocks to try them all.
-    if failure.cause is not :damaged or @misses >= max_batch_blocks { fail failure }
-    @has_met_damage = true
+  @walk(id, first) catch error.Error(failure) {
+    if failure.cause is not :damaged or @misses >= max_misses { fail failure }
 
-    // A walk also passes rows that the point doesn't need, such as those a later night replaced.
-    page = read_blocks(state => {
-      state.check_points(id, wanted, held)
-      state.difference_at(id, wanted, held, first)
-    })
-
+    @page_size = 1
+    page = @read_alone(id, first)
     @misses = if page.differences.is_empty() { @misses + 1 } else { 0 }
     page
   }
+}
+
+// Both of these check the points. If a hold ever came too late, its day would read as some other
+// night's bytes.
+fn Reader.walk(self, id: VolumeId, first: Block) -> Page {
+  read_blocks(state => {
+    state.check_points(id, @wanted, @held)
+    state.differences(id, @wanted, @held, first, @page_size)
+  })
+}
+
+fn Reader.read_alone(self, id: VolumeId, block: Block) -> Page {
+  read_blocks(state => {
+    state.check_points(id, @wanted, @held)
+    state.difference_at(id, @wanted, @held, block)
+  })
 }
 
 // Formats records, joining a run of empty blocks into one.

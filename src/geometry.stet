@@ -46,7 +46,8 @@ pub const max_batch_blocks = 512
 // has the volume's name. So a change leaves the rest of its batch once it has met this many.
 pub const max_batch_versions = 8_192
 
-// How many blocks to read or write in one go. Tests lower `max_blocks`, to page a small disk.
+// How many blocks to read or write in one go. A restore that has met damage lowers `max_blocks`,
+// and so do tests that page a small disk.
 pub fn Geometry.batch_size(self, max_blocks: Size = max_batch_blocks) -> Size {
   min(max_blocks, max_batch_bytes / @block_size)
 }

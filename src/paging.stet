@@ -1,4 +1,5 @@
-// Sweeps and restores visit blocks a page at a time. A page lists up to `limit` of them, in order.
+// Sweeps, restores and EMPTYs visit blocks a page at a time. A page lists up to `limit` of them, in
+// order.
 import ./geometry { Block }
 
 pub spec fn is_in_order(page: [Block], first: Block, limit: Int) -> Bool {

@@ -8,6 +8,7 @@ import ./failures
 import ./geometry { Block, Geometry, Offset }
 import ./history { Day }
 import ./holds { Hold, Holds }
+import ./paging { next_page }
 import ./protocol { max_line_size }
 import ./rejection { Rejection }
 import ./state { commit, database, read_blocks, State }
@@ -173,14 +174,12 @@ fn Upload.clear(edit self, first: Block, end: Block) {
   // The store doesn't know about these blocks yet, so the loop wouldn't find them.
   @batch.retain(change => not (first <= change.block() < end))
 
-  var next = first
-  loop {
-    found =
-      read_blocks(state => state.blocks.in_use(@hold.key.0, next, end, @geometry.batch_size()))
-    for block in found { @add(:clear(block)) }
-
-    if found.size < @geometry.batch_size() { return }
-    next = found[found.size - 1] + 1
+  limit = @geometry.batch_size()
+  var next: Block? = first
+  while next is some(start) {
+    page = read_blocks(state => state.blocks.in_use(@hold.key.0, start, end, limit))
+    for block in page { @add(:clear(block)) }
+    next = next_page(page, limit)
   }
 }
 
