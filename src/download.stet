@@ -1,6 +1,7 @@
 // Sends the records that turn the point that a client holds into the one that it wants.
 import error
 import server/listener { Connection }
+import ./blocks
 import ./failures
 import ./geometry { Block, Geometry, max_batch_blocks }
 import ./history { Day }
@@ -87,6 +88,7 @@ fn Reader.read(edit self, id: VolumeId, first: Block) -> Page {
   claim before State.check_points(_, named, _, _) { named == id }
   claim before State.differences(_, named, _, _, _, _) { named == id }
   claim before State.difference_at(_, named, _, _, _) { named == id }
+  claim before blocks.Blocks.in_use(_, named, _, _, _) { named == id }
 
   @walk(id, first) catch error.Error(failure) {
     if failure.cause is not :damaged or @misses >= max_misses { fail failure }

@@ -60,8 +60,8 @@ fn Doubted.begin(edit self, socket: ConnId) { @sockets.add(socket) }
 fn Doubted.end(edit self, socket: ConnId) -> Bool { @sockets.swap_remove(socket) }
 
 // Runs a request that may take effect. It's in doubt until its reply has been sent, which is the
-// one that `request` gives, or else the ERR.
-pub fn while_in_doubt<T, E>(
+// one that `request` gives, or else the ERR. This is inline so that proofs can see its result.
+pub inline fn while_in_doubt<T, E>(
   edit connection: Connection,
   request: fn(edit Connection) -> T fails E,
 ) -> T {

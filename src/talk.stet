@@ -111,6 +111,8 @@ fn serve_command(edit connection: Connection, owner: Str) {
 
 // Returns once the volume exists, which is after any deleted one of its name has been freed.
 fn create(id: VolumeId, geometry: Geometry, policy: Policy) {
+  claim before blocks.Blocks.in_use(_, named, _, _, _) { named == id }
+
   var is_created = false
   while not is_created {
     is_created = commit((state, tx) => {

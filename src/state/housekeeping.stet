@@ -41,6 +41,7 @@ pub fn State.free_leftovers(edit self, id: VolumeId, max_blocks: Size = max_batc
 
   claim @blocks.agrees_with(old @blocks, id, @points(id)) and identical(@holds, old @holds)
   claim if (old @blocks).has_its_bytes() { @blocks.has_its_bytes() }
+  claim before Blocks.in_use(_, named, _, _, _) { named == id }
 
   owed_room = @owes_room(id)
   var swept: Day? = none
